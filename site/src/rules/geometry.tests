@@ -1,6 +1,6 @@
-const square = Rect { left: 10, top: 10, right: 20, bottom: 20 }
+import ./helpers { at }
 
-fn at(x: Int, y: Int) -> Point { Point { x, y } }
+const square = Rect { left: 10, top: 10, right: 20, bottom: 20 }
 
 expect at(1, 2).is_within(5, at(4, 6)) and not at(1, 2).is_within(5, at(4, 7))
 expect square.grown(3) == Rect { left: 7, top: 7, right: 23, bottom: 23 }

@@ -1,0 +1,76 @@
+// The griffin's body is a straight, stiff spine with a half of the animal at each end.
+import ./geometry { Point, Rect, blend }
+
+part proofs/body
+
+pub const length = 1200
+
+// The ends are rounded to whole millimeters, so a slanting spine can't be exactly `length` long.
+const rounding = 2
+
+// How far the flesh stands out from the spine.
+pub const radius = 150
+
+// The flesh may be squeezed, but the spine never comes this close to anything solid.
+pub const clearance = 100
+
+// An end moves no more than this in x or y at one step. It's less than `clearance`, so that the
+// spine can't reach a wall between one step and the next.
+const longest_step = 40
+
+pub type Half = eagle | lion
+
+pub type Body { pub readonly eagle: Point, pub readonly lion: Point }
+  claim has_length(@eagle, @lion)
+
+fn has_length(eagle: Point, lion: Point) -> Bool {
+  (length - rounding) * (length - rounding)
+    <= eagle.squared_distance(lion)
+    <= (length + rounding) * (length + rounding)
+}
+
+// This is the only way to make a body, and it gives none if the ends are the wrong distance apart.
+pub fn Body.between(eagle: Point, lion: Point) -> Body? {
+  if has_length(eagle, lion) { Body { eagle, lion } } else { none }
+}
+
+pub fn Body.end(self, half: Half) -> Point {
+  match half {
+    :eagle => @eagle
+    :lion => @lion
+  }
+}
+
+pub fn Body.is_clear_of(self, obstacles: [Rect]) -> Bool {
+  obstacles.all(obstacle => not obstacle.grown(clearance).meets(@eagle, @lion))
+}
+
+pub fn Body.is_a_step_from(self, before: Body) -> Bool {
+  is_a_step(before.eagle, @eagle) and is_a_step(before.lion, @lion)
+}
+
+fn is_a_step(from: Point, to: Point) -> Bool {
+  (to.x - from.x).abs() <= longest_step and (to.y - from.y).abs() <= longest_step
+}
+
+// Takes the step to these ends if that's lawful, and otherwise stays put.
+pub fn Body.stepped(self, eagle: Point, lion: Point, obstacles: [Rect]) -> Body {
+  claim result.is_a_step_from(self)
+  claim if @is_clear_of(obstacles) { result.is_clear_of(obstacles) }
+
+  next = Body.between(eagle, lion) else return self
+  if next.is_a_step_from(self) and next.is_clear_of(obstacles) { next } else { self }
+}
+
+// Whether the flesh touches a round thing, such as a vase.
+pub fn Body.touches(self, center: Point, its_radius: Int) -> Bool {
+  reach = radius + its_radius
+  if center.is_within(reach, @eagle) or center.is_within(reach, @lion) { return true }
+
+  // Both of these are multiplied by the spine's length.
+  (dx, dy) = (@lion.x - @eagle.x, @lion.y - @eagle.y)
+  along = dx * (center.x - @eagle.x) + dy * (center.y - @eagle.y)
+  across = dx * (center.y - @eagle.y) - dy * (center.x - @eagle.x)
+  squared_length = @eagle.squared_distance(@lion)
+  0 <= along <= squared_length and across * across <= reach * reach * squared_length
+}

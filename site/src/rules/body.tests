@@ -1,0 +1,24 @@
+import ./helpers { at, facing_right }
+
+test "a body is 1.2 meters long, to within two millimeters" {
+  expect Body.between(at(0, 0), at(720, 960)) is not none
+  expect Body.between(at(0, 0), at(1202, 0)) is not none
+  expect Body.between(at(0, 0), at(1203, 0)) is none
+  expect Body.between(at(0, 0), at(1197, 0)) is none
+}
+
+test "a step is refused if it's a leap, a stretch or too near a wall" {
+  start = facing_right()
+  wall = Rect { left: 1330, top: -500, right: 1340, bottom: 500 }
+  expect start.stepped(at(1229, 0), at(29, 0), [wall]).eagle == at(1229, 0)
+  expect start.stepped(at(1230, 0), at(30, 0), [wall]) == start
+  expect start.stepped(at(1220, 0), at(0, 0), [wall]) == start
+  expect start.stepped(at(3200, 0), at(2000, 0), [wall]) == start
+}
+
+test "the flanks touch things, as well as the ends" {
+  start = facing_right()
+  expect start.touches(at(600, 250), 100) and not start.touches(at(600, 251), 100)
+  expect start.touches(at(1450, 0), 100) and not start.touches(at(1451, 0), 100)
+  expect start.touches(at(-150, 200), 100) and not start.touches(at(-200, 200), 100)
+}

@@ -1,0 +1,19 @@
+import ./rules/geometry { Point }
+
+// A position or a direction in millimeters, for the sums that whole numbers are too coarse for.
+pub data Vector { x: F64 = 0.0, y: F64 = 0.0 }
+pub Vector is vector
+
+pub fn Vector.of(point: Point) -> Vector { Vector { x: F64(point.x), y: F64(point.y) } }
+
+pub fn Vector.rounded(self) -> Point {
+  Point { x: @x.round().to_int_clamped(), y: @y.round().to_int_clamped() }
+}
+
+pub fn Vector.dot(self, other: Vector) -> F64 { @x * other.x + @y * other.y }
+pub fn Vector.length(self) -> F64 { @dot(self).sqrt() }
+
+// The same direction at another length. A vector of zero has no direction, and stays zero.
+pub fn Vector.with_length(self, length: F64) -> Vector {
+  if @length() == 0.0 { self } else { self * (length / @length()) }
+}
