@@ -1,5 +1,7 @@
 import ./body { Body }
+import ./floor_plan
 import ./geometry { Point }
+import ./room { Room, Supply }
 
 pub fn at(x: Int, y: Int) -> Point { Point { x, y } }
 
@@ -7,3 +9,18 @@ pub fn at(x: Int, y: Int) -> Point { Point { x, y } }
 pub fn facing_right() -> Body {
   Body.between(at(1200, 0), at(0, 0)) else panic("a griffin is 1200 long")
 }
+
+pub fn room_of(picture: Str, seed: Size = 20, mice: Size = 20) -> Room {
+  floor_plan.read_room(picture, Supply { seed, mice }) else panic("that isn't a room")
+}
+
+// A room with one of everything.
+pub const parlor = """
+  ################
+  #....v...:.....#
+  #L..E....:BBBBP#
+  #........:BBBBP#
+  #.==..m..#.....#
+  #.==.....#..~~.#
+  ################
+  """

@@ -1,0 +1,82 @@
+// One room of the palace, as it stands before any bait is laid.
+import ./bait { Food }
+import ./body { Body }
+import ./geometry { Point, Rect }
+
+pub const floor = Rect { left: 0, top: 0, right: 9600, bottom: 6000 }
+
+pub table Furnishing | is_solid: Bool | is_opaque: Bool {
+  wall               | true           | true
+  table              | true           | false
+  pool               | true           | false
+  curtain            | false          | true
+  carpet             | false          | false
+}
+
+pub data Fixture { kind: Furnishing, area: Rect }
+
+// Prices are in crowns.
+pub table Pottery | title: Str    | price: Size {
+  jug             | "Kitchen jug" | 15
+  delft           | "Delft vase"  | 120
+  urn             | "Greek urn"   | 450
+  ming            | "Ming vase"   | 2000
+}
+
+pub const vase_radius = 130
+
+pub data Vase { kind: Pottery, at: Point }
+
+pub data Supply { seed: Size, mice: Size }
+
+pub fn Supply.of(self, food: Food) -> Size {
+  match food {
+    :seed => @seed
+    :mouse => @mice
+  }
+}
+
+// The pillow is a part of the bed's area.
+pub data Bed { area: Rect, pillow: Rect }
+
+pub fn Bed.holds(self, griffin: Body) -> Bool {
+  @area.encloses(griffin.eagle, body.clearance) and @area.encloses(griffin.lion, body.clearance)
+}
+
+pub fn Bed.has_head_at_pillow(self, griffin: Body) -> Bool {
+  @pillow.center().squared_distance(griffin.eagle) < @pillow.center().squared_distance(griffin.lion)
+}
+
+pub type Room {
+  pub readonly fixtures: List<Fixture>,
+  pub readonly vases: List<Vase>,
+  pub readonly bed: Bed,
+  pub readonly start: Body,
+  pub readonly supply: Supply,
+  pub readonly obstacles: List<Rect>,
+  pub readonly screens: List<Rect>,
+}
+  claim @obstacles == @fixtures.filter(it => it.kind.is_solid).map(it => it.area)
+  claim @screens == @fixtures.filter(it => it.kind.is_opaque).map(it => it.area)
+  claim @start.is_clear_of(@obstacles)
+
+// This gives none if the griffin would start in or against something solid.
+pub fn Room.furnished(
+  fixtures: [Fixture],
+  vases: [Vase],
+  bed: Bed,
+  start: Body,
+  supply: Supply,
+) -> Room? {
+  obstacles = fixtures.filter(it => it.kind.is_solid).map(it => it.area)
+  screens = fixtures.filter(it => it.kind.is_opaque).map(it => it.area)
+  if not start.is_clear_of(obstacles) { return none }
+  Room { fixtures, vases, bed, start, supply, obstacles, screens }
+}
+
+// Bait can't go in or on anything solid, or inside a curtain, where it could never be seen.
+pub fn Room.has_space_at(self, point: Point) -> Bool {
+  floor.has(point)
+    and @obstacles.all(area => not area.grown(body.clearance).has(point))
+    and @screens.all(area => not area.has(point))
+}
