@@ -1,3 +1,4 @@
+import ./bait { Bait }
 import ./body { Body }
 import ./floor_plan
 import ./geometry { Point }
@@ -24,3 +25,6 @@ pub const parlor = """
   #.==.....#..~~.#
   ################
   """
+
+pub fn seed(x: Int, y: Int) -> Bait { Bait { food: :seed, at: at(x, y) } }
+pub fn mouse(x: Int, y: Int) -> Bait { Bait { food: :mouse, at: at(x, y) } }

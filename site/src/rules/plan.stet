@@ -1,0 +1,57 @@
+// The baits that the keeper has laid in a room. Nothing else can put bait in front of the griffin.
+import ./bait { Bait, Food }
+import ./geometry { Point }
+import ./room { Room }
+
+pub type Refusal = none_left(Food) | no_space
+
+pub type Plan { pub readonly room: Room, pub readonly baits: List<Bait> }
+  claim @baits.count(it => it.food == :seed) <= @room.supply.seed
+  claim @baits.count(it => it.food == :mouse) <= @room.supply.mice
+  claim every laid in @baits { @room.has_space_at(laid.at) }
+
+pub fn Plan.new(room: Room) -> Plan { Plan { room, baits: [] } }
+
+// Baits from outside, as from a link, may be unlawful. Those are left out.
+pub fn Plan.of(room: Room, baits: [Bait]) -> Plan {
+  var plan = Plan(room)
+  for each in baits {
+    _ = plan.lay(each) catch _ { continue }
+  }
+
+  plan
+}
+
+pub fn Plan.left(self, food: Food) -> Int {
+  claim result >= 0
+
+  @room.supply.of(food) - @baits.count(it => it.food == food)
+}
+
+pub fn Plan.lay(edit self, laid: Bait) {
+  claim succeeds == (old @left(laid.food) > 0 and @room.has_space_at(laid.at))
+  claim if succeeds { @baits == old @baits + [laid] } else { @baits == old @baits }
+  claim @room == old @room
+
+  if @left(laid.food) == 0 { fail Refusal.none_left(laid.food) }
+  if not @room.has_space_at(laid.at) { fail Refusal.no_space }
+  @baits.push(laid)
+}
+
+// Moves a bait, unless there's no space for it there.
+pub fn Plan.move(edit self, index: Size, to: Point) {
+  require index < @baits.size
+
+  if @room.has_space_at(to) { @baits[index].at = to }
+}
+
+// Returns every bait within `reach` of the point to the supply.
+pub fn Plan.sweep(edit self, point: Point, reach: Int) {
+  @baits.retain(it => not it.at.is_within(reach, point))
+}
+
+// The position of the bait that's nearest to the point, if any is within `reach`.
+pub fn Plan.bait_near(self, point: Point, reach: Int) -> Size? {
+  nearest = try @baits.min_by(it => it.at.squared_distance(point))
+  if nearest.at.is_within(reach, point) { @baits.find(nearest) } else { none }
+}
