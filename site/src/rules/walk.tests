@@ -1,0 +1,36 @@
+import ./bait { Bait }
+import ./helpers { at, mouse, parlor, room_of, seed }
+
+fn walked(steps: Int, baits: [Bait]) -> Walk {
+  var walk = Walk(Plan.of(room_of(parlor), baits))
+  for _ in 0..steps { walk.take_step() }
+  walk
+}
+
+test "each half eats its own food, nearest first, whatever order it was laid in" {
+  walk = walked(40, [seed(2900, 1000), mouse(1300, 1000), seed(2240, 1000)])
+
+  // Together they go 24 mm a step, and bite from 200 mm away.
+  expect walk.meals[..2] == [Meal { bait: 2, step: 10 }, Meal { bait: 1, step: 21 }]
+  expect walk.frames[9].eagle_goal == 2 and walk.frames[10].eagle_goal == 0
+  expect walk.latest().lion_goal is none
+}
+
+test "neither half eats the other's food, even when it's standing on it" {
+  expect walked(5, [seed(600, 1000), mouse(1800, 1000)]).meals.is_empty()
+}
+
+test "each half is pulled toward its own goal" {
+  after = walked(5, [seed(1800, 1500), mouse(600, 520)]).latest().body
+  expect after.eagle.y > 1100 and after.lion.y < 900
+}
+
+test "two baits in one place are eaten one at a time" {
+  walk = walked(5, [seed(1900, 1000), seed(1900, 1000)])
+  expect walk.meals == [Meal { bait: 0, step: 1 }, Meal { bait: 1, step: 2 }]
+}
+
+test "seed behind a curtain is ignored until the lion has shoved the eagle through" {
+  expect walked(300, [seed(5000, 1000)]).latest().body.eagle == at(1800, 1000)
+  expect walked(400, [seed(5000, 1000), mouse(3000, 1000)]).meals.size == 2
+}
