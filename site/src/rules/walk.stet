@@ -56,6 +56,8 @@ pub fn Walk.new(plan: Plan) -> Walk {
 pub fn Walk.last_step(self) -> Size { @frames.size - 1 }
 pub fn Walk.latest(self) -> Frame { @frames[@last_step()] }
 
+pub fn Walk.steps_since_meal(self) -> Int { @last_step() - (@meals.last()?.step else 0) }
+
 // Where the bait is that this half is heading for.
 pub fn Walk.goal_place(self, frame: Frame, half: Half) -> Point? {
   @plan.baits[try frame.goal(half)].at

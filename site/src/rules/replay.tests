@@ -1,0 +1,73 @@
+import ./bait { Bait }
+import ./body { Half }
+import ./helpers { at, mouse, parlor, room_of, seed }
+
+const hall = """
+  ################
+  #...j.j.v.m....#
+  #L..E.....BBBBP#
+  #.........BBBBP#
+  #....u.........#
+  ################
+  """
+
+fn played(picture: Str, baits: [Bait]) -> Replay { Replay.of(Plan.of(room_of(picture), baits)) }
+
+test "a griffin that's led to its pillow falls asleep, and owes nothing for vases that it missed" {
+  replay = played(hall, [seed(5800, 1000)])
+  expect replay.ending == :asleep
+  expect replay.bill() == Bill { lines: [], total: 0 }
+}
+
+test "half a griffin on the bed isn't enough" {
+  expect played(hall, [seed(5000, 1000)]).ending == :sulking(:nothing_in_sight)
+}
+
+test "it won't sleep with its tail on the pillow" {
+  backward = hall.replace("L..E", "E..L")
+  expect played(backward, [mouse(5800, 1000)]).ending == :sulking(:wrong_way_round)
+}
+
+test "it says why it's sulking" {
+  expect played(hall, []).ending == :sulking(:nothing_in_sight)
+  expect played(hall, [seed(4000, 1000), mouse(2000, 1000)]).ending != :sulking(:torn)
+  apart = hall.replace("L..E.....", "...L..E..")
+  expect played(apart, [seed(5000, 1000), mouse(600, 1000)]).ending == :sulking(:torn)
+  moat = hall.replace("L..E...", "L..E..~")
+  expect played(moat, [seed(5800, 1000)]).ending == :sulking(:blocked)
+}
+
+test "each vase is charged once, from the step on which it broke" {
+  // The eagle follows the row of pottery, and the lion is dragged over the pieces.
+  replay = played(hall, [seed(1800, 600), seed(3500, 600)])
+  expect replay.bill().lines.map(line => (line.kind.title, Int(line.count), line.amount))
+    == [("Kitchen jug", 2, 30), ("Delft vase", 1, 120)]
+  expect replay.bill().total == 150
+
+  // The first jug is 400 mm off, and breaks at 280 mm, which is five strides away.
+  expect replay.breakages[0].step is 5 | 6
+  expect replay.bill_at(4).total == 0 and replay.bill_at(6).total == 15
+}
+
+type Across = Int where 400 <= it <= 6000
+type Down = Int where 400 <= it <= 2400
+
+test "whatever is laid, the flesh stays out of the walls, and bait is only eaten from close by" (
+  places: [(Bool, Across, Down)],
+) {
+  baits = places.map(((is_seed, x, y)) => if is_seed { seed(x, y) } else { mouse(x, y) })
+  walk = played(parlor, baits).walk
+  for frame in walk.frames {
+    for area in walk.plan.room.obstacles {
+      for corner in [at(area.left, area.top), at(area.right, area.bottom)] {
+        expect not frame.body.touches(corner, -15)
+      }
+    }
+  }
+
+  for meal in walk.meals {
+    eaten = walk.plan.baits[meal.bait]
+    eater: Half = if eaten.food == :seed { :eagle } else { :lion }
+    expect walk.frames[meal.step].body.end(eater).is_within(200, eaten.at)
+  }
+}
