@@ -17,3 +17,7 @@ pub fn Vector.length(self) -> F64 { @dot(self).sqrt() }
 pub fn Vector.with_length(self, length: F64) -> Vector {
   if @length() == 0.0 { self } else { self * (length / @length()) }
 }
+
+pub fn Vector.angle(self) -> F64 { @y.atan2(@x) }
+
+pub fn Vector.toward(angle: F64) -> Vector { Vector { x: angle.cos(), y: angle.sin() } }

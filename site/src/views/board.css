@@ -1,0 +1,14 @@
+.board {
+  position: relative;
+  aspect-ratio: 8 / 5;
+  border-radius: 6px;
+  box-shadow: 0 0 0 2px #6b4f35, 0 18px 50px rgb(0 0 0 / 0.5);
+}
+
+canvas {
+  position: absolute;
+  inset: 0;
+  width: 100%;
+  height: 100%;
+  border-radius: inherit;
+}
