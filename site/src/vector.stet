@@ -1,4 +1,4 @@
-import ./rules/geometry { Point }
+import ./rules/geometry { Point, Rect }
 
 // A position or a direction in millimeters, for the sums that whole numbers are too coarse for.
 pub data Vector { x: F64 = 0.0, y: F64 = 0.0 }
@@ -21,3 +21,10 @@ pub fn Vector.with_length(self, length: F64) -> Vector {
 pub fn Vector.angle(self) -> F64 { @y.atan2(@x) }
 
 pub fn Vector.toward(angle: F64) -> Vector { Vector { x: angle.cos(), y: angle.sin() } }
+
+pub fn Vector.nearest_in(self, rect: Rect) -> Vector {
+  Vector {
+    x: @x.clamp(F64(rect.left), F64(rect.right)),
+    y: @y.clamp(F64(rect.top), F64(rect.bottom)),
+  }
+}

@@ -38,6 +38,9 @@ pub fn Pen.at(self, place: Vector, angle: F64, draw: fn()) {
   @moved(place.x, place.y, angle, () => @scaled(10.0, 10.0, draw))
 }
 
+// The same, for a thing that's seen from the side and has to stand the right way up.
+pub fn Pen.upright(self, place: Vector, draw: fn()) { @at(place, 0.0, draw) }
+
 pub fn Pen.moved(self, x: F64, y: F64, angle: F64, draw: fn()) {
   @context.save()
   @context.translate(x, y)
@@ -112,3 +115,9 @@ pub fn Pen.slab(self, area: Rect, color: Str, inset: Int = 0, rounding: Int = 0)
 
 // A number from 0 to 1 that looks random, but is the same in every frame.
 pub fn scatter(seed: Int) -> F64 { ((F64(seed) * 12.9898).sin() * 43758.5453).floor_mod(1.0) }
+
+// Goes from 0 to 1 as `value` goes from `low` to `high`, gently at both ends.
+pub fn ramp(value: F64, low: F64, high: F64) -> F64 {
+  share = ((value - low) / (high - low)).clamp(0.0, 1.0)
+  share * share * (3.0 - 2.0 * share)
+}

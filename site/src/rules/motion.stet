@@ -53,8 +53,8 @@ fn Spine.restore_length(edit self) {
 
 // Either end may be pressing on a side of the obstacle, and any corner may be pressing on a flank.
 fn Spine.back_away_from(edit self, obstacle: Rect) {
-  @back_away(nearest_in(obstacle, @eagle), 0.0)
-  @back_away(nearest_in(obstacle, @lion), 1.0)
+  @back_away(@eagle.nearest_in(obstacle), 0.0)
+  @back_away(@lion.nearest_in(obstacle), 1.0)
   for x in [obstacle.left, obstacle.right] {
     for y in [obstacle.top, obstacle.bottom] {
       corner = Vector.of(Point { x, y })
@@ -78,11 +78,4 @@ fn Spine.back_away(edit self, point: Vector, share: F64) {
 fn Spine.share_nearest(self, point: Vector) -> F64 {
   line = @lion - @eagle
   ((point - @eagle).dot(line) / line.dot(line)).clamp(0.0, 1.0)
-}
-
-fn nearest_in(rect: Rect, point: Vector) -> Vector {
-  Vector {
-    x: point.x.clamp(F64(rect.left), F64(rect.right)),
-    y: point.y.clamp(F64(rect.top), F64(rect.bottom)),
-  }
 }

@@ -1,6 +1,8 @@
 import browser
+import ../art/griffin { Pose }
 import ../art/palace
 import ../art/pen { Pen, fit_to_screen }
+import ../art/pottery
 import ../levels { Level }
 
 pub view Board(level: Level) {
@@ -10,6 +12,12 @@ pub view Board(level: Level) {
       key={level.id}
       aria-hidden="true"
       on.mount={await keep_palace_drawn(element, level)}
+    ></canvas>
+    <canvas
+      class="action"
+      role="img"
+      aria-label={level.title}
+      on.mount={await animate(element, level)}
     ></canvas>
   </div>
 }
@@ -22,5 +30,19 @@ fn keep_palace_drawn(canvas: HTMLCanvasElement, level: Level) {
     }
 
     _ = await Window.next_frame()
+  }
+}
+
+fn animate(canvas: HTMLCanvasElement, level: Level) {
+  loop {
+    clock = await Window.next_frame() / 1000.0
+    _ = fit_to_screen(canvas)
+    pen = Pen.on_blank(canvas) else return
+    for vase in level.room.vases { pottery.draw_vase(pen, vase) }
+    griffin.draw(
+      pen,
+      Pose { body: level.room.start, looks_at: none, mood: :alert, gait: 0.0, clock },
+      level.room,
+    )
   }
 }

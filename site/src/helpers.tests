@@ -1,0 +1,29 @@
+import test_tabs { BrowserTab, TestColor, css, open_blank_tab, wait }
+
+// Opens the page with few frames a second, which makes a long replay quick to test.
+pub fn open_game(address: Str = "/") -> BrowserTab {
+  tab = open_blank_tab()
+  tab.set_frame_rate(10)
+  tab.visit(address)
+  tab
+}
+
+// A place in the palace, in millimeters, as pixels on the board.
+pub fn on_board(tab: BrowserTab, x: Int, y: Int) -> (F64, F64) {
+  scale = tab.bounding_box(css("canvas.action")).width / 9600.0
+  (F64(x) * scale, F64(y) * scale)
+}
+
+// What's drawn at a place in the palace, on the canvas that has this class.
+pub fn color(tab: BrowserTab, x: Int, y: Int, canvas: Str = "action") -> TestColor {
+  wait(110ms)
+  (across, down) = on_board(tab, x, y)
+  tab.color_at(css("canvas.{canvas}"), across, down)
+}
+
+pub fn is_color(found: TestColor, hex: Int) -> Bool {
+  (found.r, found.g, found.b, found.a) == (hex >> 16, (hex >> 8) & 0xff, hex & 0xff, 255)
+}
+
+pub const lion_fur = 0xe3a24c
+pub const eagle_down = 0xfffaf0
