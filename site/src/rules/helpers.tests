@@ -2,6 +2,8 @@ import ./bait { Bait }
 import ./body { Body }
 import ./floor_plan
 import ./geometry { Point }
+import ./plan { Plan }
+import ./stroke { Stroke, Tool }
 import ./room { Room, Supply }
 
 pub fn at(x: Int, y: Int) -> Point { Point { x, y } }
@@ -28,3 +30,12 @@ pub const parlor = """
 
 pub fn seed(x: Int, y: Int) -> Bait { Bait { food: :seed, at: at(x, y) } }
 pub fn mouse(x: Int, y: Int) -> Bait { Bait { food: :mouse, at: at(x, y) } }
+
+// The plan after a whole stroke through these points.
+pub fn traced(take plan: Plan, tool: Tool, points: [Point]) -> Plan {
+  first = points.first() else return plan
+  var stroke = Stroke.begin(tool, edit plan, first)
+  for point in points { stroke.drag(edit plan, point) }
+  stroke.finish(edit plan, points[points.size - 1])
+  plan
+}

@@ -1,0 +1,74 @@
+// What one press, drag and release does to a plan.
+import ./bait { Bait, Food, diet }
+import ./body { Half }
+import ./geometry { Point }
+import ./plan { Plan, Refusal }
+import ../vector { Vector }
+
+// A drag lays a bait each time that it gets this far from the last.
+const spacing = 560
+
+// A bait this near to another of its kind, or to the half that eats it, would only be wasted.
+const crowding = 240
+
+// How near the hand or the broom has to come to a bait.
+pub const reach = 220
+
+pub type Tool = seed | mice | hand | broom
+
+type Work = laying(Food) | carrying(bait: Size) | sweeping | nothing
+
+// `refusal` is the last reason that a bait couldn't be laid.
+pub type Stroke { work: Work, last: Point, pub readonly refusal: Refusal? = none }
+
+pub fn Stroke.begin(tool: Tool, edit plan: Plan, at: Point) -> Stroke {
+  work: Work = match tool {
+    :seed => :laying(:seed)
+    :mice => :laying(:mouse)
+    :hand => if plan.bait_near(at, reach) is some(bait) { :carrying(bait) } else { :nothing }
+    :broom => :sweeping
+  }
+
+  var stroke = Stroke { work, last: at }
+  stroke.act(edit plan, at)
+  stroke
+}
+
+// A quick drag is reported as a few long jumps, so this fills in what lies between.
+pub fn Stroke.drag(edit self, edit plan: Plan, to: Point) {
+  interval = match @work {
+    :laying(_) => spacing
+    :sweeping => reach / 4
+    :carrying(bait) => return plan.move(bait, to)
+    :nothing => return
+  }
+
+  while not @last.is_within(interval, to) {
+    from = Vector.of(@last)
+    @act(edit plan, (from + (Vector.of(to) - from).with_length(F64(interval))).rounded())
+  }
+}
+
+// A trail always reaches to where it was let go.
+pub fn Stroke.finish(edit self, edit plan: Plan, at: Point) {
+  @drag(edit plan, at)
+  @act(edit plan, at)
+}
+
+fn Stroke.act(edit self, edit plan: Plan, at: Point) {
+  @last = at
+  match @work {
+    :laying(food) if not is_crowded(plan, food, at) => {
+      plan.lay(Bait { food, at }) catch refusal { @refusal = refusal }
+    }
+    :sweeping => plan.sweep(at, reach)
+    else => {}
+  }
+}
+
+fn is_crowded(plan: Plan, food: Food, at: Point) -> Bool {
+  plan.baits.any(other => other.food == food and other.at.is_within(crowding, at))
+    or Half.all.any(
+      half => diet(half) == food and plan.room.start.end(half).is_within(crowding, at)
+    )
+}

@@ -1,0 +1,35 @@
+import ./helpers { at, mouse, parlor, room_of, seed, traced }
+
+fn empty() -> Plan { Plan(room_of(parlor)) }
+
+test "a click lays one bait, and a second click in the same place lays no more" {
+  once = traced(empty(), :mice, [at(2500, 1000)])
+  expect once.baits == [mouse(2500, 1000)]
+  expect traced(once, :mice, [at(2550, 1000)]) == once
+  expect traced(once, :seed, [at(2550, 1000)]).baits.size == 2
+}
+
+test "a drag from the beak lays an even trail, however fast it is" {
+  quick = traced(empty(), :seed, [at(1800, 1000), at(3300, 1000)])
+  expect quick.baits == [seed(2360, 1000), seed(2920, 1000), seed(3300, 1000)]
+  slow = traced(empty(), :seed, List.filled_by(151, i => at(1800 + 10 * i, 1000)))
+  expect slow == quick
+}
+
+test "a trail skips what's solid, and stops when the supply runs out" {
+  across_table = traced(empty(), :mice, [at(600, 2000), at(2280, 2000)])
+  expect across_table.baits == [mouse(600, 2000), mouse(1720, 2000), mouse(2280, 2000)]
+
+  var plan = Plan(room_of(parlor, seed: 2))
+  var stroke = Stroke.begin(:seed, edit plan, at(600, 600))
+  stroke.finish(edit plan, at(3000, 600))
+  expect plan.baits == [seed(600, 600), seed(1160, 600)] and stroke.refusal == :none_left(:seed)
+}
+
+test "the broom takes everything that it passes, and the hand carries one bait" {
+  laid = Plan.of(room_of(parlor), [seed(2000, 600), mouse(2500, 700), seed(2500, 1200)])
+  expect traced(laid, :broom, [at(1000, 600), at(3300, 600)]).baits == [seed(2500, 1200)]
+  expect traced(laid, :hand, [at(2450, 750), at(3000, 1400)]).baits[1] == mouse(3000, 1400)
+  expect traced(laid, :hand, [at(2450, 750)]).baits.size == 3
+  expect traced(laid, :hand, [at(600, 600), at(2000, 600), at(3000, 1400)]) == laid
+}
