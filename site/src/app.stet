@@ -1,5 +1,7 @@
-import ./levels { levels }
+import widgets/toasts
+import ./keeper
 import ./views/board { Board }
+import ./views/tools { EditingBar, Tools }
 
 view Page() {
   <div class="page dark">
@@ -7,10 +9,12 @@ view Page() {
       <h1>"Two Baits " <small>"for a"</small> " Griffin"</h1>
     </header>
     <main>
-      <div class="stage"><Board level={levels[0]}/></div>
+      <div class="stage"><Board/><EditingBar/></div>
       <aside class="stack">
-        <hgroup><h2>{levels[0].title}</h2><p>{levels[0].story}</p></hgroup>
+        <hgroup><h2>{keeper.level.title}</h2><p>{keeper.level.story}</p></hgroup>
+        <Tools/>
       </aside>
     </main>
+    <toasts.ToastList/>
   </div>
 }

@@ -27,3 +27,22 @@ pub fn is_color(found: TestColor, hex: Int) -> Bool {
 
 pub const lion_fur = 0xe3a24c
 pub const eagle_down = 0xfffaf0
+pub const seed_yellow = 0xffd84d
+pub const mouse_pink = 0xff9ecb
+
+pub fn point(tab: BrowserTab, x: Int, y: Int) {
+  (across, down) = on_board(tab, x, y)
+  tab.point_at(css("canvas.action"), across, down)
+}
+
+// Picks a tool, and drags it through these places. One place makes a click.
+pub fn draw(tab: BrowserTab, tool: Str, places: [(Int, Int)]) {
+  tab.click(tool)
+  point(tab, places[0].0, places[0].1)
+  tab.pointer_down()
+  for (x, y) in places[1..] { point(tab, x, y) }
+  tab.pointer_up()
+}
+
+// The seed and the mice that the page says are left.
+pub fn supplies(tab: BrowserTab) -> List<Text> { tab.texts(css(".sack .left strong")) }

@@ -63,6 +63,14 @@ pub fn Pen.faded(self, opacity: F64, draw: fn()) {
   @context.restore()
 }
 
+pub fn Pen.dashed(self, dashes: [F64], offset: F64, draw: fn()) {
+  @context.save()
+  @context.set_line_dash(dashes)
+  @context.line_dash_offset = offset
+  draw()
+  @context.restore()
+}
+
 // These three take a path as SVG writes one.
 pub fn Pen.fill(self, path: Str, color: Str) {
   @context.fill_style = color

@@ -12,3 +12,12 @@ canvas {
   height: 100%;
   border-radius: inherit;
 }
+
+.action {
+  cursor: crosshair;
+  touch-action: none;
+}
+
+.tool-hand {
+  cursor: grab;
+}

@@ -1,48 +1,66 @@
 import browser
-import ../art/griffin { Pose }
 import ../art/palace
 import ../art/pen { Pen, fit_to_screen }
-import ../art/pottery
-import ../levels { Level }
+import ../art/scene
+import ../keeper
+import ../rules/geometry { Point }
+import ../rules/room { floor }
+import ../rules/walk { Walk }
+import ../vector { Vector }
 
-pub view Board(level: Level) {
+live waiting = Walk(keeper.plan)
+
+pub view Board() {
   <div class="board">
     <canvas
       class="palace"
-      key={level.id}
+      key={keeper.level.id}
       aria-hidden="true"
-      on.mount={await keep_palace_drawn(element, level)}
+      on.mount={await keep_palace_drawn(element)}
     ></canvas>
     <canvas
-      class="action"
+      class="action tool-{keeper.tool.name}"
       role="img"
-      aria-label={level.title}
-      on.mount={await animate(element, level)}
+      aria-label={keeper.level.title}
+      on.mount={await animate(element)}
+      on.pointerdown={if event.button == 0 { keeper.press(event.id, place_of(event)) }}
+      on.pointermove={keeper.drag(event.id, place_of(event))}
+      on.pointerup={keeper.lift(event.id, place_of(event))}
+      on.pointercancel={keeper.call_off()}
     ></canvas>
   </div>
 }
 
+fn place_of(event: PointerEvent) -> Point {
+  across = F64(floor.width()) * event.x / event.width
+  down = F64(floor.height()) * event.y / event.height
+  Vector { x: across, y: down }.nearest_in(floor).rounded()
+}
+
+// A button that's let go in another window is never reported.
+task call_off_on_leaving {
+  loop {
+    await Window.wait_for(["blur"])
+    keeper.call_off()
+  }
+}
+
 // The palace has a canvas to itself, since it only has to be drawn again if its size changes.
-fn keep_palace_drawn(canvas: HTMLCanvasElement, level: Level) {
+fn keep_palace_drawn(canvas: HTMLCanvasElement) {
   loop {
     if fit_to_screen(canvas) and Pen.on_blank(canvas) is some(pen) {
-      palace.draw(pen, level.room, level.hue)
+      palace.draw(pen, keeper.level.room, keeper.level.hue)
     }
 
     _ = await Window.next_frame()
   }
 }
 
-fn animate(canvas: HTMLCanvasElement, level: Level) {
+fn animate(canvas: HTMLCanvasElement) {
   loop {
     clock = await Window.next_frame() / 1000.0
     _ = fit_to_screen(canvas)
     pen = Pen.on_blank(canvas) else return
-    for vase in level.room.vases { pottery.draw_vase(pen, vase) }
-    griffin.draw(
-      pen,
-      Pose { body: level.room.start, looks_at: none, mood: :alert, gait: 0.0, clock },
-      level.room,
-    )
+    scene.draw_waiting(pen, @waiting, clock)
   }
 }

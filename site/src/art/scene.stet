@@ -1,0 +1,59 @@
+// Puts together all that moves or changes in a room.
+import ./baits { color_of, draw_bait, draw_food }
+import ./griffin { Pose }
+import ./pen { Pen }
+import ./pottery
+import ../rules/bait { diet, is_eaten }
+import ../rules/body { Half }
+import ../rules/walk { Frame, Walk }
+import ../vector { Vector }
+
+// The room before the griffin is let go. `walk` has taken no steps yet.
+pub fn draw_waiting(pen: Pen, walk: Walk, clock: F64) {
+  frame = walk.frames[0]
+  for vase in walk.plan.room.vases { pottery.draw_vase(pen, vase) }
+  draw_gazes(pen, walk, frame, clock)
+  looks_at = walk.goal_place(frame, :eagle)
+  griffin.draw(
+    pen,
+    Pose { body: frame.body, looks_at, mood: :alert, gait: 0.0, clock },
+    walk.plan.room,
+  )
+
+  // The baits go on top, so that none is hidden under the griffin while the keeper is working.
+  draw_baits(pen, walk, frame)
+  draw_wishes(pen, frame, clock)
+}
+
+fn draw_baits(pen: Pen, walk: Walk, frame: Frame) {
+  for index, bait in walk.plan.baits {
+    if not is_eaten(index, walk.meals[..frame.meals]) { draw_bait(pen, bait) }
+  }
+}
+
+// A dotted line runs from each half to the bait that it's heading for.
+fn draw_gazes(pen: Pen, walk: Walk, frame: Frame, clock: F64) {
+  for half in Half.all {
+    goal = walk.goal_place(frame, half) else continue
+    (from, color) = (frame.body.end(half), color_of(diet(half)))
+    pen.ring(F64(goal.x), F64(goal.y), 190.0, color, 18.0)
+    pen.dashed([1.0, 80.0], -160.0 * clock, () => {
+      pen.stroke("M{from.x} {from.y} L{goal.x} {goal.y}", color, 32.0)
+    })
+  }
+}
+
+// A half that can't see any dinner dreams of it.
+fn draw_wishes(pen: Pen, frame: Frame, clock: F64) {
+  for half in Half.all {
+    if frame.goal(half) is not none { continue }
+    bob = 1.5 * (2.0 * clock + F64(Int(half))).sin()
+    pen.upright(Vector.of(frame.body.end(half)), () => {
+      paper = "rgb(255 255 255 / 0.92)"
+      pen.disc(3.0, -20.0, 2.2, paper)
+      pen.disc(6.0, -27.0 + bob / 2.0, 3.4, paper)
+      pen.oval(11.0, -48.0 + bob, 22.0, 17.0, paper)
+      pen.moved(12.0, -47.0 + bob, 0.0, () => draw_food(pen, diet(half)))
+    })
+  }
+}

@@ -1,0 +1,71 @@
+// What the keeper is working on: the room, the baits that are laid in it, and the tool in hand.
+import extra/undo
+import widgets/toasts
+import ./levels { levels }
+import ./rules/geometry { Point }
+import ./rules/plan { Plan, Refusal }
+import ./rules/stroke { Stroke, Tool }
+
+// A stroke that's under way. `before` is the plan to go back to if it's called off.
+data Gesture { pointer: Int, stroke: Stroke, before: Plan }
+
+pub live level = levels[0]
+pub var plan = Plan(levels[0].room)
+pub var tool = Tool.seed
+
+var gesture: Gesture? = none
+var history = undo.History<Plan>.new(max_steps: 200)
+
+pub live can_undo = @history.can_undo()
+pub live can_redo = @history.can_redo()
+
+pub fn pick(chosen: Tool) { @tool = chosen }
+
+// One pointer draws at a time, so a second finger is ignored.
+pub fn press(pointer: Int, at: Point) {
+  if @gesture is not none { return }
+  before = copy @plan
+  @gesture = Gesture { pointer, stroke: Stroke.begin(@tool, edit @plan, at), before }
+}
+
+pub fn drag(pointer: Int, to: Point) {
+  if edit @gesture is some(held) and held.pointer == pointer { held.stroke.drag(edit @plan, to) }
+}
+
+pub fn lift(pointer: Int, at: Point) {
+  if @gesture?.pointer != pointer { return }
+  var held = @gesture.take() else return
+  held.stroke.finish(edit @plan, at)
+  if held.stroke.refusal is some(refusal) { explain(refusal, has_laid_any: @plan != held.before) }
+  remember(held.before)
+}
+
+// Takes back a stroke that's under way.
+pub fn call_off() {
+  if @gesture.take() is some(held) { @plan = held.before }
+}
+
+fn explain(refusal: Refusal, has_laid_any: Bool = false) {
+  match refusal {
+    :none_left(:seed) => toasts.show("That's all the seed. Sweep some up to use it again.")
+    :none_left(:mouse) => toasts.show("That's all the mice. Sweep some up to use them again.")
+    :no_space => if not has_laid_any { toasts.show("Bait has to go on open floor.") }
+  }
+}
+
+fn remember(before: Plan) {
+  if @plan != before { @history.record(before) }
+}
+
+pub fn clear() {
+  call_off()
+  remember(replace(edit @plan, Plan(@level.room)))
+}
+
+pub fn undo() {
+  if @gesture is none { @history.undo(edit @plan) } else { call_off() }
+}
+
+pub fn redo() {
+  if @gesture is none { @history.redo(edit @plan) }
+}

@@ -1,0 +1,72 @@
+import test_tabs { css }
+import ./helpers {
+  color, draw, is_color, mouse_pink, on_board, open_game, point, seed_yellow, supplies,
+}
+
+with test_tabs
+
+test "each bait is drawn where it was laid, and comes out of its own supply" {
+  tab = open_game()
+  draw(tab, "Birdseed", [(1000, 2400), (2500, 2400)])
+  draw(tab, "Toy mice", [(6000, 3600)])
+  expect supplies(tab) == ["16", "19"]
+  expect tab.count(css(".sack-seed .used")) == 4
+  for x in [1000, 1560, 2120, 2500] { expect is_color(color(tab, x, 2400), seed_yellow) }
+  expect is_color(color(tab, 5970, 3610), mouse_pink)
+}
+
+test "a ring marks the nearest bait that a half can see" {
+  tab = open_game()
+  draw(tab, "Birdseed", [(5200, 4800)])
+  expect color(tab, 5390, 4800).a == 0
+  draw(tab, "Birdseed", [(3600, 1400)])
+  expect color(tab, 3790, 1400).a > 100 and color(tab, 5390, 4800).a == 0
+  draw(tab, "Birdseed", [(3400, 3400)])
+  expect color(tab, 3590, 3400).a > 100 and color(tab, 3790, 1400).a == 0
+}
+
+test "the page says why bait can't be laid" {
+  tab = open_game()
+  draw(tab, "Birdseed", [(4600, 1000)])
+  expect tab.is_visible("Bait has to go on open floor.") and tab.is_disabled("Undo")
+  draw(tab, "Toy mice", [(600, 3200), (9000, 3200), (9000, 600), (5200, 600)])
+  expect tab.is_visible("That's all the mice. Sweep some up to use them again.")
+  expect supplies(tab) == ["20", "0"]
+}
+
+test "a move, a sweep and a clear can each be undone and redone" {
+  tab = open_game()
+  draw(tab, "Birdseed", [(1000, 2400), (2120, 2400)])
+  draw(tab, "Move", [(1000, 2400), (6000, 3600)])
+  expect is_color(color(tab, 6000, 3600), seed_yellow) and color(tab, 1000, 2400).a == 0
+  draw(tab, "Sweep", [(6000, 3600)])
+  expect supplies(tab) == ["18", "20"]
+  tab.click("Clear")
+  expect supplies(tab) == ["20", "20"] and tab.is_disabled("Clear")
+
+  for _ in 0..3 { tab.click("Undo") }
+  expect supplies(tab) == ["17", "20"] and is_color(color(tab, 1000, 2400), seed_yellow)
+  for _ in 0..2 { tab.click("Redo") }
+  expect supplies(tab) == ["18", "20"]
+}
+
+test "a drag may leave the board, and still ends when the button is let go" {
+  tab = open_game()
+  draw(tab, "Birdseed", [(8400, 3200), (10400, 3200)])
+  point(tab, 6000, 3200)
+  expect supplies(tab) == ["18", "20"]
+}
+
+test "a second finger is ignored, and an interrupted touch lays nothing" {
+  tab = open_game()
+  board = css("canvas.action")
+  ((x, y), (far_x, far_y)) = (on_board(tab, 1000, 2400), on_board(tab, 2300, 2400))
+  tab.finger_down(board, x, y)
+  tab.finger_down(board, far_x, far_y + 100.0, finger: 2)
+  tab.finger_up(finger: 2)
+  expect supplies(tab) == ["19", "20"]
+  tab.finger_move(board, far_x, far_y)
+  expect supplies(tab) == ["17", "20"]
+  tab.cancel_touch()
+  expect supplies(tab) == ["20", "20"] and tab.is_disabled("Undo")
+}

@@ -1,0 +1,51 @@
+// The controls for laying bait.
+import icons { Icon }
+import ../keeper
+import ../rules/bait { Food }
+import ../rules/stroke { Tool }
+
+pub view Tools() {
+  <div class="tools" role="group" aria-label="Tools">
+    <Sack tool={:seed} food={:seed} title="Birdseed" eater="eagle"><Icon name={icons.wheat}/></Sack>
+    <Sack tool={:mice} food={:mouse} title="Toy mice" eater="lion"><Icon name={icons.rat}/></Sack>
+    <button aria-pressed={keeper.tool == :hand} on.click={keeper.pick(:hand)}>
+      <Icon name={icons.hand}/>"Move"
+    </button>
+    <button aria-pressed={keeper.tool == :broom} on.click={keeper.pick(:broom)}>
+      <Icon name={icons.brush_cleaning}/>"Sweep"
+    </button>
+  </div>
+}
+
+view Sack(tool: Tool, food: Food, title: Str, eater: Str, children: view()) {
+  live left = keeper.plan.left(food)
+
+  <button
+    class="plain sack sack-{food.name}"
+    aria-label={title}
+    aria-describedby="left-{food.name}"
+    aria-pressed={keeper.tool == tool}
+    on.click={keeper.pick(tool)}
+  >
+    children()
+    <span class="name"><strong>{title}</strong><small>"for the {eater}"</small></span>
+    <span class="left" id="left-{food.name}"><strong>{@left}</strong>" left"</span>
+    <span class="pips">
+      for pip in 0..keeper.level.room.supply.of(food) { <i class.used={pip >= @left}></i> }
+    </span>
+  </button>
+}
+
+pub view EditingBar() {
+  <div class="row">
+    <button class="ghost" disabled={not keeper.can_undo} on.click={keeper.undo()}>
+      <Icon name={icons.undo_2}/>"Undo"
+    </button>
+    <button class="ghost" disabled={not keeper.can_redo} on.click={keeper.redo()}>
+      <Icon name={icons.redo_2}/>"Redo"
+    </button>
+    <button class="ghost" disabled={keeper.plan.baits.is_empty()} on.click={keeper.clear()}>
+      <Icon name={icons.eraser}/>"Clear"
+    </button>
+  </div>
+}
