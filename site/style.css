@@ -64,3 +64,8 @@ main {
   align-content: start;
   gap: 0.9rem;
 }
+
+.go {
+  min-height: 3rem;
+  font-size: 1.05rem;
+}

@@ -1,6 +1,9 @@
+import icons { Icon }
 import widgets/toasts
 import ./keeper
+import ./playback
 import ./views/board { Board }
+import ./views/replay_bar { ReplayBar }
 import ./views/tools { EditingBar, Tools }
 
 view Page() {
@@ -9,12 +12,27 @@ view Page() {
       <h1>"Two Baits " <small>"for a"</small> " Griffin"</h1>
     </header>
     <main>
-      <div class="stage"><Board/><EditingBar/></div>
+      <div class="stage">
+        <Board/>
+        if playback.replay is some(replay) { <ReplayBar replay={replay}/> } else { <EditingBar/> }
+      </div>
       <aside class="stack">
         <hgroup><h2>{keeper.level.title}</h2><p>{keeper.level.story}</p></hgroup>
-        <Tools/>
+        if playback.replay is none { <Tools/> }
+        <MainButton/>
       </aside>
     </main>
     <toasts.ToastList/>
   </div>
+}
+
+// One button goes both ways, so that it keeps the focus.
+view MainButton() {
+  <button class="go" class.primary={playback.replay is none} on.click={playback.release_or_close()}>
+    if playback.replay is none {
+      <Icon name={icons.paw_print}/>"Release the griffin"
+    } else {
+      <Icon name={icons.pencil}/>"Back to the trails"
+    }
+  </button>
 }

@@ -46,3 +46,9 @@ pub fn draw(tab: BrowserTab, tool: Str, places: [(Int, Int)]) {
 
 // The seed and the mice that the page says are left.
 pub fn supplies(tab: BrowserTab) -> List<Text> { tab.texts(css(".sack .left strong")) }
+
+// Releases the griffin, and winds the replay on to its end.
+pub fn run_to_end(tab: BrowserTab) {
+  tab.click("Release the griffin")
+  tab.press_in("Replay", "end")
+}

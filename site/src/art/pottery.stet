@@ -1,4 +1,6 @@
-import ./pen { Pen, gold, shadow }
+import math { tau }
+import ./effects
+import ./pen { Pen, gold, ramp, scatter, shadow }
 import ../rules/room { Pottery, Vase }
 import ../vector { Vector }
 
@@ -45,4 +47,26 @@ pub fn draw_vase(pen: Pen, vase: Vase) {
     pen.stroke(pattern(kind), decoration(kind), 1.7)
     pen.stroke("M-6 -7 Q-8.5 -4 -7.5 0", "rgb(255 255 255 / 0.6)", 1.4)
   })
+}
+
+// `age` is the number of steps since it broke.
+pub fn draw_shards(pen: Pen, vase: Vase, age: F64) {
+  flight = 1.0 - (-age / 6.0).exp()
+  pen.upright(Vector.of(vase.at), () => {
+    for index in 0..9 {
+      luck = scatter(vase.at.x + 3 * vase.at.y + index)
+      place = Vector.toward(tau * (F64(index) + luck) / 9.0) * (8.0 + 24.0 * luck) * flight
+      pen.moved(place.x, place.y, 9.0 * luck * flight, () => {
+        pen.outlined("M-5 -3 L6 -4 L3 1 L-1 6 Z", glaze(vase.kind))
+        if index % 2 == 0 { pen.stroke("M-2 -1 L2 -1.5", decoration(vase.kind), 1.5) }
+      })
+    }
+  })
+}
+
+pub fn draw_price(pen: Pen, vase: Vase, age: F64) {
+  if age >= 45.0 { return }
+  pen.upright(Vector.of(vase.at), () => pen.faded(ramp(age, 45.0, 30.0), () => {
+    effects.write(pen, "−{vase.kind.price.with_commas()}", 0.0, -22.0 - 0.5 * age, 28.0, "#ff8a7a")
+  }))
 }

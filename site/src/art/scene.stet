@@ -1,10 +1,12 @@
 // Puts together all that moves or changes in a room.
 import ./baits { color_of, draw_bait, draw_food }
-import ./griffin { Pose }
+import ./effects
+import ./griffin { Mood, Pose }
 import ./pen { Pen }
 import ./pottery
 import ../rules/bait { diet, is_eaten }
 import ../rules/body { Half }
+import ../rules/replay { Replay }
 import ../rules/walk { Frame, Walk }
 import ../vector { Vector }
 
@@ -23,6 +25,61 @@ pub fn draw_waiting(pen: Pen, walk: Walk, clock: F64) {
   // The baits go on top, so that none is hidden under the griffin while the keeper is working.
   draw_baits(pen, walk, frame)
   draw_wishes(pen, frame, clock)
+}
+
+// The room at one moment of a replay. `position` counts steps, and may be past the last.
+pub fn draw_replay(pen: Pen, replay: Replay, position: F64, clock: F64) {
+  walk = replay.walk
+  step = position.to_int_clamped(0, walk.last_step())
+  frame = walk.frames[step]
+  broken = replay.breakages.filter(it => it.step <= step)
+
+  draw_tracks(pen, walk.frames[..step + 1])
+  for each in broken {
+    pottery.draw_shards(pen, each.vase, position - F64(each.step))
+  }
+
+  for vase in walk.plan.room.vases {
+    if not broken.any(it => it.vase == vase) { pottery.draw_vase(pen, vase) }
+  }
+
+  mood = mood_at(replay, step)
+  draw_baits(pen, walk, frame)
+  if mood != :asleep { draw_gazes(pen, walk, frame, clock) }
+  looks_at = walk.goal_place(frame, :eagle)
+  griffin.draw(
+    pen,
+    Pose { body: frame.body, looks_at, mood, gait: position / 24.0, clock },
+    walk.plan.room,
+  )
+
+  for meal in walk.meals[..frame.meals] {
+    effects.draw_crumbs(pen, walk.plan.baits[meal.bait], position - F64(meal.step))
+  }
+
+  match mood {
+    :alert => draw_wishes(pen, frame, clock)
+    :sulking => effects.draw_rain_cloud(pen, frame.body, position - F64(step), clock)
+    :asleep => effects.draw_bedtime(pen, frame.body, position - F64(step), clock)
+  }
+
+  for each in broken {
+    pottery.draw_price(pen, each.vase, position - F64(each.step))
+  }
+}
+
+fn mood_at(replay: Replay, step: Int) -> Mood {
+  if step < replay.walk.last_step() { return :alert }
+  if replay.ending == :asleep { :asleep } else { :sulking }
+}
+
+// A faint line shows where each half has been.
+fn draw_tracks(pen: Pen, frames: [Frame]) {
+  for half in Half.all {
+    places = frames.chunks(4).map(few => few[0].body.end(half))
+    path = "M" + places.map(place => "{place.x} {place.y}").join(" L")
+    pen.faded(0.3, () => pen.stroke(path, color_of(diet(half)), 36.0))
+  }
 }
 
 fn draw_baits(pen: Pen, walk: Walk, frame: Frame) {

@@ -21,3 +21,8 @@ canvas {
 .tool-hand {
   cursor: grab;
 }
+
+.watching {
+  cursor: pointer;
+  touch-action: auto;
+}

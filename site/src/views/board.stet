@@ -3,6 +3,7 @@ import ../art/palace
 import ../art/pen { Pen, fit_to_screen }
 import ../art/scene
 import ../keeper
+import ../playback
 import ../rules/geometry { Point }
 import ../rules/room { floor }
 import ../rules/walk { Walk }
@@ -20,15 +21,21 @@ pub view Board() {
     ></canvas>
     <canvas
       class="action tool-{keeper.tool.name}"
+      class.watching={playback.replay is not none}
       role="img"
       aria-label={keeper.level.title}
       on.mount={await animate(element)}
-      on.pointerdown={if event.button == 0 { keeper.press(event.id, place_of(event)) }}
+      on.pointerdown={if event.button == 0 { press(event) }}
       on.pointermove={keeper.drag(event.id, place_of(event))}
       on.pointerup={keeper.lift(event.id, place_of(event))}
       on.pointercancel={keeper.call_off()}
     ></canvas>
   </div>
+}
+
+// During a replay, a press only goes back to the trails, so that a stray one lays nothing.
+fn press(event: PointerEvent) {
+  if playback.replay is none { keeper.press(event.id, place_of(event)) } else { playback.close() }
 }
 
 fn place_of(event: PointerEvent) -> Point {
@@ -61,6 +68,9 @@ fn animate(canvas: HTMLCanvasElement) {
     clock = await Window.next_frame() / 1000.0
     _ = fit_to_screen(canvas)
     pen = Pen.on_blank(canvas) else return
-    scene.draw_waiting(pen, @waiting, clock)
+    match playback.replay {
+      some(replay) => scene.draw_replay(pen, replay, playback.position, clock)
+      none => scene.draw_waiting(pen, @waiting, clock)
+    }
   }
 }

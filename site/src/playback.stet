@@ -1,0 +1,64 @@
+// The replay that's being watched, and how far it has got.
+import ./keeper
+import ./rules/replay { Replay, steps_a_second }
+
+// The replay runs on a little after the last step, so that the pieces can settle.
+const settling_steps = 45
+
+// This is none while the keeper is laying bait.
+pub var replay: Replay? = none
+
+// This counts steps, and is between two of them on most frames.
+pub var position = 0.0
+pub var is_playing = false
+pub var is_fast = false
+
+pub live last_step = @replay?.walk.last_step() else 0
+pub live length = @last_step + settling_steps
+pub live step = @position.to_int_clamped(0, @length)
+pub live has_ended = @replay is not none and @step >= @last_step
+
+pub fn release_or_close() {
+  if @replay is none { release() } else { close() }
+}
+
+fn release() {
+  keeper.call_off()
+  @replay = Replay.of(keeper.plan)
+  @position = 0.0
+  @is_playing = true
+}
+
+pub fn close() {
+  @replay = none
+  @is_playing = false
+}
+
+pub fn play_or_pause() {
+  if @step == @length { @position = 0.0 }
+  @is_playing = not @is_playing
+}
+
+pub fn seek(to: Int) {
+  @position = F64(to.clamp(0, @length))
+  @is_playing = false
+}
+
+pub fn switch_speed() { @is_fast = not @is_fast }
+
+task play {
+  run while @is_playing
+
+  var last_frame = await Window.next_frame()
+  while @step < @length {
+    now = await Window.next_frame()
+
+    // A hidden tab gets no frames, so a long gap counts as a short one.
+    seconds = min(now - last_frame, 125.0) / 1000.0
+    last_frame = now
+    speed = if @is_fast { 3.0 } else { 1.0 }
+    @position = min(@position + speed * seconds * F64(steps_a_second), F64(@length))
+  }
+
+  @is_playing = false
+}

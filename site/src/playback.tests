@@ -1,0 +1,76 @@
+import test_tabs { BrowserTab, css, wait }
+import ./helpers {
+  color, draw, eagle_down, is_color, lion_fur, open_game, point, run_to_end, seed_yellow, supplies,
+}
+
+with test_tabs
+
+// The eagle drags the lion straight at a vase, at 12 mm a step. It breaks that 280 mm short of its
+// middle, on step 110, and eats the seed beyond it 200 mm short, on step 125.
+fn lured_into_vase() -> BrowserTab {
+  tab = open_game()
+  draw(tab, "Birdseed", [(4295, 4200)])
+  tab
+}
+
+fn time(tab: BrowserTab) -> List<Text> { tab.texts(css(".time")) }
+
+test "the replay plays in real time, pauses, and stops at the end" {
+  tab = lured_into_vase()
+  tab.click("Release the griffin")
+  wait(1s)
+  tab.click("Pause")
+  expect time(tab) == ["1.0 s"]
+  wait(1s)
+  expect time(tab) == ["1.0 s"]
+  tab.click("Play")
+  wait(3s)
+  expect time(tab) == ["2.1 s"] and tab.is_visible("Play")
+
+  tab.click("Fast")
+  tab.click("Play")
+  wait(500ms)
+  expect time(tab) == ["1.5 s"]
+}
+
+test "winding the replay moves the griffin, and breaks and mends the vase" {
+  tab = lured_into_vase()
+  tab.click("Release the griffin")
+  tab.type("Replay", "50")
+  expect is_color(color(tab, 3120, 4200), eagle_down) and is_color(color(tab, 1950, 4240), lion_fur)
+  expect color(tab, 4200, 4030).a == 255 and tab.count(css(".crash")) == 0
+  tab.type("Replay", "111")
+  expect tab.count(css(".crash")) == 1
+  tab.type("Replay", "108")
+  expect tab.count(css(".crash")) == 0
+}
+
+test "an eaten bait goes from the floor, and is back when the keeper returns to the trails" {
+  tab = open_game()
+  draw(tab, "Birdseed", [(3000, 3400)])
+  draw(tab, "Birdseed", [(8000, 3200)])
+  run_to_end(tab)
+  expect not is_color(color(tab, 3000, 3400), seed_yellow)
+  tab.click("Back to the trails")
+  expect is_color(color(tab, 3000, 3400), seed_yellow) and supplies(tab) == ["18", "20"]
+}
+
+test "a press on the board during a replay goes back to the trails, and lays nothing" {
+  tab = lured_into_vase()
+  tab.click("Release the griffin")
+  point(tab, 6000, 3200)
+  tab.pointer_down()
+  point(tab, 8000, 3200)
+  tab.pointer_up()
+  expect supplies(tab) == ["19", "20"]
+}
+
+test "a replay waits while its tab is hidden" {
+  tab = lured_into_vase()
+  tab.click("Release the griffin")
+  wait(600ms)
+  tab.hide()
+  wait(1m)
+  tab.show()
+  expect tab.is_visible("Pause") and tab.value("Replay").to_int() is some(30..=45)
+}

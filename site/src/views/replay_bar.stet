@@ -1,0 +1,39 @@
+import icons { Icon }
+import ../playback
+import ../rules/replay { Replay, steps_a_second }
+
+pub view ReplayBar(replay: Replay) {
+  <div class="bar">
+    <button
+      class="icon"
+      aria-label={if playback.is_playing { "Pause" } else { "Play" }}
+      on.click={playback.play_or_pause()}
+    >
+      <Icon name={if playback.is_playing { icons.pause } else { icons.play }}/>
+    </button>
+    <div class="track">
+      <input
+        type="range"
+        aria-label="Replay"
+        aria-valuetext="{seconds(playback.step)} seconds"
+        min="0"
+        max={playback.length}
+        value={playback.step}
+        on.input={playback.seek(value)}
+      />
+      for i, breakage in replay.breakages key i {
+        if breakage.step <= playback.step {
+          <i class="crash" style.left="{100.0 * F64(breakage.step) / F64(playback.length)}%"></i>
+        }
+      }
+    </div>
+    <span class="time">"{seconds(playback.step)} s"</span>
+    <button class="ghost" aria-pressed={playback.is_fast} on.click={playback.switch_speed()}>
+      <Icon name={icons.fast_forward}/>"Fast"
+    </button>
+  </div>
+}
+
+fn seconds(step: Int) -> Text {
+  (F64(min(step, playback.last_step)) / F64(steps_a_second)).to_fixed(1)
+}
