@@ -66,6 +66,7 @@ main {
 }
 
 .go {
+  width: 100%;
   min-height: 3rem;
   font-size: 1.05rem;
 }

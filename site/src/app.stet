@@ -3,6 +3,7 @@ import widgets/toasts
 import ./keeper
 import ./playback
 import ./views/board { Board }
+import ./views/receipt { Receipt, Verdict }
 import ./views/replay_bar { ReplayBar }
 import ./views/tools { EditingBar, Tools }
 
@@ -18,8 +19,13 @@ view Page() {
       </div>
       <aside class="stack">
         <hgroup><h2>{keeper.level.title}</h2><p>{keeper.level.story}</p></hgroup>
-        if playback.replay is none { <Tools/> }
         <MainButton/>
+        if playback.replay is some(replay) {
+          <Receipt bill={replay.bill_at(playback.step)}/>
+          <Verdict replay={replay}/>
+        } else {
+          <Tools/>
+        }
       </aside>
     </main>
     <toasts.ToastList/>
