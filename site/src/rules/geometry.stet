@@ -25,11 +25,6 @@ pub fn Rect.has(self, point: Point) -> Bool {
   @left <= point.x <= @right and @top <= point.y <= @bottom
 }
 
-// Whether the point is inside, and at least `margin` from every edge.
-pub fn Rect.encloses(self, point: Point, margin: Size) -> Bool {
-  @left + margin <= point.x <= @right - margin and @top + margin <= point.y <= @bottom - margin
-}
-
 pub fn Rect.grown(self, margin: Size) -> Rect {
   Rect {
     left: @left - margin,

@@ -1,5 +1,6 @@
 // A whole walk, from the moment that the griffin is let go until it lies down or gives up.
 import ./bill { Bill, Breakage }
+import ./body { Half }
 import ./plan { Plan }
 import ./walk { Walk }
 
@@ -25,7 +26,7 @@ pub type Replay {
 pub fn Replay.of(plan: Plan) -> Replay {
   claim terminates
   claim result.walk.plan == plan
-  claim (result.ending == :asleep) == is_tucked_in(result.walk)
+  claim (result.ending == :asleep) == is_on_pillow(result.walk, :eagle)
 
   var walk = Walk(plan)
   loop {
@@ -48,16 +49,15 @@ pub fn Replay.bill_at(self, step: Int) -> Bill {
 
 pub fn Replay.bill(self) -> Bill { bill.bill_for(@breakages) }
 
-fn is_tucked_in(walk: Walk) -> Bool {
-  (bed, now) = (walk.plan.room.bed, walk.latest().body)
-  bed.holds(now) and bed.has_head_at_pillow(now)
+fn is_on_pillow(walk: Walk, half: Half) -> Bool {
+  walk.plan.room.bed.has_on_pillow(walk.latest().body, half)
 }
 
 // This gives none while the walk goes on.
 fn ending_of(walk: Walk) -> Ending? {
-  if is_tucked_in(walk) { return :asleep }
+  if is_on_pillow(walk, :eagle) { return :asleep }
   sulk = try reason_to_sulk(walk)
-  :sulking(if walk.plan.room.bed.holds(walk.latest().body) { :wrong_way_round } else { sulk })
+  :sulking(if is_on_pillow(walk, :lion) { :wrong_way_round } else { sulk })
 }
 
 fn reason_to_sulk(walk: Walk) -> Sulk? {

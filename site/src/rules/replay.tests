@@ -1,5 +1,4 @@
 import ./bait { Bait }
-import ./body { Half }
 import ./helpers { at, mouse, parlor, room_of, seed }
 
 const hall = """
@@ -19,8 +18,10 @@ test "a griffin that's led to its pillow falls asleep, and owes nothing for vase
   expect replay.bill() == Bill { lines: [], total: 0 }
 }
 
-test "half a griffin on the bed isn't enough" {
-  expect played(hall, [seed(5000, 1000)]).ending == :sulking(:nothing_in_sight)
+test "it stays awake if it's short of the pillow, or has its lion half on the floor" {
+  expect played(hall, [seed(5600, 1000)]).ending == :sulking(:nothing_in_sight)
+  crosswise = "BBBBP\nBBBBP\n....E\n\n\n....L"
+  expect played(crosswise, [seed(1800, 200)]).ending == :sulking(:nothing_in_sight)
 }
 
 test "it won't sleep with its tail on the pillow" {
@@ -30,7 +31,6 @@ test "it won't sleep with its tail on the pillow" {
 
 test "it says why it's sulking" {
   expect played(hall, []).ending == :sulking(:nothing_in_sight)
-  expect played(hall, [seed(4000, 1000), mouse(2000, 1000)]).ending != :sulking(:torn)
   apart = hall.replace("L..E.....", "...L..E..")
   expect played(apart, [seed(5000, 1000), mouse(600, 1000)]).ending == :sulking(:torn)
   moat = hall.replace("L..E...", "L..E..~")

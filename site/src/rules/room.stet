@@ -1,6 +1,6 @@
 // One room of the palace, as it stands before any bait is laid.
 import ./bait { Food }
-import ./body { Body }
+import ./body { Body, Half }
 import ./geometry { Point, Rect }
 
 pub const floor = Rect { left: 0, top: 0, right: 9600, bottom: 6000 }
@@ -40,11 +40,12 @@ pub fn Supply.of(self, food: Food) -> Size {
 pub data Bed { area: Rect, pillow: Rect }
 
 pub fn Bed.holds(self, griffin: Body) -> Bool {
-  @area.encloses(griffin.eagle, body.clearance) and @area.encloses(griffin.lion, body.clearance)
+  @area.has(griffin.eagle) and @area.has(griffin.lion)
 }
 
-pub fn Bed.has_head_at_pillow(self, griffin: Body) -> Bool {
-  @pillow.center().squared_distance(griffin.eagle) < @pillow.center().squared_distance(griffin.lion)
+// Whether the griffin is in bed with this half touching the pillow.
+pub fn Bed.has_on_pillow(self, griffin: Body, half: Half) -> Bool {
+  @holds(griffin) and @pillow.grown(body.radius).has(griffin.end(half))
 }
 
 pub type Room {
