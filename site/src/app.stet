@@ -5,12 +5,14 @@ import ./playback
 import ./views/board { Board }
 import ./views/receipt { Receipt, Verdict }
 import ./views/replay_bar { ReplayBar }
+import ./views/rooms { RoomPicker }
 import ./views/tools { EditingBar, Tools }
 
 view Page() {
   <div class="page dark">
     <header>
       <h1>"Two Baits " <small>"for a"</small> " Griffin"</h1>
+      <RoomPicker/>
     </header>
     <main>
       <div class="stage">

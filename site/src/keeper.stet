@@ -9,7 +9,8 @@ import ./rules/stroke { Stroke, Tool }
 // A stroke that's under way. `before` is the plan to go back to if it's called off.
 data Gesture { pointer: Int, stroke: Stroke, before: Plan }
 
-pub live level = levels[0]
+pub var level_index = 0
+pub live level = levels[@level_index]
 pub var plan = Plan(levels[0].room)
 pub var tool = Tool.seed
 
@@ -18,6 +19,14 @@ var history = undo.History<Plan>.new(max_steps: 200)
 
 pub live can_undo = @history.can_undo()
 pub live can_redo = @history.can_redo()
+
+pub fn enter(index: Int) {
+  if index == @level_index { return }
+  @gesture = none
+  @history.clear()
+  @level_index = index
+  @plan = Plan(@level.room)
+}
 
 pub fn pick(chosen: Tool) { @tool = chosen }
 

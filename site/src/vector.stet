@@ -28,3 +28,9 @@ pub fn Vector.nearest_in(self, rect: Rect) -> Vector {
     y: @y.clamp(F64(rect.top), F64(rect.bottom)),
   }
 }
+
+// How far along the line from `from` to `to` its nearest point is, from 0 to 1.
+pub fn Vector.share_along(self, from: Vector, to: Vector) -> F64 {
+  line = to - from
+  ((self - from).dot(line) / line.dot(line)).clamp(0.0, 1.0)
+}

@@ -1,5 +1,6 @@
 // Puts together all that moves or changes in a room.
 import ./baits { color_of, draw_bait, draw_food }
+import ./curtains
 import ./effects
 import ./griffin { Mood, Pose }
 import ./pen { Pen }
@@ -21,6 +22,7 @@ pub fn draw_waiting(pen: Pen, walk: Walk, clock: F64) {
     Pose { body: frame.body, looks_at, mood: :alert, gait: 0.0, clock },
     walk.plan.room,
   )
+  curtains.draw(pen, walk.plan.room, frame.body, clock)
 
   // The baits go on top, so that none is hidden under the griffin while the keeper is working.
   draw_baits(pen, walk, frame)
@@ -52,6 +54,7 @@ pub fn draw_replay(pen: Pen, replay: Replay, position: F64, clock: F64) {
     Pose { body: frame.body, looks_at, mood, gait: position / 24.0, clock },
     walk.plan.room,
   )
+  curtains.draw(pen, walk.plan.room, frame.body, clock)
 
   for meal in walk.meals[..frame.meals] {
     effects.draw_crumbs(pen, walk.plan.baits[meal.bait], position - F64(meal.step))

@@ -58,7 +58,7 @@ fn Spine.back_away_from(edit self, obstacle: Rect) {
   for x in [obstacle.left, obstacle.right] {
     for y in [obstacle.top, obstacle.bottom] {
       corner = Vector.of(Point { x, y })
-      @back_away(corner, @share_nearest(corner))
+      @back_away(corner, corner.share_along(@eagle, @lion))
     }
   }
 }
@@ -73,9 +73,4 @@ fn Spine.back_away(edit self, point: Vector, share: F64) {
   push = away.with_length(overlap / (share * share + (1.0 - share) * (1.0 - share)))
   @eagle += push * (1.0 - share)
   @lion += push * share
-}
-
-fn Spine.share_nearest(self, point: Vector) -> F64 {
-  line = @lion - @eagle
-  ((point - @eagle).dot(line) / line.dot(line)).clamp(0.0, 1.0)
 }

@@ -1,0 +1,65 @@
+import ./rules/bait { Bait }
+import ./rules/floor_plan { tile }
+import ./rules/helpers { at, mouse, seed }
+import ./rules/plan { Plan }
+import ./rules/replay { Replay }
+
+// The fewest baits that a search found to get through each room without breaking anything.
+const thrifty: List<(Text, List<Bait>)> = [
+  ("gallery", [seed(9000, 1300)]),
+  ("corner", [seed(8300, 1600), seed(1100, 4600), seed(8700, 5000)]),
+  ("ballroom", [seed(2200, 600), seed(8100, 1000), seed(9000, 5100), mouse(6900, 5100)]),
+  ("rotunda", [mouse(8700, 3200)]),
+  (
+    "fountain",
+    [
+      seed(7900, 5200), seed(700, 4400), seed(5800, 800), mouse(1500, 3700), mouse(8900, 2400),
+      mouse(7500, 3400),
+    ],
+  ),
+  (
+    "theater",
+    [
+      seed(5800, 1100), seed(7600, 2200), seed(6600, 5100), seed(3100, 5000), seed(700, 5200),
+      mouse(2600, 1100), mouse(5700, 1100), mouse(6800, 4700), mouse(8900, 2000), mouse(3731, 4985),
+    ],
+  ),
+  ("scullery", [seed(4400, 4600), seed(8600, 5200), mouse(4000, 4600), mouse(4600, 1700)]),
+  (
+    "banquet",
+    [seed(8500, 5000), mouse(4500, 1400), mouse(8000, 2200), mouse(900, 3300), mouse(4400, 5200)],
+  ),
+  (
+    "ming",
+    [
+      seed(7700, 2000), seed(3200, 4900), seed(5500, 800), seed(2900, 2500), mouse(3200, 4800),
+      mouse(5100, 1200), mouse(7800, 1000), mouse(2800, 2500), mouse(8000, 5400),
+    ],
+  ),
+  (
+    "apartments",
+    [
+      seed(8700, 1300), seed(2400, 2500), seed(7500, 3700), seed(6800, 5300), mouse(8300, 3500),
+      mouse(800, 5000), mouse(2100, 2100),
+    ],
+  ),
+]
+
+expect levels.map(it => it.id) == thrifty.map(it => it.0)
+
+test "every room can be done without breaking anything" {
+  index = each(0..levels.size)
+  replay = Replay.of(Plan.of(levels[index].room, thrifty[index].1))
+  expect replay.ending == :asleep and replay.breakages.is_empty()
+}
+
+test "every room is walled all round, and has a bed of the size that's drawn" {
+  room = levels[each(0..levels.size)].room
+  edge = List.filled_by(24, x => [at(x * tile + 200, 200), at(x * tile + 200, 5800)])
+    + List.filled_by(15, y => [at(200, y * tile + 200), at(9400, y * tile + 200)])
+  for pair in edge {
+    for place in pair { expect room.obstacles.any(area => area.has(place)) }
+  }
+
+  expect (room.bed.area.width(), room.bed.area.height()) == (2000, 800)
+}

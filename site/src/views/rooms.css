@@ -1,0 +1,28 @@
+nav {
+  display: grid;
+  grid-auto-columns: minmax(0, 2.6rem);
+  grid-auto-flow: column;
+  gap: 0.3rem;
+}
+
+/* Each room is an arched door. */
+button {
+  display: grid;
+  place-content: center;
+  height: 2.7rem;
+  padding: 0.2rem 0 0;
+  border: 1px solid var(--edge);
+  border-radius: 1.3rem 1.3rem 4px 4px;
+  background: var(--panel);
+  font: bold 1.1rem/1.1 var(--font-heading);
+  text-align: center;
+}
+
+button:hover {
+  border-color: var(--gold);
+}
+
+button[aria-current] {
+  border-color: var(--gold);
+  background: color-mix(in srgb, var(--gold) 25%, transparent);
+}

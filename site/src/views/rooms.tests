@@ -1,0 +1,14 @@
+import test_tabs { css }
+import ../helpers { color, draw, is_color, open_game, supplies }
+
+with test_tabs
+
+test "another room has its own floor and supply, and none of the last one's replay or undo" {
+  tab = open_game()
+  draw(tab, "Birdseed", [(3500, 4200)])
+  tab.click("Release the griffin")
+  tab.click("The Banquet Hall")
+  expect tab.texts(css("h2")) == ["The Banquet Hall"] and tab.texts(css("[aria-current]")) == ["8"]
+  expect supplies(tab) == ["2", "38"] and tab.is_disabled("Undo")
+  expect is_color(color(tab, 2000, 2000, canvas: "palace"), 0x8a5330)
+}
