@@ -14,6 +14,9 @@ pub live level = levels[@level_index]
 pub var plan = Plan(levels[0].room)
 pub var tool = Tool.seed
 
+// The first room starts with its chalk marks showing, since they explain the game.
+pub var shows_hint = true
+
 var gesture: Gesture? = none
 var history = undo.History<Plan>.new(max_steps: 200)
 
@@ -25,8 +28,11 @@ pub fn enter(index: Int) {
   @gesture = none
   @history.clear()
   @level_index = index
+  @shows_hint = index == 0
   @plan = Plan(@level.room)
 }
+
+pub fn switch_hint() { @shows_hint = not @shows_hint }
 
 pub fn pick(chosen: Tool) { @tool = chosen }
 

@@ -1,11 +1,16 @@
 // The rooms of the palace, in the order that they're played.
 import ./levels/downstairs
 import ./levels/upstairs
+import ./rules/bait { Food }
 import ./rules/floor_plan
+import ./rules/geometry { Point }
 import ./rules/room { Room, Supply }
 
 // `id` names the level in saved games and in links, so it mustn't change.
-pub data Level { key id: Text, title: Text, story: Text, hue: Int, room: Room }
+pub data Level { key id: Text, title: Text, story: Text, hue: Int, room: Room, hint: List<Chalk> }
+
+// The head keeper's marks on the floor: a line to drag along, or spots to click on.
+pub data Chalk { food: Food, points: List<Point>, is_line: Bool }
 
 pub const levels: List<Level> = [
   downstairs.gallery(),
@@ -22,4 +27,12 @@ pub const levels: List<Level> = [
 
 pub fn drawn(supply: Supply, picture: Str) -> Room {
   floor_plan.read_room(picture, supply) else panic("a level's map isn't a room")
+}
+
+pub fn line(food: Food, places: [(Int, Int)]) -> Chalk {
+  Chalk { ..spots(food, places), is_line: true }
+}
+
+pub fn spots(food: Food, places: [(Int, Int)]) -> Chalk {
+  Chalk { food, points: places.map(((x, y)) => Point { x, y }), is_line: false }
 }

@@ -1,8 +1,10 @@
 import ./rules/bait { Bait }
 import ./rules/floor_plan { tile }
-import ./rules/helpers { at, mouse, seed }
+import ./rules/helpers { at, mouse, seed, traced }
 import ./rules/plan { Plan }
 import ./rules/replay { Replay }
+import ./rules/stroke { Tool }
+import ./vector { Vector }
 
 // The fewest baits that a search found to get through each room without breaking anything.
 const thrifty: List<(Text, List<Bait>)> = [
@@ -62,4 +64,36 @@ test "every room is walled all round, and has a bed of the size that's drawn" {
   }
 
   expect (room.bed.area.width(), room.bed.area.height()) == (2000, 800)
+}
+
+// The places that a pointer reports, 5 cm apart, as it's dragged along a line.
+fn along(corners: [Point]) -> List<Point> {
+  var places = [corners[0]].list()
+  for i in 1..corners.size {
+    (from, to) = (Vector.of(corners[i - 1]), Vector.of(corners[i]))
+    count = ((to - from).length() / 50.0).to_int_clamped()
+    for j in 1..=count {
+      places.push((from + (to - from) * (F64(j) / F64(count))).rounded())
+    }
+  }
+
+  places
+}
+
+test "following a room's chalk marks gets the griffin to bed without breaking anything" {
+  level = levels[each(0..levels.size)]
+  var plan = Plan(level.room)
+  for chalk in level.hint {
+    tool: Tool = if chalk.food == :seed { :seed } else { :mice }
+    strokes = if chalk.is_line {
+      [along(chalk.points)].list()
+    } else {
+      chalk.points.map(it => [it].list())
+    }
+
+    for points in strokes { plan = traced(plan, tool, points) }
+  }
+
+  replay = Replay.of(plan)
+  expect replay.ending == :asleep and replay.breakages.is_empty()
 }

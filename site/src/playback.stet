@@ -8,6 +8,9 @@ const settling_steps = 45
 // This is none while the keeper is laying bait.
 pub var replay: Replay? = none
 
+// The replay that was last closed in this room, whose tracks are still on the floor.
+pub var last_attempt: Replay? = none
+
 // This counts steps, and is between two of them on most frames.
 pub var position = 0.0
 pub var is_playing = false
@@ -30,8 +33,13 @@ fn release() {
 }
 
 pub fn close() {
-  @replay = none
+  if @replay is not none { @last_attempt = @replay.take() }
   @is_playing = false
+}
+
+pub fn forget() {
+  close()
+  @last_attempt = none
 }
 
 pub fn play_or_pause() {

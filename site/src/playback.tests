@@ -74,3 +74,14 @@ test "a replay waits while its tab is hidden" {
   tab.show()
   expect tab.is_visible("Pause") and tab.value("Replay").to_int() is some(30..=45)
 }
+
+test "the last attempt's tracks and breakages stay on the floor until the room is left" {
+  tab = lured_into_vase()
+  expect color(tab, 4200, 4420).a == 0
+  run_to_end(tab)
+  tab.click("Back to the trails")
+  tab.click("Clear")
+  expect is_color(color(tab, 4200, 4420), 0xff6b5b) and color(tab, 3700, 4200).a > 0
+  tab.click("The Ballroom")
+  expect color(tab, 4200, 4420).a == 0 and color(tab, 3700, 4200).a == 0
+}

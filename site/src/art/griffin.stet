@@ -94,7 +94,7 @@ fn draw_tail(pen: Pen, pose: Pose, room: F64) {
     :asleep => (0.0, 0.6)
   }
 
-  tip = Vector { x: -58.0 - 50.0 * reach, y: (4.0 + 9.0 * reach) * (pose.clock * speed).sin() }
+  tip = Vector { x: -58.0 - 42.0 * reach, y: (4.0 + 9.0 * reach) * (pose.clock * speed).sin() }
   bend = Vector { x: -80.0 - 10.0 * reach, y: 14.0 * (1.0 - reach) - 0.7 * tip.y }
   curve = "M-72 0 Q{bend.x} {bend.y} {tip.x} {tip.y}"
   pen.stroke(curve, ink, 5.4)

@@ -1,8 +1,10 @@
 // Puts together all that moves or changes in a room.
+import math { pi }
 import ./baits { color_of, draw_bait, draw_food }
 import ./curtains
 import ./effects
 import ./griffin { Mood, Pose }
+import ./marks
 import ./pen { Pen }
 import ./pottery
 import ../rules/bait { diet, is_eaten }
@@ -36,7 +38,7 @@ pub fn draw_replay(pen: Pen, replay: Replay, position: F64, clock: F64) {
   frame = walk.frames[step]
   broken = replay.breakages.filter(it => it.step <= step)
 
-  draw_tracks(pen, walk.frames[..step + 1])
+  marks.draw_tracks(pen, walk.frames[..step + 1])
   for each in broken {
     pottery.draw_shards(pen, each.vase, position - F64(each.step))
   }
@@ -76,15 +78,6 @@ fn mood_at(replay: Replay, step: Int) -> Mood {
   if replay.ending == :asleep { :asleep } else { :sulking }
 }
 
-// A faint line shows where each half has been.
-fn draw_tracks(pen: Pen, frames: [Frame]) {
-  for half in Half.all {
-    places = frames.chunks(4).map(few => few[0].body.end(half))
-    path = "M" + places.map(place => "{place.x} {place.y}").join(" L")
-    pen.faded(0.3, () => pen.stroke(path, color_of(diet(half)), 36.0))
-  }
-}
-
 fn draw_baits(pen: Pen, walk: Walk, frame: Frame) {
   for index, bait in walk.plan.baits {
     if not is_eaten(index, walk.meals[..frame.meals]) { draw_bait(pen, bait) }
@@ -103,17 +96,20 @@ fn draw_gazes(pen: Pen, walk: Walk, frame: Frame, clock: F64) {
   }
 }
 
-// A half that can't see any dinner dreams of it.
+// A half that can't see any dinner dreams of it, in a bubble that's off to one side of the body.
 fn draw_wishes(pen: Pen, frame: Frame, clock: F64) {
+  paper = "rgb(255 255 255 / 0.92)"
+  heading = (Vector.of(frame.body.eagle) - Vector.of(frame.body.lion)).angle()
+  aside = Vector.toward(heading - pi / 2.0)
   for half in Half.all {
     if frame.goal(half) is not none { continue }
-    bob = 1.5 * (2.0 * clock + F64(Int(half))).sin()
-    pen.upright(Vector.of(frame.body.end(half)), () => {
-      paper = "rgb(255 255 255 / 0.92)"
-      pen.disc(3.0, -20.0, 2.2, paper)
-      pen.disc(6.0, -27.0 + bob / 2.0, 3.4, paper)
-      pen.oval(11.0, -48.0 + bob, 22.0, 17.0, paper)
-      pen.moved(12.0, -47.0 + bob, 0.0, () => draw_food(pen, diet(half)))
+    thinker = Vector.of(frame.body.end(half))
+    drift = 15.0 * (2.0 * clock + F64(Int(half))).sin()
+    pen.upright(thinker + aside * 200.0, () => pen.disc(0.0, 0.0, 2.2, paper))
+    pen.upright(thinker + aside * 270.0, () => pen.disc(0.0, 0.0, 3.2, paper))
+    pen.upright(thinker + aside * (520.0 + drift), () => {
+      pen.oval(-1.0, 0.0, 21.0, 18.0, paper)
+      draw_food(pen, diet(half))
     })
   }
 }

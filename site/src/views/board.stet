@@ -1,4 +1,5 @@
 import browser
+import ../art/marks
 import ../art/palace
 import ../art/pen { Pen, fit_to_screen }
 import ../art/scene
@@ -70,7 +71,16 @@ fn animate(canvas: HTMLCanvasElement) {
     pen = Pen.on_blank(canvas) else return
     match playback.replay {
       some(replay) => scene.draw_replay(pen, replay, playback.position, clock)
-      none => scene.draw_waiting(pen, @waiting, clock)
+      none => draw_plan(pen, clock)
     }
   }
+}
+
+fn draw_plan(pen: Pen, clock: F64) {
+  if playback.last_attempt is some(attempt) { marks.draw_attempt(pen, attempt) }
+  if keeper.shows_hint {
+    for chalk in keeper.level.hint { marks.draw_chalk(pen, chalk, clock) }
+  }
+
+  scene.draw_waiting(pen, @waiting, clock)
 }

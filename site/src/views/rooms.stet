@@ -3,7 +3,7 @@ import ../levels { levels }
 import ../playback
 
 pub fn go_to_room(index: Int) {
-  playback.close()
+  playback.forget()
   keeper.enter(index)
 }
 

@@ -12,3 +12,12 @@ test "another room has its own floor and supply, and none of the last one's repl
   expect supplies(tab) == ["2", "38"] and tab.is_disabled("Undo")
   expect is_color(color(tab, 2000, 2000, canvas: "palace"), 0x8a5330)
 }
+
+test "only the first room starts with its hint showing" {
+  tab = open_game()
+  expect tab.attribute("Hint", "aria-pressed") == "true"
+  tab.click("The Fountain Court")
+  expect color(tab, 5400, 1000).a == 0
+  tab.click("Hint")
+  expect color(tab, 5400, 1000).a > 150
+}

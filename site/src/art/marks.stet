@@ -1,0 +1,51 @@
+// Marks on the floor that help the keeper, and that the griffin takes no notice of.
+import ./baits { color_of }
+import ./pen { Pen }
+import ../levels { Chalk }
+import ../rules/bait { diet }
+import ../rules/body { Half }
+import ../rules/geometry { Point }
+import ../rules/replay { Replay }
+import ../rules/walk { Frame }
+import ../vector { Vector }
+
+// A faint line shows where each half has been.
+pub fn draw_tracks(pen: Pen, frames: [Frame]) {
+  for half in Half.all {
+    places = frames.chunks(4).map(few => few[0].body.end(half))
+    pen.faded(0.28, () => pen.stroke(through(places), color_of(diet(half)), 36.0))
+  }
+}
+
+// The tracks of an earlier walk, with a red ring round each vase that it broke.
+pub fn draw_attempt(pen: Pen, attempt: Replay) {
+  draw_tracks(pen, attempt.walk.frames)
+  for each in attempt.breakages {
+    pen.upright(Vector.of(each.vase.at), () => pen.ring(0.0, -2.0, 24.0, "#ff6b5b", 2.5))
+  }
+}
+
+pub fn draw_chalk(pen: Pen, chalk: Chalk, clock: F64) {
+  color = color_of(chalk.food)
+  pen.faded(0.75, () => {
+    if chalk.is_line {
+      pen.dashed(
+        [110.0, 110.0],
+        -120.0 * clock,
+        () => pen.stroke(through(chalk.points), color, 26.0),
+      )
+      draw_arrowhead(pen, chalk.points, color)
+    } else {
+      for spot in chalk.points {
+        pen.upright(Vector.of(spot), () => pen.stroke("M-7 -7 L7 7 M7 -7 L-7 7", color, 3.0))
+      }
+    }
+  })
+}
+
+fn draw_arrowhead(pen: Pen, points: [Point], color: Str) {
+  (before, tip) = (Vector.of(points[points.size - 2]), Vector.of(points[points.size - 1]))
+  pen.at(tip, (tip - before).angle(), () => pen.outlined("M4 0 L-12 -9 L-8 0 L-12 9 Z", color))
+}
+
+fn through(places: [Point]) -> Text { "M" + places.map(place => "{place.x} {place.y}").join(" L") }
