@@ -2,7 +2,9 @@ import icons { Icon }
 import widgets/toasts
 import ./keeper
 import ./playback
+import ./progress
 import ./views/board { Board }
+import ./views/goals { Goals, Onward }
 import ./views/receipt { Receipt, Verdict }
 import ./views/replay_bar { ReplayBar }
 import ./views/rooms { RoomPicker }
@@ -25,8 +27,13 @@ view Page() {
         if playback.replay is some(replay) {
           <Receipt bill={replay.bill_at(playback.step)}/>
           <Verdict replay={replay}/>
+          if playback.stars > 0 {
+            <Goals title="This walk" stars={playback.stars}/>
+            <Onward/>
+          }
         } else {
           <Tools/>
+          <Goals title="Your best" stars={progress.best_stars(keeper.level)}/>
         }
       </aside>
     </main>

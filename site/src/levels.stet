@@ -6,8 +6,17 @@ import ./rules/floor_plan
 import ./rules/geometry { Point }
 import ./rules/room { Room, Supply }
 
-// `id` names the level in saved games and in links, so it mustn't change.
-pub data Level { key id: Text, title: Text, story: Text, hue: Int, room: Room, hint: List<Chalk> }
+// `id` names the level in saved games and in links, so it mustn't change. `par` is the most baits
+// that can earn the third star.
+pub data Level {
+  key id: Text,
+  title: Text,
+  story: Text,
+  hue: Int,
+  par: Int,
+  room: Room,
+  hint: List<Chalk>,
+}
 
 // The head keeper's marks on the floor: a line to drag along, or spots to click on.
 pub data Chalk { food: Food, points: List<Point>, is_line: Bool }

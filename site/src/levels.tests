@@ -49,10 +49,11 @@ const thrifty: List<(Text, List<Bait>)> = [
 
 expect levels.map(it => it.id) == thrifty.map(it => it.0)
 
-test "every room can be done without breaking anything" {
+test "every room can be done for three stars" {
   index = each(0..levels.size)
   replay = Replay.of(Plan.of(levels[index].room, thrifty[index].1))
   expect replay.ending == :asleep and replay.breakages.is_empty()
+  expect replay.walk.plan.baits.size <= levels[index].par
 }
 
 test "every room is walled all round, and has a bed of the size that's drawn" {

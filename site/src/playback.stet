@@ -1,6 +1,8 @@
 // The replay that's being watched, and how far it has got.
 import ./keeper
+import ./progress
 import ./rules/replay { Replay, steps_a_second }
+import ./rules/score { Stars }
 
 // The replay runs on a little after the last step, so that the pieces can settle.
 const settling_steps = 45
@@ -20,6 +22,13 @@ pub live last_step = @replay?.walk.last_step() else 0
 pub live length = @last_step + settling_steps
 pub live step = @position.to_int_clamped(0, @length)
 pub live has_ended = @replay is not none and @step >= @last_step
+
+// The stars aren't given away until the replay has shown why.
+pub live stars: Stars = if @has_ended and @replay is some(replay) {
+  score.stars_for(replay, keeper.level.par)
+} else {
+  0
+}
 
 pub fn release_or_close() {
   if @replay is none { release() } else { close() }
@@ -48,8 +57,13 @@ pub fn play_or_pause() {
 }
 
 pub fn seek(to: Int) {
-  @position = F64(to.clamp(0, @length))
+  wind_to(F64(to))
   @is_playing = false
+}
+
+fn wind_to(new_position: F64) {
+  @position = new_position.clamp(0.0, F64(@length))
+  progress.award(keeper.level, @stars)
 }
 
 pub fn switch_speed() { @is_fast = not @is_fast }
@@ -65,7 +79,7 @@ task play {
     seconds = min(now - last_frame, 125.0) / 1000.0
     last_frame = now
     speed = if @is_fast { 3.0 } else { 1.0 }
-    @position = min(@position + speed * seconds * F64(steps_a_second), F64(@length))
+    wind_to(@position + speed * seconds * F64(steps_a_second))
   }
 
   @is_playing = false

@@ -8,6 +8,7 @@ pub fn gallery() -> Level {
     title: "The Long Gallery",
     story: "It's past bedtime. Drag a trail of seed from the beak to the pillow, and a trail of mice for the lion half to follow. Then let it go.",
     hue: 190,
+    par: 4,
     room: drawn(Supply { seed: 20, mice: 20 }, """
       ########################
       #..........#...........#
@@ -44,6 +45,7 @@ pub fn corner() -> Level {
     title: "The Porcelain Corner",
     story: "A half with nothing to chase gets dragged, and cuts corners. Give the lion a reason to take the long way round.",
     hue: 255,
+    par: 6,
     room: drawn(Supply { seed: 30, mice: 30 }, """
       ########################
       #j......v....v....u...j#
@@ -80,6 +82,7 @@ pub fn ballroom() -> Level {
     title: "The Ballroom",
     story: "Pull both halves the same way, side by side, and the griffin waltzes sideways. That's how to park it.",
     hue: 325,
+    par: 7,
     room: drawn(Supply { seed: 28, mice: 28 }, """
       ########################
       #j.....v#......#v.....j#
@@ -114,6 +117,7 @@ pub fn rotunda() -> Level {
     title: "The Rotunda",
     story: "The pillow is at the near end, and there's no room to turn in the alcove. Pull the halves opposite ways, and back it in.",
     hue: 150,
+    par: 3,
     room: drawn(Supply { seed: 16, mice: 20 }, """
       ########################
       #j....###.......###...j#
@@ -147,6 +151,7 @@ pub fn fountain() -> Level {
     title: "The Fountain Court",
     story: "It can see across water, but it won't wade. Bait is short here, so click to lay one piece at a time, and mind which is nearest.",
     hue: 205,
+    par: 12,
     room: drawn(Supply { seed: 15, mice: 15 }, """
       ########################
       #j.....v.......v......u#

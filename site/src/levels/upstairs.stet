@@ -8,6 +8,7 @@ pub fn theater() -> Level {
     title: "The Little Theater",
     story: "Nothing can be seen through a curtain, but it's only cloth. One half has to shove the other through.",
     hue: 285,
+    par: 14,
     room: drawn(Supply { seed: 32, mice: 32 }, """
       ########################
       #j.....#u.....v#.......#
@@ -42,6 +43,7 @@ pub fn scullery() -> Level {
     title: "The Scullery Passage",
     story: "The corners are too tight for so long an animal. Nose into a cupboard, and let the lion lead the way out.",
     hue: 35,
+    par: 7,
     room: drawn(Supply { seed: 24, mice: 24 }, """
       ########################
       #j.j.==.j#..############
@@ -75,6 +77,7 @@ pub fn banquet() -> Level {
     title: "The Banquet Hall",
     story: "The sparrows have had the seed. The lion will have to lead, so save what's left for turning round.",
     hue: 110,
+    par: 8,
     room: drawn(Supply { seed: 2, mice: 38 }, """
       ########################
       #j..v..........v......j#
@@ -108,6 +111,7 @@ pub fn ming() -> Level {
     title: "The Ming Room",
     story: "The Queen's collection, and every piece costs a year's wages. The short way to bed is the dear one.",
     hue: 350,
+    par: 14,
     room: drawn(Supply { seed: 32, mice: 32 }, """
       ########################
       #m......m.m.m..m...m..m#
@@ -146,6 +150,7 @@ pub fn apartments() -> Level {
     title: "The Royal Apartments",
     story: "Curtains, water, two tight doors, and a bed that has to be backed into. Use all that you've learned.",
     hue: 230,
+    par: 12,
     room: drawn(Supply { seed: 26, mice: 36 }, """
       ########################
       #j....v#u......v#v....m#

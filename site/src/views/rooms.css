@@ -26,3 +26,12 @@ button[aria-current] {
   border-color: var(--gold);
   background: color-mix(in srgb, var(--gold) 25%, transparent);
 }
+
+.stars {
+  color: var(--edge);
+  font: 0.6rem/1.2 var(--font-sans);
+}
+
+.won {
+  color: var(--gold);
+}

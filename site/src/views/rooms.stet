@@ -1,6 +1,8 @@
 import ../keeper
 import ../levels { levels }
 import ../playback
+import ../progress
+import ../rules/score { most_stars }
 
 pub fn go_to_room(index: Int) {
   playback.forget()
@@ -10,14 +12,24 @@ pub fn go_to_room(index: Int) {
 pub view RoomPicker() {
   <nav aria-label="Rooms">
     for index, level in levels {
+      stars = progress.best_stars(level)
       <button
         class="plain"
         aria-label={level.title}
+        aria-describedby="stars-{level.id}"
         title={level.title}
         aria-current={if index == keeper.level_index { "true" }}
         on.click={go_to_room(index)}
       >
-        {index + 1}
+        <span>{index + 1}</span>
+        <span
+          class="stars"
+          id="stars-{level.id}"
+          role="img"
+          aria-label={stars.with_noun("star", "stars")}
+        >
+          for star in 0..most_stars { <span class.won={star < stars}>"★"</span> }
+        </span>
       </button>
     }
   </nav>

@@ -8,7 +8,8 @@ test "another room has its own floor and supply, and none of the last one's repl
   draw(tab, "Birdseed", [(3500, 4200)])
   tab.click("Release the griffin")
   tab.click("The Banquet Hall")
-  expect tab.texts(css("h2")) == ["The Banquet Hall"] and tab.texts(css("[aria-current]")) == ["8"]
+  expect tab.texts(css("h2")) == ["The Banquet Hall"]
+    and tab.texts(css("[aria-current] > :first-child")) == ["8"]
   expect supplies(tab) == ["2", "38"] and tab.is_disabled("Undo")
   expect is_color(color(tab, 2000, 2000, canvas: "palace"), 0x8a5330)
 }

@@ -1,0 +1,50 @@
+import test_tabs { BrowserTab, css, wait }
+import ./helpers { draw, open_game, run_to_end }
+
+with test_tabs
+
+fn gallery_stars(tab: BrowserTab) -> Text { tab.name_of(css("#stars-gallery")) }
+
+// One seed, which can be seen through the door, leads cleanly onto the gallery's bed.
+fn lay_the_perfect_seed(tab: BrowserTab) { draw(tab, "Birdseed", [(9000, 1300)]) }
+
+test "stars are given when the replay ends, and are kept after a reload" {
+  tab = open_game()
+  lay_the_perfect_seed(tab)
+  expect tab.is_visible("…with at most 4 baits (1 laid)")
+  tab.click("Release the griffin")
+  tab.click("Fast")
+  wait(1s)
+  expect gallery_stars(tab) == "0 stars" and not tab.is_visible("Next room")
+  wait(3s)
+  expect gallery_stars(tab) == "3 stars" and tab.count(css(".goals .won")) == 3
+
+  tab.click("Next room")
+  expect tab.texts(css("h2")) == ["The Porcelain Corner"] and tab.count(css(".goals .won")) == 0
+  tab.reload()
+  expect gallery_stars(tab) == "3 stars" and tab.count(css("nav .won")) == 3
+}
+
+test "a worse walk shows its own stars, and doesn't take away the best" {
+  tab = open_game()
+  lay_the_perfect_seed(tab)
+  run_to_end(tab)
+  tab.click("Back to the trails")
+  draw(tab, "Birdseed", [(4200, 2700)])
+  draw(tab, "Birdseed", [(5200, 3100)])
+  run_to_end(tab)
+  expect tab.texts(css(".goals .won")) == ["Get it to bed"] and gallery_stars(tab) == "3 stars"
+}
+
+test "the last room counts up the stars of the whole palace" {
+  tab = open_game()
+  tab.store(:local, "two-baits", `{"stars":{"gallery":2,"ming":1,"demolished":3}}`)
+  tab.click("The Royal Apartments")
+  for place in [(8700, 1300), (2400, 2500), (7500, 3700), (6800, 5300)] {
+    draw(tab, "Birdseed", [place])
+  }
+
+  for place in [(8300, 3500), (800, 5000), (2100, 2100)] { draw(tab, "Toy mice", [place]) }
+  run_to_end(tab)
+  expect tab.is_visible("That's the last room. You have 6 of the palace's 30 stars.")
+}

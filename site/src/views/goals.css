@@ -1,0 +1,29 @@
+.goals {
+  display: grid;
+  gap: 0.3rem;
+  margin: 0;
+  padding: 0;
+  list-style: none;
+}
+
+li {
+  display: flex;
+  align-items: center;
+  gap: 0.5rem;
+  margin: 0;
+  color: var(--muted-foreground);
+}
+
+li :global(svg) {
+  width: 1.25rem;
+  height: 1.25rem;
+}
+
+.won {
+  color: inherit;
+}
+
+.won :global(svg) {
+  color: var(--gold);
+  fill: currentColor;
+}

@@ -1,0 +1,34 @@
+import icons { Icon }
+import ./rooms { go_to_room }
+import ../keeper
+import ../levels { levels }
+import ../progress
+import ../rules/score { Stars, most_stars }
+
+// What each star is for, with the first `stars` of them lit.
+pub view Goals(title: Str, stars: Stars) {
+  live goals: List<Text> = [
+    "Get it to bed",
+    "…breaking nothing",
+    "…with at most {keeper.level.par} baits ({keeper.plan.baits.size} laid)",
+  ]
+
+  <ol class="goals" aria-label="{title}: {stars} of {most_stars} stars">
+    for index, goal in @goals key index {
+      <li class.won={index < stars}><Icon name={icons.star}/>{goal}</li>
+    }
+  </ol>
+}
+
+pub view Onward() {
+  if keeper.level_index + 1 < levels.size {
+    <button class="primary go" on.click={go_to_room(keeper.level_index + 1)}>
+      "Next room"<Icon name={icons.arrow_right}/>
+    </button>
+  } else {
+    <p>
+      "That's the last room. You have {progress.total_stars} of the palace's "
+      "{most_stars * levels.size} stars."
+    </p>
+  }
+}
