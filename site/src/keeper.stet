@@ -2,6 +2,7 @@
 import extra/undo
 import widgets/toasts
 import ./levels { levels }
+import ./progress
 import ./rules/geometry { Point }
 import ./rules/plan { Plan, Refusal }
 import ./rules/stroke { Stroke, Tool }
@@ -9,13 +10,13 @@ import ./rules/stroke { Stroke, Tool }
 // A stroke that's under way. `before` is the plan to go back to if it's called off.
 data Gesture { pointer: Int, stroke: Stroke, before: Plan }
 
-pub var level_index = 0
+pub var level_index = progress.last_room()
 pub live level = levels[@level_index]
-pub var plan = Plan(levels[0].room)
+pub var plan = progress.saved_plan(@level)
 pub var tool = Tool.seed
 
 // The first room starts with its chalk marks showing, since they explain the game.
-pub var shows_hint = true
+pub var shows_hint = @level_index == 0
 
 var gesture: Gesture? = none
 var history = undo.History<Plan>.new(max_steps: 200)
@@ -29,7 +30,8 @@ pub fn enter(index: Int) {
   @history.clear()
   @level_index = index
   @shows_hint = index == 0
-  @plan = Plan(@level.room)
+  @plan = progress.saved_plan(@level)
+  progress.save_room(@level)
 }
 
 pub fn switch_hint() { @shows_hint = not @shows_hint }
@@ -69,8 +71,12 @@ fn explain(refusal: Refusal, has_laid_any: Bool = false) {
 }
 
 fn remember(before: Plan) {
-  if @plan != before { @history.record(before) }
+  if @plan == before { return }
+  @history.record(before)
+  save()
 }
+
+fn save() { progress.save_plan(@level, @plan) }
 
 pub fn clear() {
   call_off()
@@ -78,9 +84,9 @@ pub fn clear() {
 }
 
 pub fn undo() {
-  if @gesture is none { @history.undo(edit @plan) } else { call_off() }
+  if @gesture is not none { call_off() } else if @history.undo(edit @plan) { save() }
 }
 
 pub fn redo() {
-  if @gesture is none { @history.redo(edit @plan) }
+  if @gesture is none and @history.redo(edit @plan) { save() }
 }

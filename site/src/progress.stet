@@ -2,10 +2,12 @@
 import json { Json }
 import storage
 import ./levels { Level, levels }
+import ./rules/plan { Plan }
 import ./rules/score { Stars }
+import ./rules/trail_text
 
-// The key is a level's id.
-data Saved { stars: Map<Text, Stars> = Map() }
+// Each room is named by its level's id.
+data Saved { room: Text = "", stars: Map<Text, Stars> = Map(), trails: Map<Text, Text> = Map() }
 Saved is Json
 
 live saved = storage.slot("two-baits", Saved {})
@@ -18,4 +20,20 @@ pub fn award(level: Level, stars: Stars) {
   if stars > best_stars(level) {
     @saved.change(it => it.stars[level.id] = max(stars, it.stars.get(level.id) else 0))
   }
+}
+
+// The position of the level that was last visited.
+pub fn last_room() -> Int {
+  levels.find_where(level => level.id == @saved.value.room) else 0
+}
+
+pub fn save_room(level: Level) { @saved.change(it => it.room = copy level.id) }
+
+pub fn saved_plan(level: Level) -> Plan {
+  Plan.of(level.room, trail_text.read(@saved.value.trails.get(level.id) else "") else [])
+}
+
+pub fn save_plan(level: Level, plan: Plan) {
+  text = trail_text.write(plan.baits)
+  @saved.change(it => it.trails[level.id] = copy text)
 }

@@ -1,5 +1,5 @@
 import test_tabs { BrowserTab, css, wait }
-import ./helpers { draw, open_game, run_to_end }
+import ./helpers { draw, open_game, run_to_end, supplies }
 
 with test_tabs
 
@@ -47,4 +47,36 @@ test "the last room counts up the stars of the whole palace" {
   for place in [(8300, 3500), (800, 5000), (2100, 2100)] { draw(tab, "Toy mice", [place]) }
   run_to_end(tab)
   expect tab.is_visible("That's the last room. You have 6 of the palace's 30 stars.")
+}
+
+test "each room keeps its own trails, and a reload comes back to the same room" {
+  tab = open_game()
+  draw(tab, "Birdseed", [(1000, 2400), (2120, 2400)])
+  tab.click("The Ballroom")
+  draw(tab, "Toy mice", [(1400, 3000)])
+  draw(tab, "Toy mice", [(1400, 2000)])
+  tab.click("Undo")
+  tab.reload()
+  expect tab.texts(css("h2")) == ["The Ballroom"] and supplies(tab) == ["28", "27"]
+  tab.click("The Long Gallery")
+  expect supplies(tab) == ["17", "20"]
+}
+
+test "two tabs in different rooms don't lose each other's trails" {
+  (one, other) = (open_game(), open_game())
+  other.click("The Ballroom")
+  draw(one, "Birdseed", [(1000, 2400)])
+  draw(other, "Toy mice", [(1400, 3000)])
+  other.click("The Long Gallery")
+  one.click("The Ballroom")
+  expect supplies(other) == ["19", "20"] and supplies(one) == ["28", "27"]
+}
+
+test "the game goes on if what's saved is nonsense, or nothing can be saved" {
+  tab = open_game()
+  tab.store(:local, "two-baits", each("?", `{"room":"attic","trails":{"gallery":"s0x0-x"}}`))
+  tab.reload()
+  tab.set_storage_full(true)
+  draw(tab, "Birdseed", [(1000, 2400)])
+  expect tab.texts(css("h2")) == ["The Long Gallery"] and supplies(tab) == ["19", "20"]
 }
