@@ -3,6 +3,7 @@ import extra/undo
 import widgets/toasts
 import ./levels { levels }
 import ./progress
+import ./rules/bait { Bait }
 import ./rules/geometry { Point }
 import ./rules/plan { Plan, Refusal }
 import ./rules/stroke { Stroke, Tool }
@@ -18,9 +19,13 @@ pub var tool = Tool.seed
 // The first room starts with its chalk marks showing, since they explain the game.
 pub var shows_hint = @level_index == 0
 
+// The last plan that came from a link.
+var borrowed: Plan? = none
+
 var gesture: Gesture? = none
 var history = undo.History<Plan>.new(max_steps: 200)
 
+pub live is_borrowed = @borrowed == @plan
 pub live can_undo = @history.can_undo()
 pub live can_redo = @history.can_redo()
 
@@ -32,6 +37,15 @@ pub fn enter(index: Int) {
   @shows_hint = index == 0
   @plan = progress.saved_plan(@level)
   progress.save_room(@level)
+}
+
+// Lays someone else's baits. The keeper's own are one Undo away, and stay saved until a change.
+pub fn borrow(baits: [Bait]) {
+  call_off()
+  theirs = Plan.of(@level.room, baits)
+  if theirs == @plan { return }
+  @history.record(replace(edit @plan, theirs))
+  @borrowed = @plan
 }
 
 pub fn switch_hint() { @shows_hint = not @shows_hint }

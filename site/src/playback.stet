@@ -34,7 +34,7 @@ pub fn release_or_close() {
   if @replay is none { release() } else { close() }
 }
 
-fn release() {
+pub fn release() {
   keeper.call_off()
   @replay = Replay.of(keeper.plan)
   @position = 0.0
@@ -63,7 +63,7 @@ pub fn seek(to: Int) {
 
 fn wind_to(new_position: F64) {
   @position = new_position.clamp(0.0, F64(@length))
-  progress.award(keeper.level, @stars)
+  if not keeper.is_borrowed { progress.award(keeper.level, @stars) }
 }
 
 pub fn switch_speed() { @is_fast = not @is_fast }

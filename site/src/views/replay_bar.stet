@@ -1,6 +1,7 @@
 import icons { Icon }
 import ../playback
 import ../rules/replay { Replay, steps_a_second }
+import ../sharing
 
 pub view ReplayBar(replay: Replay) {
   <div class="bar">
@@ -31,6 +32,7 @@ pub view ReplayBar(replay: Replay) {
     <button class="ghost" aria-pressed={playback.is_fast} on.click={playback.switch_speed()}>
       <Icon name={icons.fast_forward}/>"Fast"
     </button>
+    <button class="ghost" on.click={sharing.copy_link()}><Icon name={icons.link}/>"Share"</button>
   </div>
 }
 

@@ -1,0 +1,45 @@
+import test_tabs { css, open_blank_tab }
+import ./helpers { draw, open_game, run_to_end, supplies }
+
+with test_tabs
+
+test "a friend who opens a link sees the same walk and the same bill" {
+  tab = open_game()
+  tab.click("The Ming Room")
+  draw(tab, "Birdseed", [(8600, 5000)])
+  run_to_end(tab)
+  tab.click("Share")
+  (_, some(fragment)) = (tab.copied() else "").cut('#') else panic("no link was copied")
+  expect fragment.starts_with("ming/s")
+
+  friend = open_blank_tab(browser: "friend")
+  friend.set_frame_rate(10)
+  friend.visit("/#{fragment}")
+  friend.press_in("Replay", "end")
+  expect friend.texts(css("aside")) == tab.texts(css("aside"))
+  expect friend.texts(css(".time")) == tab.texts(css(".time")) and friend.count(css(".owing")) == 1
+}
+
+test "a link earns no stars, and leaves the keeper's own trails to come back to" {
+  tab = open_game()
+  draw(tab, "Toy mice", [(1000, 2400)])
+  tab.visit("/#gallery/s9000x1300")
+  tab.press_in("Replay", "end")
+  expect tab.count(css(".goals .won")) == 3 and tab.count(css("nav .won")) == 0
+  tab.click("Back to the trails")
+  expect supplies(tab) == ["19", "20"]
+  if each(false, true) { tab.click("Undo") } else { tab.reload() }
+  expect supplies(tab) == ["20", "19"]
+}
+
+test "a link can't add to the supply, or put bait in a wall" {
+  tab = open_game(address: "/#banquet/s3000x1000-s4000x1000-s5000x1000-m200x200")
+  tab.click("Back to the trails")
+  expect supplies(tab) == ["0", "38"]
+}
+
+test "a damaged link says so" {
+  tab = open_game(address: each("/#attic/s1x1", "/#gallery/s10"))
+  expect tab.is_visible("That link is damaged, so its trails can't be shown.")
+  expect tab.is_visible("Release the griffin") and tab.address() == "/"
+}
