@@ -1,20 +1,23 @@
 import icons { Icon }
 import widgets/toasts
+import ./commands
 import ./keeper
 import ./playback
 import ./progress
 import ./views/board { Board }
 import ./views/goals { Goals, Onward }
+import ./views/help { Help }
 import ./views/receipt { Receipt, Verdict }
 import ./views/replay_bar { ReplayBar }
 import ./views/rooms { RoomPicker }
 import ./views/tools { EditingBar, Tools }
 
 view Page() {
-  <div class="page dark">
+  <div class="page dark" on.keydown={commands.key_down(event)}>
     <header>
       <h1>"Two Baits " <small>"for a"</small> " Griffin"</h1>
       <RoomPicker/>
+      <Help/>
     </header>
     <main>
       <div class="stage">

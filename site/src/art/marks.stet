@@ -6,6 +6,7 @@ import ../rules/bait { diet }
 import ../rules/body { Half }
 import ../rules/geometry { Point }
 import ../rules/replay { Replay }
+import ../rules/stroke { Tool }
 import ../rules/walk { Frame }
 import ../vector { Vector }
 
@@ -41,6 +42,17 @@ pub fn draw_chalk(pen: Pen, chalk: Chalk, clock: F64) {
       }
     }
   })
+}
+
+// The ring has the color of the bait that's in hand, or else shows how far the tool reaches.
+pub fn draw_cursor(pen: Pen, tool: Tool, place: Point) {
+  (color, radius) = match tool {
+    :seed => (color_of(:seed), 150)
+    :mice => (color_of(:mouse), 150)
+    :hand | :broom => ("white", stroke.reach)
+  }
+
+  pen.faded(0.7, () => pen.ring(F64(place.x), F64(place.y), F64(radius), color, 20.0))
 }
 
 fn draw_arrowhead(pen: Pen, points: [Point], color: Str) {

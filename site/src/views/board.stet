@@ -3,12 +3,10 @@ import ../art/marks
 import ../art/palace
 import ../art/pen { Pen, fit_to_screen }
 import ../art/scene
+import ../cursor
 import ../keeper
 import ../playback
-import ../rules/geometry { Point }
-import ../rules/room { floor }
 import ../rules/walk { Walk }
-import ../vector { Vector }
 
 live waiting = Walk(keeper.plan)
 
@@ -23,34 +21,20 @@ pub view Board() {
     <canvas
       class="action tool-{keeper.tool.name}"
       class.watching={playback.replay is not none}
-      role="img"
-      aria-label={keeper.level.title}
+      role="application"
+      tabindex="0"
+      aria-label="The floor of {keeper.level.title}. The arrow keys move your hand, and Space uses it."
       on.mount={await animate(element)}
-      on.pointerdown={if event.button == 0 { press(event) }}
-      on.pointermove={keeper.drag(event.id, place_of(event))}
-      on.pointerup={keeper.lift(event.id, place_of(event))}
+      on.pointerdown={cursor.pointer_down(event)}
+      on.pointermove={cursor.pointer_move(event)}
+      on.pointerup={cursor.pointer_up(event)}
+      on.pointerleave={cursor.hide()}
+      on.keydown={cursor.key_down(event)}
+      on.keyup={cursor.key_up(event)}
+      on.blur={keeper.call_off()}
       on.pointercancel={keeper.call_off()}
     ></canvas>
   </div>
-}
-
-// During a replay, a press only goes back to the trails, so that a stray one lays nothing.
-fn press(event: PointerEvent) {
-  if playback.replay is none { keeper.press(event.id, place_of(event)) } else { playback.close() }
-}
-
-fn place_of(event: PointerEvent) -> Point {
-  across = F64(floor.width()) * event.x / event.width
-  down = F64(floor.height()) * event.y / event.height
-  Vector { x: across, y: down }.nearest_in(floor).rounded()
-}
-
-// A button that's let go in another window is never reported.
-task call_off_on_leaving {
-  loop {
-    await Window.wait_for(["blur"])
-    keeper.call_off()
-  }
 }
 
 // The palace has a canvas to itself, since it only has to be drawn again if its size changes.
@@ -83,4 +67,5 @@ fn draw_plan(pen: Pen, clock: F64) {
   }
 
   scene.draw_waiting(pen, @waiting, clock)
+  if cursor.place is some(place) { marks.draw_cursor(pen, keeper.tool, place) }
 }

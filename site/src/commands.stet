@@ -1,0 +1,41 @@
+// The keyboard's shortcuts. The help dialog lists them from here.
+import widgets/shortcuts { Command }
+import ./keeper
+import ./playback
+import ./rules/stroke { Tool }
+
+pub type Action = pick(Tool) | release | pause | hint | undo | redo | cancel
+
+pub const commands: List<Command<Action>> = [
+  Command { id: :pick(:seed), label: "Birdseed", keys: "1" },
+  Command { id: :pick(:mice), label: "Toy mice", keys: "2" },
+  Command { id: :pick(:hand), label: "Move", keys: "3" },
+  Command { id: :pick(:broom), label: "Sweep", keys: "4" },
+  Command { id: :release, label: "Release, or go back", keys: "r" },
+  Command { id: :pause, label: "Play or pause", keys: "p" },
+  Command { id: :hint, label: "Hint", keys: "h" },
+  Command { id: :cancel, label: "Cancel", keys: "escape" },
+  Command { id: :undo, label: "Undo", keys: "mod+z" },
+  Command { id: :redo, label: "Redo", keys: "mod+shift+z" },
+]
+
+var listener = shortcuts.Listener()
+
+pub fn key_down(event: KeyEvent) {
+  if @listener.press(event, commands) is some(chosen) { perform(chosen) }
+}
+
+fn perform(chosen: Action) {
+  // The rest work on the trails, so they leave a replay first.
+  if chosen is not :release | :pause { playback.close() }
+
+  match chosen {
+    :release => playback.release_or_close()
+    :pause => if playback.replay is not none { playback.play_or_pause() }
+    :pick(tool) => keeper.pick(tool)
+    :hint => keeper.switch_hint()
+    :undo => keeper.undo()
+    :redo => keeper.redo()
+    :cancel => keeper.call_off()
+  }
+}

@@ -1,0 +1,65 @@
+// Where the keeper's hand is on the board. A pointer moves it, and so do the arrow keys, with Space
+// as their button.
+import ./keeper
+import ./playback
+import ./rules/geometry { Point }
+import ./rules/room { floor }
+import ./vector { Vector }
+
+// No real pointer has this id.
+const keyboard = -100
+
+pub var place: Point? = none
+
+pub fn pointer_down(event: PointerEvent) {
+  if event.button == 0 { press(event.id, place_of(event)) }
+}
+
+pub fn pointer_move(event: PointerEvent) {
+  @place = if event.touch { none } else { place_of(event) }
+  keeper.drag(event.id, place_of(event))
+}
+
+pub fn pointer_up(event: PointerEvent) { keeper.lift(event.id, place_of(event)) }
+
+pub fn hide() { @place = none }
+
+fn place_of(event: PointerEvent) -> Point {
+  across = F64(floor.width()) * event.x / event.width
+  down = F64(floor.height()) * event.y / event.height
+  Vector { x: across, y: down }.nearest_in(floor).rounded()
+}
+
+// During a replay, a press only goes back to the trails, so that a stray one lays nothing.
+fn press(pointer: Int, at: Point) {
+  if playback.replay is none { keeper.press(pointer, at) } else { playback.close() }
+}
+
+table direction(key: Str) -> Vector? {
+  "ArrowLeft"  => Vector { x: -1.0 }
+  "ArrowRight" => Vector { x: 1.0 }
+  "ArrowUp"    => Vector { y: -1.0 }
+  "ArrowDown"  => Vector { y: 1.0 }
+  else         => none
+}
+
+pub fn key_down(event: KeyEvent) {
+  if event.ctrl or event.alt or event.meta { return }
+  from = @place else keeper.level.room.start.eagle
+  if direction(event.key) is some(way) {
+    event.prevent_default()
+    to = (Vector.of(from) + way * if event.shift { 50.0 } else { 200.0 }).nearest_in(floor)
+      .rounded()
+    @place = to
+    keeper.drag(keyboard, to)
+  } else if event.key == " " {
+    event.prevent_default()
+    @place = from
+    if not event.repeat { press(keyboard, from) }
+  }
+}
+
+pub fn key_up(event: KeyEvent) {
+  if event.key != " " { return }
+  if @place is some(at) { keeper.lift(keyboard, at) } else { keeper.call_off() }
+}
