@@ -4,6 +4,7 @@
 
 :root {
   --font-heading: "Iowan Old Style", "Palatino Linotype", Palatino, Georgia, "Liberation Serif", serif;
+  --font-size: 15px;
   --radius: 8px;
   --gold: #ecc468;
   --seed: #ffd84d;
@@ -24,6 +25,12 @@ body {
   margin: auto;
   padding: 0 1.5rem 1rem;
   background: none;
+  --card: #2c1f35;
+  --popover: #2c1f35;
+  --secondary: #3f2e4a;
+  --accent: #4a3757;
+  --muted: #3f2e4a;
+  --muted-foreground: #c4b6c9;
 }
 
 .page > header {
@@ -69,4 +76,71 @@ main {
   width: 100%;
   min-height: 3rem;
   font-size: 1.05rem;
+}
+
+.controls {
+  display: grid;
+  gap: 0.75rem;
+}
+
+/* A tall screen has one column, and the controls stay in reach while it's scrolled. */
+@media (orientation: portrait) and (max-width: 60rem) {
+  .page {
+    padding-inline: 1rem;
+  }
+
+  h1 {
+    font-size: min(1.9rem, 6.2vw);
+  }
+
+  .page > header {
+    gap: 0.4rem 0;
+    padding-block: 0.6rem;
+  }
+
+  .page > header nav {
+    order: 1;
+    width: 100%;
+  }
+
+  main {
+    grid-template-columns: minmax(0, 1fr);
+    gap: 0.75rem;
+  }
+
+  .stage,
+  main aside {
+    display: contents;
+  }
+
+  aside > *,
+  .under-board {
+    order: 2;
+  }
+
+  aside > hgroup {
+    order: -1;
+  }
+
+  aside > .controls {
+    position: sticky;
+    bottom: 0;
+    order: 1;
+    gap: 0.5rem;
+    margin-inline: -1rem;
+    padding: 0.5rem 1rem;
+    background: #17101e;
+  }
+
+  .controls .go {
+    order: 1;
+  }
+}
+
+/* A phone on its side has little height, so the board is sized by that alone. */
+@media (orientation: landscape) and (max-height: 32rem) {
+  main {
+    grid-template-columns: minmax(0, (100svh - 1rem) * 1.6) minmax(14rem, 1fr);
+    gap: 1rem;
+  }
 }

@@ -22,11 +22,16 @@ view Page() {
     <main>
       <div class="stage">
         <Board/>
-        if playback.replay is some(replay) { <ReplayBar replay={replay}/> } else { <EditingBar/> }
+        <div class="under-board">
+          if playback.replay is some(replay) { <ReplayBar replay={replay}/> } else { <EditingBar/> }
+        </div>
       </div>
       <aside class="stack">
         <hgroup><h2>{keeper.level.title}</h2><p>{keeper.level.story}</p></hgroup>
-        <MainButton/>
+        <div class="controls">
+          <MainButton/>
+          if playback.replay is none { <Tools/> }
+        </div>
         if playback.replay is some(replay) {
           <Receipt bill={replay.bill_at(playback.step)}/>
           <Verdict replay={replay}/>
@@ -35,7 +40,6 @@ view Page() {
             <Onward/>
           }
         } else {
-          <Tools/>
           <Goals title="Your best" stars={progress.best_stars(keeper.level)}/>
         }
       </aside>

@@ -1,5 +1,5 @@
-import test_tabs { css }
-import ./helpers { color, eagle_down, is_color, lion_fur, open_game }
+import test_tabs { css, wait }
+import ./helpers { color, eagle_down, is_color, lion_fur, open_game, seed_yellow }
 
 with test_tabs
 
@@ -17,4 +17,41 @@ test "the griffin starts with the eagle in front, and the vases stand in their p
   expect is_color(color(tab, 2520, 4200), eagle_down)
   expect is_color(color(tab, 1350, 4240), lion_fur)
   expect color(tab, 4200, 2600).a == 255 and color(tab, 4200, 3000).a == 0
+}
+
+test "on a phone the palace is turned to fit, and bait lands under the finger" {
+  tab = open_game()
+  tab.resize(390, 800)
+  expect not tab.overflows_horizontally(css("html"))
+
+  // The door in the middle wall is at (4600, 3200), and the wall above it is now to its right.
+  board = css("canvas.action")
+  scale = tab.bounding_box(board).height / 9600.0
+  (x, y) = (2800.0 * scale, 4600.0 * scale)
+  tab.finger_down(board, x, y)
+  tab.finger_up()
+  wait(200ms)
+  expect is_color(tab.color_at(board, x, y), seed_yellow)
+  expect tab.color_at(css("canvas.palace"), 5000.0 * scale, y).r > 200
+
+  tab.click("Release the griffin")
+  expect not tab.overflows_horizontally(css("html"))
+}
+
+test "the arrow keys follow the screen when the palace is turned" {
+  tab = open_game()
+  tab.resize(390, 800)
+  tab.focus(css("canvas.action"))
+  for key in ["down", "down", "down", "right", "space"] { tab.press(key) }
+  tab.resize(1280, 800)
+  expect is_color(color(tab, 3200, 4000), seed_yellow)
+}
+
+test "on a phone the outcome comes into view when the replay ends" {
+  tab = open_game()
+  tab.resize(390, 700)
+  tab.click("Release the griffin")
+  wait(2s)
+  verdict = tab.bounding_box(css(".verdict"))
+  expect verdict.y + verdict.height <= 701.0
 }

@@ -1,5 +1,6 @@
 // Where the keeper's hand is on the board. A pointer moves it, and so do the arrow keys, with Space
 // as their button.
+import page
 import ./keeper
 import ./playback
 import ./rules/geometry { Point }
@@ -25,9 +26,15 @@ pub fn pointer_up(event: PointerEvent) { keeper.lift(event.id, place_of(event)) 
 pub fn hide() { @place = none }
 
 fn place_of(event: PointerEvent) -> Point {
-  across = F64(floor.width()) * event.x / event.width
-  down = F64(floor.height()) * event.y / event.height
-  Vector { x: across, y: down }.nearest_in(floor).rounded()
+  from_middle = Vector { x: event.x - event.width / 2.0, y: event.y - event.height / 2.0 }
+  scale = F64(floor.width()) / max(event.width, event.height)
+  moved(floor.center(), from_middle * scale, is_turned: event.height > event.width)
+}
+
+// `by` is a direction on the screen, where the palace may have had a quarter turn clockwise.
+fn moved(from: Point, by: Vector, is_turned: Bool) -> Point {
+  along_floor = if is_turned { Vector { x: by.y, y: -by.x } } else { by }
+  (Vector.of(from) + along_floor).nearest_in(floor).rounded()
 }
 
 // During a replay, a press only goes back to the trails, so that a stray one lays nothing.
@@ -48,8 +55,7 @@ pub fn key_down(event: KeyEvent) {
   from = @place else keeper.level.room.start.eagle
   if direction(event.key) is some(way) {
     event.prevent_default()
-    to = (Vector.of(from) + way * if event.shift { 50.0 } else { 200.0 }).nearest_in(floor)
-      .rounded()
+    to = moved(from, way * if event.shift { 50.0 } else { 200.0 }, is_turned: is_board_turned())
     @place = to
     keeper.drag(keyboard, to)
   } else if event.key == " " {
@@ -57,6 +63,11 @@ pub fn key_down(event: KeyEvent) {
     @place = from
     if not event.repeat { press(keyboard, from) }
   }
+}
+
+fn is_board_turned() -> Bool {
+  board = page.rect("#floor") else return false
+  board.height > board.width
 }
 
 pub fn key_up(event: KeyEvent) {

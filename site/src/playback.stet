@@ -82,5 +82,7 @@ task play {
     wind_to(@position + speed * seconds * F64(steps_a_second))
   }
 
+  // On a phone, the outcome is below the board.
+  Window.scroll_into_view(if @stars > 0 { "onward" } else { "verdict" })
   @is_playing = false
 }

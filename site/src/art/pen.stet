@@ -10,7 +10,8 @@ pub const ink = "#2b1c22"
 pub const gold = "#e0b04f"
 pub const shadow = "rgb(10 5 20 / 0.3)"
 
-pub data Pen { context: CanvasRenderingContext2D }
+// On a tall screen the palace is given a quarter turn clockwise.
+pub data Pen { context: CanvasRenderingContext2D, is_turned: Bool }
 
 // Gives the canvas a pixel for each of the screen's, and returns whether that changed its size.
 pub fn fit_to_screen(canvas: HTMLCanvasElement) -> Bool {
@@ -27,10 +28,17 @@ pub fn Pen.on_blank(canvas: HTMLCanvasElement) -> Pen? {
   context = try canvas.get_context("2d")
   context.reset_transform()
   context.clear_rect(0, 0, canvas.width, canvas.height)
-  context.scale(F64(canvas.width) / F64(floor.width()), F64(canvas.height) / F64(floor.height()))
+  is_turned = canvas.height > canvas.width
+  if is_turned {
+    context.translate(canvas.width, 0)
+    context.rotate(tau / 4.0)
+  }
+
+  scale = F64(max(canvas.width, canvas.height)) / F64(floor.width())
+  context.scale(scale, scale)
   context.line_cap = :round
   context.line_join = :round
-  Pen { context }
+  Pen { context, is_turned }
 }
 
 // Draws a thing in centimeters, with its origin at a place in the palace.
@@ -39,7 +47,9 @@ pub fn Pen.at(self, place: Vector, angle: F64, draw: fn()) {
 }
 
 // The same, for a thing that's seen from the side and has to stand the right way up.
-pub fn Pen.upright(self, place: Vector, draw: fn()) { @at(place, 0.0, draw) }
+pub fn Pen.upright(self, place: Vector, draw: fn()) {
+  @at(place, if @is_turned { -tau / 4.0 } else { 0.0 }, draw)
+}
 
 pub fn Pen.moved(self, x: F64, y: F64, angle: F64, draw: fn()) {
   @context.save()

@@ -26,3 +26,12 @@ canvas {
   cursor: pointer;
   touch-action: auto;
 }
+
+/* The drawing follows the board's shape, so this is all that it takes to turn the palace. */
+@media (max-width: 44rem) and (orientation: portrait) {
+  .board {
+    justify-self: center;
+    width: min(100%, (100svh - 8rem) * 5 / 8);
+    aspect-ratio: 5 / 8;
+  }
+}

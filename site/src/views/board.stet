@@ -21,6 +21,7 @@ pub view Board() {
     <canvas
       class="action tool-{keeper.tool.name}"
       class.watching={playback.replay is not none}
+      id="floor"
       role="application"
       tabindex="0"
       aria-label="The floor of {keeper.level.title}. The arrow keys move your hand, and Space uses it."

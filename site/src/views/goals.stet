@@ -22,11 +22,11 @@ pub view Goals(title: Str, stars: Stars) {
 
 pub view Onward() {
   if keeper.level_index + 1 < levels.size {
-    <button class="primary go" on.click={go_to_room(keeper.level_index + 1)}>
+    <button id="onward" class="primary go" on.click={go_to_room(keeper.level_index + 1)}>
       "Next room"<Icon name={icons.arrow_right}/>
     </button>
   } else {
-    <p>
+    <p id="onward">
       "That's the last room. You have {progress.total_stars} of the palace's "
       "{most_stars * levels.size} stars."
     </p>

@@ -22,7 +22,7 @@ table explanation(ending: Ending) -> Str {
 }
 
 pub view Verdict(replay: Replay) {
-  <div class="verdict" role="status">
+  <div id="verdict" class="verdict" role="status">
     if playback.has_ended {
       <h3 class.sulk={replay.ending != :asleep}>{headline(replay.ending)}</h3>
       <p>{explanation(replay.ending)}</p>

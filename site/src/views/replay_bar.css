@@ -29,3 +29,14 @@
   text-align: end;
   font-variant-numeric: tabular-nums;
 }
+
+@media (max-width: 30rem) {
+  .bar {
+    flex-wrap: wrap;
+    gap: 0.25rem 0.5rem;
+  }
+
+  .track {
+    flex-basis: calc(100% - 7.5rem);
+  }
+}

@@ -7,6 +7,7 @@ import ../rules/score { most_stars }
 pub fn go_to_room(index: Int) {
   playback.forget()
   keeper.enter(index)
+  Window.scroll("html", 0, 0)
 }
 
 pub view RoomPicker() {

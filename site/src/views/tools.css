@@ -72,3 +72,26 @@
 .pips .used {
   opacity: 0.18;
 }
+
+@media (orientation: portrait) and (max-width: 60rem) {
+  .tools {
+    grid-template-columns: 1fr 1fr 3rem 3rem;
+  }
+
+  .tools button {
+    height: 3rem;
+  }
+
+  .sack {
+    grid-column: auto;
+    grid-template-columns: auto auto;
+    justify-content: center;
+    padding: 0 0.4rem;
+  }
+
+  .name,
+  .pips,
+  .word {
+    display: none;
+  }
+}

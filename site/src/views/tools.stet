@@ -8,11 +8,11 @@ pub view Tools() {
   <div class="tools" role="group" aria-label="Tools">
     <Sack tool={:seed} food={:seed} title="Birdseed" eater="eagle"><Icon name={icons.wheat}/></Sack>
     <Sack tool={:mice} food={:mouse} title="Toy mice" eater="lion"><Icon name={icons.rat}/></Sack>
-    <button aria-pressed={keeper.tool == :hand} on.click={keeper.pick(:hand)}>
-      <Icon name={icons.hand}/>"Move"
+    <button aria-label="Move" aria-pressed={keeper.tool == :hand} on.click={keeper.pick(:hand)}>
+      <Icon name={icons.hand}/><span class="word">"Move"</span>
     </button>
-    <button aria-pressed={keeper.tool == :broom} on.click={keeper.pick(:broom)}>
-      <Icon name={icons.brush_cleaning}/>"Sweep"
+    <button aria-label="Sweep" aria-pressed={keeper.tool == :broom} on.click={keeper.pick(:broom)}>
+      <Icon name={icons.brush_cleaning}/><span class="word">"Sweep"</span>
     </button>
   </div>
 }
