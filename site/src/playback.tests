@@ -85,3 +85,10 @@ test "the last attempt's tracks and breakages stay on the floor until the room i
   tab.click("The Ballroom")
   expect color(tab, 4200, 4420).a == 0 and color(tab, 3700, 4200).a == 0
 }
+
+test "a griffin that falls asleep crooked wriggles straight, under its blanket" {
+  tab = open_game()
+  draw(tab, "Birdseed", [(9000, 1300)])
+  run_to_end(tab)
+  expect is_color(color(tab, 6800, 1780), 0x3d4fa3) and color(tab, 7200, 2100).a < 255
+}

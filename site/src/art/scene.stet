@@ -8,8 +8,11 @@ import ./marks
 import ./pen { Pen }
 import ./pottery
 import ../rules/bait { diet, is_eaten }
-import ../rules/body { Half }
+import ../rules/body { Body, Half }
+import ../rules/geometry { Point }
+import ../rules/motion
 import ../rules/replay { Replay }
+import ../rules/room { Room }
 import ../rules/walk { Frame, Walk }
 import ../vector { Vector }
 
@@ -35,7 +38,7 @@ pub fn draw_waiting(pen: Pen, walk: Walk, clock: F64) {
 pub fn draw_replay(pen: Pen, replay: Replay, position: F64, clock: F64) {
   walk = replay.walk
   step = position.to_int_clamped(0, walk.last_step())
-  frame = walk.frames[step]
+  frame = frame_to_show(replay, position)
   broken = replay.breakages.filter(it => it.step <= step)
 
   marks.draw_tracks(pen, walk.frames[..step + 1])
@@ -71,6 +74,30 @@ pub fn draw_replay(pen: Pen, replay: Replay, position: F64, clock: F64) {
   for each in broken {
     pottery.draw_price(pen, each.vase, position - F64(each.step))
   }
+}
+
+// A griffin may fall asleep hanging over the side of its bed, so it's shown wriggling to the middle.
+fn frame_to_show(replay: Replay, position: F64) -> Frame {
+  (walk, step) = (replay.walk, position.to_int_clamped())
+  if step <= walk.last_step() { return walk.frames[step] }
+  if replay.ending != :asleep { return walk.latest() }
+  Frame { ..walk.latest(), body: snuggled(walk.latest().body, walk.plan.room, step - walk.last_step()) }
+}
+
+fn snuggled(from: Body, room: Room, steps: Int) -> Body {
+  middle = Vector.of(room.bed.area.center())
+  to_pillow = (Vector.of(room.bed.pillow.center()) - middle).with_length(1.0)
+  (head, rump) = ((middle + to_pillow * 700.0).rounded(), (middle - to_pillow * 500.0).rounded())
+  var now = from
+  for _ in 0..steps {
+    now = motion.pulled(now, unless_reached(head, now.eagle), unless_reached(rump, now.lion), room.obstacles)
+  }
+
+  now
+}
+
+fn unless_reached(goal: Point, from: Point) -> Point? {
+  if from.is_within(40, goal) { none } else { goal }
 }
 
 fn mood_at(replay: Replay, step: Int) -> Mood {
