@@ -4,6 +4,7 @@ import ./commands
 import ./keeper
 import ./playback
 import ./progress
+import ./sound
 import ./views/board { Board }
 import ./views/goals { Goals, Onward }
 import ./views/help { Help }
@@ -17,6 +18,7 @@ view Page() {
     <header>
       <h1>"Two Baits " <small>"for a"</small> " Griffin"</h1>
       <RoomPicker/>
+      <SoundSwitch/>
       <Help/>
     </header>
     <main>
@@ -56,5 +58,17 @@ view MainButton() {
     } else {
       <Icon name={icons.pencil}/>"Back to the trails"
     }
+  </button>
+}
+
+view SoundSwitch() {
+  <button
+    class="ghost icon"
+    aria-label="Sound"
+    title="Sound"
+    aria-pressed={sound.is_on}
+    on.click={sound.switch()}
+  >
+    <Icon name={if sound.is_on { icons.volume_2 } else { icons.volume_x }}/>
   </button>
 }

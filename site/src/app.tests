@@ -55,3 +55,11 @@ test "on a phone the outcome comes into view when the replay ends" {
   verdict = tab.bounding_box(css(".verdict"))
   expect verdict.y + verdict.height <= 701.0
 }
+
+test "the sound can be turned off, and stays off" {
+  tab = open_game()
+  expect tab.attribute("Sound", "aria-pressed") == "true"
+  tab.click("Sound")
+  tab.reload()
+  expect tab.attribute("Sound", "aria-pressed") == "false"
+}

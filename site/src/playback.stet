@@ -1,8 +1,10 @@
 // The replay that's being watched, and how far it has got.
+import ./cues { cues_between }
 import ./keeper
 import ./progress
 import ./rules/replay { Replay, steps_a_second }
 import ./rules/score { Stars }
+import ./sound
 
 // The replay runs on a little after the last step, so that the pieces can settle.
 const settling_steps = 45
@@ -39,6 +41,7 @@ pub fn release() {
   @replay = Replay.of(keeper.plan)
   @position = 0.0
   @is_playing = true
+  sound.wake()
 }
 
 pub fn close() {
@@ -54,11 +57,20 @@ pub fn forget() {
 pub fn play_or_pause() {
   if @step == @length { @position = 0.0 }
   @is_playing = not @is_playing
+  sound.wake()
 }
 
 pub fn seek(to: Int) {
   wind_to(F64(to))
   @is_playing = false
+}
+
+fn advance(steps: F64) {
+  before = @step
+  wind_to(@position + steps)
+  if @replay is some(replay) {
+    for cue in cues_between(replay, before, @step) { sound.play(cue) }
+  }
 }
 
 fn wind_to(new_position: F64) {
@@ -79,7 +91,7 @@ task play {
     seconds = min(now - last_frame, 125.0) / 1000.0
     last_frame = now
     speed = if @is_fast { 3.0 } else { 1.0 }
-    wind_to(@position + speed * seconds * F64(steps_a_second))
+    advance(speed * seconds * F64(steps_a_second))
   }
 
   // On a phone, the outcome is below the board.

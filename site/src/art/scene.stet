@@ -76,12 +76,16 @@ pub fn draw_replay(pen: Pen, replay: Replay, position: F64, clock: F64) {
   }
 }
 
-// A griffin may fall asleep hanging over the side of its bed, so it's shown wriggling to the middle.
+// A griffin may fall asleep hanging over the side of its bed, so it's shown wriggling to the
+// middle.
 fn frame_to_show(replay: Replay, position: F64) -> Frame {
   (walk, step) = (replay.walk, position.to_int_clamped())
   if step <= walk.last_step() { return walk.frames[step] }
   if replay.ending != :asleep { return walk.latest() }
-  Frame { ..walk.latest(), body: snuggled(walk.latest().body, walk.plan.room, step - walk.last_step()) }
+  Frame {
+    ..walk.latest(),
+    body: snuggled(walk.latest().body, walk.plan.room, step - walk.last_step()),
+  }
 }
 
 fn snuggled(from: Body, room: Room, steps: Int) -> Body {
@@ -90,7 +94,12 @@ fn snuggled(from: Body, room: Room, steps: Int) -> Body {
   (head, rump) = ((middle + to_pillow * 700.0).rounded(), (middle - to_pillow * 500.0).rounded())
   var now = from
   for _ in 0..steps {
-    now = motion.pulled(now, unless_reached(head, now.eagle), unless_reached(rump, now.lion), room.obstacles)
+    now = motion.pulled(
+      now,
+      unless_reached(head, now.eagle),
+      unless_reached(rump, now.lion),
+      room.obstacles,
+    )
   }
 
   now
