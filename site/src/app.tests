@@ -1,5 +1,5 @@
 import test_tabs { css, wait }
-import ./helpers { color, eagle_down, is_color, lion_fur, open_game, seed_yellow }
+import ./helpers { color, draw, eagle_down, is_color, lion_fur, open_game, seed_yellow }
 
 with test_tabs
 
@@ -62,4 +62,11 @@ test "the sound can be turned off, and stays off" {
   tab.click("Sound")
   tab.reload()
   expect tab.attribute("Sound", "aria-pressed") == "false"
+}
+
+test "no run of clicks and keys makes the page panic" {
+  set_time_limit(120s)
+  tab = open_game()
+  draw(tab, "Birdseed", [(2600, 4200), (4200, 2700)])
+  tab.run_random_steps(60)
 }

@@ -109,7 +109,7 @@ pub fn ming() -> Level {
   Level {
     id: "ming",
     title: "The Ming Room",
-    story: "The Queen's collection, and every piece costs a year's wages. The short way to bed is the dear one.",
+    story: "The Queen's collection, and every piece costs a year's wages. The short way to bed is the costly one.",
     hue: 350,
     par: 14,
     room: drawn(Supply { seed: 32, mice: 32 }, """

@@ -51,7 +51,15 @@ fn keep_palace_drawn(canvas: HTMLCanvasElement) {
 
 fn animate(canvas: HTMLCanvasElement) {
   loop {
-    clock = await Window.next_frame() / 1000.0
+    now = await Window.next_frame()
+
+    // The clock only drives idle movement, such as the tail's swish.
+    clock = if Window.matches_media("(prefers-reduced-motion: reduce)") {
+      0.0
+    } else {
+      now / 1000.0
+    }
+
     _ = fit_to_screen(canvas)
     pen = Pen.on_blank(canvas) else return
     match playback.replay {
