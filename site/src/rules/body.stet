@@ -21,7 +21,9 @@ const longest_step = 40
 pub type Half = eagle | lion
 
 pub type Body { pub readonly eagle: Point, pub readonly lion: Point }
-  claim has_length(@eagle, @lion)
+  claim (length - 2) * (length - 2)
+    <= (@eagle.x - @lion.x) * (@eagle.x - @lion.x) + (@eagle.y - @lion.y) * (@eagle.y - @lion.y)
+    <= (length + 2) * (length + 2)
 
 fn has_length(eagle: Point, lion: Point) -> Bool {
   (length - rounding) * (length - rounding)

@@ -24,6 +24,8 @@ pub fn Plan.of(room: Room, baits: [Bait]) -> Plan {
 
 pub fn Plan.left(self, food: Food) -> Int {
   claim result >= 0
+  claim result + @baits.count(it => it.food == food)
+    == if food == :seed { @room.supply.seed } else { @room.supply.mice }
 
   @room.supply.of(food) - @baits.count(it => it.food == food)
 }

@@ -59,6 +59,9 @@ pub type Room {
 }
   claim @obstacles == @fixtures.filter(it => it.kind.is_solid).map(it => it.area)
   claim @screens == @fixtures.filter(it => it.kind.is_opaque).map(it => it.area)
+  claim every fixture in @fixtures {
+    if fixture.kind == :wall { @obstacles.has(fixture.area) and @screens.has(fixture.area) }
+  }
   claim @start.is_clear_of(@obstacles)
 
 // This gives none if the griffin would start in or against something solid.

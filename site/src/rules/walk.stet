@@ -67,6 +67,11 @@ pub fn Walk.goal_place(self, frame: Frame, half: Half) -> Point? {
 pub fn Walk.take_step(edit self) {
   claim @plan == old @plan and @frames.size == old @frames.size + 1
 
+  // Only a bait that a half was heading for can be eaten.
+  claim every i in (old @meals.size)..@meals.size {
+    old @latest().eagle_goal == @meals[i].bait or old @latest().lion_goal == @meals[i].bait
+  }
+
   before = @latest()
   (eagle_goal, lion_goal) = (@goal_place(before, :eagle), @goal_place(before, :lion))
   now = motion.pulled(before.body, eagle_goal, lion_goal, @plan.room.obstacles)
