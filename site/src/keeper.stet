@@ -76,7 +76,7 @@ pub fn call_off() {
   if @gesture.take() is some(held) { @plan = held.before }
 }
 
-fn explain(refusal: Refusal, has_laid_any: Bool = false) {
+fn explain(refusal: Refusal, has_laid_any: Bool) {
   match refusal {
     :none_left(:seed) => toasts.show("That's all the seed. Sweep some up to use it again.")
     :none_left(:mouse) => toasts.show("That's all the mice. Sweep some up to use them again.")

@@ -7,12 +7,12 @@ import ./griffin { Mood, Pose }
 import ./marks
 import ./pen { Pen }
 import ./pottery
+import ./wriggle { snuggled }
 import ../rules/bait { diet, is_eaten }
-import ../rules/body { Body, Half }
-import ../rules/geometry { Point }
-import ../rules/motion
+import ../rules/bill { Breakage }
+import ../rules/body { Half }
 import ../rules/replay { Replay }
-import ../rules/room { Room }
+import ../rules/room { Vase }
 import ../rules/walk { Frame, Walk }
 import ../vector { Vector }
 
@@ -20,14 +20,7 @@ import ../vector { Vector }
 pub fn draw_waiting(pen: Pen, walk: Walk, clock: F64) {
   frame = walk.frames[0]
   for vase in walk.plan.room.vases { pottery.draw_vase(pen, vase) }
-  draw_gazes(pen, walk, frame, clock)
-  looks_at = walk.goal_place(frame, :eagle)
-  griffin.draw(
-    pen,
-    Pose { body: frame.body, looks_at, mood: :alert, gait: 0.0, clock },
-    walk.plan.room,
-  )
-  curtains.draw(pen, walk.plan.room, frame.body, clock)
+  draw_griffin(pen, walk, frame, :alert, gait: 0.0, clock: clock)
 
   // The baits go on top, so that none is hidden under the griffin while the keeper is working.
   draw_baits(pen, walk, frame)
@@ -38,29 +31,14 @@ pub fn draw_waiting(pen: Pen, walk: Walk, clock: F64) {
 pub fn draw_replay(pen: Pen, replay: Replay, position: F64, clock: F64) {
   walk = replay.walk
   step = position.to_int_clamped(0, walk.last_step())
-  frame = frame_to_show(replay, position)
+  frame = frame_at(replay, position.to_int_clamped())
+  mood = mood_at(replay, step)
   broken = replay.breakages.filter(it => it.step <= step)
 
   marks.draw_tracks(pen, walk.frames[..step + 1])
-  for each in broken {
-    pottery.draw_shards(pen, each.vase, position - F64(each.step))
-  }
-
-  for vase in walk.plan.room.vases {
-    if not broken.any(it => it.vase == vase) { pottery.draw_vase(pen, vase) }
-  }
-
-  mood = mood_at(replay, step)
+  draw_pottery(pen, walk.plan.room.vases, broken, position)
   draw_baits(pen, walk, frame)
-  if mood != :asleep { draw_gazes(pen, walk, frame, clock) }
-  looks_at = walk.goal_place(frame, :eagle)
-  griffin.draw(
-    pen,
-    Pose { body: frame.body, looks_at, mood, gait: position / 24.0, clock },
-    walk.plan.room,
-  )
-  curtains.draw(pen, walk.plan.room, frame.body, clock)
-
+  draw_griffin(pen, walk, frame, mood, gait: position / 24.0, clock: clock)
   for meal in walk.meals[..frame.meals] {
     effects.draw_crumbs(pen, walk.plan.baits[meal.bait], position - F64(meal.step))
   }
@@ -76,42 +54,35 @@ pub fn draw_replay(pen: Pen, replay: Replay, position: F64, clock: F64) {
   }
 }
 
-// A griffin may fall asleep hanging over the side of its bed, so it's shown wriggling to the
-// middle.
-fn frame_to_show(replay: Replay, position: F64) -> Frame {
-  (walk, step) = (replay.walk, position.to_int_clamped())
+fn frame_at(replay: Replay, step: Int) -> Frame {
+  walk = replay.walk
   if step <= walk.last_step() { return walk.frames[step] }
-  if replay.ending != :asleep { return walk.latest() }
-  Frame {
-    ..walk.latest(),
-    body: snuggled(walk.latest().body, walk.plan.room, step - walk.last_step()),
-  }
-}
-
-fn snuggled(from: Body, room: Room, steps: Int) -> Body {
-  middle = Vector.of(room.bed.area.center())
-  to_pillow = (Vector.of(room.bed.pillow.center()) - middle).with_length(1.0)
-  (head, rump) = ((middle + to_pillow * 700.0).rounded(), (middle - to_pillow * 500.0).rounded())
-  var now = from
-  for _ in 0..steps {
-    now = motion.pulled(
-      now,
-      unless_reached(head, now.eagle),
-      unless_reached(rump, now.lion),
-      room.obstacles,
-    )
-  }
-
-  now
-}
-
-fn unless_reached(goal: Point, from: Point) -> Point? {
-  if from.is_within(40, goal) { none } else { goal }
+  last = walk.latest()
+  if replay.ending != :asleep { return last }
+  Frame { ..last, body: snuggled(last.body, walk.plan.room, step - walk.last_step()) }
 }
 
 fn mood_at(replay: Replay, step: Int) -> Mood {
   if step < replay.walk.last_step() { return :alert }
   if replay.ending == :asleep { :asleep } else { :sulking }
+}
+
+fn draw_pottery(pen: Pen, vases: [Vase], broken: [Breakage], position: F64) {
+  for each in broken {
+    pottery.draw_shards(pen, each.vase, position - F64(each.step))
+  }
+
+  for vase in vases {
+    if not broken.any(it => it.vase == vase) { pottery.draw_vase(pen, vase) }
+  }
+}
+
+// The griffin goes over its own lines of sight, and under the curtains.
+fn draw_griffin(pen: Pen, walk: Walk, frame: Frame, mood: Mood, gait: F64, clock: F64) {
+  if mood != :asleep { draw_gazes(pen, walk, frame, clock) }
+  pose = Pose { body: frame.body, looks_at: walk.goal_place(frame, :eagle), mood, gait, clock }
+  griffin.draw(pen, pose, walk.plan.room)
+  curtains.draw(pen, walk.plan.room, frame.body, clock)
 }
 
 fn draw_baits(pen: Pen, walk: Walk, frame: Frame) {
