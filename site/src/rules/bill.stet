@@ -9,10 +9,7 @@ pub fn find_breakages(vases: [Vase], frames: [Frame]) -> List<Breakage> {
   claim result.map(it => it.vase) == vases.filter(vase => frames.any(frame => breaks(frame, vase)))
 
   var found = List<Breakage>()
-  for index, vase in vases {
-    invariant found.map(it => it.vase)
-      == vases[..index].filter(each => frames.any(frame => breaks(frame, each)))
-
+  for vase in vases {
     if frames.find_where(frame => breaks(frame, vase)) is some(step) {
       found.push(Breakage { vase, step })
     }

@@ -30,7 +30,6 @@ pub fn Replay.of(plan: Plan) -> Replay {
 
   var walk = Walk(plan)
   loop {
-    invariant walk.plan == plan
     decreases (plan.baits.size - walk.meals.size, hungry_steps - walk.steps_since_meal())
 
     if ending_of(walk) is some(ending) {

@@ -72,8 +72,6 @@ proof fn stays_outside(
     blend(start, end, time, duration) > high * whole * duration
   }
 
-  stays_between(next_eagle - eagle, next_lion - lion, part, whole)
-  prove end - start == blend(next_eagle - eagle, next_lion - lion, part, whole)
   stays_between(start, end, time, duration)
 }
 

@@ -49,16 +49,12 @@ pub proof fn meets_imagines_nothing(rect: Rect, from: Point, to: Point) {
 
   spec exit_x = if to.x >= from.x { rect.right - from.x } else { from.x - rect.left }
   spec exit_y = if to.y >= from.y { rect.bottom - from.y } else { from.y - rect.top }
-  prove gap_x * height <= exit_y * width by {
-    cases to.x >= from.x
-    cases to.y >= from.y
-  }
 
-  prove gap_y * width <= exit_x * height by {
-    cases to.x >= from.x
-    cases to.y >= from.y
-  }
+  // The line comes level in each direction before it has gone past in the other.
+  prove gap_x * height <= exit_y * width
+  prove gap_y * width <= exit_x * height
 
+  // Whichever of those happens later, the line is then level in both.
   if gap_x > 0 and gap_x * height >= gap_y * width {
     is_level(from.x, to.x, rect.left, rect.right, gap_x, width)
     is_level(from.y, to.y, rect.top, rect.bottom, gap_x, width)
