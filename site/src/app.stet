@@ -1,5 +1,6 @@
 import icons { Icon }
 import widgets/toasts
+import widgets/tooltips
 import ./commands
 import ./keeper
 import ./playback
@@ -47,6 +48,7 @@ view Page() {
       </aside>
     </main>
     <toasts.ToastList/>
+    <tooltips.Tooltips/>
   </div>
 }
 
@@ -65,7 +67,7 @@ view SoundSwitch() {
   <button
     class="ghost icon"
     aria-label="Sound"
-    title="Sound"
+    data-tip="Sound"
     aria-pressed={sound.is_on}
     on.click={sound.switch()}
   >

@@ -18,7 +18,7 @@ pub view RoomPicker() {
         class="plain"
         aria-label={level.title}
         aria-describedby="stars-{level.id}"
-        title={level.title}
+        data-tip={level.title}
         aria-current={if index == keeper.level_index { "true" }}
         on.click={go_to_room(index)}
       >

@@ -1,4 +1,4 @@
-import test_tabs { css }
+import test_tabs { css, role, wait }
 import ../helpers { color, draw, is_color, open_game, supplies }
 
 with test_tabs
@@ -21,4 +21,11 @@ test "only the first room starts with its hint showing" {
   expect color(tab, 5400, 1000).a == 0
   tab.click("Hint")
   expect color(tab, 5400, 1000).a > 150
+}
+
+test "resting on a door names its room" {
+  tab = open_game()
+  tab.hover("The Rotunda")
+  wait(1s)
+  expect tab.texts(role(:tooltip)) == ["The Rotunda"]
 }
