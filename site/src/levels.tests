@@ -98,3 +98,8 @@ test "following a room's chalk marks gets the griffin to bed without breaking an
   replay = Replay.of(plan)
   expect replay.ending == :asleep and replay.breakages.is_empty()
 }
+
+test "a griffin that only creeps along the fountain's edge gives up after twenty seconds" {
+  replay = Replay.of(Plan.of(levels[4].room, [seed(8200, 5000)]))
+  expect replay.ending == :sulking(:hungry) and replay.walk.last_step() == 1200
+}
