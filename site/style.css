@@ -35,7 +35,6 @@ body {
 
 .page > header {
   display: flex;
-  flex-wrap: wrap;
   align-items: center;
   gap: 0.5rem;
   padding: 1rem 0;
@@ -94,6 +93,7 @@ main {
   }
 
   .page > header {
+    flex-wrap: wrap;
     gap: 0.4rem 0;
     padding-block: 0.6rem;
   }
@@ -139,6 +139,14 @@ main {
 
 /* A phone on its side has little height, so the board is sized by that alone. */
 @media (orientation: landscape) and (max-height: 32rem) {
+  h1 {
+    font-size: 1.4rem;
+  }
+
+  .page > header {
+    padding-block: 0.5rem;
+  }
+
   main {
     grid-template-columns: minmax(0, (100svh - 1rem) * 1.6) minmax(14rem, 1fr);
     gap: 1rem;

@@ -8,6 +8,7 @@ import ./marks
 import ./pen { Pen }
 import ./pottery
 import ./wriggle { snuggled }
+import ../levels { Chalk }
 import ../rules/bait { diet, is_eaten }
 import ../rules/bill { Breakage }
 import ../rules/body { Half }
@@ -17,12 +18,13 @@ import ../rules/walk { Frame, Walk }
 import ../vector { Vector }
 
 // The room before the griffin is let go. `walk` has taken no steps yet.
-pub fn draw_waiting(pen: Pen, walk: Walk, clock: F64) {
+pub fn draw_waiting(pen: Pen, walk: Walk, hint: [Chalk], clock: F64) {
   frame = walk.frames[0]
   for vase in walk.plan.room.vases { pottery.draw_vase(pen, vase) }
   draw_griffin(pen, walk, frame, :alert, gait: 0.0, clock: clock)
 
-  // The baits go on top, so that none is hidden under the griffin while the keeper is working.
+  // These go on top, so that nothing is hidden under the griffin while the keeper is working.
+  for chalk in hint { marks.draw_chalk(pen, chalk, clock) }
   draw_baits(pen, walk, frame)
   draw_wishes(pen, frame, clock)
 }

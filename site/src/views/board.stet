@@ -71,10 +71,7 @@ fn animate(canvas: HTMLCanvasElement) {
 
 fn draw_plan(pen: Pen, clock: F64) {
   if playback.last_attempt is some(attempt) { marks.draw_attempt(pen, attempt) }
-  if keeper.shows_hint {
-    for chalk in keeper.level.hint { marks.draw_chalk(pen, chalk, clock) }
-  }
-
-  scene.draw_waiting(pen, @waiting, clock)
+  hint = if keeper.shows_hint { keeper.level.hint } else { [] }
+  scene.draw_waiting(pen, @waiting, hint, clock)
   if cursor.place is some(place) { marks.draw_cursor(pen, keeper.tool, place) }
 }
