@@ -33,6 +33,7 @@ pub live stars: Stars = if @has_ended and @replay is some(replay) {
 }
 
 pub fn release_or_close() {
+  sound.wake()
   if @replay is none { release() } else { close() }
 }
 
@@ -41,7 +42,6 @@ pub fn release() {
   @replay = Replay.of(keeper.plan)
   @position = 0.0
   @is_playing = true
-  sound.wake()
 }
 
 pub fn close() {
