@@ -32,7 +32,7 @@ They say nothing of a call that panics, or of what's drawn.
 | Every bait is eaten at most once. | No bait is eaten twice, and only one that a half was heading for is eaten. | |
 | Bait comes from a fixed supply. | No plan has more seed or mice than its room allows, even one from a link or a saved game, and only a plan's baits are eaten. | |
 | The body keeps its length. | Its ends are always 1,200 mm apart, give or take 2 mm for rounding. | |
-| It never passes through a wall. | No point of its spine is ever in a wall, a table or a pool, at a step or on the straight way between two steps. | That the flesh around the spine keeps out too, and that the body slides, turns and gets through doors. |
+| It never passes through a wall. | No point of its spine is ever in a wall, a table or a pool, at a step or on the straight way between two steps. | That the flesh around the spine keeps off corners too, but for a squeeze of 15 mm, and that the body slides, turns and gets through doors. |
 
 The last two hold because they're checked on every step. Floating-point code proposes a step, and a
 whole-number check refuses one that would break either rule, so the griffin stays put. It's that
