@@ -1,6 +1,6 @@
 // What there is to eat, and which piece of it each half goes for.
 import ./body { Half }
-import ./geometry { Point, Rect }
+import ./geometry { Point, Rect, is_crossed }
 
 pub type Food = seed | mouse
 
@@ -82,7 +82,11 @@ spec fn is_tempting(
 ) -> Bool {
   bait.food == food
     and (every meal in meals { meal.bait != index })
-    and (every screen in screens { not screen.meets(eyes, bait.at) })
+    and is_in_sight(eyes, bait.at, screens)
+}
+
+pub spec fn is_in_sight(eyes: Point, place: Point, screens: [Rect]) -> Bool {
+  every screen in screens { not is_crossed(screen, eyes, place) }
 }
 
 spec fn squared_gap(a: Point, b: Point) -> Int {

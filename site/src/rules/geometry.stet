@@ -36,6 +36,9 @@ pub fn Rect.grown(self, margin: Size) -> Rect {
 
 // Whether any point of the straight line from `from` to `to` is in the rectangle.
 pub fn Rect.meets(self, from: Point, to: Point) -> Bool {
+  claim result == is_crossed(self, from, to)
+
+  proof corners_decide(self, from, to)
   if max(from.x, to.x) < @left or min(from.x, to.x) > @right { return false }
   if max(from.y, to.y) < @top or min(from.y, to.y) > @bottom { return false }
 
@@ -52,6 +55,9 @@ fn side(from: Point, to: Point, x: Int, y: Int) -> Int {
   (to.x - from.x) * (y - from.y) - (to.y - from.y) * (x - from.x)
 }
 
+// A fraction of the way along a line, whose two numbers may be of any size.
+pub spec data Share { part: Int, whole: Int }
+
 // The number that's `part / whole` of the way from `from` to `to`, multiplied by `whole`.
 pub spec fn blend(from: Int, to: Int, part: Int, whole: Int) -> Int {
   from * whole + (to - from) * part
@@ -63,4 +69,10 @@ pub spec fn has_along(rect: Rect, from: Point, to: Point, part: Int, whole: Int)
     and whole > 0
     and rect.left * whole <= blend(from.x, to.x, part, whole) <= rect.right * whole
     and rect.top * whole <= blend(from.y, to.y, part, whole) <= rect.bottom * whole
+}
+
+// Whether the rectangle has any point at all of the line, however thin a corner it clips.
+pub spec fn is_crossed(rect: Rect, from: Point, to: Point) -> Bool {
+  opaque
+  any share: Share { has_along(rect, from, to, share.part, share.whole) }
 }

@@ -57,12 +57,23 @@ pub type Room {
   pub readonly obstacles: List<Rect>,
   pub readonly screens: List<Rect>,
 }
-  claim @obstacles == @fixtures.filter(it => it.kind.is_solid).map(it => it.area)
-  claim @screens == @fixtures.filter(it => it.kind.is_opaque).map(it => it.area)
+  // These name the kinds themselves, so that a slip in the table of furnishings can't change them.
+  claim @obstacles == @fixtures.filter(it => it.kind is :wall | :table | :pool).map(it => it.area)
+  claim @screens == @fixtures.filter(it => it.kind is :wall | :curtain).map(it => it.area)
   claim every fixture in @fixtures {
-    if fixture.kind == :wall { @obstacles.has(fixture.area) and @screens.has(fixture.area) }
+    if fixture.kind is :wall | :table | :pool { @obstacles.has(fixture.area) }
+  }
+  claim every fixture in @fixtures {
+    if fixture.kind is :wall | :curtain { @screens.has(fixture.area) }
   }
   claim @start.is_clear_of(@obstacles)
+
+// A place is hidden exactly when some point of the straight line to it is in a wall or a curtain.
+pub proof fn only_walls_and_curtains_hide(room: Room, eyes: Point, place: Point) {
+  claim bait.is_in_sight(eyes, place, room.screens) == every fixture in room.fixtures {
+    if fixture.kind is :wall | :curtain { not geometry.is_crossed(fixture.area, eyes, place) }
+  }
+}
 
 // This gives none if the griffin would start in or against something solid.
 pub fn Room.furnished(
@@ -72,6 +83,12 @@ pub fn Room.furnished(
   start: Body,
   supply: Supply,
 ) -> Room? {
+  claim if result is some(room) {
+    room.fixtures == fixtures
+      and room.vases == vases
+      and (room.bed, room.start, room.supply) == (bed, start, supply)
+  }
+
   obstacles = fixtures.filter(it => it.kind.is_solid).map(it => it.area)
   screens = fixtures.filter(it => it.kind.is_opaque).map(it => it.area)
   if not start.is_clear_of(obstacles) { return none }

@@ -34,3 +34,25 @@ test "seed behind a curtain is ignored until the lion has shoved the eagle throu
   expect walked(300, [seed(5000, 1000)]).latest().body.eagle == at(1800, 1000)
   expect walked(400, [seed(5000, 1000), mouse(3000, 1000)]).meals.size == 2
 }
+
+test "seed is seen past all but walls and curtains, and reached past all but what's solid" {
+  (mark, is_seen, is_reached) = each(
+    ("#", false, false),
+    (":", false, false),
+    ("=", true, false),
+    ("~", true, false),
+    (",", true, true),
+    ("m", true, true),
+  )
+  var walk = Walk(Plan.of(room_of("L..E..{mark}...BP"), [seed(3400, 200)]))
+  for _ in 0..200 { walk.take_step() }
+  expect (walk.frames[0].eagle_goal == 0) == is_seen
+  expect (walk.meals.size == 1) == is_reached
+}
+
+test "a lion that pulls alone shoves the eagle through a curtain, but through nothing solid" {
+  (mark, is_passed) = each(("#", false), ("=", false), ("~", false), (":", true))
+  var walk = Walk(Plan.of(room_of("L..E.{mark}...BP"), [mouse(1850, 200)]))
+  for _ in 0..200 { walk.take_step() }
+  expect (walk.latest().body.eagle.x > 2000) == is_passed
+}

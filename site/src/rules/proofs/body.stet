@@ -33,9 +33,10 @@ pub proof fn never_passes_through(
     or y < wall.top * whole * duration
     or y > wall.bottom * whole * duration
 
-  if geometry.has_along(wall.grown(clearance), before.eagle, before.lion, part, whole) {
-    geometry.meets_overlooks_nothing(wall.grown(clearance), before.eagle, before.lion, part, whole)
-  }
+  geometry.is_crossed_at(wall.grown(clearance), before.eagle, before.lion, geometry.Share {
+    part,
+    whole,
+  })
 
   stays_outside(
     before.eagle.x, before.lion.x, after.eagle.x, after.lion.x, wall.left, wall.right, part, whole,

@@ -1,10 +1,41 @@
 // Walls stop both bodies and sight by way of `Rect.meets`, so these show that it's exactly right.
 part of geometry
 
+// The test that `meets` makes, in numbers that can't overflow.
+spec fn straddles(rect: Rect, from: Point, to: Point) -> Bool {
+  (dx, dy) = (to.x - from.x, to.y - from.y)
+  a = dx * (rect.top - from.y) - dy * (rect.left - from.x)
+  b = dx * (rect.top - from.y) - dy * (rect.right - from.x)
+  c = dx * (rect.bottom - from.y) - dy * (rect.left - from.x)
+  d = dx * (rect.bottom - from.y) - dy * (rect.right - from.x)
+  max(from.x, to.x) >= rect.left
+    and min(from.x, to.x) <= rect.right
+    and max(from.y, to.y) >= rect.top
+    and min(from.y, to.y) <= rect.bottom
+    and not (a > 0 and b > 0 and c > 0 and d > 0)
+    and not (a < 0 and b < 0 and c < 0 and d < 0)
+}
+
+proof fn corners_decide(rect: Rect, from: Point, to: Point) {
+  claim straddles(rect, from, to) == is_crossed(rect, from, to)
+
+  if straddles(rect, from, to) { meets_imagines_nothing(rect, from, to) }
+  prove every share: Share {
+    if has_along(rect, from, to, share.part, share.whole) { straddles(rect, from, to) }
+  } by {
+    meets_overlooks_nothing(rect, from, to, share.part, share.whole)
+  }
+}
+
+// One point of the line in the rectangle is enough to show that it's crossed.
+pub proof fn is_crossed_at(rect: Rect, from: Point, to: Point, at: Share) {
+  claim if has_along(rect, from, to, at.part, at.whole) { is_crossed(rect, from, to) }
+}
+
 // `meets` overlooks no point of the line, however thin a corner it clips.
-pub proof fn meets_overlooks_nothing(rect: Rect, from: Point, to: Point, part: Int, whole: Int) {
+proof fn meets_overlooks_nothing(rect: Rect, from: Point, to: Point, part: Int, whole: Int) {
   require has_along(rect, from, to, part, whole)
-  claim if rect.meets(from, to) returns is_met { is_met }
+  claim straddles(rect, from, to)
 
   spans_overlap(from.x, to.x, rect.left, rect.right, part, whole)
   spans_overlap(from.y, to.y, rect.top, rect.bottom, part, whole)
@@ -38,15 +69,12 @@ spec fn agree(a: Int, b: Int) -> Bool { (a >= 0 and b >= 0) or (a <= 0 and b <= 
 
 // `meets` is only true if some point of the line is in the rectangle. That's the line's start, or
 // else where it first comes level with the rectangle in x or in y.
-pub proof fn meets_imagines_nothing(rect: Rect, from: Point, to: Point) {
-  require rect.meets(from, to)
+proof fn meets_imagines_nothing(rect: Rect, from: Point, to: Point) {
+  require straddles(rect, from, to)
+  claim is_crossed(rect, from, to)
 
   spec (gap_x, gap_y) = (gap(from.x, rect.left, rect.right), gap(from.y, rect.top, rect.bottom))
   spec (width, height) = ((to.x - from.x).abs(), (to.y - from.y).abs())
-  claim has_along(rect, from, to, 0, 1)
-    or has_along(rect, from, to, gap_x, width)
-    or has_along(rect, from, to, gap_y, height)
-
   spec exit_x = if to.x >= from.x { rect.right - from.x } else { from.x - rect.left }
   spec exit_y = if to.y >= from.y { rect.bottom - from.y } else { from.y - rect.top }
 
@@ -62,6 +90,13 @@ pub proof fn meets_imagines_nothing(rect: Rect, from: Point, to: Point) {
     is_level(from.x, to.x, rect.left, rect.right, gap_y, height)
     is_level(from.y, to.y, rect.top, rect.bottom, gap_y, height)
   }
+
+  prove has_along(rect, from, to, 0, 1)
+    or has_along(rect, from, to, gap_x, width)
+    or has_along(rect, from, to, gap_y, height)
+  is_crossed_at(rect, from, to, Share { part: 0, whole: 1 })
+  is_crossed_at(rect, from, to, Share { part: gap_x, whole: width })
+  is_crossed_at(rect, from, to, Share { part: gap_y, whole: height })
 }
 
 spec fn gap(from: Int, low: Int, high: Int) -> Int { max(0, max(low - from, from - high)) }
