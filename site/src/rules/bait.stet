@@ -1,6 +1,6 @@
 // What there is to eat, and which piece of it each half goes for.
 import ./body { Half }
-import ./geometry { Point, Rect, is_crossed }
+import ./geometry { Point, Rect, is_crossed, squared_gap }
 
 pub type Food = seed | mouse
 
@@ -49,8 +49,8 @@ pub fn nearest_in_sight(
   best
 }
 
-// The rule itself: the choice is tempting and nothing tempting is nearer, and there's no choice
-// only if nothing is tempting.
+// The rule itself: the choice is tempting, and any other that's tempting is further off, or else as
+// near and laid later. There's no choice only if nothing is tempting.
 pub spec fn is_choice(
   choice: Size?,
   food: Food,
@@ -67,7 +67,8 @@ pub spec fn is_choice(
     and is_tempting(chosen, baits[chosen], food, eyes, meals, screens)
     and every index in 0..baits.size {
       if is_tempting(index, baits[index], food, eyes, meals, screens) {
-        squared_gap(eyes, baits[chosen].at) <= squared_gap(eyes, baits[index].at)
+        (gap, other_gap) = (squared_gap(eyes, baits[chosen].at), squared_gap(eyes, baits[index].at))
+        gap < other_gap or (gap == other_gap and chosen <= index)
       }
     }
 }
@@ -87,8 +88,4 @@ spec fn is_tempting(
 
 pub spec fn is_in_sight(eyes: Point, place: Point, screens: [Rect]) -> Bool {
   every screen in screens { not is_crossed(screen, eyes, place) }
-}
-
-spec fn squared_gap(a: Point, b: Point) -> Int {
-  (a.x - b.x) * (a.x - b.x) + (a.y - b.y) * (a.y - b.y)
 }

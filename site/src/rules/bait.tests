@@ -1,4 +1,4 @@
-import ./helpers { at }
+import ./helpers { at, seed }
 
 const baits = [
   Bait { food: :seed, at: at(900, 0) },
@@ -22,6 +22,8 @@ test "it passes over what's eaten or hidden" {
 
 test "a tie goes to the bait that was laid first" {
   expect nearest_in_sight(:seed, at(200, -900), baits, [Meal { bait: 2, step: 0 }], []) == 0
+  ring = [at(500, 0), at(300, 400), at(0, -500), at(-400, 300)].map(it => seed(it.x, it.y))
+  expect nearest_in_sight(:seed, at(0, 0), ring, [Meal { bait: 0, step: 0 }], []) == 1
 }
 
 expect nearest_in_sight(:seed, at(0, 0), [], [], []) is none

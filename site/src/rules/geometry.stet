@@ -55,6 +55,11 @@ fn side(from: Point, to: Point, x: Int, y: Int) -> Int {
   (to.x - from.x) * (y - from.y) - (to.y - from.y) * (x - from.x)
 }
 
+// The claims' own measure of distance, which shares no slip with `squared_distance`.
+pub spec fn squared_gap(a: Point, b: Point) -> Int {
+  (a.x - b.x) * (a.x - b.x) + (a.y - b.y) * (a.y - b.y)
+}
+
 // A fraction of the way along a line, whose two numbers may be of any size.
 pub spec data Share { part: Int, whole: Int }
 
