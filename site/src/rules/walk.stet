@@ -1,7 +1,7 @@
 // Lets the griffin loose on a plan, and records all that it does, a step at a time.
 import ./bait { Meal, diet, is_choice, nearest_in_sight }
 import ./body { Body, Half }
-import ./geometry { Point }
+import ./geometry { Point, squared_gap }
 import ./motion
 import ./plan { Plan }
 
@@ -25,9 +25,18 @@ pub type Walk {
 }
   claim @frames.size > 0 and @frames[0].body == @plan.room.start
 
-  // Each half's goal is the nearest uneaten bait of its own kind that it can see. That's true of
-  // each frame as it's added, and the record is never rewritten.
-  claim has_right_goals(@frames[@frames.size - 1], @plan, @meals)
+  // At every step, each half's goal is the nearest uneaten bait of its own kind that it can see.
+  claim every frame in @frames {
+    frame.meals <= @meals.size and has_right_goals(frame, @plan, @meals[..frame.meals])
+  }
+
+  // The meals that a frame counts are just those that were eaten by its step.
+  claim @frames[@frames.size - 1].meals == @meals.size
+  claim every step, frame in @frames {
+    every i, meal in @meals { (i < frame.meals) == (meal.step <= step) }
+  }
+
+  // The record is never rewritten.
   claim every method {
     (old @frames).is_prefix_of(@frames) and (old @meals).is_prefix_of(@meals)
   }
@@ -35,6 +44,20 @@ pub type Walk {
   // Every bait that's eaten is one of the plan's, and none is eaten twice.
   claim every meal in @meals { meal.bait < @plan.baits.size }
   claim @meals.all_distinct(meal => Int(meal.bait))
+
+  // A bait is eaten on a step only if it's in the jaws of the half that was heading for it, and
+  // always then.
+  claim every meal in @meals {
+    1 <= meal.step < @frames.size
+      and is_in_jaws(meal.bait, @plan, @frames[meal.step - 1], @frames[meal.step].body)
+  }
+  claim every step in 1..@frames.size {
+    every index in 0..@plan.baits.size {
+      if is_in_jaws(index, @plan, @frames[step - 1], @frames[step].body) {
+        any meal in @meals { meal.bait == index and meal.step == step }
+      }
+    }
+  }
 
   // The body is always clear of all that's solid, and never jumps.
   claim every frame in @frames { frame.body.is_clear_of(@plan.room.obstacles) }
@@ -44,6 +67,15 @@ spec fn has_right_goals(frame: Frame, plan: Plan, meals: [Meal]) -> Bool {
   frame.meals == meals.size
     and is_choice(frame.eagle_goal, :seed, frame.body.eagle, plan.baits, meals, plan.room.screens)
     and is_choice(frame.lion_goal, :mouse, frame.body.lion, plan.baits, meals, plan.room.screens)
+}
+
+// Whether a half was heading for this bait before a step, and is within 20 cm of it afterward.
+spec fn is_in_jaws(index: Int, plan: Plan, before: Frame, now: Body) -> Bool {
+  laid = plan.baits.get(index) else return false
+  match laid.food {
+    :seed => before.eagle_goal == index and squared_gap(now.eagle, laid.at) <= 200 * 200
+    :mouse => before.lion_goal == index and squared_gap(now.lion, laid.at) <= 200 * 200
+  }
 }
 
 pub fn Walk.new(plan: Plan) -> Walk {

@@ -56,3 +56,17 @@ test "a lion that pulls alone shoves the eagle through a curtain, but through no
   for _ in 0..200 { walk.take_step() }
   expect (walk.latest().body.eagle.x > 2000) == is_passed
 }
+
+test "a bait is eaten from 200 mm away, and not from 201" {
+  // A half that pulls alone goes 12 mm a step.
+  expect walked(1, [seed(2012, 1000)]).meals == [Meal { bait: 0, step: 1 }]
+  expect walked(1, [seed(2013, 1000)]).meals.is_empty()
+  expect walked(1, [mouse(812, 1000)]).meals == [Meal { bait: 0, step: 1 }]
+  expect walked(1, [mouse(813, 1000)]).meals.is_empty()
+}
+
+test "both halves can eat on the same step" {
+  walk = walked(1, [mouse(700, 1000), seed(1900, 1000)])
+  expect walk.meals == [Meal { bait: 1, step: 1 }, Meal { bait: 0, step: 1 }]
+  expect (walk.frames[0].meals, walk.frames[1].meals) == (0, 2)
+}
