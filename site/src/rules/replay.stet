@@ -1,6 +1,7 @@
 // A whole walk, from the moment that the griffin is let go until it lies down or gives up.
 import ./bill { Bill, Breakage }
 import ./body { Half }
+import ./geometry { Point, Rect, squared_gap }
 import ./plan { Plan }
 import ./walk { Walk }
 
@@ -22,15 +23,22 @@ pub type Replay {
   pub readonly ending: Ending,
   pub readonly breakages: List<Breakage>,
 }
+  // The walk stops at the first step on which the griffin is in bed or has cause to sulk.
+  claim every step in 0..@walk.frames.size - 1 { goes_on(@walk, step) }
+  claim not goes_on(@walk, @walk.frames.size - 1)
+
+  // It's asleep exactly when it's in bed, and otherwise the reason that's given is true.
+  claim (@ending == :asleep) == lies_with(:eagle, @walk, @walk.frames.size - 1)
+  claim if @ending is :sulking(why) { is_so(why, @walk, @walk.frames.size - 1) }
 
 pub fn Replay.of(plan: Plan) -> Replay {
   claim terminates
   claim result.walk.plan == plan
-  claim (result.ending == :asleep) == is_on_pillow(result.walk, :eagle)
 
   var walk = Walk(plan)
   loop {
     decreases (plan.baits.size - walk.meals.size, hungry_steps - walk.steps_since_meal())
+    invariant every step in 0..walk.frames.size - 1 { goes_on(walk, step) }
 
     if ending_of(walk) is some(ending) {
       return Replay { walk, ending, breakages: bill.find_breakages(plan.room.vases, walk.frames) }
@@ -82,4 +90,66 @@ fn is_tug_of_war(walk: Walk) -> Bool {
   mouse = walk.goal_place(now, :lion) else return false
   (eagle, lion) = (now.body.eagle, now.body.lion)
   (seed.x - eagle.x) * (mouse.x - lion.x) + (seed.y - eagle.y) * (mouse.y - lion.y) < 0
+}
+
+// The rest states the rules for the claims, in its own numbers, and uses none of the code above.
+
+spec fn goes_on(walk: Walk, step: Int) -> Bool {
+  not lies_with(:eagle, walk, step)
+    and not sees_nothing(walk, step)
+    and not has_fasted(1200, walk, step)
+    and not is_stuck(walk, step)
+}
+
+spec fn is_so(why: Sulk, walk: Walk, step: Int) -> Bool {
+  if lies_with(:lion, walk, step) { return why == :wrong_way_round }
+  match why {
+    :nothing_in_sight => sees_nothing(walk, step)
+    :torn => is_stuck(walk, step) and pulls_apart(walk, step)
+    :blocked => is_stuck(walk, step) and not pulls_apart(walk, step)
+    :hungry => has_fasted(1200, walk, step)
+    :wrong_way_round => false
+  }
+}
+
+// Whether both ends are on the bed, and this half's is no more than 15 cm off the pillow.
+spec fn lies_with(half: Half, walk: Walk, step: Int) -> Bool {
+  frame = walk.frames.get(step) else return false
+  bed = walk.plan.room.bed
+  is_near(bed.area, 0, frame.body.eagle)
+    and is_near(bed.area, 0, frame.body.lion)
+    and is_near(bed.pillow, 150, if half == :eagle { frame.body.eagle } else { frame.body.lion })
+}
+
+spec fn is_near(area: Rect, margin: Int, point: Point) -> Bool {
+  area.left - margin <= point.x <= area.right + margin
+    and area.top - margin <= point.y <= area.bottom + margin
+}
+
+spec fn sees_nothing(walk: Walk, step: Int) -> Bool {
+  walk.frames.get(step) is some(frame) and frame.eagle_goal is none and frame.lion_goal is none
+}
+
+// Whether it has taken this many steps, up to and including `step`, and eaten on none of them.
+spec fn has_fasted(steps: Int, walk: Walk, step: Int) -> Bool {
+  step >= steps and every meal in walk.meals { meal.step <= step - steps or meal.step > step }
+}
+
+// Whether 40 steps without a bite have left both ends within 3 cm of where they were.
+spec fn is_stuck(walk: Walk, step: Int) -> Bool {
+  now = walk.frames.get(step) else return false
+  earlier = walk.frames.get(step - 40) else return false
+  has_fasted(40, walk, step)
+    and squared_gap(now.body.eagle, earlier.body.eagle) <= 30 * 30
+    and squared_gap(now.body.lion, earlier.body.lion) <= 30 * 30
+}
+
+spec fn pulls_apart(walk: Walk, step: Int) -> Bool {
+  now = walk.frames.get(step) else return false
+  eagle_goal = now.eagle_goal else return false
+  lion_goal = now.lion_goal else return false
+  seed = walk.plan.baits.get(eagle_goal) else return false
+  mouse = walk.plan.baits.get(lion_goal) else return false
+  (eagle, lion) = (now.body.eagle, now.body.lion)
+  (seed.at.x - eagle.x) * (mouse.at.x - lion.x) + (seed.at.y - eagle.y) * (mouse.at.y - lion.y) < 0
 }

@@ -1,5 +1,6 @@
 import ./bait { Bait }
-import ./helpers { at, mouse, parlor, room_of, seed }
+import ./room
+import ./helpers { at, facing_right, mouse, parlor, room_of, seed }
 
 const hall = """
   ################
@@ -35,6 +36,39 @@ test "it says why it's sulking" {
   expect played(apart, [seed(5000, 1000), mouse(600, 1000)]).ending == :sulking(:torn)
   moat = hall.replace("L..E...", "L..E..~")
   expect played(moat, [seed(5800, 1000)]).ending == :sulking(:blocked)
+}
+
+test "it falls asleep on the first step that brings it to the pillow, with seed still in sight" {
+  // The pillow starts at 5,600, so the eagle has 3,650 mm to go, at 12 mm a step.
+  walk = played(hall, [seed(5880, 1000)]).walk
+  expect walk.last_step() == 305 and walk.latest().eagle_goal == 0
+}
+
+test "a griffin that starts in bed is asleep at once" {
+  bed = room.Bed { area: room.floor, pillow: room.floor }
+  bedroom = room.Room.furnished([], [], bed, facing_right(), room.Supply { seed: 1, mice: 0 })
+    else panic("an empty room has space")
+  replay = Replay.of(Plan.of(bedroom, [seed(5000, 0)]))
+  expect replay.ending == :asleep and replay.walk.last_step() == 0
+}
+
+test "a tug of war is given up after forty steps" {
+  apart = hall.replace("L..E.....", "...L..E..")
+  expect played(apart, [seed(5000, 1000), mouse(600, 1000)]).walk.last_step() == 40
+}
+
+test "it walks for over a minute without giving up, if it is fed all the way" {
+  // Seven rows of seed, each of which is further from the next than its seeds are apart.
+  var baits = List<Bait>()
+  for row in 0..7 {
+    for i in 0..15 {
+      baits.push(seed(if row % 2 == 0 { 2200 + 500 * i } else { 9200 - 500 * i }, 200 + 800 * row))
+    }
+  }
+
+  replay = Replay.of(Plan.of(room_of("L..E\n\n\nBP", seed: 105), baits))
+  expect replay.walk.meals.size == 105 and replay.walk.last_step() > 60 * steps_a_second
+  expect replay.ending == :sulking(:nothing_in_sight)
 }
 
 test "each vase is charged once, from the step on which it broke" {
