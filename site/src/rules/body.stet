@@ -1,7 +1,8 @@
 // The griffin's body is a straight, stiff spine with a half of the animal at each end.
-import ./geometry { Point, Rect, blend }
+import ./geometry { Point, Rect, Share, blend }
 
 part proofs/body
+part proofs/touch
 
 pub const length = 1200
 
@@ -66,7 +67,10 @@ pub fn Body.stepped(self, eagle: Point, lion: Point, obstacles: [Rect]) -> Body 
 
 // Whether the flesh touches a round thing, such as a vase.
 pub fn Body.touches(self, center: Point, its_radius: Int) -> Bool {
+  claim result == comes_within(150 + its_radius, center, self)
+
   reach = radius + its_radius
+  proof ends_and_flanks_decide(reach, center, self)
   if center.is_within(reach, @eagle) or center.is_within(reach, @lion) { return true }
 
   // Both of these are multiplied by the spine's length.
@@ -75,4 +79,19 @@ pub fn Body.touches(self, center: Point, its_radius: Int) -> Bool {
   across = dx * (center.y - @eagle.y) - dy * (center.x - @eagle.x)
   squared_length = @eagle.squared_distance(@lion)
   0 <= along <= squared_length and across * across <= reach * reach * squared_length
+}
+
+// Whether any point at all of the spine is this near to `center`.
+pub spec fn comes_within(reach: Int, center: Point, griffin: Body) -> Bool {
+  opaque
+  any share: Share {
+    is_within_at(reach, center, griffin, share.part, share.whole)
+  }
+}
+
+// The same for the point that's `part / whole` of the way from the eagle to the lion.
+spec fn is_within_at(reach: Int, center: Point, griffin: Body, part: Int, whole: Int) -> Bool {
+  x = center.x * whole - blend(griffin.eagle.x, griffin.lion.x, part, whole)
+  y = center.y * whole - blend(griffin.eagle.y, griffin.lion.y, part, whole)
+  0 <= part <= whole and whole > 0 and x * x + y * y <= reach * reach * whole * whole
 }

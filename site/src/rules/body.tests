@@ -22,3 +22,11 @@ test "the flanks touch things, as well as the ends" {
   expect start.touches(at(1450, 0), 100) and not start.touches(at(1451, 0), 100)
   expect start.touches(at(-150, 200), 100) and not start.touches(at(-200, 200), 100)
 }
+
+test "a slanting body touches things on either flank" {
+  slanting = Body.between(at(0, 0), at(720, 960)) else panic("that's 1200 long")
+
+  // These are 250 mm and 255 mm from the middle of the spine.
+  expect slanting.touches(at(560, 330), 100) and not slanting.touches(at(564, 327), 100)
+  expect slanting.touches(at(160, 630), 100) and not slanting.touches(at(156, 633), 100)
+}
