@@ -1,4 +1,5 @@
 // What was broken on a walk, and what that costs.
+import ./body { comes_within }
 import ./room { Pottery, Vase, vase_radius }
 import ./walk { Frame }
 
@@ -6,7 +7,7 @@ pub data Breakage { vase: Vase, step: Size }
 
 // A vase breaks at the first step on which the griffin touches it, and can't break again.
 pub fn find_breakages(vases: [Vase], frames: [Frame]) -> List<Breakage> {
-  claim result.map(it => it.vase) == vases.filter(vase => frames.any(frame => breaks(frame, vase)))
+  claim are_breakages(result, vases, frames)
 
   var found = List<Breakage>()
   for vase in vases {
@@ -19,6 +20,22 @@ pub fn find_breakages(vases: [Vase], frames: [Frame]) -> List<Breakage> {
 }
 
 fn breaks(frame: Frame, vase: Vase) -> Bool { frame.body.touches(vase.at, vase_radius) }
+
+// The rule itself: each vase that's ever touched is listed once, with the step of its first touch,
+// and nothing else is listed.
+pub spec fn are_breakages(listed: [Breakage], vases: [Vase], frames: [Frame]) -> Bool {
+  listed.map(it => it.vase) == vases.filter(vase => frames.any(frame => is_touched(vase, frame)))
+    and every breakage in listed { is_first_touch(breakage, frames) }
+}
+
+spec fn is_first_touch(breakage: Breakage, frames: [Frame]) -> Bool {
+  breakage.step < frames.size
+    and is_touched(breakage.vase, frames[breakage.step])
+    and every earlier in 0..breakage.step { not is_touched(breakage.vase, frames[earlier]) }
+}
+
+// There's 15 cm of flesh around the spine, and a vase is 13 cm from its middle to its rim.
+spec fn is_touched(vase: Vase, frame: Frame) -> Bool { comes_within(280, vase.at, frame.body) }
 
 pub data Line { key kind: Pottery, count: Size, amount: Int }
 

@@ -31,6 +31,9 @@ pub type Replay {
   claim (@ending == :asleep) == lies_with(:eagle, @walk, @walk.frames.size - 1)
   claim if @ending is :sulking(why) { is_so(why, @walk, @walk.frames.size - 1) }
 
+  // What's broken is what this very walk touched, from its first frame to its last.
+  claim bill.are_breakages(@breakages, @walk.plan.room.vases, @walk.frames)
+
 pub fn Replay.of(plan: Plan) -> Replay {
   claim terminates
   claim result.walk.plan == plan

@@ -83,6 +83,18 @@ test "each vase is charged once, from the step on which it broke" {
   expect replay.bill_at(4).total == 0 and replay.bill_at(6).total == 15
 }
 
+test "a vase that's first touched on the last step is charged" {
+  // The eagle eats its only seed at 2,720, which is the first place within 280 mm of the jug.
+  replay = played("L..E...jBP", [seed(2920, 200)])
+  expect replay.walk.last_step() == 110 and replay.breakages.map(it => Int(it.step)) == [110]
+  expect replay.bill_at(109).total == 0 and replay.bill_at(110).total == 15
+  expect played("L..E...jBP", [seed(2908, 200)]).breakages.is_empty()
+}
+
+test "a vase that the griffin starts on is broken from the start" {
+  expect played("L.jE..BP", []).breakages.map(it => Int(it.step)) == [0]
+}
+
 type Across = Int where 400 <= it <= 6000
 type Down = Int where 400 <= it <= 2400
 

@@ -64,7 +64,7 @@ proof fn foot_is_within(reach: Int, x: Int, y: Int, dx: Int, dy: Int) {
 }
 
 proof fn overlooks_nothing(reach: Int, x: Int, y: Int, dx: Int, dy: Int, part: Int, whole: Int) {
-  spec (along, across, squared_length) = (dx * x + dy * y, dx * y - dy * x, dx * dx + dy * dy)
+  spec (along, squared_length) = (dx * x + dy * y, dx * dx + dy * dy)
   spec gap = gap_at(x, y, dx, dy, part, whole)
 
   require 0 <= part <= whole and whole > 0 and squared_length > 0
