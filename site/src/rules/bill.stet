@@ -3,6 +3,8 @@ import ./body { comes_within }
 import ./room { Pottery, Vase, vase_radius }
 import ./walk { Frame }
 
+part proofs/bill
+
 pub data Breakage { vase: Vase, step: Size }
 
 // A vase breaks at the first step on which the griffin touches it, and can't break again.
@@ -35,7 +37,7 @@ spec fn is_first_touch(breakage: Breakage, frames: [Frame]) -> Bool {
 }
 
 // There's 15 cm of flesh around the spine, and a vase is 13 cm from its middle to its rim.
-spec fn is_touched(vase: Vase, frame: Frame) -> Bool { comes_within(280, vase.at, frame.body) }
+pub spec fn is_touched(vase: Vase, frame: Frame) -> Bool { comes_within(280, vase.at, frame.body) }
 
 pub data Line { key kind: Pottery, count: Size, amount: Int }
 
@@ -43,11 +45,33 @@ pub data Bill { lines: List<Line>, total: Int }
 
 // There's a line for each kind of pottery that was broken, the cheapest first.
 pub fn bill_for(breakages: [Breakage]) -> Bill {
-  lines = Pottery.all.map(kind => line_for(kind, breakages)).filter(line => line.count > 0)
+  claim is_bill_for(result, breakages)
+
+  every_line = Pottery.all.map(kind => line_for(kind, breakages))
+  proof lines_add_up(every_line, breakages)
+  proof no_line_is_missing(every_line, breakages)
+  lines = every_line.filter(line => line.count > 0)
   Bill { lines, total: breakages.sum(it => it.vase.kind.price) }
 }
 
 fn line_for(kind: Pottery, breakages: [Breakage]) -> Line {
+  claim result.kind == kind and is_line_for(result, breakages)
+
   count = breakages.count(it => it.vase.kind == kind)
   Line { kind, count, amount: count * kind.price }
+}
+
+// Each breakage is charged once, at its price, and the total is just what the lines add up to.
+pub spec fn is_bill_for(bill: Bill, breakages: [Breakage]) -> Bool {
+  bill.total == breakages.sum(it => it.vase.kind.price)
+    and bill.total == bill.lines.sum(line => line.amount)
+    and (every line in bill.lines { line.count > 0 and is_line_for(line, breakages) })
+    and every broken in breakages {
+      any line in bill.lines { line.kind == broken.vase.kind }
+    }
+}
+
+spec fn is_line_for(line: Line, breakages: [Breakage]) -> Bool {
+  line.count == breakages.count(it => it.vase.kind == line.kind)
+    and line.amount == line.count * line.kind.price
 }

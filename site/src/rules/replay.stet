@@ -54,6 +54,9 @@ pub fn Replay.of(plan: Plan) -> Replay {
 
 // The bill for all that has been broken by this step.
 pub fn Replay.bill_at(self, step: Int) -> Bill {
+  claim bill.is_bill_for(result, @breakages.filter(it => it.step <= step))
+  claim if step >= @walk.frames.size - 1 { bill.is_bill_for(result, @breakages) }
+
   bill.bill_for(@breakages.filter(it => it.step <= step))
 }
 
