@@ -1,5 +1,5 @@
 // The griffin's body is a straight, stiff spine with a half of the animal at each end.
-import ./geometry { Point, Rect, Share, blend }
+import ./geometry { Point, Rect, Share, blend, squared_gap }
 
 part proofs/body
 part proofs/touch
@@ -22,9 +22,7 @@ const longest_step = 40
 pub type Half = eagle | lion
 
 pub type Body { pub readonly eagle: Point, pub readonly lion: Point }
-  claim (length - 2) * (length - 2)
-    <= (@eagle.x - @lion.x) * (@eagle.x - @lion.x) + (@eagle.y - @lion.y) * (@eagle.y - @lion.y)
-    <= (length + 2) * (length + 2)
+  claim 1198 * 1198 <= squared_gap(@eagle, @lion) <= 1202 * 1202
 
 fn has_length(eagle: Point, lion: Point) -> Bool {
   (length - rounding) * (length - rounding)
@@ -34,6 +32,9 @@ fn has_length(eagle: Point, lion: Point) -> Bool {
 
 // This is the only way to make a body, and it gives none if the ends are the wrong distance apart.
 pub fn Body.between(eagle: Point, lion: Point) -> Body? {
+  claim (result is not none) == (1198 * 1198 <= squared_gap(eagle, lion) <= 1202 * 1202)
+  claim if result is some(made) { made.eagle == eagle and made.lion == lion }
+
   if has_length(eagle, lion) { Body { eagle, lion } } else { none }
 }
 
@@ -60,6 +61,15 @@ fn is_a_step(from: Point, to: Point) -> Bool {
 pub fn Body.stepped(self, eagle: Point, lion: Point, obstacles: [Rect]) -> Body {
   claim result.is_a_step_from(self)
   claim if @is_clear_of(obstacles) { result.is_clear_of(obstacles) }
+
+  // A griffin that never moved would keep those too.
+  claim if Body.between(eagle, lion) is some(asked)
+      and asked.is_a_step_from(self)
+      and asked.is_clear_of(obstacles) {
+    result == asked
+  } else {
+    result == self
+  }
 
   next = Body.between(eagle, lion) else return self
   if next.is_a_step_from(self) and next.is_clear_of(obstacles) { next } else { self }
@@ -94,4 +104,31 @@ spec fn is_within_at(reach: Int, center: Point, griffin: Body, part: Int, whole:
   x = center.x * whole - blend(griffin.eagle.x, griffin.lion.x, part, whole)
   y = center.y * whole - blend(griffin.eagle.y, griffin.lion.y, part, whole)
   0 <= part <= whole and whole > 0 and x * x + y * y <= reach * reach * whole * whole
+}
+
+// Whether the area has the point that's `part / whole` of the way along the spine, at the moment
+// that's `time / duration` of the way through a step.
+pub spec fn is_swept(
+  area: Rect,
+  before: Body,
+  after: Body,
+  part: Int,
+  whole: Int,
+  time: Int,
+  duration: Int,
+) -> Bool {
+  x = blend(
+    blend(before.eagle.x, before.lion.x, part, whole),
+    blend(after.eagle.x, after.lion.x, part, whole),
+    time,
+    duration,
+  )
+  y = blend(
+    blend(before.eagle.y, before.lion.y, part, whole),
+    blend(after.eagle.y, after.lion.y, part, whole),
+    time,
+    duration,
+  )
+  area.left * whole * duration <= x <= area.right * whole * duration
+    and area.top * whole * duration <= y <= area.bottom * whole * duration
 }

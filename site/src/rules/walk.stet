@@ -4,6 +4,7 @@ import ./body { Body, Half }
 import ./geometry { Point, squared_gap }
 import ./motion
 import ./plan { Plan }
+import ./room { Fixture }
 
 // A half eats the bait that it's heading for once it's this near.
 const bite_reach = 200
@@ -126,5 +127,30 @@ fn look_around(now: Body, plan: Plan, meals: [Meal]) -> Frame {
     meals: meals.size,
     eagle_goal: nearest_in_sight(diet(:eagle), now.eagle, plan.baits, meals, plan.room.screens),
     lion_goal: nearest_in_sight(diet(:lion), now.lion, plan.baits, meals, plan.room.screens),
+  }
+}
+
+// No point of the spine is in a wall, a table or a pool, at this step or on the way to the next.
+pub proof fn keeps_out_of_solids(
+  walk: Walk,
+  fixture: Fixture,
+  step: Size,
+  part: Int,
+  whole: Int,
+  time: Int,
+  duration: Int,
+) {
+  require walk.plan.room.fixtures.has(fixture) and fixture.kind is :wall | :table | :pool
+  require step < walk.frames.size
+  require 0 <= part <= whole and whole > 0 and 0 <= time <= duration and duration > 0
+
+  spec before = walk.frames[step].body
+  spec after = walk.frames[min(step + 1, walk.frames.size - 1)].body
+  claim not body.is_swept(fixture.area, before, after, part, whole, time, duration)
+
+  if walk.plan.room.obstacles.find(fixture.area) is some(index) {
+    body.never_passes_through(
+      before, after, walk.plan.room.obstacles, index, part, whole, time, duration,
+    )
   }
 }

@@ -1,7 +1,6 @@
 part of body
 
-// Nothing is passed through between steps. Take the point that's `part / whole` of the way along
-// the spine, at the moment that's `time / duration` of the way through a step. It's in no obstacle.
+// Nothing is passed through between steps.
 pub proof fn never_passes_through(
   before: Body,
   after: Body,
@@ -16,22 +15,7 @@ pub proof fn never_passes_through(
   require 0 <= part <= whole and whole > 0 and 0 <= time <= duration and duration > 0
 
   spec wall = obstacles[index]
-  spec x = blend(
-    blend(before.eagle.x, before.lion.x, part, whole),
-    blend(after.eagle.x, after.lion.x, part, whole),
-    time,
-    duration,
-  )
-  spec y = blend(
-    blend(before.eagle.y, before.lion.y, part, whole),
-    blend(after.eagle.y, after.lion.y, part, whole),
-    time,
-    duration,
-  )
-  claim x < wall.left * whole * duration
-    or x > wall.right * whole * duration
-    or y < wall.top * whole * duration
-    or y > wall.bottom * whole * duration
+  claim not is_swept(wall, before, after, part, whole, time, duration)
 
   geometry.is_crossed_at(wall.grown(clearance), before.eagle, before.lion, geometry.Share {
     part,
