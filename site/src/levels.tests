@@ -1,6 +1,11 @@
+import math
+import random
 import ./rules/bait { Bait }
+import ./rules/body { Body }
 import ./rules/floor_plan { tile }
-import ./rules/helpers { at, mouse, seed, traced }
+import ./rules/geometry { Rect }
+import ./rules/helpers { at, is_crushed, is_pressed, mouse, seed, traced }
+import ./rules/motion
 import ./rules/plan { Plan }
 import ./rules/replay { Replay }
 import ./rules/stroke { Tool }
@@ -53,6 +58,7 @@ test "every room can be done for three stars" {
   index = each(0..levels.size)
   replay = Replay.of(Plan.of(levels[index].room, thrifty[index].1))
   expect replay.ending == :asleep and replay.breakages.is_empty()
+  expect not replay.walk.frames.any(frame => is_crushed(frame.body, replay.walk.plan.room))
   expect replay.walk.plan.baits.size <= levels[index].par
 }
 
@@ -97,9 +103,88 @@ test "following a room's chalk marks gets the griffin to bed without breaking an
 
   replay = Replay.of(plan)
   expect replay.ending == :asleep and replay.breakages.is_empty()
+  expect not replay.walk.frames.any(frame => is_crushed(frame.body, replay.walk.plan.room))
 }
 
 test "a griffin that only creeps along the fountain's edge gives up after twenty seconds" {
   replay = Replay.of(Plan.of(levels[4].room, [seed(8200, 5000)]))
   expect replay.ending == :sulking(:hungry) and replay.walk.last_step() == 1200
+}
+
+// A griffin with this middle and heading, unless it would be off the floor or against something.
+fn standing(room: Room, middle: Vector, heading: F64) -> Body? {
+  to_eagle = Vector.toward(heading) * 600.0
+  griffin = try Body.between((middle + to_eagle).rounded(), (middle - to_eagle).rounded())
+  is_indoors = 0.0 < middle.x < 9600.0 and 0.0 < middle.y < 6000.0
+  if is_indoors and not room.obstacles.any(area => is_pressed(griffin, area, 0)) {
+    griffin
+  } else {
+    none
+  }
+}
+
+test "in every room, the flesh stands being rammed into each side and corner of all that's solid" {
+  set_time_limit(120s)
+  room = levels[each(0..levels.size)].room
+  var presses = 0
+  for area in room.obstacles {
+    for x in [area.left, area.center().x, area.right] {
+      for y in [area.top, area.center().y, area.bottom] {
+        if at(x, y) != area.center() { presses += ram_from_all_round(room, area, at(x, y)) }
+      }
+    }
+  }
+
+  // Runs that touched nothing would show nothing. Most of an outer wall can't be reached.
+  expect presses >= 5 * room.obstacles.size
+}
+
+// Drives a griffin at the place from eight directions, head first, tail first and broadside. It
+// returns how many of those runs pressed on the area.
+fn ram_from_all_round(room: Room, area: Rect, place: Point) -> Int {
+  var presses = 0
+  for eighth in 0..8 {
+    heading = F64(eighth) * math.pi / 4.0
+    push = Vector.toward(heading)
+    for (turn, distance) in [(0.0, 850.0), (math.pi, 850.0), (math.pi / 2.0, 250.0)] {
+      var now = standing(room, Vector.of(place) - push * distance, heading + turn) else continue
+      eagle_goal = (Vector.of(now.eagle) + push * 2000.0).rounded()
+      lion_goal = (Vector.of(now.lion) + push * 2000.0).rounded()
+      var has_pressed = false
+      for _ in 0..40 {
+        now = motion.pulled(now, eagle_goal, lion_goal, room.obstacles)
+        expect not is_crushed(now, room)
+        has_pressed = has_pressed or is_pressed(now, area, 2)
+      }
+
+      if has_pressed { presses += 1 }
+    }
+  }
+
+  presses
+}
+
+// Baits that are laid at random seldom lead far, so the griffin starts anywhere that it fits.
+fn strewn(room: Room, chance: u32) -> Plan {
+  var rng = random.new(chance)
+  loop {
+    middle = Vector { x: 9600.0 * rng.float(), y: 6000.0 * rng.float() }
+    start = standing(room, middle, 2.0 * math.pi * rng.float()) else continue
+    moved = Room.furnished(room.fixtures, room.vases, room.bed, start, room.supply) else continue
+    baits = List.filled_by(1 + rng.below(40), _ => Bait {
+      food: Food.all[rng.below(2)],
+      at: at(rng.below(9600), rng.below(6000)),
+    })
+
+    return Plan.of(moved, baits)
+  }
+}
+
+test "in every room, the flesh stays out of all that's solid, whatever is laid" (chance: u32) {
+  set_time_limit(120s)
+  for level in levels {
+    for frame in Replay.of(strewn(level.room, chance)).walk.frames {
+      expect not is_crushed(frame.body, level.room)
+    }
+  }
 }

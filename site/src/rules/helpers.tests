@@ -1,7 +1,7 @@
 import ./bait { Bait }
 import ./body { Body }
 import ./floor_plan
-import ./geometry { Point }
+import ./geometry { Point, Rect }
 import ./plan { Plan }
 import ./stroke { Stroke, Tool }
 import ./room { Room, Supply }
@@ -38,4 +38,25 @@ pub fn traced(take plan: Plan, tool: Tool, points: [Point]) -> Plan {
   for point in points { stroke.drag(edit plan, point) }
   stroke.finish(edit plan, points[points.size - 1])
   plan
+}
+
+// Whether the flesh is within `gap` of any side or corner of the area. A gap of -15 is a squeeze of
+// 15 mm. A spine that doesn't cross a rectangle is nearest to it at a corner, or at one of its
+// ends.
+pub fn is_pressed(griffin: Body, area: Rect, gap: Int) -> Bool {
+  corners = [
+    at(area.left, area.top), at(area.right, area.top),
+    at(area.left, area.bottom), at(area.right, area.bottom),
+  ]
+  opposite_ends = [griffin.eagle, griffin.lion].map(
+    end => at(end.x.clamp(area.left, area.right), end.y.clamp(area.top, area.bottom))
+  )
+  area.meets(griffin.eagle, griffin.lion)
+    or corners.any(corner => griffin.touches(corner, gap))
+    or opposite_ends.any(place => griffin.touches(place, gap))
+}
+
+// Whether the flesh is squeezed by 15 mm or more against anything in the room.
+pub fn is_crushed(griffin: Body, room: Room) -> Bool {
+  room.fixtures.any(it => it.kind is :wall | :table | :pool and is_pressed(griffin, it.area, -15))
 }

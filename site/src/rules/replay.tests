@@ -1,6 +1,6 @@
 import ./bait { Bait }
 import ./room
-import ./helpers { at, facing_right, mouse, parlor, room_of, seed }
+import ./helpers { at, facing_right, is_crushed, mouse, parlor, room_of, seed }
 
 const hall = """
   ################
@@ -103,13 +103,7 @@ test "whatever is laid, the flesh stays out of the walls, and bait is only eaten
 ) {
   baits = places.map(((is_seed, x, y)) => if is_seed { seed(x, y) } else { mouse(x, y) })
   walk = played(parlor, baits).walk
-  for frame in walk.frames {
-    for area in walk.plan.room.obstacles {
-      for corner in [at(area.left, area.top), at(area.right, area.bottom)] {
-        expect not frame.body.touches(corner, -15)
-      }
-    }
-  }
+  for frame in walk.frames { expect not is_crushed(frame.body, walk.plan.room) }
 
   for meal in walk.meals {
     eaten = walk.plan.baits[meal.bait]
