@@ -188,3 +188,36 @@ test "in every room, the flesh stays out of all that's solid, whatever is laid" 
     }
   }
 }
+
+// A stride of 24 mm from an end toward its goal, or nothing if it has none.
+fn pull(from: Point, goal: Size?, baits: [Bait]) -> (F64, F64) {
+  to = baits[goal else return (0.0, 0.0)].at
+  (x, y) = (F64(to.x - from.x), F64(to.y - from.y))
+  distance = (x * x + y * y).sqrt()
+  if distance == 0.0 { (0.0, 0.0) } else { (24.0 * x / distance, 24.0 * y / distance) }
+}
+
+test "on open floor, every step of a walk is just what the two goals pull for" (chance: u32) {
+  set_time_limit(120s)
+  for level in levels {
+    walk = Replay.of(strewn(level.room, chance)).walk
+    for step in 1..walk.frames.size {
+      (before, now) = (walk.frames[step - 1], walk.frames[step].body)
+      (eagle, lion) = (before.body.eagle, before.body.lion)
+      if level.room.obstacles.any(area => is_pressed(before.body, area, 50)) { continue }
+      (eagle_x, eagle_y) = pull(eagle, before.eagle_goal, walk.plan.baits)
+      (lion_x, lion_y) = pull(lion, before.lion_goal, walk.plan.baits)
+
+      // The ends move by as much in all as they're pulled, but for rounding half a millimeter each.
+      expect (F64(now.eagle.x + now.lion.x - eagle.x - lion.x) - eagle_x - lion_x).abs() < 1.01
+      expect (F64(now.eagle.y + now.lion.y - eagle.y - lion.y) - eagle_y - lion_y).abs() < 1.01
+
+      // The spine points the way that it would if each half had gone where it liked.
+      wished_x = F64(eagle.x - lion.x) + eagle_x - lion_x
+      wished_y = F64(eagle.y - lion.y) + eagle_y - lion_y
+      scale = 1200.0 / (wished_x * wished_x + wished_y * wished_y).sqrt()
+      expect (F64(now.eagle.x - now.lion.x) - wished_x * scale).abs() < 1.01
+      expect (F64(now.eagle.y - now.lion.y) - wished_y * scale).abs() < 1.01
+    }
+  }
+}
