@@ -10,16 +10,48 @@ pub type Plan { pub readonly room: Room, pub readonly baits: List<Bait> }
   claim @baits.count(it => it.food == :mouse) <= @room.supply.mice
   claim every laid in @baits { @room.has_space_at(laid.at) }
 
-pub fn Plan.new(room: Room) -> Plan { Plan { room, baits: [] } }
+  // So no edit can change the supply, either.
+  claim every method { @room == old @room }
+
+pub fn Plan.new(room: Room) -> Plan {
+  claim result.room == room and result.baits.is_empty()
+
+  Plan { room, baits: [] }
+}
 
 // Baits from outside, as from a link, may be unlawful. Those are left out.
 pub fn Plan.of(room: Room, baits: [Bait]) -> Plan {
+  claim result.room == room
+  claim every laid in result.baits { baits.has(laid) }
+
+  // A link or a saved game loses no bait of a lawful plan, and keeps their order.
+  claim if are_lawful(baits, room) { result.baits == baits }
+
   var plan = Plan(room)
-  for each in baits {
+  for index, each in baits {
+    invariant plan.room == room and every laid in plan.baits { baits.has(laid) }
+    invariant if are_lawful(baits, room) { plan.baits == baits[..index] }
+
+    proof counts_itself(baits, index)
     _ = plan.lay(each) catch _ { continue }
   }
 
   plan
+}
+
+spec fn are_lawful(baits: [Bait], room: Room) -> Bool {
+  baits.count(it => it.food == :seed) <= room.supply.seed
+    and baits.count(it => it.food == :mouse) <= room.supply.mice
+    and every laid in baits { room.has_space_at(laid.at) }
+}
+
+proof fn counts_itself(baits: [Bait], index: Size) {
+  require index < baits.size
+  claim every food: Food {
+    if baits[index].food == food {
+      baits[..index].count(it => it.food == food) < baits.count(it => it.food == food)
+    }
+  }
 }
 
 pub fn Plan.left(self, food: Food) -> Int {
@@ -33,7 +65,6 @@ pub fn Plan.left(self, food: Food) -> Int {
 pub fn Plan.lay(edit self, laid: Bait) {
   claim succeeds == (old @left(laid.food) > 0 and @room.has_space_at(laid.at))
   claim if succeeds { @baits == old @baits + [laid] } else { @baits == old @baits }
-  claim @room == old @room
 
   if @left(laid.food) == 0 { fail Refusal.none_left(laid.food) }
   if not @room.has_space_at(laid.at) { fail Refusal.no_space }
