@@ -19,13 +19,13 @@ pub var tool = Tool.seed
 // The first room starts with its chalk marks showing, since they explain the game.
 pub var shows_hint = @level_index == 0
 
-// The last plan that came from a link.
-var borrowed: Plan? = none
+// The plans that came from links, any of which an Undo may bring back.
+var borrowed: List<Plan> = []
 
 var gesture: Gesture? = none
 var history = undo.History<Plan>.new(max_steps: 200)
 
-pub live is_borrowed = @borrowed == @plan
+pub live is_borrowed = @borrowed.has(@plan)
 pub live can_undo = @history.can_undo()
 pub live can_redo = @history.can_redo()
 
@@ -44,8 +44,11 @@ pub fn borrow(baits: [Bait]) {
   call_off()
   theirs = Plan.of(@level.room, baits)
   if theirs == @plan { return }
-  @history.record(replace(edit @plan, theirs))
-  @borrowed = @plan
+
+  // One link takes the place of another, or Undo would save that one over the keeper's own.
+  if not @is_borrowed { @history.record(@plan) }
+  @plan = theirs
+  @borrowed.push(@plan)
 }
 
 pub fn switch_hint() { @shows_hint = not @shows_hint }

@@ -32,6 +32,31 @@ test "a link earns no stars, and leaves the keeper's own trails to come back to"
   expect supplies(tab) == ["20", "19"]
 }
 
+test "after two links in a row, the keeper's own trails are still one Undo away" {
+  tab = open_game()
+  draw(tab, "Toy mice", [(1000, 2400)])
+  tab.visit("/#gallery/s9000x1300")
+  tab.visit("/#gallery/s3000x3400-s4000x3200")
+  tab.click("Back to the trails")
+  expect supplies(tab) == ["18", "20"]
+  tab.click("Undo")
+  expect supplies(tab) == ["20", "19"]
+  tab.reload()
+  expect supplies(tab) == ["20", "19"]
+}
+
+test "an earlier link earns no stars either, if it's come back to by Undo" {
+  tab = open_game()
+  tab.visit("/#gallery/s9000x1300")
+  tab.click("Back to the trails")
+  draw(tab, "Toy mice", [(1000, 2400)])
+  tab.visit("/#gallery/s3000x3400-s4000x3200")
+  tab.click("Back to the trails")
+  for _ in 0..2 { tab.click("Undo") }
+  run_to_end(tab)
+  expect tab.count(css(".goals .won")) == 3 and tab.count(css("nav .won")) == 0
+}
+
 test "a link can't add to the supply, or put bait in a wall" {
   tab = open_game(address: "/#banquet/s3000x1000-s4000x1000-s5000x1000-m200x200")
   tab.click("Back to the trails")
