@@ -7,6 +7,8 @@ import ../rules/room { Room }
 import ../vector { Vector }
 
 pub fn snuggled(from: Body, room: Room, steps: Int) -> Body {
+  claim if from.is_clear_of(room.obstacles) { result.is_clear_of(room.obstacles) }
+
   middle = Vector.of(room.bed.area.center())
   to_pillow = (Vector.of(room.bed.pillow.center()) - middle).with_length(1.0)
   (head, rump) = ((middle + to_pillow * 700.0).rounded(), (middle - to_pillow * 500.0).rounded())
