@@ -35,6 +35,7 @@ pub fn nearest_in_sight(
 
   var best: Size? = none
   for index, bait in baits {
+    // The best so far is the right choice among the baits that have been looked at.
     invariant is_choice(best, food, eyes, baits[..index], meals, screens)
 
     if bait.food != food { continue }

@@ -29,7 +29,6 @@ pub fn Plan.of(room: Room, baits: [Bait]) -> Plan {
 
   var plan = Plan(room)
   for index, each in baits {
-    invariant plan.room == room and every laid in plan.baits { baits.has(laid) }
     invariant if are_lawful(baits, room) { plan.baits == baits[..index] }
 
     proof counts_itself(baits, index)

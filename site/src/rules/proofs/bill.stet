@@ -14,8 +14,6 @@ proof fn lines_add_up(lines: [Line], breakages: [Breakage]) {
   adds_up_by_kind(breakages)
   prove lines.sum(line => line.amount)
     == lines[0].amount + lines[1].amount + lines[2].amount + lines[3].amount
-  prove lines.filter(line => line.count > 0).sum(line => line.amount)
-    == lines.sum(line => line.amount)
 }
 
 proof fn adds_up_by_kind(breakages: [Breakage]) {
@@ -36,8 +34,5 @@ proof fn no_line_is_missing(lines: [Line], breakages: [Breakage]) {
   spec kept = lines.filter(line => line.count > 0)
   claim every broken in breakages {
     any line in kept { line.kind == broken.vase.kind }
-  } by {
-    prove lines[Int(broken.vase.kind)].kind == broken.vase.kind
-    prove kept.has(lines[Int(broken.vase.kind)])
   }
 }

@@ -94,9 +94,6 @@ proof fn meets_imagines_nothing(rect: Rect, from: Point, to: Point) {
   prove has_along(rect, from, to, 0, 1)
     or has_along(rect, from, to, gap_x, width)
     or has_along(rect, from, to, gap_y, height)
-  is_crossed_at(rect, from, to, Share { part: 0, whole: 1 })
-  is_crossed_at(rect, from, to, Share { part: gap_x, whole: width })
-  is_crossed_at(rect, from, to, Share { part: gap_y, whole: height })
 }
 
 spec fn gap(from: Int, low: Int, high: Int) -> Int { max(0, max(low - from, from - high)) }

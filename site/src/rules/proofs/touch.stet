@@ -23,7 +23,6 @@ proof fn ends_and_flanks_decide(reach: Int, center: Point, griffin: Body) {
 
   // The nearest point is one of the ends, or else the foot of the perpendicular.
   spec (along, squared_length) = (dx * x + dy * y, dx * dx + dy * dy)
-  prove squared_length > 0
   is_touched_at(reach, center, griffin, Share { part: 0, whole: 1 })
   is_touched_at(reach, center, griffin, Share { part: 1, whole: 1 })
   is_touched_at(reach, center, griffin, Share { part: along, whole: squared_length })
@@ -58,9 +57,6 @@ proof fn foot_is_within(reach: Int, x: Int, y: Int, dx: Int, dy: Int) {
   claim if across * across <= reach * reach * squared_length {
     gap_at(x, y, dx, dy, along, squared_length) <= reach * reach * squared_length * squared_length
   }
-
-  prove gap_at(x, y, dx, dy, along, squared_length) == across * across * squared_length
-  scales(across * across, reach * reach * squared_length, squared_length)
 }
 
 proof fn overlooks_nothing(reach: Int, x: Int, y: Int, dx: Int, dy: Int, part: Int, whole: Int) {
@@ -73,8 +69,10 @@ proof fn overlooks_nothing(reach: Int, x: Int, y: Int, dx: Int, dy: Int, part: I
   claim is_beside(reach, x, y, dx, dy)
 
   if along < 0 {
+    // The center is beyond the eagle.
     end_is_nearest(reach, x, y, dx, dy, part, whole)
   } else if along > squared_length {
+    // It's beyond the lion, which is the same case seen from the other end.
     end_is_nearest(reach, x - dx, y - dy, -dx, -dy, whole - part, whole)
   } else {
     flank_is_nearest(reach, x, y, dx, dy, part, whole)
@@ -87,12 +85,6 @@ proof fn end_is_nearest(reach: Int, x: Int, y: Int, dx: Int, dy: Int, part: Int,
   require part >= 0 and whole > 0 and along < 0 and gap <= reach * reach * whole * whole
 
   claim x * x + y * y <= reach * reach
-
-  scales(along, 0, part * whole + 1)
-  prove part * whole * along <= 0
-  prove (dx * part) * (dx * part) >= 0 and (dy * part) * (dy * part) >= 0
-  prove (x * x + y * y) * (whole * whole) <= gap
-  scales(x * x + y * y, reach * reach, whole * whole)
 }
 
 proof fn flank_is_nearest(reach: Int, x: Int, y: Int, dx: Int, dy: Int, part: Int, whole: Int) {
@@ -103,12 +95,12 @@ proof fn flank_is_nearest(reach: Int, x: Int, y: Int, dx: Int, dy: Int, part: In
 
   claim across * across <= reach * reach * squared_length
 
-  // This is Pythagoras, with one side along the spine and one across it.
   spec offset = along * whole - squared_length * part
+
+  // This is Pythagoras, with one side along the spine and one across it.
   prove gap * squared_length == offset * offset + across * across * (whole * whole)
   prove offset * offset >= 0
   scales(gap, reach * reach * whole * whole, squared_length)
-  scales(across * across, reach * reach * squared_length, whole * whole)
 }
 
 proof fn scales(a: Int, b: Int, factor: Int) {
