@@ -24,40 +24,53 @@ baits. Stars and trails are kept in the browser. The handbook, under the questio
 ## The rules, and what's proved
 
 The proofs are about the code in site/src/rules, and cover every room and every way of laying bait.
-They say nothing of a call that panics, or of what's drawn.
+They start from a room's furnishings and a list of baits, and stop at the finished replay, its bill
+and its stars. They say nothing of a call that panics, or of what's drawn.
 
 | The brief's rule | Proved | Only tested |
 |-|-|-|
-| Each half heads for the nearest uneaten bait of its own kind that it can see. | At every step that bait is the half's goal, and it has no goal only if it can see none. A bait is hidden exactly when the straight line to it touches a wall or a curtain. | That the half then moves toward its goal, and eats it once it's within 20 cm. |
-| Every bait is eaten at most once. | No bait is eaten twice, and only one that a half was heading for is eaten. | |
-| Bait comes from a fixed supply. | No plan has more seed or mice than its room allows, even one from a link or a saved game, and only a plan's baits are eaten. | |
+| Each half heads for the nearest uneaten bait of its own kind that it can see. | At every step that bait is the half's goal, the earlier laid if two are equally near, and it has no goal only if it can see none. A bait is hidden exactly when the straight line to it touches a wall or a curtain. | That the half then moves toward its goal. On open floor, each step is compared with a plain model of the two pulls. |
+| Every bait is eaten at most once. | No bait is eaten twice. One is eaten on a step exactly when a half was heading for it, and ends that step within 20 cm of it. | |
+| Bait comes from a fixed supply. | No plan has more seed or mice than its room allows, even one from a link or a saved game, and only a plan's baits are eaten. A lawful list of baits is laid just as it is. | |
 | The body keeps its length. | Its ends are always 1,200 mm apart, give or take 2 mm for rounding. | |
-| It never passes through a wall. | No point of its spine is ever in a wall, a table or a pool, at a step or on the straight way between two steps. | That the flesh around the spine keeps off corners too, but for a squeeze of 15 mm, and that the body slides, turns and gets through doors. |
+| It never passes through a wall. | No point of its spine is ever in a wall, a table or a pool, at a step or on the straight way between two steps. | That the flesh around the spine keeps off their sides and corners too, but for a squeeze of under 15 mm. In all ten rooms, it's rammed into them and walked on random baits. Also that the body slides, turns and gets through doors. |
 
 The last two hold because they're checked on every step. Floating-point code proposes a step, and a
 whole-number check refuses one that would break either rule, so the griffin stays put. It's that
-check which is proved. Wing tips, claws and the tail are only drawing: they tuck in near things, but
-may brush over them.
+check which is proved: it takes a step exactly when the step is short, keeps the length, and leaves
+the spine a margin of 10 cm. Wing tips, claws and the tail are only drawing: they tuck in near
+things, but may brush over them.
 
-It's also proved that every walk ends, that it ends in sleep exactly when the griffin is found to be
-in bed, and that a vase is listed as broken, once, exactly when it's found to be touched at some
-step. The geometry that finds those two things is only tested.
+| The game's own rule | Proved | Only tested |
+|-|-|-|
+| A walk ends in sleep or a sulk. | Every walk ends, on the first step on which the griffin is in bed or has cause to sulk, as the next section defines those. It's asleep exactly when it's in bed, and otherwise the reason that's recorded is true. | The words that the page gives for each reason. |
+| Vases break at a touch. | A vase is listed as broken, once, exactly when its middle is within 28 cm of the spine at some step of that walk, the first and last included. It's listed with the first such step. A graze that's over between two steps doesn't count. | |
+| The Chamberlain bills you. | The bill at any step charges once for each vase that's broken by then, at its kind's price, and its lines add up to its total. | The prices themselves, and the order of the lines. |
+| A room gives up to three stars. | A walk has one for sleep, two if it also touched no vase, and three if no more baits were laid than the limit that it's scored against. | That the page uses the room's own limit, keeps the best, and gives none for a link. |
 
-All the rest is only tested: reading the maps, turning a drag into baits, the bill's sums, the stars,
-links, saving, and what the page shows. Tests also play every room twice, once along its chalk marks
-and once for three stars. Tests check which sounds are due, but nobody has listened to them.
+The wriggle to the middle of the bed comes after the walk, so it breaks nothing. It's proved to keep
+the same margin from all that's solid.
+
+All the rest is only tested: reading the maps, turning a drag into baits, links, saving, and what
+the page shows. Tests also play every room twice, once along its chalk marks and once for three
+stars. Tests check which sounds are due, but nobody has listened to them.
 
 ## What the brief left open
 
 - A half that sees no bait is dead weight, which the other drags or shoves.
 - Sight has no range and goes all round. Walls and curtains block it, and tables, water, vases and
   the griffin don't. Of two baits that are equally near, the one that was laid first wins.
-- The griffin sleeps when both ends are on the bed and its head touches the pillow.
+- A half eats only the bait that it's heading for, so it takes one bite a step at most. There are
+  sixty steps in a second.
+- The griffin sleeps when both ends are on the bed and its head touches the pillow, which is when
+  the eagle's end is no more than 15 cm off it, across the room and down it.
 - It sulks when neither half sees bait, when it has stopped getting anywhere, or after twenty
-  seconds without a bite.
+  seconds without a bite. It has stopped if forty steps without a bite leave both ends within 3 cm
+  of where they were.
 - Vases don't block the way. They break.
 - Bait that's laid counts against the third star, whether or not it's eaten.
-- Watching someone else's link earns no stars, and your own trails are one Undo away.
+- Watching someone else's link earns no stars, and your own trails are one Undo away, however many
+  links to that room you open in a row.
 
 ## The code
 
