@@ -38,8 +38,8 @@ and its stars. They say nothing of a call that panics, or of what's drawn.
 The last two hold because they're checked on every step. Floating-point code proposes a step, and a
 whole-number check refuses one that would break either rule, so the griffin stays put. It's that
 check which is proved: it takes a step exactly when the step is short, keeps the length, and leaves
-the spine a margin of 10 cm. Wing tips, claws and the tail are only drawing: they tuck in near
-things, but may brush over them.
+the spine a margin that's wider than a step. Wing tips, claws and the tail are only drawing: they
+tuck in near things, but may brush over them.
 
 | The game's own rule | Proved | Only tested |
 |-|-|-|
