@@ -57,6 +57,33 @@ test "an earlier link earns no stars either, if it's come back to by Undo" {
   expect tab.count(css(".goals .won")) == 3 and tab.count(css("nav .won")) == 0
 }
 
+test "a link that's come back to by Undo or Redo isn't saved over the keeper's own trails" {
+  tab = open_game()
+  draw(tab, "Toy mice", [(1000, 2400)])
+  tab.visit("/#gallery/s9000x1300")
+  tab.click("Back to the trails")
+  for button in each(["Undo", "Redo"], ["Clear", "Undo"]) { tab.click(button) }
+  expect supplies(tab) == ["19", "20"]
+  tab.reload()
+  expect supplies(tab) == ["20", "19"]
+}
+
+test "the keeper's own trails are still their own after they've opened a link to them" {
+  tab = open_game()
+  draw(tab, "Birdseed", [(9000, 1300)])
+  tab.click("Clear")
+  tab.visit("/#gallery/s9000x1300")
+  for _ in 0..2 { tab.press("ctrl+z") }
+  if each(true, false) {
+    run_to_end(tab)
+    expect tab.count(css("nav .won")) == 3
+  } else {
+    tab.visit("/#gallery/s3000x3400-s4000x3200")
+    tab.press("ctrl+z")
+    expect supplies(tab) == ["19", "20"]
+  }
+}
+
 test "a link can't add to the supply, or put bait in a wall" {
   tab = open_game(address: "/#banquet/s3000x1000-s4000x1000-s5000x1000-m200x200")
   tab.click("Back to the trails")
