@@ -1,3 +1,4 @@
+import json { Json }
 import test_tabs { BrowserTab, TestColor, css, open_blank_tab, wait }
 
 // Opens the page with few frames a second, which makes a long replay quick to test.
@@ -51,4 +52,12 @@ pub fn supplies(tab: BrowserTab) -> List<Text> { tab.texts(css(".sack .left stro
 pub fn run_to_end(tab: BrowserTab) {
   tab.click("Release the griffin")
   tab.press_in("Replay", "end")
+}
+
+data Stored { trails: Map<Text, Text> = Map() }
+Stored is Json
+
+// The baits that the browser has saved for the first room, as a link would give them.
+pub fn saved_trails(tab: BrowserTab) -> Text {
+  json.decode<Stored>(tab.stored(:local, "two-baits") else `{}`).trails.get("gallery") else ""
 }

@@ -1,5 +1,6 @@
-import test_tabs { css, open_blank_tab }
-import ./helpers { draw, open_game, run_to_end, supplies }
+import random
+import test_tabs { BrowserTab, css, open_blank_tab }
+import ./helpers { draw, open_game, run_to_end, saved_trails, supplies }
 
 with test_tabs
 
@@ -94,4 +95,96 @@ test "a damaged link says so" {
   tab = open_game(address: each("/#attic/s1x1", "/#gallery/s10"))
   expect tab.is_visible("That link is damaged, so its trails can't be shown.")
   expect tab.is_visible("Release the griffin") and tab.address() == "/"
+}
+
+// There are so few plans that a link often matches one that the keeper has made, or will make.
+table Layout | trails: Str             | left: Str {
+  bare       | ""                      | "20 20"
+  seed       | "s9000x1300"            | "19 20"
+  mouse      | "m7000x1600"            | "20 19"
+  both       | "m7000x1600-s9000x1300" | "19 19"
+}
+
+type Move = lay | clear | link(Layout) | undo | redo | leave_and_return
+
+fn some_move(edit rng: random.Rng) -> Move {
+  match rng.below(12) {
+    0 | 1 => :lay
+    2 => :clear
+    3..=5 => :link(Layout.all[rng.below(Layout.all.size)])
+    6..=8 => :undo
+    9 | 10 => :redo
+    else => :leave_and_return
+  }
+}
+
+fn on_floor(tab: BrowserTab) -> Str {
+  left = supplies(tab).join(" ")
+  (Layout.all.first_where(it => it.left == left) else panic("no layout leaves {left}")).trails
+}
+
+// Whether a walk that reaches the bed is given the stars that it shows, starting from none.
+fn earns_stars(tab: BrowserTab) -> Bool {
+  tab.store(:local, "two-baits", `{"trails":{"gallery":"` + saved_trails(tab) + `"}}`)
+  run_to_end(tab)
+  (shown, given) = (tab.count(css(".goals .won")), tab.count(css("nav .won")))
+  tab.press("escape")
+  expect shown > 0 and (given == shown or given == 0)
+  given > 0
+}
+
+// Each move takes a browser most of a second, so there are only a few long runs. More seeds find
+// more.
+test "whatever the order of links, edits and Undo, only the keeper's own trails are saved or scored" {
+  set_time_limit(120s)
+  var rng = random.new(each(0..4))
+  tab = open_game()
+
+  // What was on the floor, and what was saved, at each point that Undo and Redo can reach.
+  var seen: List<(Text, Text)> = [("", "")], now = 0
+  for _ in 0..40 {
+    (floor, saved) = copy seen[now]
+    var next: (Text, Text)? = none
+    match some_move(edit rng) {
+      :lay => {
+        draw(tab, "Birdseed", [(9000, 1300)])
+        if on_floor(tab) != floor { next = (on_floor(tab), on_floor(tab)) }
+      }
+      :clear => if not floor.is_empty() {
+        tab.click("Clear")
+        next = ("", "")
+      }
+      :link(layout) => {
+        tab.visit("/#gallery/{layout.trails}")
+        tab.press("escape")
+        if floor != saved {
+          seen[now] = (layout.trails, saved)
+        } else if layout.trails != floor {
+          next = (layout.trails, saved)
+        }
+      }
+      :undo => {
+        tab.press("ctrl+z")
+        now = max(now - 1, 0)
+      }
+      :redo => {
+        tab.press("ctrl+shift+z")
+        now = min(now + 1, seen.size - 1)
+      }
+      :leave_and_return => {
+        for room in ["The Ballroom", "The Long Gallery"] { tab.click(room) }
+        seen = [(saved, saved)]
+        now = 0
+      }
+    }
+
+    if next is some(point) {
+      now += 1
+      seen.truncate(now)
+      seen.push(point)
+    }
+
+    expect on_floor(tab) == seen[now].0 and saved_trails(tab) == seen[now].1
+    if seen[now].0.has('s') { expect earns_stars(tab) == (seen[now].0 == seen[now].1) }
+  }
 }
