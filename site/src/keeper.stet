@@ -8,24 +8,27 @@ import ./rules/geometry { Point }
 import ./rules/plan { Plan, Refusal }
 import ./rules/stroke { Stroke, Tool }
 
-// A stroke that's under way. `before` is the plan to go back to if it's called off.
-data Gesture { pointer: Int, stroke: Stroke, before: Plan }
+// Only `own` is ever saved. A plan from a link lies over it, until the keeper changes or undoes it.
+data Trails { own: Plan, borrowed: Plan? = none }
+
+// A stroke that's under way. It works on a draft, which is dropped if it's called off.
+data Gesture { pointer: Int, stroke: Stroke, draft: Plan }
 
 pub var level_index = progress.last_room()
 pub live level = levels[@level_index]
-pub var plan = progress.saved_plan(@level)
 pub var tool = Tool.seed
 
 // The first room starts with its chalk marks showing, since they explain the game.
 pub var shows_hint = @level_index == 0
 
-// The plans that came from links, any of which an Undo may bring back.
-var borrowed: List<Plan> = []
-
+var trails = Trails { own: progress.saved_plan(@level) }
 var gesture: Gesture? = none
-var history = undo.History<Plan>.new(max_steps: 200)
+var history = undo.History<Trails>.new(max_steps: 200)
 
-pub live is_borrowed = @borrowed.has(@plan)
+// The baits that are on the floor.
+pub live plan = @gesture?.draft else @trails.borrowed else @trails.own
+
+pub live is_borrowed = @trails.borrowed is not none
 pub live can_undo = @history.can_undo()
 pub live can_redo = @history.can_redo()
 
@@ -35,7 +38,7 @@ pub fn enter(index: Int) {
   @history.clear()
   @level_index = index
   @shows_hint = index == 0
-  @plan = progress.saved_plan(@level)
+  @trails = Trails { own: progress.saved_plan(@level) }
   progress.save_room(@level)
 }
 
@@ -45,10 +48,9 @@ pub fn borrow(baits: [Bait]) {
   theirs = Plan.of(@level.room, baits)
   if theirs == @plan { return }
 
-  // One link takes the place of another, or Undo would save that one over the keeper's own.
-  if not @is_borrowed { @history.record(@plan) }
-  @plan = theirs
-  @borrowed.push(@plan)
+  // One link takes the place of another, so that a single Undo is still enough.
+  if not @is_borrowed { @history.record(@trails) }
+  @trails.borrowed = if theirs == @trails.own { none } else { theirs }
 }
 
 pub fn switch_hint() { @shows_hint = not @shows_hint }
@@ -58,26 +60,27 @@ pub fn pick(chosen: Tool) { @tool = chosen }
 // One pointer draws at a time, so a second finger is ignored.
 pub fn press(pointer: Int, at: Point) {
   if @gesture is not none { return }
-  before = copy @plan
-  @gesture = Gesture { pointer, stroke: Stroke.begin(@tool, edit @plan, at), before }
+  var draft = copy @plan
+  stroke = Stroke.begin(@tool, edit draft, at)
+  @gesture = Gesture { pointer, stroke, draft }
 }
 
 pub fn drag(pointer: Int, to: Point) {
-  if edit @gesture is some(held) and held.pointer == pointer { held.stroke.drag(edit @plan, to) }
+  if edit @gesture is some(held) and held.pointer == pointer {
+    held.stroke.drag(edit held.draft, to)
+  }
 }
 
 pub fn lift(pointer: Int, at: Point) {
   if @gesture?.pointer != pointer { return }
   var held = @gesture.take() else return
-  held.stroke.finish(edit @plan, at)
-  if held.stroke.refusal is some(refusal) { explain(refusal, has_laid_any: @plan != held.before) }
-  remember(held.before)
+  held.stroke.finish(edit held.draft, at)
+  if held.stroke.refusal is some(refusal) { explain(refusal, has_laid_any: held.draft != @plan) }
+  change_to(held.draft)
 }
 
 // Takes back a stroke that's under way.
-pub fn call_off() {
-  if @gesture.take() is some(held) { @plan = held.before }
-}
+pub fn call_off() { @gesture = none }
 
 fn explain(refusal: Refusal, has_laid_any: Bool) {
   match refusal {
@@ -87,23 +90,24 @@ fn explain(refusal: Refusal, has_laid_any: Bool) {
   }
 }
 
-fn remember(before: Plan) {
-  if @plan == before { return }
-  @history.record(before)
+// Whatever the keeper changes becomes their own, even if it began as a link.
+fn change_to(changed: Plan) {
+  if changed == @plan { return }
+  @history.record(replace(edit @trails, Trails { own: changed }))
   save()
 }
 
-fn save() { progress.save_plan(@level, @plan) }
+fn save() { progress.save_plan(@level, @trails.own) }
 
 pub fn clear() {
   call_off()
-  remember(replace(edit @plan, Plan(@level.room)))
+  change_to(Plan(@level.room))
 }
 
 pub fn undo() {
-  if @gesture is not none { call_off() } else if @history.undo(edit @plan) { save() }
+  if @gesture is not none { call_off() } else if @history.undo(edit @trails) { save() }
 }
 
 pub fn redo() {
-  if @gesture is none and @history.redo(edit @plan) { save() }
+  if @gesture is none and @history.redo(edit @trails) { save() }
 }

@@ -128,7 +128,7 @@ fn earns_stars(tab: BrowserTab) -> Bool {
   tab.store(:local, "two-baits", `{"trails":{"gallery":"` + saved_trails(tab) + `"}}`)
   run_to_end(tab)
   (shown, given) = (tab.count(css(".goals .won")), tab.count(css("nav .won")))
-  tab.press("escape")
+  tab.click("Back to the trails")
   expect shown > 0 and (given == shown or given == 0)
   given > 0
 }
@@ -156,7 +156,7 @@ test "whatever the order of links, edits and Undo, only the keeper's own trails 
       }
       :link(layout) => {
         tab.visit("/#gallery/{layout.trails}")
-        tab.press("escape")
+        tab.click("Back to the trails")
         if floor != saved {
           seen[now] = (layout.trails, saved)
         } else if layout.trails != floor {
