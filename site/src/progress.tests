@@ -72,6 +72,34 @@ test "two tabs in different rooms don't lose each other's trails" {
   expect supplies(other) == ["19", "20"] and supplies(one) == ["28", "27"]
 }
 
+test "a second tab in the same room adds to the first one's trails" {
+  (one, other) = (open_game(), open_game())
+  draw(one, "Birdseed", [(1000, 2400), (2120, 2400)])
+  draw(other, "Toy mice", [(1400, 3000)])
+  one.reload()
+  expect supplies(one) == ["17", "19"]
+}
+
+test "Undo after a link brings back the trails that another tab has laid since" {
+  (one, other) = (open_game(), open_game(address: "/#gallery/s9000x1300"))
+  draw(one, "Toy mice", [(1000, 2400)])
+  other.click("Back to the trails")
+  expect supplies(other) == ["19", "20"]
+  other.click("Undo")
+  one.reload()
+  expect supplies(one) == ["20", "19"] and supplies(other) == ["20", "19"]
+}
+
+test "a tab that was frozen doesn't save over the trails that it missed" {
+  tab = open_game()
+  tab.hide()
+  tab.store(:local, "two-baits", `{"trails":{"gallery":"s1000x2400"}}`, is_heard: false)
+  tab.show()
+  draw(tab, "Toy mice", [(1400, 3000)])
+  tab.reload()
+  expect supplies(tab) == ["19", "19"]
+}
+
 test "the game goes on if what's saved is nonsense, or nothing can be saved" {
   tab = open_game()
   tab.store(:local, "two-baits", each("?", `{"room":"attic","trails":{"gallery":"s0x0-x"}}`))
