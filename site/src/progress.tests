@@ -1,5 +1,6 @@
+import random
 import test_tabs { BrowserTab, css, wait }
-import ./helpers { draw, open_game, run_to_end, supplies }
+import ./helpers { draw, open_game, run_to_end, saved_trails, supplies }
 
 with test_tabs
 
@@ -98,6 +99,41 @@ test "a tab that was frozen doesn't save over the trails that it missed" {
   draw(tab, "Toy mice", [(1400, 3000)])
   tab.reload()
   expect supplies(tab) == ["19", "19"]
+}
+
+fn saved_count(tab: BrowserTab, letter: u8) -> Int {
+  saved_trails(tab).bytes.count(it => it == letter)
+}
+
+test "however two tabs take turns, both show what's saved, and neither changes the other's baits" {
+  set_time_limit(120s)
+  var rng = random.new(each(0..3))
+
+  // One tab lays only seed and the other only mice, so it's plain whose each bait is.
+  tabs = [open_game(), open_game()]
+  (tools, letters) = (["Birdseed", "Toy mice"], "sm")
+  for turn in 0..24 {
+    who = rng.below(2)
+    (tab, my_letter, their_letter) = (tabs[who], letters[who], letters[1 - who])
+    (mine, theirs) = (saved_count(tab, my_letter), saved_count(tab, their_letter))
+    match rng.below(8) {
+      0..=2 => {
+        draw(tab, tools[who], [(1000 + 300 * turn, 3200)])
+        expect saved_count(tab, my_letter) == mine + 1
+      }
+      3 | 4 => tab.press("ctrl+z")
+      5 => tab.press("ctrl+shift+z")
+      6 => {
+        tab.visit("/#gallery/s9000x1300")
+        tab.press("ctrl+z")
+      }
+      else => for room in ["The Ballroom", "The Long Gallery"] { tab.click(room) }
+    }
+
+    expect saved_count(tab, their_letter) == theirs
+    left = ["{20 - saved_count(tab, 's')}", "{20 - saved_count(tab, 'm')}"]
+    expect supplies(tabs[0]) == left and supplies(tabs[1]) == left
+  }
 }
 
 test "the game goes on if what's saved is nonsense, or nothing can be saved" {
