@@ -39,11 +39,15 @@ view Page() {
           <Receipt bill={replay.bill_at(playback.step)}/>
           <Verdict replay={replay}/>
           if playback.stars > 0 {
-            <Goals title="This walk" stars={playback.stars}/>
+            <Goals title="This walk" stars={playback.stars} laid={replay.walk.plan.baits.size}/>
             <Onward/>
           }
         } else {
-          <Goals title="Your best" stars={progress.best_stars(keeper.level)}/>
+          <Goals
+            title="Your best"
+            stars={progress.best_stars(keeper.level)}
+            laid={keeper.plan.baits.size}
+          />
         }
       </aside>
     </main>

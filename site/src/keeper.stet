@@ -34,12 +34,28 @@ pub live can_redo = @history.can_redo()
 
 pub fn enter(index: Int) {
   if index == @level_index { return }
-  @gesture = none
-  @history.clear()
   @level_index = index
   @shows_hint = index == 0
-  @trails = Trails { own: progress.saved_plan(@level) }
+  load()
   progress.save_room(@level)
+}
+
+// Starts afresh from what's saved for this room.
+fn load() {
+  @gesture = none
+  @history.clear()
+  @trails = Trails { own: progress.saved_plan(@level) }
+}
+
+// Another tab may change this room's trails. A stroke or an Undo that began from the old ones would
+// then save over its work.
+task follow_other_tabs {
+  restart on progress.saved_plan(@level)
+
+  if progress.saved_plan(@level) == @trails.own { return }
+  borrowed = @trails.borrowed.take()
+  load()
+  if borrowed is some(theirs) { borrow(theirs.baits) }
 }
 
 // Lays someone else's baits. The keeper's own are one Undo away, and stay saved until a change.

@@ -12,6 +12,14 @@ Saved is Json
 
 live saved = storage.slot("two-baits", Saved {})
 
+// A tab that's frozen in the background isn't told of what other tabs save.
+task catch_up {
+  loop {
+    await Window.wait_for(["visibilitychange"])
+    @saved.read_again()
+  }
+}
+
 pub live total_stars = levels.sum(level => best_stars(level))
 
 pub fn best_stars(level: Level) -> Stars { @saved.value.stars.get(level.id) else 0 }

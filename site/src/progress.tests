@@ -101,6 +101,27 @@ test "a tab that was frozen doesn't save over the trails that it missed" {
   expect supplies(tab) == ["19", "19"]
 }
 
+test "a replay keeps its own baits and its own link when another tab changes the trails" {
+  (one, other) = (open_game(), open_game())
+  lay_the_perfect_seed(one)
+  run_to_end(one)
+  draw(other, "Toy mice", [(1400, 3000)])
+  one.click("Share")
+  expect (one.copied() else "").ends_with("#gallery/s9000x1300")
+  expect one.is_visible("…with at most 4 baits (1 laid)")
+  one.click("Back to the trails")
+  expect one.is_visible("…with at most 4 baits (2 laid)")
+}
+
+test "work in another room's tab leaves this one's Undo alone" {
+  (one, other) = (open_game(), open_game())
+  draw(one, "Birdseed", [(1000, 2400)])
+  other.click("The Ballroom")
+  draw(other, "Toy mice", [(1400, 3000)])
+  one.click("Undo")
+  expect supplies(one) == ["20", "20"]
+}
+
 fn saved_count(tab: BrowserTab, letter: u8) -> Int {
   saved_trails(tab).bytes.count(it => it == letter)
 }
@@ -143,4 +164,15 @@ test "the game goes on if what's saved is nonsense, or nothing can be saved" {
   tab.set_storage_full(true)
   draw(tab, "Birdseed", [(1000, 2400)])
   expect tab.texts(css("h2")) == ["The Long Gallery"] and supplies(tab) == ["19", "20"]
+}
+
+test "trails that can't be saved stay on the floor when the tab is left and come back to" {
+  tab = open_game()
+  draw(tab, "Birdseed", [(1000, 2400)])
+  tab.set_storage_full(true)
+  draw(tab, "Toy mice", [(1400, 3000)])
+  tab.hide()
+  tab.show()
+  wait(1s)
+  expect supplies(tab) == ["19", "19"]
 }

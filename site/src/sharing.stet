@@ -9,11 +9,11 @@ import ./playback
 import ./rules/bait { Bait }
 import ./rules/trail_text
 
-pub action copy_link() {
+pub action copy_link(baits: List<Bait>) {
   skip if running
 
   page = "{window.origin}{window.location.pathname}"
-  link = "{page}#{keeper.level.id}/{trail_text.write(keeper.plan.baits)}"
+  link = "{page}#{keeper.level.id}/{trail_text.write(baits)}"
   if await Clipboard.write(link) {
     toasts.show("Link copied. Whoever opens it will see this walk.", kind: :success)
   } else {

@@ -6,11 +6,11 @@ import ../progress
 import ../rules/score { Stars, most_stars }
 
 // What each star is for, with the first `stars` of them lit.
-pub view Goals(title: Str, stars: Stars) {
+pub view Goals(title: Str, stars: Stars, laid: Int) {
   live goals: List<Text> = [
     "Get it to bed",
     "…breaking nothing",
-    "…with at most {keeper.level.par} baits ({keeper.plan.baits.size} laid)",
+    "…with at most {keeper.level.par} baits ({laid} laid)",
   ]
 
   <ol class="goals" aria-label="{title}: {stars} of {most_stars} stars">

@@ -32,7 +32,9 @@ pub view ReplayBar(replay: Replay) {
     <button class="ghost" aria-pressed={playback.is_fast} on.click={playback.switch_speed()}>
       <Icon name={icons.fast_forward}/>"Fast"
     </button>
-    <button class="ghost" on.click={sharing.copy_link()}><Icon name={icons.link}/>"Share"</button>
+    <button class="ghost" on.click={sharing.copy_link(replay.walk.plan.baits)}>
+      <Icon name={icons.link}/>"Share"
+    </button>
   </div>
 }
 
