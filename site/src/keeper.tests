@@ -70,3 +70,25 @@ test "a second finger is ignored, and an interrupted touch lays nothing" {
   tab.cancel_touch()
   expect supplies(tab) == ["20", "20"] and tab.is_disabled("Undo")
 }
+
+test "a palm that's put down and rejected doesn't take back the trail that's being drawn" {
+  tab = open_game()
+  point(tab, 6000, 3200)
+  tab.pointer_down()
+  point(tab, 7500, 3200)
+  tab.finger_down(css("canvas.action"), 100.0, 300.0)
+  tab.cancel_touch()
+  tab.pointer_up()
+  expect supplies(tab) == ["16", "20"]
+}
+
+test "a nudge of the mouse doesn't take back a trail that's being drawn with the keys" {
+  tab = open_game()
+  point(tab, 6000, 3200)
+  tab.focus(css("canvas.action"))
+  tab.key_down("space")
+  for _ in 0..6 { tab.press("right") }
+  tab.hover("Hint")
+  tab.key_up("space")
+  expect supplies(tab) == ["17", "20"]
+}
