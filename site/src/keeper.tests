@@ -1,6 +1,7 @@
-import test_tabs { css }
+import test_tabs { BrowserTab, css }
 import ./helpers {
-  color, draw, is_color, mouse_pink, on_board, open_game, point, seed_yellow, supplies,
+  color, draw, is_color, mouse_pink, on_board, open_game, point, saved_trails, seed_yellow,
+  supplies,
 }
 
 with test_tabs
@@ -91,4 +92,59 @@ test "a nudge of the mouse doesn't take back a trail that's being drawn with the
   tab.hover("Hint")
   tab.key_up("space")
   expect supplies(tab) == ["17", "20"]
+}
+
+type Device = mouse | finger | keys
+
+// Presses at the left end of a line, or where the keys' hand is, and starts to drag to the right.
+fn begin_stroke(tab: BrowserTab, device: Device, y: Int) {
+  board = css("canvas.action")
+  (across, down) = on_board(tab, 2600, y)
+  match device {
+    :mouse => {
+      point(tab, 2600, y)
+      tab.pointer_down()
+    }
+    :finger => tab.finger_down(board, across, down)
+    :keys => tab.key_down("space")
+  }
+
+  drag_to(tab, device, 3200, y)
+}
+
+// The keys can only go on from where they are, by 60 cm.
+fn drag_to(tab: BrowserTab, device: Device, x: Int, y: Int) {
+  (across, down) = on_board(tab, x, y)
+  match device {
+    :mouse => point(tab, x, y)
+    :finger => tab.finger_move(css("canvas.action"), across, down)
+    :keys => for _ in 0..3 { tab.press("right") }
+  }
+}
+
+fn let_go(tab: BrowserTab, device: Device) {
+  match device {
+    :mouse => tab.pointer_up()
+    :finger => tab.finger_up()
+    :keys => tab.key_up("space")
+  }
+}
+
+test "a stroke lays the same trail, whatever any other device does in the middle of it" {
+  tab = open_game()
+  tab.focus(css("canvas.action"))
+  drawer = each(Device.all)
+  other = each(Device.all.filter(it => it != drawer))
+  begin_stroke(tab, drawer, 4200)
+
+  begin_stroke(tab, other, 2400)
+  drag_to(tab, drawer, 3800, 4200)
+
+  // It may end as it should, or else be cancelled or leave the board.
+  is_abrupt = each(false, true)
+  if is_abrupt and other == :finger { tab.cancel_touch() } else { let_go(tab, other) }
+  if is_abrupt and other == :mouse { tab.hover("Hint") }
+
+  let_go(tab, drawer)
+  expect saved_trails(tab) == "s3160x4200-s3720x4200"
 }
