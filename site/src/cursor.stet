@@ -17,13 +17,20 @@ pub fn pointer_down(event: PointerEvent) {
 }
 
 pub fn pointer_move(event: PointerEvent) {
+  if not keeper.heeds(event.id) { return }
   @place = if event.touch { none } else { place_of(event) }
   keeper.drag(event.id, place_of(event))
 }
 
 pub fn pointer_up(event: PointerEvent) { keeper.lift(event.id, place_of(event)) }
 
-pub fn hide() { @place = none }
+pub fn pointer_cancel(event: PointerEvent) {
+  if keeper.heeds(event.id) { keeper.call_off() }
+}
+
+pub fn pointer_leave(event: PointerEvent) {
+  if keeper.heeds(event.id) { @place = none }
+}
 
 fn place_of(event: PointerEvent) -> Point {
   from_middle = Vector { x: event.x - event.width / 2.0, y: event.y - event.height / 2.0 }
@@ -71,6 +78,5 @@ fn is_board_turned() -> Bool {
 }
 
 pub fn key_up(event: KeyEvent) {
-  if event.key != " " { return }
-  if @place is some(at) { keeper.lift(keyboard, at) } else { keeper.call_off() }
+  if event.key == " " and @place is some(at) { keeper.lift(keyboard, at) }
 }

@@ -73,7 +73,9 @@ pub fn switch_hint() { @shows_hint = not @shows_hint }
 
 pub fn pick(chosen: Tool) { @tool = chosen }
 
-// One pointer draws at a time, so a second finger is ignored.
+// One pointer draws at a time, and the others are ignored until it's done.
+pub fn heeds(pointer: Int) -> Bool { (@gesture?.pointer else pointer) == pointer }
+
 pub fn press(pointer: Int, at: Point) {
   if @gesture is not none { return }
   var draft = copy @plan

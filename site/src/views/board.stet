@@ -29,11 +29,11 @@ pub view Board() {
       on.pointerdown={cursor.pointer_down(event)}
       on.pointermove={cursor.pointer_move(event)}
       on.pointerup={cursor.pointer_up(event)}
-      on.pointerleave={cursor.hide()}
+      on.pointerleave={cursor.pointer_leave(event)}
       on.keydown={cursor.key_down(event)}
       on.keyup={cursor.key_up(event)}
       on.blur={keeper.call_off()}
-      on.pointercancel={keeper.call_off()}
+      on.pointercancel={cursor.pointer_cancel(event)}
     ></canvas>
   </div>
 }
