@@ -65,6 +65,18 @@ test "a press on the board during a replay goes back to the trails, and lays not
   expect supplies(tab) == ["19", "20"]
 }
 
+test "on a phone, a swipe over the board scrolls down to the bill, and the replay stays open" {
+  tab = lured_into_vase()
+  tab.resize(390, 700)
+  tab.click("Release the griffin")
+  board = css("canvas.action")
+  top = tab.bounding_box(board).y
+  tab.finger_down(board, 150.0, 300.0)
+  tab.finger_move(board, 150.0, 100.0)
+  tab.finger_up()
+  expect tab.is_visible("Back to the trails") and tab.bounding_box(board).y < top
+}
+
 test "a replay waits while its tab is hidden" {
   tab = lured_into_vase()
   tab.click("Release the griffin")
