@@ -77,6 +77,32 @@ test "on a phone, a swipe over the board scrolls down to the bill, and the repla
   expect tab.is_visible("Back to the trails") and tab.bounding_box(board).y < top
 }
 
+type Touch = tap | swipe(across: F64, down: F64) | pinch | interrupted
+
+test "of all that fingers do on the board, only a tap closes a replay, and none lays bait" {
+  tab = lured_into_vase()
+  tab.resize(390, 700)
+  tab.click("Release the griffin")
+  board = css("canvas.action")
+  touch = each<Touch>(:tap, :swipe(0.0, 150.0), :swipe(100.0, 0.0), :pinch, :interrupted)
+  tab.finger_down(board, 150.0, 200.0)
+  match touch {
+    :tap => {}
+    :swipe(across, down) => tab.finger_move(board, 150.0 + across, 200.0 + down)
+    :pinch => {
+      tab.finger_down(board, 200.0, 200.0, finger: 2)
+      tab.finger_move(board, 300.0, 200.0, finger: 2)
+      tab.finger_up(finger: 2)
+    }
+    :interrupted => tab.cancel_touch()
+  }
+
+  if touch != :interrupted { tab.finger_up() }
+  expect tab.is_visible("Release the griffin") == (touch == :tap)
+  tab.press("escape")
+  expect supplies(tab) == ["19", "20"]
+}
+
 test "a replay waits while its tab is hidden" {
   tab = lured_into_vase()
   tab.click("Release the griffin")
