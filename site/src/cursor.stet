@@ -12,6 +12,9 @@ const keyboard = -100
 
 pub var place: Point? = none
 
+// The pointer that was last pressed, if that was during a replay.
+var tapping: Int? = none
+
 pub fn pointer_down(event: PointerEvent) {
   if event.button == 0 { press(event.id, place_of(event)) }
 }
@@ -22,7 +25,7 @@ pub fn pointer_move(event: PointerEvent) {
   keeper.drag(event.id, place_of(event))
 }
 
-pub fn pointer_up(event: PointerEvent) { keeper.lift(event.id, place_of(event)) }
+pub fn pointer_up(event: PointerEvent) { lift(event.id, place_of(event)) }
 
 pub fn pointer_cancel(event: PointerEvent) {
   if keeper.heeds(event.id) { keeper.call_off() }
@@ -44,9 +47,20 @@ fn moved(from: Point, by: Vector, is_turned: Bool) -> Point {
   (Vector.of(from) + along_floor).nearest_in(floor).rounded()
 }
 
-// During a replay, a press only goes back to the trails, so that a stray one lays nothing.
+// During a replay, a press lays nothing, and only goes back to the trails. That waits for it to be
+// let go, since the browser may yet take it over to scroll or zoom.
 fn press(pointer: Int, at: Point) {
-  if playback.replay is none { keeper.press(pointer, at) } else { playback.close() }
+  @tapping = if playback.replay is none { none } else { pointer }
+  if @tapping is none { keeper.press(pointer, at) }
+}
+
+fn lift(pointer: Int, at: Point) {
+  if @tapping == pointer {
+    @tapping = none
+    playback.close()
+  }
+
+  keeper.lift(pointer, at)
 }
 
 table direction(key: Str) -> Vector? {
@@ -78,5 +92,5 @@ fn is_board_turned() -> Bool {
 }
 
 pub fn key_up(event: KeyEvent) {
-  if event.key == " " and @place is some(at) { keeper.lift(keyboard, at) }
+  if event.key == " " and @place is some(at) { lift(keyboard, at) }
 }
