@@ -56,6 +56,15 @@ test "on a phone the outcome comes into view when the replay ends" {
   expect verdict.y + verdict.height <= 701.0
 }
 
+test "on a phone that's on its side, the replay can be wound, and the board is clear of the bill" {
+  tab = open_game()
+  tab.click("Release the griffin")
+  tab.resize(667, 375)
+  expect tab.bounding_box("Replay").width >= 100.0 and tab.bounding_box(css(".board")).width > 350.0
+  tab.resize(568, 320)
+  expect not tab.bounding_box(css(".board")).overlaps(tab.bounding_box(css(".receipt")))
+}
+
 test "the sound can be turned off, and stays off" {
   tab = open_game()
   expect tab.attribute("Sound", "aria-pressed") == "true"
