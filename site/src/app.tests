@@ -65,6 +65,24 @@ test "on a phone that's on its side, the replay can be wound, and the board is c
   expect not tab.bounding_box(css(".board")).overlaps(tab.bounding_box(css(".receipt")))
 }
 
+test "at any size of window, the controls are clear of each other, and the slider has room" {
+  set_time_limit(120s)
+  tab = open_game()
+  is_watching = each(false, true)
+  if is_watching { tab.click("Release the griffin") }
+  for width in [320, 390, 500, 568, 600, 667, 720, 844, 1024, 1280] {
+    for height in [320, 390, 480, 560, 700, 1024] {
+      tab.resize(width, height)
+      expect not tab.overflows_horizontally(css("html"))
+      if is_watching { expect tab.bounding_box("Replay").width >= 100.0 }
+
+      // On a tall screen, `.controls` is meant to float over the rest.
+      boxes = tab.bounding_boxes(css(".board, .under-board button, hgroup, .receipt, .goals"))
+      for i, box in boxes { expect not boxes[..i].any(other => other.overlaps(box)) }
+    }
+  }
+}
+
 test "the sound can be turned off, and stays off" {
   tab = open_game()
   expect tab.attribute("Sound", "aria-pressed") == "true"
