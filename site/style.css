@@ -61,12 +61,13 @@ h2 {
 
 main {
   display: grid;
-  grid-template-columns: minmax(0, 1fr) 18.5rem;
+  grid-template-columns: minmax(0, 1fr) clamp(14rem, 40%, 18.5rem);
   gap: 1.5rem;
 }
 
 .stage {
   display: grid;
+  grid-template-columns: minmax(0, 1fr);
   align-content: start;
   gap: 0.9rem;
 }
@@ -82,8 +83,8 @@ main {
   gap: 0.75rem;
 }
 
-/* A tall screen has one column, and the controls stay in reach while it's scrolled. */
-@media (orientation: portrait) and (max-width: 60rem) {
+/* A tall or narrow screen has one column, and the controls stay in reach while it's scrolled. */
+@media (orientation: portrait) and (max-width: 60rem), (width < 34rem) {
   .page {
     padding-inline: 1rem;
   }
@@ -138,7 +139,7 @@ main {
 }
 
 /* A phone on its side has little height, so the board is sized by that alone. */
-@media (orientation: landscape) and (max-height: 32rem) {
+@media (orientation: landscape) and (max-height: 32rem) and (width >= 34rem) {
   h1 {
     font-size: 1.4rem;
   }
@@ -148,7 +149,7 @@ main {
   }
 
   main {
-    grid-template-columns: minmax(0, (100svh - 1rem) * 1.6) minmax(14rem, 1fr);
+    grid-template-columns: minmax(0, calc((100svh - 1rem) * 1.6)) minmax(14rem, 1fr);
     gap: 1rem;
   }
 }

@@ -1,7 +1,9 @@
 .bar {
   display: flex;
   align-items: center;
-  gap: 0.75rem;
+  container-type: inline-size;
+  flex-wrap: wrap;
+  gap: 0.25rem 0.75rem;
 }
 
 .track {
@@ -30,12 +32,8 @@
   font-variant-numeric: tabular-nums;
 }
 
-@media (max-width: 30rem) {
-  .bar {
-    flex-wrap: wrap;
-    gap: 0.25rem 0.5rem;
-  }
-
+/* The bar may be narrow in a wide window, as on a phone that's on its side. */
+@container (max-width: 28rem) {
   .track {
     flex-basis: calc(100% - 7.5rem);
   }

@@ -73,7 +73,7 @@
   opacity: 0.18;
 }
 
-@media (orientation: portrait) and (max-width: 60rem) {
+@media (orientation: portrait) and (max-width: 60rem), (width < 34rem) {
   .tools {
     grid-template-columns: 1fr 1fr 3rem 3rem;
   }
