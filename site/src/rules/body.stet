@@ -46,10 +46,17 @@ pub fn Body.end(self, half: Half) -> Point {
 }
 
 pub fn Body.is_clear_of(self, obstacles: [Rect]) -> Bool {
+  claim result
+    == every obstacle in obstacles { not geometry.is_crossed(obstacle.grown(100), @eagle, @lion) }
+
   obstacles.all(obstacle => not obstacle.grown(clearance).meets(@eagle, @lion))
 }
 
 pub fn Body.is_a_step_from(self, before: Body) -> Bool {
+  claim result == every (from, to) in [(before.eagle, @eagle), (before.lion, @lion)] {
+    -40 <= to.x - from.x <= 40 and -40 <= to.y - from.y <= 40
+  }
+
   is_a_step(before.eagle, @eagle) and is_a_step(before.lion, @lion)
 }
 

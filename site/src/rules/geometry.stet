@@ -26,6 +26,8 @@ pub fn Rect.has(self, point: Point) -> Bool {
 }
 
 pub fn Rect.grown(self, margin: Size) -> Rect {
+  claim every point: Point { result.has(point) == is_near(self, margin, point) }
+
   Rect {
     left: @left - margin,
     top: @top - margin,
@@ -58,6 +60,12 @@ fn side(from: Point, to: Point, x: Int, y: Int) -> Int {
 // The claims' own measure of distance, which shares no slip with `squared_distance`.
 pub spec fn squared_gap(a: Point, b: Point) -> Int {
   (a.x - b.x) * (a.x - b.x) + (a.y - b.y) * (a.y - b.y)
+}
+
+// Whether the point is in the area, or no more than `margin` off it, across the room and down it.
+pub spec fn is_near(area: Rect, margin: Int, point: Point) -> Bool {
+  area.left - margin <= point.x <= area.right + margin
+    and area.top - margin <= point.y <= area.bottom + margin
 }
 
 // A fraction of the way along a line, whose two numbers may be of any size.

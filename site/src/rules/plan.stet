@@ -1,6 +1,6 @@
 // The baits that the keeper has laid in a room. Nothing else can put bait in front of the griffin.
 import ./bait { Bait, Food }
-import ./geometry { Point }
+import ./geometry { Point, squared_gap }
 import ./room { Room }
 
 pub type Refusal = none_left(Food) | no_space
@@ -73,12 +73,18 @@ pub fn Plan.lay(edit self, laid: Bait) {
 // Moves a bait, unless there's no space for it there.
 pub fn Plan.move(edit self, index: Size, to: Point) {
   require index < @baits.size
+  claim @baits.size == old @baits.size
+  claim every i, laid in old @baits {
+    @baits[i] == if i == index and @room.has_space_at(to) { Bait { ..laid, at: to } } else { laid }
+  }
 
   if @room.has_space_at(to) { @baits[index].at = to }
 }
 
 // Returns every bait within `reach` of the point to the supply.
 pub fn Plan.sweep(edit self, point: Point, reach: Int) {
+  claim @baits == (old @baits).filter(it => squared_gap(it.at, point) > reach * reach)
+
   @baits.retain(it => not it.at.is_within(reach, point))
 }
 

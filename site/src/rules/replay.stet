@@ -1,7 +1,7 @@
 // A whole walk, from the moment that the griffin is let go until it lies down or gives up.
 import ./bill { Bill, Breakage }
 import ./body { Half }
-import ./geometry { Point, Rect, squared_gap }
+import ./geometry { is_near, squared_gap }
 import ./plan { Plan }
 import ./walk { Walk }
 
@@ -125,11 +125,6 @@ spec fn lies_with(half: Half, walk: Walk, step: Int) -> Bool {
   is_near(bed.area, 0, frame.body.eagle)
     and is_near(bed.area, 0, frame.body.lion)
     and is_near(bed.pillow, 150, if half == :eagle { frame.body.eagle } else { frame.body.lion })
-}
-
-spec fn is_near(area: Rect, margin: Int, point: Point) -> Bool {
-  area.left - margin <= point.x <= area.right + margin
-    and area.top - margin <= point.y <= area.bottom + margin
 }
 
 spec fn sees_nothing(walk: Walk, step: Int) -> Bool {

@@ -1,7 +1,7 @@
 // One room of the palace, as it stands before any bait is laid.
 import ./bait { Food }
 import ./body { Body, Half }
-import ./geometry { Point, Rect }
+import ./geometry { Point, Rect, is_near }
 
 pub const floor = Rect { left: 0, top: 0, right: 9600, bottom: 6000 }
 
@@ -97,6 +97,15 @@ pub fn Room.furnished(
 
 // Bait can't go in or on anything solid, or inside a curtain, where it could never be seen.
 pub fn Room.has_space_at(self, point: Point) -> Bool {
+  claim result
+    == (is_near(floor, 0, point) and every fixture in @fixtures {
+      match fixture.kind {
+        :wall | :table | :pool => not is_near(fixture.area, 100, point)
+        :curtain => not is_near(fixture.area, 0, point)
+        :carpet => true
+      }
+    })
+
   floor.has(point)
     and @obstacles.all(area => not area.grown(body.clearance).has(point))
     and @screens.all(area => not area.has(point))
