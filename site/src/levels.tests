@@ -1,5 +1,6 @@
 import math
 import random
+import ./art/wriggle { snuggled }
 import ./rules/bait { Bait }
 import ./rules/body { Body }
 import ./rules/floor_plan { tile }
@@ -185,6 +186,24 @@ test "in every room, the flesh stays out of all that's solid, whatever is laid" 
   for level in levels {
     for frame in Replay.of(strewn(level.room, chance)).walk.frames {
       expect not is_crushed(frame.body, level.room)
+    }
+  }
+}
+
+test "however it falls asleep, its wriggle takes it through no vase that's still standing" {
+  room = levels[each(0..levels.size)].room
+  var rng = random.new(1), sleeps = 0
+  while sleeps < 50 {
+    bed = room.bed.area
+    middle = Vector.of(at(bed.left + rng.below(bed.width()), bed.top + rng.below(bed.height())))
+    asleep = standing(room, middle, 2.0 * math.pi * rng.float()) else continue
+    if not room.bed.has_on_pillow(asleep, :eagle) { continue }
+    sleeps += 1
+    whole = room.vases.filter(vase => not asleep.touches(vase.at, 130))
+    var now = asleep
+    for _ in 0..45 {
+      now = snuggled(now, room, 1)
+      expect not whole.any(vase => now.touches(vase.at, 130))
     }
   }
 }
