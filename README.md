@@ -11,6 +11,15 @@ squeezes through ten rooms of a palace toward its bed. The Chamberlain bills you
 
 It's written in Stet, whose pages are experimental. It has only been tried in Chromium.
 
+## Open questions for the owner
+
+- **Should changing a friend's link make it yours?** Today any change to its baits, even Clear or a
+  nudge with Move, saves the result over your own trails for that room, and it can then earn stars.
+  Undo brings yours back, but only until you reload or leave the room, and the page gives no warning.
+  It could ask first, or keep a changed link unsaved and unscored.
+- **Should a graze between two steps break a vase?** Today it doesn't. The deepest that a search
+  found was 0.2 mm, which is too little to see.
+
 ## How to play
 
 Pick **Birdseed** or **Toy mice**. Drag on the floor to lay a trail, or click to lay one piece. A
@@ -31,15 +40,16 @@ and its stars. They say nothing of a call that panics, or of what's drawn.
 |-|-|-|
 | Each half heads for the nearest uneaten bait of its own kind that it can see. | At every step that bait is the half's goal, the earlier laid if two are equally near, and it has no goal only if it can see none. A bait is hidden exactly when the straight line to it touches a wall or a curtain. | That the half then moves toward its goal. On open floor, each step is compared with a plain model of the two pulls. |
 | Every bait is eaten at most once. | No bait is eaten twice. One is eaten on a step exactly when a half was heading for it, and ends that step within 20 cm of it. | |
-| Bait comes from a fixed supply. | No plan has more seed or mice than its room allows, even one from a link or a saved game, and only a plan's baits are eaten. A lawful list of baits is laid just as it is. | |
+| Bait comes from a fixed supply. | No plan has more seed or mice than its room allows, even one from a link or a saved game, and only a plan's baits are eaten. A list of baits within the supply is laid just as it is, if each is on the floor, outside the curtains and over 10 cm from all that's solid. | |
 | The body keeps its length. | Its ends are always 1,200 mm apart, give or take 2 mm for rounding. | |
 | It never passes through a wall. | No point of its spine is ever in a wall, a table or a pool, at a step or on the straight way between two steps. | That the flesh around the spine keeps off their sides and corners too, but for a squeeze of under 15 mm. In all ten rooms, it's rammed into them and walked on random baits. Also that the body slides, turns and gets through doors. |
 
 The last two hold because they're checked on every step. Floating-point code proposes a step, and a
 whole-number check refuses one that would break either rule, so the griffin stays put. It's that
-check which is proved: it takes a step exactly when the step is short, keeps the length, and leaves
-the spine a margin that's wider than a step. Wing tips, claws and the tail are only drawing: they
-tuck in near things, but may brush over them.
+check which is proved: it takes a step exactly when that moves each end by 4 cm at most, keeps the
+length, and leaves the spine over 10 cm from all that's solid. Those distances are measured across
+the room and down it. Wing tips, claws and the tail are only drawing: they tuck in near things, but
+may brush over them.
 
 | The game's own rule | Proved | Only tested |
 |-|-|-|
@@ -49,11 +59,15 @@ tuck in near things, but may brush over them.
 | A room gives up to three stars. | A walk has one for sleep, two if it also touched no vase, and three if no more baits were laid than the limit that it's scored against. | That the page uses the room's own limit, keeps the best, and gives none for a link. |
 
 The wriggle to the middle of the bed comes after the walk, so it breaks nothing. It's proved to keep
-the same margin from all that's solid.
+the same margin from all that's solid, and tested to keep off the vases that are still standing.
 
-All the rest is only tested: reading the maps, turning a drag into baits, links, saving, and what
-the page shows. Tests also play every room twice, once along its chalk marks and once for three
-stars. Tests check which sounds are due, but nobody has listened to them.
+Moving a bait is proved to change no other, and a sweep to take just the baits within its reach.
+
+All the rest is only tested: reading the maps, turning a drag into baits, moves and sweeps, links,
+saving, and what the page shows. That includes random runs of links, edits and Undo, two tabs that
+take turns in one room, and sixty sizes of window. Tests also play every room twice, once along its
+chalk marks and once for three stars. Tests check which sounds are due, but nobody has listened to
+them.
 
 ## What the brief left open
 
@@ -69,8 +83,13 @@ stars. Tests check which sounds are due, but nobody has listened to them.
   of where they were.
 - Vases don't block the way. They break.
 - Bait that's laid counts against the third star, whether or not it's eaten.
-- Watching someone else's link earns no stars, and your own trails are one Undo away, however many
-  links to that room you open in a row.
+- A click or a drag lays no bait within 24 cm of another of its kind, or of the half that eats it.
+- One pointer draws at a time, and the others are ignored until it's done.
+- A click or a tap on the board ends a replay, and a swipe only scrolls.
+- Watching someone else's link earns no stars and saves none of its baits, even if you come back to
+  it by Undo or Redo. Your own trails are one Undo away, however many links to that room you open in
+  a row. A link to the very trails that you have saved counts as your own.
+- Two tabs in one room show the same trails. A change in one clears the other's Undo steps.
 
 ## The code
 
