@@ -85,6 +85,33 @@ test "the keeper's own trails are still their own after they've opened a link to
   }
 }
 
+// The link's replay is playing, over one mouse of the keeper's own.
+fn link_over_my_mouse() -> BrowserTab {
+  tab = open_game()
+  draw(tab, "Toy mice", [(1000, 2400)])
+  tab.visit("/#gallery/s9000x1300")
+  tab
+}
+
+// The same, after the link's seed has been moved and its new walk has ended.
+fn nudged_link() -> BrowserTab {
+  tab = link_over_my_mouse()
+  tab.click("Back to the trails")
+  draw(tab, "Move", [(9000, 1300), (8900, 1300)])
+  run_to_end(tab)
+  tab
+}
+
+test "a link that's been changed can be released and shared, but isn't saved and earns no stars" {
+  tab = nudged_link()
+  expect saved_trails(tab) == "m1000x2400"
+  expect tab.count(css(".goals .won")) == 1 and tab.count(css("nav .won")) == 0
+  tab.click("Share")
+  expect (tab.copied() else "").ends_with("#gallery/s8900x1300")
+  tab.reload()
+  expect supplies(tab) == ["20", "19"]
+}
+
 test "a link can't add to the supply, or put bait in a wall" {
   tab = open_game(address: "/#banquet/s3000x1000-s4000x1000-s5000x1000-m200x200")
   tab.click("Back to the trails")
