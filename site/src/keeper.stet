@@ -7,9 +7,7 @@ import ./rules/bait { Bait }
 import ./rules/geometry { Point }
 import ./rules/plan { Plan, Refusal }
 import ./rules/stroke { Stroke, Tool }
-
-// Only `own` is ever saved. A plan from a link lies over it, until the keeper changes or undoes it.
-data Trails { own: Plan, borrowed: Plan? = none }
+import ./rules/trails { Trails }
 
 // A stroke that's under way. It works on a draft, which is dropped if it's called off.
 data Gesture { pointer: Int, stroke: Stroke, draft: Plan }
@@ -21,12 +19,12 @@ pub var tool = Tool.seed
 // The first room starts with its chalk marks showing, since they explain the game.
 pub var shows_hint = @level_index == 0
 
-var trails = Trails { own: progress.saved_plan(@level) }
+var trails = Trails(progress.saved_plan(@level))
 var gesture: Gesture? = none
 var history = undo.History<Trails>.new(max_steps: 200)
 
 // The baits that are on the floor.
-pub live plan = @gesture?.draft else @trails.borrowed else @trails.own
+pub live plan = @gesture?.draft else @trails.on_floor()
 
 pub live is_borrowed = @trails.borrowed is not none
 pub live can_undo = @history.can_undo()
@@ -44,7 +42,7 @@ pub fn enter(index: Int) {
 fn load() {
   @gesture = none
   @history.clear()
-  @trails = Trails { own: progress.saved_plan(@level) }
+  @trails = Trails(progress.saved_plan(@level))
 }
 
 // Another tab may change this room's trails. A stroke or an Undo that began from the old ones would
@@ -53,7 +51,7 @@ task follow_other_tabs {
   restart on progress.saved_plan(@level)
 
   if progress.saved_plan(@level) == @trails.own { return }
-  borrowed = @trails.borrowed.take()
+  borrowed = copy @trails.borrowed
   load()
   if borrowed is some(theirs) { borrow(theirs.baits) }
 }
@@ -66,7 +64,7 @@ pub fn borrow(baits: [Bait]) {
 
   // One link takes the place of another, so that a single Undo is still enough.
   if not @is_borrowed { @history.record(@trails) }
-  @trails.borrowed = if theirs == @trails.own { none } else { theirs }
+  @trails.borrow(theirs)
 }
 
 pub fn switch_hint() { @shows_hint = not @shows_hint }
@@ -111,7 +109,8 @@ fn explain(refusal: Refusal, has_laid_any: Bool) {
 // Whatever the keeper changes becomes their own, even if it began as a link.
 fn change_to(changed: Plan) {
   if changed == @plan { return }
-  @history.record(replace(edit @trails, Trails { own: changed }))
+  @history.record(@trails)
+  @trails.change_to(changed)
   save()
 }
 
