@@ -54,6 +54,13 @@ pub fn run_to_end(tab: BrowserTab) {
   tab.press_in("Replay", "end")
 }
 
+// The room and the baits in the link that Share copies. This opens a replay if there isn't one.
+pub fn shared(tab: BrowserTab) -> Text {
+  if tab.is_visible("Release the griffin") { tab.click("Release the griffin") }
+  tab.click("Share")
+  (tab.copied() else "").cut('#').1 else panic("no link was copied")
+}
+
 data Stored { trails: Map<Text, Text> = Map() }
 Stored is Json
 

@@ -51,19 +51,22 @@ task follow_other_tabs {
   restart on progress.saved_plan(@level)
 
   if progress.saved_plan(@level) == @trails.own { return }
-  borrowed = copy @trails.borrowed
+  followed = @trails.over(progress.saved_plan(@level))
   load()
-  if borrowed is some(theirs) { borrow(theirs.baits) }
+
+  // A friend's trails stay on the floor, with the other tab's one Undo away.
+  @history.change(edit @trails, it => it = copy followed)
 }
 
-// Lays someone else's baits. The keeper's own are one Undo away, and stay saved until a change.
+// Lays someone else's baits. What was on the floor is one Undo away.
 pub fn borrow(baits: [Bait]) {
   call_off()
   theirs = Plan.of(@level.room, baits)
   if theirs == @plan { return }
 
-  // One link takes the place of another, so that a single Undo is still enough.
-  if not @is_borrowed { @history.record(@trails) }
+  // A link takes the place of one that hasn't been changed, so that a single Undo is still enough.
+  if @trails.is_as_sent { @history.undo(edit @trails) }
+  @history.record(@trails)
   @trails.borrow(theirs)
 }
 
@@ -106,15 +109,19 @@ fn explain(refusal: Refusal, has_laid_any: Bool) {
   }
 }
 
-// Whatever the keeper changes becomes their own, even if it began as a link.
 fn change_to(changed: Plan) {
   if changed == @plan { return }
   @history.record(@trails)
-  @trails.change_to(changed)
-  save()
+  saving(() => @trails.change_to(changed))
 }
 
-fn save() { progress.save_plan(@level, @trails.own) }
+// Nothing is written unless the keeper's own trails change. Otherwise work on a friend's could put
+// them back over what another tab has only just saved.
+fn saving(change: fn()) {
+  before = copy @trails.own
+  change()
+  if @trails.own != before { progress.save_plan(@level, @trails.own) }
+}
 
 pub fn clear() {
   call_off()
@@ -122,9 +129,9 @@ pub fn clear() {
 }
 
 pub fn undo() {
-  if @gesture is not none { call_off() } else if @history.undo(edit @trails) { save() }
+  if @gesture is not none { call_off() } else { saving(() => @history.undo(edit @trails)) }
 }
 
 pub fn redo() {
-  if @gesture is none and @history.redo(edit @trails) { save() }
+  if @gesture is none { saving(() => @history.redo(edit @trails)) }
 }

@@ -20,6 +20,9 @@ pub var position = 0.0
 pub var is_playing = false
 pub var is_fast = false
 
+// This is settled at the release, since another tab may make a friend's trails the keeper's own.
+var earns_stars = false
+
 pub live last_step = @replay?.walk.last_step() else 0
 pub live length = @last_step + settling_steps
 pub live step = @position.to_int_clamped(0, @length)
@@ -40,6 +43,7 @@ pub fn release_or_close() {
 pub fn release() {
   keeper.call_off()
   @replay = Replay.of(keeper.plan)
+  @earns_stars = not keeper.is_borrowed
   @position = 0.0
   @is_playing = true
 }
@@ -75,7 +79,7 @@ fn advance(steps: F64) {
 
 fn wind_to(new_position: F64) {
   @position = new_position.clamp(0.0, F64(@length))
-  if not keeper.is_borrowed { progress.award(keeper.level, @stars) }
+  if @earns_stars { progress.award(keeper.level, @stars) }
 }
 
 pub fn switch_speed() { @is_fast = not @is_fast }

@@ -1,6 +1,6 @@
 import random
 import test_tabs { BrowserTab, css, wait }
-import ./helpers { draw, open_game, run_to_end, saved_trails, supplies }
+import ./helpers { draw, open_game, run_to_end, saved_trails, shared, supplies }
 
 with test_tabs
 
@@ -89,6 +89,40 @@ test "Undo after a link brings back the trails that another tab has laid since" 
   other.click("Undo")
   one.reload()
   expect supplies(one) == ["20", "19"] and supplies(other) == ["20", "19"]
+}
+
+test "a friend's trails stay as they've been changed when another tab saves the room" {
+  (one, other) = (open_game(), open_game(address: "/#gallery/s9000x1300"))
+  other.click("Back to the trails")
+  draw(other, "Birdseed", [(5000, 3000)])
+  draw(one, "Toy mice", [(1000, 2400)])
+  expect shared(other) == "gallery/s9000x1300-s5000x3000" and saved_trails(one) == "m1000x2400"
+
+  // They still count as changed, so another link doesn't take their place.
+  other.visit("/#gallery/s3000x3400")
+  other.press("ctrl+z")
+  expect supplies(other) == ["18", "20"]
+  other.click("Undo")
+  expect supplies(other) == ["20", "19"]
+}
+
+test "a friend's trails that another tab saves exactly earn stars from the next release on" {
+  (one, other) = (open_game(), open_game(address: "/#gallery/s9000x1300"))
+  lay_the_perfect_seed(one)
+  other.press_in("Replay", "end")
+  expect gallery_stars(other) == "0 stars"
+  other.click("Back to the trails")
+  run_to_end(other)
+  expect gallery_stars(other) == "3 stars"
+}
+
+test "work on a friend's trails doesn't write over a save that this tab hasn't heard of" {
+  tab = open_game(address: "/#gallery/s9000x1300")
+  tab.click("Back to the trails")
+  tab.store(:local, "two-baits", `{"trails":{"gallery":"s1000x2400"}}`, is_heard: false)
+  draw(tab, "Toy mice", [(1400, 3000)])
+  for button in ["Undo", "Redo", "Clear"] { tab.click(button) }
+  expect saved_trails(tab) == "s1000x2400"
 }
 
 test "a tab that was frozen doesn't save over the trails that it missed" {

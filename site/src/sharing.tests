@@ -1,6 +1,6 @@
 import random
 import test_tabs { BrowserTab, css, open_blank_tab }
-import ./helpers { draw, open_game, run_to_end, saved_trails, supplies }
+import ./helpers { draw, open_game, run_to_end, saved_trails, shared, supplies }
 
 with test_tabs
 
@@ -106,10 +106,16 @@ test "a link that's been changed can be released and shared, but isn't saved and
   tab = nudged_link()
   expect saved_trails(tab) == "m1000x2400"
   expect tab.count(css(".goals .won")) == 1 and tab.count(css("nav .won")) == 0
-  tab.click("Share")
-  expect (tab.copied() else "").ends_with("#gallery/s8900x1300")
+  expect shared(tab) == "gallery/s8900x1300"
   tab.reload()
   expect supplies(tab) == ["20", "19"]
+}
+
+test "a second link leaves the changes to the first one Undo away" {
+  tab = nudged_link()
+  tab.visit("/#gallery/s3000x3400-s4000x3200")
+  tab.press("ctrl+z")
+  expect shared(tab) == "gallery/s8900x1300" and saved_trails(tab) == "m1000x2400"
 }
 
 test "a link can't add to the supply, or put bait in a wall" {
@@ -160,6 +166,15 @@ fn earns_stars(tab: BrowserTab) -> Bool {
   given > 0
 }
 
+// What's on the floor and what's saved, and whether a friend's link was the step that led there.
+data Seen { floor: Text, saved: Text, is_opened_link: Bool = false }
+
+fn Seen.is_mine(self) -> Bool { @floor == @saved }
+
+fn Seen.edited_to(self, floor: Str) -> Seen {
+  Seen { floor, saved: if @is_mine() { floor } else { @saved } }
+}
+
 // Each move takes a browser most of a second, so there are only a few long runs. More seeds find
 // more.
 test "whatever the order of links, edits and Undo, only the keeper's own trails are saved or scored" {
@@ -167,27 +182,26 @@ test "whatever the order of links, edits and Undo, only the keeper's own trails 
   var rng = random.new(each(0..4))
   tab = open_game()
 
-  // What was on the floor, and what was saved, at each point that Undo and Redo can reach.
-  var seen: List<(Text, Text)> = [("", "")], now = 0
+  // The points that Undo and Redo can reach.
+  var seen: List<Seen> = [Seen { floor: "", saved: "" }], now = 0
   for _ in 0..40 {
-    (floor, saved) = copy seen[now]
-    var next: (Text, Text)? = none
+    Seen { floor, saved, is_opened_link } = copy seen[now]
+    var next: Seen? = none
     match some_move(edit rng) {
       :lay => {
         draw(tab, "Birdseed", [(9000, 1300)])
-        if on_floor(tab) != floor { next = (on_floor(tab), on_floor(tab)) }
+        if on_floor(tab) != floor { next = seen[now].edited_to(on_floor(tab)) }
       }
       :clear => if not floor.is_empty() {
         tab.click("Clear")
-        next = ("", "")
+        next = seen[now].edited_to("")
       }
       :link(layout) => {
         tab.visit("/#gallery/{layout.trails}")
         tab.click("Back to the trails")
-        if floor != saved {
-          seen[now] = (layout.trails, saved)
-        } else if layout.trails != floor {
-          next = (layout.trails, saved)
+        if layout.trails != floor {
+          if is_opened_link { now -= 1 }
+          next = Seen { floor: layout.trails, saved, is_opened_link: layout.trails != saved }
         }
       }
       :undo => {
@@ -200,7 +214,7 @@ test "whatever the order of links, edits and Undo, only the keeper's own trails 
       }
       :leave_and_return => {
         for room in ["The Ballroom", "The Long Gallery"] { tab.click(room) }
-        seen = [(saved, saved)]
+        seen = [Seen { floor: saved, saved }]
         now = 0
       }
     }
@@ -211,7 +225,7 @@ test "whatever the order of links, edits and Undo, only the keeper's own trails 
       seen.push(point)
     }
 
-    expect on_floor(tab) == seen[now].0 and saved_trails(tab) == seen[now].1
-    if seen[now].0.has('s') { expect earns_stars(tab) == (seen[now].0 == seen[now].1) }
+    expect on_floor(tab) == seen[now].floor and saved_trails(tab) == seen[now].saved
+    if seen[now].floor.has('s') { expect earns_stars(tab) == seen[now].is_mine() }
   }
 }
