@@ -11,15 +11,6 @@ squeezes through ten rooms of a palace toward its bed. The Chamberlain bills you
 
 It's written in Stet, whose pages are experimental. It has only been tried in Chromium.
 
-## Open questions for the owner
-
-- **Should changing a friend's link make it yours?** Today any change to its baits, even Clear or a
-  nudge with Move, saves the result over your own trails for that room, and it can then earn stars.
-  Undo brings yours back, but only until you reload or leave the room, and the page gives no warning.
-  It could ask first, or keep a changed link unsaved and unscored.
-- **Should a graze between two steps break a vase?** Today it doesn't. The deepest that a search
-  found was 0.2 mm, which is too little to see.
-
 ## How to play
 
 Pick **Birdseed** or **Toy mice**. Drag on the floor to lay a trail, or click to lay one piece. A
@@ -29,6 +20,25 @@ and **Share** copies a link that plays the same walk for a friend.
 
 A room gives one star for bed, a second for breaking nothing, and a third for doing that with few
 baits. Stars and trails are kept in the browser. The handbook, under the question mark, lists the keys.
+
+## A friend's link
+
+Two things must always hold. Nothing that you do with a link's trails changes your saved trails or
+your stars, unless you choose **Keep these trails**. And whenever the trails on the floor are still
+a friend's, the page says so.
+
+- A link's trails stay the friend's through every change, including Clear. You can release and share
+  them, but they aren't saved and add no stars to the room. A reload, or leaving the room, drops them.
+- **Keep these trails** makes them yours as they stand, and saves them. The page says beforehand if
+  that replaces trails of your own. They earn stars from the next release on.
+- **Put mine back** returns to your saved trails. Either button ends a replay.
+- Opening a link, each change, and each of those buttons is one step of Undo. Undoing Keep saves your
+  earlier trails again, and leaves the friend's on the floor. A link takes the place of one that you
+  haven't changed, so your own trails are one Undo away however many you open in a row.
+- If a link, or a change to one, leaves exactly your saved trails on the floor, they're yours. That
+  means the same baits in the same order, since the order settles a tie.
+- If another tab saves the room, the friend's trails stay as you've changed them, and yours are
+  what that tab saved. If it saved those very trails, they earn stars from the next release on.
 
 ## The rules, and what's proved
 
@@ -61,13 +71,18 @@ may brush over them.
 The wriggle to the middle of the bed comes after the walk, so it breaks nothing. It's proved to keep
 the same margin from all that's solid, and tested to keep off the vases that are still standing.
 
+It's proved that a link, and any change to its trails, leaves your own trails as they were, that the
+trails count as a friend's until they're exactly yours, and that they stay on the floor when another
+tab's are taken up. That's about the value in rules/trails.stet. That the page saves and scores only
+your own, the notice, its two buttons and Undo are only tested.
+
 Moving a bait is proved to change no other, and a sweep to take just the baits within its reach.
 
 All the rest is only tested: reading the maps, turning a drag into baits, moves and sweeps, links,
-saving, and what the page shows. That includes random runs of links, edits and Undo, two tabs that
-take turns in one room, and sixty sizes of window. Tests also play every room twice, once along its
-chalk marks and once for three stars. Tests check which sounds are due, but nobody has listened to
-them.
+saving, and what the page shows. That includes random runs of links, edits, Keep, Put mine back and
+Undo, two tabs that take turns in one room, and sixty sizes of window. Tests also play every room
+twice, once along its chalk marks and once for three stars. Tests check which sounds are due, but
+nobody has listened to them.
 
 ## What the brief left open
 
@@ -86,9 +101,6 @@ them.
 - A click or a drag lays no bait within 24 cm of another of its kind, or of the half that eats it.
 - One pointer draws at a time, and the others are ignored until it's done.
 - A click or a tap on the board ends a replay, and a swipe only scrolls.
-- Watching someone else's link earns no stars and saves none of its baits, even if you come back to
-  it by Undo or Redo. Your own trails are one Undo away, however many links to that room you open in
-  a row. A link to the very trails that you have saved counts as your own.
 - Two tabs in one room show the same trails. A change in one clears the other's Undo steps.
 
 ## The code

@@ -9,6 +9,7 @@ import ./sound
 import ./views/board { Board }
 import ./views/goals { Goals, Onward }
 import ./views/help { Help }
+import ./views/link_notice { LinkNotice }
 import ./views/receipt { Receipt, Verdict }
 import ./views/replay_bar { ReplayBar }
 import ./views/rooms { RoomPicker }
@@ -32,6 +33,7 @@ view Page() {
       <aside class="stack">
         <hgroup><h2>{keeper.level.title}</h2><p>{keeper.level.story}</p></hgroup>
         <div class="controls">
+          if keeper.is_borrowed { <LinkNotice/> }
           <MainButton/>
           if playback.replay is none { <Tools/> }
         </div>

@@ -54,6 +54,23 @@ pub fn run_to_end(tab: BrowserTab) {
   tab.press_in("Replay", "end")
 }
 
+// The link's replay is playing, over one mouse of the keeper's own.
+pub fn link_over_my_mouse() -> BrowserTab {
+  tab = open_game()
+  draw(tab, "Toy mice", [(1000, 2400)])
+  tab.visit("/#gallery/s9000x1300")
+  tab
+}
+
+// The same, after the link's seed has been moved and its new walk has ended.
+pub fn nudged_link() -> BrowserTab {
+  tab = link_over_my_mouse()
+  tab.click("Back to the trails")
+  draw(tab, "Move", [(9000, 1300), (8900, 1300)])
+  run_to_end(tab)
+  tab
+}
+
 // The room and the baits in the link that Share copies. This opens a replay if there isn't one.
 pub fn shared(tab: BrowserTab) -> Text {
   if tab.is_visible("Release the griffin") { tab.click("Release the griffin") }

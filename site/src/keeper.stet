@@ -27,6 +27,7 @@ var history = undo.History<Trails>.new(max_steps: 200)
 pub live plan = @gesture?.draft else @trails.on_floor()
 
 pub live is_borrowed = @trails.borrowed is not none
+pub live has_own = not @trails.own.baits.is_empty()
 pub live can_undo = @history.can_undo()
 pub live can_redo = @history.can_redo()
 
@@ -68,6 +69,16 @@ pub fn borrow(baits: [Bait]) {
   if @trails.is_as_sent { @history.undo(edit @trails) }
   @history.record(@trails)
   @trails.borrow(theirs)
+}
+
+// Makes a friend's trails the keeper's own, in place of any that were saved.
+pub fn keep_borrowed() { settle_on(@trails.on_floor()) }
+
+pub fn put_own_back() { settle_on(copy @trails.own) }
+
+fn settle_on(own: Plan) {
+  call_off()
+  saving(() => @history.change(edit @trails, it => it = Trails(own)))
 }
 
 pub fn switch_hint() { @shows_hint = not @shows_hint }

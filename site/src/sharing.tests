@@ -1,6 +1,6 @@
 import random
 import test_tabs { BrowserTab, css, open_blank_tab }
-import ./helpers { draw, open_game, run_to_end, saved_trails, shared, supplies }
+import ./helpers { draw, nudged_link, open_game, run_to_end, saved_trails, shared, supplies }
 
 with test_tabs
 
@@ -17,7 +17,8 @@ test "a friend who opens a link sees the same walk and the same bill" {
   friend.set_frame_rate(10)
   friend.visit("/#{fragment}")
   friend.press_in("Replay", "end")
-  expect friend.texts(css("aside")) == tab.texts(css("aside"))
+  outcome = css("aside > :not(.controls), .controls > :not(.link-notice)")
+  expect friend.texts(outcome) == tab.texts(outcome)
   expect friend.texts(css(".time")) == tab.texts(css(".time")) and friend.count(css(".owing")) == 1
 }
 
@@ -85,23 +86,6 @@ test "the keeper's own trails are still their own after they've opened a link to
   }
 }
 
-// The link's replay is playing, over one mouse of the keeper's own.
-fn link_over_my_mouse() -> BrowserTab {
-  tab = open_game()
-  draw(tab, "Toy mice", [(1000, 2400)])
-  tab.visit("/#gallery/s9000x1300")
-  tab
-}
-
-// The same, after the link's seed has been moved and its new walk has ended.
-fn nudged_link() -> BrowserTab {
-  tab = link_over_my_mouse()
-  tab.click("Back to the trails")
-  draw(tab, "Move", [(9000, 1300), (8900, 1300)])
-  run_to_end(tab)
-  tab
-}
-
 test "a link that's been changed can be released and shared, but isn't saved and earns no stars" {
   tab = nudged_link()
   expect saved_trails(tab) == "m1000x2400"
@@ -138,15 +122,17 @@ table Layout | trails: Str             | left: Str {
   both       | "m7000x1600-s9000x1300" | "19 19"
 }
 
-type Move = lay | clear | link(Layout) | undo | redo | leave_and_return
+type Move = lay | clear | link(Layout) | keep | put_back | undo | redo | leave_and_return
 
 fn some_move(edit rng: random.Rng) -> Move {
-  match rng.below(12) {
+  match rng.below(16) {
     0 | 1 => :lay
     2 => :clear
     3..=5 => :link(Layout.all[rng.below(Layout.all.size)])
     6..=8 => :undo
     9 | 10 => :redo
+    11 | 12 => :keep
+    13 | 14 => :put_back
     else => :leave_and_return
   }
 }
@@ -161,6 +147,7 @@ fn earns_stars(tab: BrowserTab) -> Bool {
   tab.store(:local, "two-baits", `{"trails":{"gallery":"` + saved_trails(tab) + `"}}`)
   run_to_end(tab)
   (shown, given) = (tab.count(css(".goals .won")), tab.count(css("nav .won")))
+  expect tab.is_visible(css(".link-notice")) == (given == 0)
   tab.click("Back to the trails")
   expect shown > 0 and (given == shown or given == 0)
   given > 0
@@ -178,13 +165,13 @@ fn Seen.edited_to(self, floor: Str) -> Seen {
 // Each move takes a browser most of a second, so there are only a few long runs. More seeds find
 // more.
 test "whatever the order of links, edits and Undo, only the keeper's own trails are saved or scored" {
-  set_time_limit(120s)
+  set_time_limit(3m)
   var rng = random.new(each(0..4))
   tab = open_game()
 
   // The points that Undo and Redo can reach.
   var seen: List<Seen> = [Seen { floor: "", saved: "" }], now = 0
-  for _ in 0..40 {
+  for _ in 0..50 {
     Seen { floor, saved, is_opened_link } = copy seen[now]
     var next: Seen? = none
     match some_move(edit rng) {
@@ -203,6 +190,14 @@ test "whatever the order of links, edits and Undo, only the keeper's own trails 
           if is_opened_link { now -= 1 }
           next = Seen { floor: layout.trails, saved, is_opened_link: layout.trails != saved }
         }
+      }
+      :keep => if floor != saved {
+        tab.click("Keep these trails")
+        next = Seen { floor, saved: floor }
+      }
+      :put_back => if floor != saved {
+        tab.click("Put mine back")
+        next = Seen { floor: saved, saved }
       }
       :undo => {
         tab.press("ctrl+z")
@@ -226,6 +221,9 @@ test "whatever the order of links, edits and Undo, only the keeper's own trails 
     }
 
     expect on_floor(tab) == seen[now].floor and saved_trails(tab) == seen[now].saved
+    expect tab.is_visible(css(".link-notice")) == not seen[now].is_mine()
+    expect tab.is_visible("Keeping them replaces yours.")
+      == not (seen[now].is_mine() or seen[now].saved.is_empty())
     if seen[now].floor.has('s') { expect earns_stars(tab) == seen[now].is_mine() }
   }
 }

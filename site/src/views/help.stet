@@ -46,6 +46,15 @@ view Lore() {
       </li>
       <li>"Pottery breaks at a touch. In crowns: {price_list()}."</li>
     </ul>
+    <h3>"Links"</h3>
+    <ul>
+      <li>
+        "Share copies a link to a walk. The trails in a friend's link stay the friend's as you change them, unless they match your own exactly. They aren't saved and earn no stars, and a reload or another room drops them."
+      </li>
+      <li>
+        "“Keep these trails” saves them in place of yours, and they earn stars from the next release. “Put mine back” returns to your own. Undo takes back either."
+      </li>
+    </ul>
   </section>
 }
 

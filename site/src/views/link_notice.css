@@ -1,0 +1,25 @@
+.link-notice {
+  display: flex;
+  flex-wrap: wrap;
+  gap: 0.5rem;
+  padding: 0.6rem 0.7rem;
+  border: 1px solid var(--friend);
+  border-radius: var(--radius);
+  background: color-mix(in srgb, var(--friend) 14%, transparent);
+  --friend: #a9c7ee;
+}
+
+p {
+  width: 100%;
+  margin: 0;
+  line-height: 1.3;
+}
+
+strong {
+  color: var(--gold);
+}
+
+button {
+  flex: auto;
+  border: 1px solid color-mix(in srgb, var(--friend) 60%, transparent);
+}
