@@ -1,5 +1,7 @@
-import test_tabs { css, wait }
-import ./helpers { color, draw, eagle_down, is_color, lion_fur, open_game, seed_yellow }
+import test_tabs { BoundingBox, BrowserTab, css, open_blank_tab, wait }
+import ./helpers {
+  color, draw, eagle_down, is_color, lion_fur, open_game, saved_trails, seed_yellow,
+}
 
 with test_tabs
 
@@ -36,6 +38,50 @@ test "on a phone the palace is turned to fit, and bait lands under the finger" {
 
   tab.click("Release the griffin")
   expect not tab.overflows_horizontally(css("html"))
+}
+
+data Phone { tab: BrowserTab, width: Int, height: Int }
+
+fn open_phone(width: Int, height: Int) -> Phone {
+  tab = open_blank_tab()
+  tab.add_touch_screen()
+  tab.resize(width, height)
+  tab.set_frame_rate(10)
+  tab.visit("/")
+  Phone { tab, width, height }
+}
+
+fn Phone.shows(self, box: BoundingBox) -> Bool {
+  0.0 <= box.x <= F64(@width) - box.width and 0.0 <= box.y <= F64(@height) - box.height
+}
+
+// The board and its controls are wholly in view, and nothing is over any of them.
+fn Phone.expect_playable(self, tools: Int) {
+  expect @tab.bounding_box(css(".board")).height >= 380.0
+  expect @tab.count(css(".tools button")) == tools
+  needed = @tab.bounding_boxes(css(".board, .controls button, .link-notice p"))
+  for i, box in needed {
+    expect @shows(box) and not needed[..i].any(it => it.overlaps(box))
+  }
+
+  others = @tab.bounding_boxes(css(".page > header, .controls, .under-board, hgroup, .toast"))
+  expect not others.any(it => it.overlaps(needed[0]))
+}
+
+test "on an upright phone, one drag lays seed from the beak to the pillow, with no scrolling" {
+  (width, height) = each((390, 664), (360, 640))
+  phone = open_phone(width, height)
+  phone.expect_playable(tools: 4)
+
+  (tab, board) = (phone.tab, css("canvas.action"))
+  scale = tab.bounding_box(board).height / 9600.0
+  tab.finger_down(board, 1800.0 * scale, 2600.0 * scale)
+  tab.finger_move(board, 4400.0 * scale, 8200.0 * scale)
+  tab.finger_up()
+  expect saved_trails(tab).starts_with("s3108x3964-") and saved_trails(tab).ends_with("-s8200x1600")
+
+  tab.visit("/#gallery/s9000x1300")
+  phone.expect_playable(tools: 0)
 }
 
 test "the arrow keys follow the screen when the palace is turned" {
