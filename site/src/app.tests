@@ -1,7 +1,8 @@
-import test_tabs { BoundingBox, BrowserTab, css, open_blank_tab, wait }
+import test_tabs { BoundingBox, BrowserTab, becomes_true, css, open_blank_tab, wait }
 import ./helpers {
   color, draw, eagle_down, is_color, lion_fur, open_game, saved_trails, seed_yellow,
 }
+import ./levels { levels }
 
 with test_tabs
 
@@ -82,6 +83,40 @@ test "on an upright phone, one drag lays seed from the beak to the pillow, with 
 
   tab.visit("/#gallery/s9000x1300")
   phone.expect_playable(tools: 0)
+}
+
+// The page scrolls down to the outcome when a replay ends.
+fn Phone.watch_to_the_end(self) {
+  @tab.click("Fast")
+  expect becomes_true(10s, () => @tab.is_visible("Play"))
+  expect not @shows(@tab.bounding_box(css(".board")))
+}
+
+test "on any upright phone, however the keeper comes to the board, all of it is in reach" {
+  set_time_limit(120s)
+  (width, height) = each((360, 640), (430, 640), (375, 667), (412, 780), (360, 932), (430, 932))
+  phone = open_phone(width, height)
+  tab = phone.tab
+  for level in levels {
+    tab.tap(level.title)
+    phone.expect_playable(tools: 4)
+  }
+
+  // The notice is longest when there are trails to replace.
+  tab.store(:local, "two-baits", `{"trails":{"gallery":"m1000x2400"}}`)
+  for way_out in ["Next room", "link", "reload", "Back to the trails", "Put mine back"] {
+    tab.visit("/#gallery/s9000x1300")
+    phone.expect_playable(tools: 0)
+    phone.watch_to_the_end()
+    expect phone.shows(tab.bounding_box(css(".link-notice")))
+    match way_out {
+      "link" => tab.visit("/#gallery/s3000x3400")
+      "reload" => tab.reload()
+      else => tab.tap(way_out)
+    }
+
+    phone.expect_playable(tools: if way_out == "link" { 0 } else { 4 })
+  }
 }
 
 test "the arrow keys follow the screen when the palace is turned" {
