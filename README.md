@@ -80,9 +80,9 @@ Moving a bait is proved to change no other, and a sweep to take just the baits w
 
 All the rest is only tested: reading the maps, turning a drag into baits, moves and sweeps, links,
 saving, and what the page shows. That includes random runs of links, edits, Keep, Put mine back and
-Undo, two tabs that take turns in one room, and sixty sizes of window. Tests also play every room
-twice, once along its chalk marks and once for three stars. Tests check which sounds are due, but
-nobody has listened to them.
+Undo, two tabs that take turns in one room, sixty sizes of window and six of upright phone. Tests
+also play every room twice, once along its chalk marks and once for three stars. Tests check which
+sounds are due, but nobody has listened to them.
 
 ## What the brief left open
 
@@ -99,6 +99,9 @@ nobody has listened to them.
 - Vases don't block the way. They break.
 - Bait that's laid counts against the third star, whether or not it's eaten.
 - A click or a drag lays no bait within 24 cm of another of its kind, or of the half that eats it.
+- On an upright phone, from 360x640 to 430x932, opening the page, a room or a link shows the whole
+  board, uncovered and at least 380 px tall, with the main button, any notice and, outside a replay,
+  the tools. The story is a scroll away. Leaving a replay scrolls back to the board.
 - One pointer draws at a time, and the others are ignored until it's done.
 - A click or a tap on the board ends a replay, and a swipe only scrolls.
 - Two tabs in one room show the same trails. A change in one clears the other's Undo steps.

@@ -125,7 +125,8 @@ main {
 
   aside > .controls {
     position: sticky;
-    bottom: 0;
+    inset-block: 0;
+    z-index: 1;
     order: 1;
     gap: 0.5rem;
     margin-inline: -1rem;
@@ -135,6 +136,61 @@ main {
 
   .controls .go {
     order: 1;
+  }
+
+  /* The tools and the main button share a row, to make way for the notice. */
+  .controls:has(.link-notice):has(.tools) {
+    grid-template-columns: auto 1fr;
+  }
+
+  .controls .link-notice {
+    grid-column: 1 / -1;
+  }
+
+  .controls:has(.link-notice):has(.tools) .go {
+    padding: 0 0.25rem;
+    font-size: 0.9rem;
+    white-space: normal;
+  }
+
+  .controls:has(.link-notice):has(.tools) .go svg {
+    display: none;
+  }
+}
+
+/* A drag on the board can't scroll, so an upright phone has all of it on the first screen, between
+   the header and the controls. `--around-board` is the height that those two need. */
+@media (orientation: portrait) and (max-width: 44rem) {
+  .page {
+    --around-board: 13.25rem;
+  }
+
+  .page:has(.link-notice) {
+    --around-board: 16rem;
+  }
+
+  .page > header {
+    gap: 0.125rem 0;
+    padding-block: 0.125rem 0.375rem;
+  }
+
+  .page > header > button {
+    height: 2.25rem;
+    min-height: 0;
+  }
+
+  aside > hgroup {
+    order: 2;
+  }
+
+  aside:has(.receipt) > hgroup {
+    order: 3;
+  }
+
+  aside > .controls {
+    gap: 0.375rem;
+    margin-block: -0.625rem -0.375rem;
+    padding-block: 0.375rem;
   }
 }
 

@@ -1,4 +1,6 @@
+import browser
 import icons { Icon }
+import router
 import widgets/toasts
 import widgets/tooltips
 import ./commands
@@ -14,6 +16,13 @@ import ./views/receipt { Receipt, Verdict }
 import ./views/replay_bar { ReplayBar }
 import ./views/rooms { RoomPicker }
 import ./views/tools { EditingBar, Tools }
+
+// After a reload the router holds the page where it was, which on a phone may be far below the
+// board. Only a move of its own makes it let go.
+task open_at_the_top {
+  _ = await Window.next_frame()
+  if window.scroll_y > 0.0 { router.push("/") }
+}
 
 view Page() {
   <div class="page dark" on.keydown={commands.key_down(event)}>

@@ -65,7 +65,9 @@ fn Phone.expect_playable(self, tools: Int) {
     expect @shows(box) and not needed[..i].any(it => it.overlaps(box))
   }
 
-  others = @tab.bounding_boxes(css(".page > header, .controls, .under-board, hgroup, .toast"))
+  others = @tab.bounding_boxes(
+    css(".page > header, .controls, .under-board, hgroup, .toast, [role=tooltip]")
+  )
   expect not others.any(it => it.overlaps(needed[0]))
 }
 
@@ -79,7 +81,9 @@ test "on an upright phone, one drag lays seed from the beak to the pillow, with 
   tab.finger_down(board, 1800.0 * scale, 2600.0 * scale)
   tab.finger_move(board, 4400.0 * scale, 8200.0 * scale)
   tab.finger_up()
-  expect saved_trails(tab).starts_with("s3108x3964-") and saved_trails(tab).ends_with("-s8200x1600")
+
+  // The last seed is on the pillow, too near the end of the drag for another to be laid there.
+  expect saved_trails(tab).starts_with("s3108x3964-") and saved_trails(tab).ends_with("-s8188x1606")
 
   tab.visit("/#gallery/s9000x1300")
   phone.expect_playable(tools: 0)
@@ -149,8 +153,9 @@ test "on a phone that's on its side, the replay can be wound, and the board is c
 test "at any size of window, the controls are clear of each other, and the slider has room" {
   set_time_limit(120s)
   tab = open_game()
-  is_watching = each(false, true)
-  if is_watching { tab.click("Release the griffin") }
+  (is_watching, is_link) = (each(false, true), each(false, true))
+  if is_link { tab.visit("/#gallery/s9000x1300") }
+  if is_watching != is_link { tab.press("r") }
   for width in [320, 390, 500, 568, 600, 667, 720, 844, 1024, 1280] {
     for height in [320, 390, 480, 560, 700, 1024] {
       tab.resize(width, height)

@@ -49,8 +49,12 @@ pub fn release() {
 }
 
 pub fn close() {
-  if @replay is not none { @last_attempt = @replay.take() }
+  if @replay is none { return }
+  @last_attempt = @replay.take()
   @is_playing = false
+
+  // The page may have scrolled down to the outcome.
+  Window.scroll_into_view("floor")
 }
 
 pub fn forget() {

@@ -30,6 +30,9 @@ task open_link {
     keeper.enter(index)
     keeper.borrow(baits)
     playback.release()
+
+    // This scrolls at once. `Window.scroll` would be lost when the address changes below.
+    window.scroll_to(0, 0)
   } else {
     toasts.show("That link is damaged, so its trails can't be shown.", kind: :error)
   }

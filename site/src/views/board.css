@@ -31,7 +31,12 @@ canvas {
 @media (max-width: 44rem) and (orientation: portrait) {
   .board {
     justify-self: center;
-    width: min(100%, (100svh - 8rem) * 5 / 8);
+    width: min(100%, max(100svh - var(--around-board), 16rem) * 5 / 8);
     aspect-ratio: 5 / 8;
+  }
+
+  /* Scrolling to the board brings back the header too. */
+  .action {
+    scroll-margin-top: var(--around-board);
   }
 }

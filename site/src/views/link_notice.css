@@ -23,3 +23,20 @@ button {
   flex: auto;
   border: 1px solid color-mix(in srgb, var(--friend) 60%, transparent);
 }
+
+@media (orientation: portrait) and (max-width: 44rem) {
+  .link-notice {
+    gap: 0.25rem 0.5rem;
+    padding: 0.25rem 0.375rem;
+  }
+
+  p {
+    font-size: 0.8rem;
+    line-height: 1rem;
+  }
+
+  button {
+    height: 2rem;
+    min-height: 0;
+  }
+}

@@ -89,6 +89,29 @@
     padding: 0 0.4rem;
   }
 
+  :global(.link-notice) ~ .tools {
+    grid-template-columns: repeat(4, 2.75rem);
+    gap: 0.25rem;
+  }
+
+  :global(.link-notice) ~ .tools button {
+    grid-template-columns: auto;
+    place-items: center;
+    align-content: center;
+    gap: 0;
+    padding: 0;
+    font-size: 0.7rem;
+  }
+
+  :global(.link-notice) ~ .tools .sack :global(svg) {
+    width: 1.4rem;
+    height: 1.4rem;
+  }
+
+  :global(.link-notice) ~ .tools .left strong {
+    font-size: 0.85rem;
+  }
+
   .name,
   .pips,
   .word {
