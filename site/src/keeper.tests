@@ -51,6 +51,32 @@ test "a move, a sweep and a clear can each be undone and redone" {
   expect supplies(tab) == ["18", "20"]
 }
 
+test "a click with Move changes nothing, and a drag shifts the bait as far as the hand goes" {
+  tab = open_game()
+  draw(tab, "Birdseed", [(5000, 3000)])
+  draw(tab, "Move", [(5150, 3100)])
+  expect saved_trails(tab) == "s5000x3000"
+  tab.click("Undo")
+  expect supplies(tab) == ["20", "20"]
+  tab.click("Redo")
+  draw(tab, "Move", [(5150, 3100), (5550, 3100)])
+  expect saved_trails(tab) == "s5400x3000"
+}
+
+test "the keys move a bait in the same way" {
+  tab = open_game()
+  draw(tab, "Birdseed", [(5000, 3000)])
+  tab.click("Move")
+  point(tab, 5150, 3100)
+  tab.focus(css("canvas.action"))
+  tab.press("space")
+  expect saved_trails(tab) == "s5000x3000"
+  tab.key_down("space")
+  for key in ["right", "right", "shift+down"] { tab.press(key) }
+  tab.key_up("space")
+  expect saved_trails(tab) == "s5400x3050"
+}
+
 test "a drag may leave the board, and still ends when the button is let go" {
   tab = open_game()
   draw(tab, "Birdseed", [(8400, 3200), (10400, 3200)])
