@@ -33,3 +33,28 @@ test "the broom takes everything that it passes, and the hand carries one bait" 
   expect traced(laid, :hand, [at(2450, 750)]).baits.size == 3
   expect traced(laid, :hand, [at(600, 600), at(2000, 600), at(3000, 1400)]) == laid
 }
+
+// The hand is within reach of a bait when it's this far off both across and down.
+type Miss = Int where -155 <= it <= 155
+type Shift = Int where -2000 <= it <= 2000
+
+test "wherever a bait is taken hold of, it goes as far as the hand has, if there's space there" (
+  across: Miss,
+  down: Miss,
+  shifts: List<(Shift, Shift)>,
+) {
+  laid = Plan.of(room_of(parlor), [mouse(600, 600), seed(2500, 1400)])
+  pressed = at(2500 + across, 1400 + down)
+  var plan = copy laid
+  var stroke = Stroke.begin(:hand, edit plan, pressed)
+  var hand = pressed, expected = at(2500, 1400)
+  for (x, y) in shifts {
+    hand = at(pressed.x + x, pressed.y + y)
+    stroke.drag(edit plan, hand)
+    if laid.room.has_space_at(at(2500 + x, 1400 + y)) { expected = at(2500 + x, 1400 + y) }
+    expect plan.baits[1].at == expected
+  }
+
+  stroke.finish(edit plan, hand)
+  expect plan.baits == [mouse(600, 600), seed(expected.x, expected.y)]
+}
