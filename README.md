@@ -76,7 +76,10 @@ trails count as a friend's until they're exactly yours, and that they stay on th
 tab's are taken up. That's about the value in rules/trails.stet. That the page saves and scores only
 your own, the notice, its two buttons and Undo are only tested.
 
-Moving a bait is proved to change no other, and a sweep to take just the baits within its reach.
+It's proved that a press with Move changes nothing, and that a drag puts the bait just as far from
+where it began as the hand has gone, or leaves it be if there's no space there. Which bait is picked
+up, and letting go, are only tested. Moving a bait is proved to change no other, and a sweep to take
+just the baits within its reach.
 
 All the rest is only tested: reading the maps, turning a drag into baits, moves and sweeps, links,
 saving, and what the page shows. That includes random runs of links, edits, Keep, Put mine back and
@@ -99,6 +102,8 @@ sounds are due, but nobody has listened to them.
 - Vases don't block the way. They break.
 - Bait that's laid counts against the third star, whether or not it's eaten.
 - A click or a drag lays no bait within 24 cm of another of its kind, or of the half that eats it.
+- Move shifts a bait by as far as the hand has gone, so a click changes nothing. Where there's no
+  space, the bait waits at the last place that had some.
 - On an upright phone, from 360x640 to 430x932, opening the page, a room or a link shows the whole
   board, uncovered and at least 380 px tall, with the main button, any notice and, outside a replay,
   the tools. The story is a scroll away. Leaving a replay scrolls back to the board.

@@ -16,16 +16,25 @@ pub const reach = 220
 
 pub type Tool = seed | mice | hand | broom
 
-type Work = laying(Food) | carrying(bait: Size) | sweeping | nothing
+// A bait that's carried was at `from` when the hand was `pressed` near it.
+type Work = laying(Food) | carrying(bait: Size, from: Point, pressed: Point) | sweeping | nothing
 
 // `refusal` is the last reason that a bait couldn't be laid.
 pub type Stroke { work: Work, last: Point, pub readonly refusal: Refusal? = none }
 
 pub fn Stroke.begin(tool: Tool, edit plan: Plan, at: Point) -> Stroke {
+  claim if tool == :hand { plan == old plan }
+  claim if result.work is :carrying(bait, from, pressed) {
+    plan.baits.get(bait)?.at == from and pressed == at
+  }
+
   work: Work = match tool {
     :seed => :laying(:seed)
     :mice => :laying(:mouse)
-    :hand => if plan.bait_near(at, reach) is some(bait) { :carrying(bait) } else { :nothing }
+    :hand => match plan.bait_near(at, reach) {
+      some(bait) => :carrying(bait, plan.baits[bait].at, at)
+      none => :nothing
+    }
     :broom => :sweeping
   }
 
@@ -36,10 +45,22 @@ pub fn Stroke.begin(tool: Tool, edit plan: Plan, at: Point) -> Stroke {
 
 // A quick drag is reported as a few long jumps, so this fills in what lies between.
 pub fn Stroke.drag(edit self, edit plan: Plan, to: Point) {
+  // A bait that's carried goes just as far as the hand has, or stays put if there's no space there.
+  claim if old @work is :carrying(bait, from, pressed) {
+    @work == old @work and every place: Point {
+      if place.x - from.x == to.x - pressed.x and place.y - from.y == to.y - pressed.y {
+        plan.baits[bait].at
+          == if plan.room.has_space_at(place) { place } else { (old plan).baits[bait].at }
+      }
+    }
+  }
+
   interval = match @work {
     :laying(_) => spacing
     :sweeping => reach / 4
-    :carrying(bait) => return plan.move(bait, to)
+    :carrying(bait, from, pressed) => {
+      return plan.move(bait, Point { x: from.x + to.x - pressed.x, y: from.y + to.y - pressed.y })
+    }
     :nothing => return
   }
 

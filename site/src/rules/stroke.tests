@@ -29,8 +29,8 @@ test "a trail skips what's solid, and stops when the supply runs out" {
 test "the broom takes everything that it passes, and the hand carries one bait" {
   laid = Plan.of(room_of(parlor), [seed(2000, 600), mouse(2500, 700), seed(2500, 1200)])
   expect traced(laid, :broom, [at(1000, 600), at(3300, 600)]).baits == [seed(2500, 1200)]
-  expect traced(laid, :hand, [at(2450, 750), at(3000, 1400)]).baits[1] == mouse(3000, 1400)
-  expect traced(laid, :hand, [at(2450, 750)]).baits.size == 3
+  expect traced(laid, :hand, [at(2450, 750), at(3000, 1400)]).baits[1] == mouse(3050, 1350)
+  expect traced(laid, :hand, [at(2450, 750)]) == laid
   expect traced(laid, :hand, [at(600, 600), at(2000, 600), at(3000, 1400)]) == laid
 }
 
