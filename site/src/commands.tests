@@ -1,4 +1,4 @@
-import test_tabs { css, role, wait }
+import test_tabs { BrowserTab, css, role, wait }
 import ./helpers { color, draw, is_color, open_game, point, seed_yellow, supplies }
 
 with test_tabs
@@ -40,6 +40,21 @@ test "keys release the griffin, pause it and go back to the trails" {
   expect tab.is_visible("Play")
   tab.press("ctrl+z")
   expect supplies(tab) == ["20", "20"]
+}
+
+fn hold(tab: BrowserTab, key: Str, repeats: Int) {
+  tab.key_down(key)
+  for _ in 0..repeats { tab.key_repeat(key) }
+  tab.key_up(key)
+}
+
+test "a held R opens the replay once, and a held P pauses it once" {
+  tab = open_game()
+  draw(tab, "Birdseed", [(9000, 1300)])
+  hold(tab, "r", repeats: 3)
+  expect tab.is_visible("Pause")
+  hold(tab, "p", repeats: 3)
+  expect tab.is_visible("Play")
 }
 
 test "the handbook gives the prices, and keeps keys from the game while it's open" {
