@@ -57,6 +57,41 @@ test "a held R opens the replay once, and a held P pauses it once" {
   expect tab.is_visible("Play")
 }
 
+test "no shortcut does anything more while it's held, but for Undo and Redo" {
+  set_time_limit(120s)
+  tab = open_game()
+  draw(tab, "Birdseed", [(9000, 1300)])
+  for command in commands.filter(it => it.id is not :undo | :redo) {
+    for is_watching in [false, true] {
+      tab.key_down(command.keys)
+      if tab.is_visible("Back to the trails") != is_watching { tab.click(css(".controls .go")) }
+      if tab.is_visible("Pause") { tab.click("Pause") }
+      before = tab.screen()
+      tab.key_repeat(command.keys)
+      expect tab.screen() == before
+      tab.key_up(command.keys)
+    }
+  }
+}
+
+test "held Undo, Redo and arrows go on acting" {
+  tab = open_game()
+  for i in 0..4 { draw(tab, "Birdseed", [(5000 + 400 * i, 3200)]) }
+  tab.key_down("ctrl")
+  hold(tab, "z", repeats: 2)
+  expect supplies(tab) == ["19", "20"]
+  tab.key_down("shift")
+  hold(tab, "z", repeats: 1)
+  expect supplies(tab) == ["17", "20"]
+  for key in ["shift", "ctrl"] { tab.key_up(key) }
+
+  point(tab, 2600, 4200)
+  tab.focus(css("canvas.action"))
+  hold(tab, "up", repeats: 4)
+  tab.press("space")
+  expect is_color(color(tab, 2600, 3200), seed_yellow)
+}
+
 test "the handbook gives the prices, and keeps keys from the game while it's open" {
   tab = open_game()
   tab.click("How to play")
