@@ -104,6 +104,7 @@ sounds are due, but nobody has listened to them.
 - A click or a drag lays no bait within 24 cm of another of its kind, or of the half that eats it.
 - Move shifts a bait by as far as the hand has gone, so a click changes nothing. Where there's no
   space, the bait waits at the last place that had some.
+- A shortcut acts once for each press. Only Undo, Redo and the arrows repeat while they're held.
 - On an upright phone, from 360x640 to 430x932, opening the page, a room or a link shows the whole
   board, uncovered and at least 380 px tall, with the main button, any notice and, outside a replay,
   the tools. The story is a scroll away. Leaving a replay scrolls back to the board.

@@ -22,7 +22,10 @@ pub const commands: List<Command<Action>> = [
 var listener = shortcuts.Listener()
 
 pub fn key_down(event: KeyEvent) {
-  if @listener.press(event, commands) is some(chosen) { perform(chosen) }
+  chosen = @listener.press(event, commands) else return
+
+  // Only Undo and Redo go on acting while their keys are held.
+  if not event.repeat or chosen is :undo | :redo { perform(chosen) }
 }
 
 fn perform(chosen: Action) {
