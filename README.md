@@ -81,7 +81,7 @@ where it began as the hand has gone, or leaves it be if there's no space there. 
 up, and letting go, are only tested. Moving a bait is proved to change no other, and a sweep to take
 just the baits within its reach.
 
-All the rest is only tested: reading the maps, turning a drag into baits, moves and sweeps, links,
+All the rest is only tested: reading the maps, turning a drag into baits and sweeps, reading links,
 saving, and what the page shows. That includes random runs of links, edits, Keep, Put mine back and
 Undo, two tabs that take turns in one room, sixty sizes of window and six of upright phone. Tests
 also play every room twice, once along its chalk marks and once for three stars. Tests check which
