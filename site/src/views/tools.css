@@ -94,7 +94,7 @@
     gap: 0.25rem;
   }
 
-  :global(.link-notice) ~ .tools button {
+  :global(.link-notice) ~ .tools .sack {
     grid-template-columns: auto;
     place-items: center;
     align-content: center;
