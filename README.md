@@ -40,6 +40,45 @@ a friend's, the page says so.
 - If another tab saves the room, the friend's trails stay as you've changed them, and yours are
   what that tab saved. If it saved those very trails, they earn stars from the next release on.
 
+## The workshop
+
+Three things must always hold. Any room that a link opens can be won with three stars. Opening a
+link never changes your saved rooms, trails or stars, and saving one room never loses another, even
+from a second tab. And in every room that can be made, the griffin keeps its length and never passes
+through a wall.
+
+**Making.** **Make a room** opens the workshop on an empty room, or on a copy of the one you're in,
+without its trails, record or stars. The ten never change. Yours are saved as you work, and the last
+door, **My rooms**, lists them to play, rename, change or, after a confirmation, delete. You can have
+thirty.
+
+- A room is 24 by 15 tiles of 40 cm, and its outer ring stays wall. It has a name of 1 to 40
+  characters, and 0 to 40 each of seed and mice.
+- A click or a drag paints floor, wall, table, water, curtain, carpet or a vase, one thing to a tile.
+  A curtain across a doorway hangs from wall to wall, even over a single tile.
+- The griffin covers four tiles in a line, and the bed five by two. Pick one, and drag it or click
+  where it should go. The four arrows face it. It clears the tiles that it lands on, and not those
+  that it's carried over. The two can't overlap each other or the outer wall, and paint skips them.
+- One button goes between building and playing. Changing the room takes off the baits that have lost
+  their space, and then the last laid of any over the supply.
+- Each stroke or change is one step of Undo, which brings back all that it took away.
+
+**The record** is the room's walk with the fewest baits that reached bed and broke nothing, and the
+earlier wins a tie. A friend's trails can't set it until they're kept. It outlasts changes to the
+trails, its count is the third star's limit, and **Hint** chalks its baits. Any change to the room
+but its name drops the record and the stars. These stars don't count toward the palace's thirty.
+
+**Sending.** **Share this room** copies a link of under 2,000 characters that holds the room, its
+name and its record. A replay's **Share** holds the trails too. Both need a record.
+
+- A room's link opens with no bait laid, and the record hidden until Hint. The page says that it's a
+  friend's room and isn't saved. You can play it for stars, but a reload or leaving drops it all.
+- **Keep this room** adds it to yours, with your trails and stars there, and replaces nothing. Only
+  then can you change it. Keeping a friend's trails keeps their room too.
+- If you've saved a room with the same layout and supply, the link opens that one, as it is. A link's
+  trails are a friend's there, as they are in the ten.
+- A link is refused as damaged if its room breaks these rules, or its record doesn't win there.
+
 ## The rules, and what's proved
 
 The proofs are about the code in site/src/rules, and cover every room and every way of laying bait.
