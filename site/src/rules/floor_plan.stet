@@ -4,14 +4,13 @@
 //   j  jug        v  Delft      u  urn        m  Ming
 //   E  eagle      L  lion       B  bed        P  pillow
 import ./body { Body }
+import ./drapes
 import ./geometry { Point, Rect }
 import ./room { Bed, Fixture, Furnishing, Pottery, Room, Supply, Vase }
 
 pub const tile = 400
 
-const curtain_thickness = 80
-
-table furnishing_mark(kind: Furnishing) -> Str {
+pub table furnishing_mark(kind: Furnishing) -> Str {
   :wall    => "#"
   :table   => "="
   :pool    => "~"
@@ -31,9 +30,8 @@ pub fn read_room(picture: Str, supply: Supply) -> Room? {
   rows = picture.lines()
   bed = Bed { area: try only(areas(rows, "BP")), pillow: try only(areas(rows, "P")) }
   start = try Body.between(try only(places(rows, "E")), try only(places(rows, "L")))
-  fixtures = Furnishing.all.flat_map(
-    kind => areas(rows, furnishing_mark(kind)).map(area => fixture(kind, area))
-  )
+  fixtures =
+    Furnishing.all.flat_map(kind => areas_of(kind, rows).map(area => Fixture { kind, area }))
   vases =
     Pottery.all.flat_map(kind => places(rows, pottery_mark(kind)).map(at => Vase { kind, at }))
   Room.furnished(fixtures, vases, bed, start, supply)
@@ -44,14 +42,8 @@ fn only<T: Copy>(items: [T]) -> T? {
 }
 
 // A curtain hangs along the middle of its tiles, and everything else fills them.
-fn fixture(kind: Furnishing, area: Rect) -> Fixture {
-  if kind != :curtain { return Fixture { kind, area } }
-  inset = (tile - curtain_thickness) / 2
-  if area.height() > area.width() {
-    Fixture { kind, area: Rect { ..area, left: area.left + inset, right: area.right - inset } }
-  } else {
-    Fixture { kind, area: Rect { ..area, top: area.top + inset, bottom: area.bottom - inset } }
-  }
+fn areas_of(kind: Furnishing, rows: [Str]) -> List<Rect> {
+  if kind == :curtain { drapes.hang(rows) } else { areas(rows, furnishing_mark(kind)) }
 }
 
 // The middle of each tile that has one of the marks.
