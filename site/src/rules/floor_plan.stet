@@ -18,7 +18,7 @@ pub table furnishing_mark(kind: Furnishing) -> Str {
   :carpet  => ","
 }
 
-table pottery_mark(kind: Pottery) -> Str {
+pub table pottery_mark(kind: Pottery) -> Str {
   :jug   => "j"
   :delft => "v"
   :urn   => "u"

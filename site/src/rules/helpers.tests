@@ -1,10 +1,14 @@
-import ./bait { Bait }
+import random
+import ./bait { Bait, Food }
 import ./body { Body }
 import ./floor_plan
 import ./geometry { Point, Rect }
+import ./grid { Cell, Facing, Piece, Stance }
+import ./layout { Layout, Tile }
 import ./plan { Plan }
 import ./stroke { Stroke, Tool }
-import ./room { Room, Supply }
+import ./room { Furnishing, Pottery, Room, Supply }
+import ../levels { levels }
 
 pub fn at(x: Int, y: Int) -> Point { Point { x, y } }
 
@@ -59,4 +63,39 @@ pub fn is_pressed(griffin: Body, area: Rect, gap: Int) -> Bool {
 // Whether the flesh is squeezed by 15 mm or more against anything in the room.
 pub fn is_crushed(griffin: Body, room: Room) -> Bool {
   room.fixtures.any(it => it.kind is :wall | :table | :pool and is_pressed(griffin, it.area, -15))
+}
+
+pub fn cell(column: Int, row: Int) -> Cell { Cell { column, row } }
+
+pub fn stance(piece: Piece, column: Int, row: Int, facing: Facing) -> Stance {
+  Stance { piece, corner: cell(column, row), facing }
+}
+
+pub fn gallery_copy() -> Layout {
+  Layout.copy_of(levels[0].room) else panic("the gallery can be copied")
+}
+
+// A room that's anything from bare to crammed, with its griffin and its bed anywhere.
+pub fn cluttered(edit rng: random.Rng) -> Layout {
+  paints = Furnishing.all.map(it => Tile.furnishing(it)) + Pottery.all.map(it => Tile.vase(it))
+  var built = Layout.empty()
+  for _ in 0..rng.below(300) {
+    built.paint(cell(rng.below(24), rng.below(15)), paints[rng.below(paints.size)])
+  }
+
+  for _ in 0..3 {
+    for piece in Piece.all {
+      built.place(stance(piece, rng.below(24), rng.below(15), Facing.all[rng.below(4)]))
+    }
+  }
+
+  built.stock(Supply { seed: rng.below(41), mice: rng.below(41) })
+  built
+}
+
+pub fn scattered(edit rng: random.Rng, count: Size) -> List<Bait> {
+  List.filled_by(count, _ => Bait {
+    food: Food.all[rng.below(2)],
+    at: at(rng.below(9600), rng.below(6000)),
+  })
 }
