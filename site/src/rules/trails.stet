@@ -1,5 +1,6 @@
 // Whose baits are on the floor.
 import ./plan { Plan }
+import ./room { Room }
 
 // Only `own` is ever saved. A friend's plan, from a link, may lie over it, and `is_as_sent` says
 // that there's one which hasn't been changed.
@@ -48,4 +49,15 @@ pub fn Trails.over(self, own: Plan) -> Trails {
   claim result.own == own and result.on_floor() == (@borrowed else own)
 
   if @borrowed == some(own) { Trails(own) } else { Trails { ..self, own } }
+}
+
+// The trails once their room has been changed. Each plan loses the baits that have no space, and
+// then the last laid of any that are over the supply.
+pub fn Trails.moved_to(self, room: Room) -> Trails {
+  claim result.own == Plan.of(room, @own.baits)
+  claim result.on_floor() == Plan.of(room, @on_floor().baits)
+
+  own = Plan.of(room, @own.baits)
+  theirs = Plan.of(room, @on_floor().baits)
+  if theirs == own { Trails(own) } else { Trails { own, borrowed: theirs } }
 }
