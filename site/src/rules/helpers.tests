@@ -4,10 +4,10 @@ import ./body { Body }
 import ./floor_plan
 import ./geometry { Point, Rect }
 import ./grid { Cell, Facing, Piece, Stance }
-import ./layout { Layout, Tile }
+import ./layout { Layout, all_tiles }
 import ./plan { Plan }
 import ./stroke { Stroke, Tool }
-import ./room { Furnishing, Pottery, Room, Supply }
+import ./room { Room, Supply }
 import ../levels { levels }
 
 pub fn at(x: Int, y: Int) -> Point { Point { x, y } }
@@ -77,10 +77,9 @@ pub fn gallery_copy() -> Layout {
 
 // A room that's anything from bare to crammed, with its griffin and its bed anywhere.
 pub fn cluttered(edit rng: random.Rng) -> Layout {
-  paints = Furnishing.all.map(it => Tile.furnishing(it)) + Pottery.all.map(it => Tile.vase(it))
   var built = Layout.empty()
   for _ in 0..rng.below(300) {
-    built.paint(cell(rng.below(24), rng.below(15)), paints[rng.below(paints.size)])
+    built.paint(cell(rng.below(24), rng.below(15)), all_tiles[rng.below(all_tiles.size)])
   }
 
   for _ in 0..3 {

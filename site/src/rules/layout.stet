@@ -8,6 +8,10 @@ pub const most_of_a_food = 40
 
 pub type Tile = floor | furnishing(Furnishing) | vase(Pottery)
 
+pub const all_tiles: List<Tile> = [Tile.floor].list()
+  + Furnishing.all.map(kind => Tile.furnishing(kind))
+  + Pottery.all.map(kind => Tile.vase(kind))
+
 const wall = Tile.furnishing(:wall)
 
 pub type Layout {
