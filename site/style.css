@@ -57,12 +57,22 @@ h1 small {
 h2 {
   font-family: var(--font-heading);
   font-size: 1.5rem;
+  overflow-wrap: anywhere;
 }
 
 main {
   display: grid;
   grid-template-columns: minmax(0, 1fr) clamp(14rem, 40%, 18.5rem);
   gap: 1.5rem;
+}
+
+/* This keeps the first room from flashing by on the way to a made one. */
+.returning {
+  visibility: hidden;
+}
+
+.room-actions > button {
+  flex: auto;
 }
 
 .stage {

@@ -1,10 +1,12 @@
 import browser
 import icons { Icon }
 import router
+import widgets/dialog
 import widgets/toasts
 import widgets/tooltips
 import ./commands
 import ./keeper
+import ./my_rooms
 import ./playback
 import ./progress
 import ./sound
@@ -12,10 +14,14 @@ import ./views/board { Board }
 import ./views/goals { Goals, Onward }
 import ./views/help { Help }
 import ./views/link_notice { LinkNotice }
+import ./views/room_list { MakeRoom }
 import ./views/receipt { Receipt, Verdict }
 import ./views/replay_bar { ReplayBar }
 import ./views/rooms { RoomPicker }
 import ./views/tools { EditingBar, Tools }
+
+// A room goes only once the keeper has said so.
+claim before my_rooms.delete(_) { dialog.confirm returned true }
 
 // After a reload the router holds the page where it was, which on a phone may be far below the
 // board. Only a move of its own makes it let go.
@@ -32,7 +38,7 @@ view Page() {
       <SoundSwitch/>
       <Help/>
     </header>
-    <main>
+    <main class.returning={keeper.is_returning}>
       <div class="stage">
         <Board/>
         <div class="under-board">
@@ -51,17 +57,19 @@ view Page() {
           <Verdict replay={replay}/>
           if playback.stars > 0 {
             <Goals title="This walk" stars={playback.stars} laid={replay.walk.plan.baits.size}/>
-            <Onward/>
+            if keeper.place is :palace(index) { <Onward from={index}/> }
           }
         } else {
           <Goals
             title="Your best"
-            stars={progress.best_stars(keeper.level)}
+            stars={keeper.made?.stars else progress.best_stars(keeper.level)}
             laid={keeper.plan.baits.size}
           />
         }
+        <div class="row room-actions"><MakeRoom/></div>
       </aside>
     </main>
+    <dialog.ConfirmDialog/>
     <toasts.ToastList/>
     <tooltips.Tooltips/>
   </div>

@@ -1,5 +1,9 @@
 import json { Json }
 import test_tabs { BrowserTab, TestColor, css, open_blank_tab, wait }
+import ./my_rooms { SavedRoom }
+import ./rules/layout { Layout }
+import ./rules/made_room { MadeRoom }
+import ./rules/plan { Plan }
 
 // Opens the page with few frames a second, which makes a long replay quick to test.
 pub fn open_game(address: Str = "/") -> BrowserTab {
@@ -84,4 +88,43 @@ Stored is Json
 // The baits that the browser has saved for the first room, as a link would give them.
 pub fn saved_trails(tab: BrowserTab) -> Text {
   json.decode<Stored>(tab.stored(:local, "two-baits") else `{}`).trails.get("gallery") else ""
+}
+
+// Makes a copy of the Long Gallery, in a fresh browser.
+pub fn open_copy() -> BrowserTab {
+  tab = open_game()
+  make_room(tab, "A copy of this room")
+  tab
+}
+
+pub fn make_room(tab: BrowserTab, choice: Str) {
+  tab.click("Make a room")
+  tab.click(choice)
+}
+
+// The name and the stars of each of the keeper's rooms.
+pub fn listed(tab: BrowserTab) -> List<Text> {
+  tab.click("My rooms")
+  names = tab.texts(css("dialog li strong"))
+  found = List.filled_by(
+    names.size,
+    i => "{names[i]}: {tab.count(css("dialog li:nth-child({i + 1}) .won"))}",
+  )
+  tab.click("Close")
+  found
+}
+
+pub fn open_listed(tab: BrowserTab, position: Int) {
+  tab.click("My rooms")
+  tab.click(css("dialog li:nth-child({position}) .open"))
+}
+
+pub fn title(tab: BrowserTab) -> Text { tab.texts(css("aside h2")).join("") }
+
+// Fills the list of made rooms, as another tab might have.
+pub fn store_rooms(tab: BrowserTab, count: Int) {
+  for number in 0..count {
+    room = SavedRoom.of(MadeRoom("Attic", Layout.empty()), Plan(Layout.empty().room()))
+    tab.store_file("two-baits-rooms/0-{number}", json.encode(room).bytes)
+  }
 }

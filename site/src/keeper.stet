@@ -1,62 +1,109 @@
 // What the keeper is working on: the room, the baits that are laid in it, and the tool in hand.
 import extra/undo
 import widgets/toasts
-import ./levels { levels }
+import ./levels { level_of, levels }
+import ./my_rooms { SavedRoom }
 import ./progress
 import ./rules/bait { Bait }
 import ./rules/geometry { Point }
 import ./rules/plan { Plan, Refusal }
 import ./rules/stroke { Stroke, Tool }
 import ./rules/trails { Trails }
+import ./rules/work { Work }
 
 // A stroke that's under way. It works on a draft, which is dropped if it's called off.
 data Gesture { pointer: Int, stroke: Stroke, draft: Plan }
 
-pub var level_index = progress.last_room()
-pub live level = levels[@level_index]
+// One of the palace's ten rooms, or one that the keeper has made.
+pub type Place = palace(Size) | mine(id: Text)
+
+fn first_level() -> Size {
+  levels.find_where(level => level.id == progress.last_room()) else 0
+}
+
+pub var place = Place.palace(first_level())
 pub var tool = Tool.seed
 
 // The first room starts with its chalk marks showing, since they explain the game.
-pub var shows_hint = @level_index == 0
+pub var shows_hint = @place == :palace(0)
 
-var trails = Trails(progress.saved_plan(@level))
+// Made rooms take a moment to load, and until then the page can't return to one.
+pub var is_returning =
+  not progress.last_room().is_empty() and levels.all(level => level.id != progress.last_room())
+
+var work = Work { trails: Trails(progress.saved_plan(levels[first_level()])) }
 var gesture: Gesture? = none
-var history = undo.History<Trails>.new(max_steps: 200)
+var history = undo.History<Work>.new(max_steps: 200)
+
+pub live made = @work.made
+
+pub live level = match @place {
+  :palace(index) => levels[index]
+  :mine(_) => level_of(@made else panic("a made room is open"), "A room of your own.")
+}
 
 // The baits that are on the floor.
-pub live plan = @gesture?.draft else @trails.on_floor()
+pub live plan = @gesture?.draft else @work.trails.on_floor()
 
-pub live is_borrowed = @trails.borrowed is not none
-pub live has_own = not @trails.own.baits.is_empty()
+pub live is_borrowed = @work.trails.borrowed is not none
+pub live has_own = not @work.trails.own.baits.is_empty()
 pub live can_undo = @history.can_undo()
 pub live can_redo = @history.can_redo()
 
-pub fn enter(index: Int) {
-  if index == @level_index { return }
-  @level_index = index
-  @shows_hint = index == 0
-  load()
-  progress.save_room(@level)
+task return_to_made_room {
+  run while @is_returning and not my_rooms.is_loading
+
+  enter(:mine(progress.last_room()))
 }
 
-// Starts afresh from what's saved for this room.
-fn load() {
+pub fn enter(next: Place) {
+  if next == @place and not @is_returning { return }
+  @is_returning = false
+  start_from(saved_at(next) else return)
+  @place = next
+  @shows_hint = next == :palace(0)
+  progress.save_room(match next {
+    :palace(index) => levels[index].id
+    :mine(id) => id
+  })
+}
+
+fn saved_at(wanted: Place) -> Work? {
+  match wanted {
+    :palace(index) => Work { trails: Trails(progress.saved_plan(levels[index])) }
+    :mine(id) => (try my_rooms.saved(id)).opened()
+  }
+}
+
+fn start_from(fresh: Work) {
   @gesture = none
   @history.clear()
-  @trails = Trails(progress.saved_plan(@level))
+  @work = fresh
 }
 
-// Another tab may change this room's trails. A stroke or an Undo that began from the old ones would
-// then save over its work.
-task follow_other_tabs {
-  restart on progress.saved_plan(@level)
+// What the browser has for this room, which is only the trails in one of the ten.
+type Stored = trails(Plan) | room(SavedRoom?)
 
-  if progress.saved_plan(@level) == @trails.own { return }
-  followed = @trails.over(progress.saved_plan(@level))
-  load()
+live stored: Stored = match @place {
+  :palace(index) => :trails(progress.saved_plan(levels[index]))
+  :mine(id) => :room(my_rooms.saved(id))
+}
+
+fn as_saved() -> SavedRoom? { SavedRoom.of(try @work.made, @work.trails.own) }
+
+// Another tab may change this room or its trails. A stroke or an Undo that began from the old ones
+// would then save over its work.
+task follow_other_tabs {
+  restart on @stored
+
+  if @stored == :trails(@work.trails.own) or @stored == :room(as_saved()) { return }
+  theirs = saved_at(@place) else return
+  own = theirs.trails.own
+  followed = @work.trails.moved_to(own.room).over(own)
+  start_from(theirs)
 
   // A friend's trails stay on the floor, with the other tab's one Undo away.
-  @history.change(edit @trails, it => it = copy followed)
+  @history.change(edit @work, it => it.trails = copy followed)
 }
 
 // Lays someone else's baits. What was on the floor is one Undo away.
@@ -66,19 +113,19 @@ pub fn borrow(baits: [Bait]) {
   if theirs == @plan { return }
 
   // A link takes the place of one that hasn't been changed, so that a single Undo is still enough.
-  if @trails.is_as_sent { @history.undo(edit @trails) }
-  @history.record(@trails)
-  @trails.borrow(theirs)
+  if @work.trails.is_as_sent { @history.undo(edit @work) }
+  @history.record(@work)
+  @work.trails.borrow(theirs)
 }
 
 // Makes a friend's trails the keeper's own, in place of any that were saved.
-pub fn keep_borrowed() { settle_on(@trails.on_floor()) }
+pub fn keep_borrowed() { settle_on(@work.trails.on_floor()) }
 
-pub fn put_own_back() { settle_on(copy @trails.own) }
+pub fn put_own_back() { settle_on(copy @work.trails.own) }
 
 fn settle_on(own: Plan) {
   call_off()
-  saving(() => @history.change(edit @trails, it => it = Trails(own)))
+  saving(() => @history.change(edit @work, it => it.trails = Trails(own)))
 }
 
 pub fn switch_hint() { @shows_hint = not @shows_hint }
@@ -122,16 +169,20 @@ fn explain(refusal: Refusal, has_laid_any: Bool) {
 
 fn change_to(changed: Plan) {
   if changed == @plan { return }
-  @history.record(@trails)
-  saving(() => @trails.change_to(changed))
+  @history.record(@work)
+  saving(() => @work.trails.change_to(changed))
 }
 
-// Nothing is written unless the keeper's own trails change. Otherwise work on a friend's could put
-// them back over what another tab has only just saved.
+// Nothing is written unless the room or the keeper's own trails change. Otherwise work on a
+// friend's could put them back over what another tab has only just saved.
 fn saving(change: fn()) {
-  before = copy @trails.own
+  before = copy @work
   change()
-  if @trails.own != before { progress.save_plan(@level, @trails.own) }
+  if @work.trails.own == before.trails.own and @work.made == before.made { return }
+  match @place {
+    :palace(_) => progress.save_plan(@level, @work.trails.own)
+    :mine(id) => if as_saved() is some(room) { my_rooms.save(id, room) }
+  }
 }
 
 pub fn clear() {
@@ -140,9 +191,9 @@ pub fn clear() {
 }
 
 pub fn undo() {
-  if @gesture is not none { call_off() } else { saving(() => @history.undo(edit @trails)) }
+  if @gesture is not none { call_off() } else { saving(() => @history.undo(edit @work)) }
 }
 
 pub fn redo() {
-  if @gesture is none { saving(() => @history.redo(edit @trails)) }
+  if @gesture is none { saving(() => @history.redo(edit @work)) }
 }

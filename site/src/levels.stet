@@ -4,6 +4,7 @@ import ./levels/upstairs
 import ./rules/bait { Food }
 import ./rules/floor_plan
 import ./rules/geometry { Point }
+import ./rules/made_room { MadeRoom }
 import ./rules/room { Room, Supply }
 
 // `id` names the level in saved games and in links, so it mustn't change. `par` is the most baits
@@ -33,6 +34,22 @@ pub const levels: List<Level> = [
   upstairs.ming(),
   upstairs.apartments(),
 ]
+
+pub const workshop_hue = 170
+
+// A made room is played as the ten are. Its limit and its chalk marks come from its record.
+pub fn level_of(made: MadeRoom, story: Str) -> Level {
+  best = made.record?.baits else []
+  Level {
+    id: "made",
+    title: made.name,
+    story,
+    hue: workshop_hue,
+    par: made.par(),
+    room: made.layout.room(),
+    hint: best.map(bait => spots(bait.food, [(bait.at.x, bait.at.y)])),
+  }
+}
 
 pub fn drawn(supply: Supply, picture: Str) -> Room {
   floor_plan.read_room(picture, supply) else panic("a level's map isn't a room")

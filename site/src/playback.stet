@@ -83,7 +83,7 @@ fn advance(steps: F64) {
 
 fn wind_to(new_position: F64) {
   @position = new_position.clamp(0.0, F64(@length))
-  if @earns_stars { progress.award(keeper.level, @stars) }
+  if @earns_stars and keeper.made is none { progress.award(keeper.level, @stars) }
 }
 
 pub fn switch_speed() { @is_fast = not @is_fast }

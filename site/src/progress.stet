@@ -6,7 +6,7 @@ import ./rules/plan { Plan }
 import ./rules/score { Stars }
 import ./rules/trail_text
 
-// Each room is named by its level's id.
+// Each room is named by its level's id, though `room` may be a made room's.
 data Saved { room: Text = "", stars: Map<Text, Stars> = Map(), trails: Map<Text, Text> = Map() }
 Saved is Json
 
@@ -30,12 +30,12 @@ pub fn award(level: Level, stars: Stars) {
   }
 }
 
-// The position of the level that was last visited.
-pub fn last_room() -> Int {
-  levels.find_where(level => level.id == @saved.value.room) else 0
-}
+// The id of the room that was last visited.
+pub fn last_room() -> Text { @saved.value.room }
 
-pub fn save_room(level: Level) { @saved.change(it => it.room = copy level.id) }
+pub fn save_room(id: Str) {
+  if id != last_room() { @saved.change(it => it.room = id) }
+}
 
 pub fn saved_plan(level: Level) -> Plan {
   Plan.of(level.room, trail_text.read(@saved.value.trails.get(level.id) else "") else [])

@@ -27,7 +27,7 @@ task open_link {
   if router.fragment().is_empty() { return }
   if read_link(router.fragment()) is some((index, baits)) {
     playback.forget()
-    keeper.enter(index)
+    keeper.enter(:palace(index))
     keeper.borrow(baits)
     playback.release()
 

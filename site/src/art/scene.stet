@@ -5,17 +5,30 @@ import ./curtains
 import ./effects
 import ./griffin { Mood, Pose }
 import ./marks
+import ./palace
 import ./pen { Pen }
 import ./pottery
 import ./wriggle { snuggled }
-import ../levels { Chalk }
+import ../levels { Chalk, workshop_hue }
 import ../rules/bait { diet, is_eaten }
 import ../rules/bill { Breakage }
 import ../rules/body { Half }
 import ../rules/replay { Replay }
-import ../rules/room { Vase }
+import ../rules/room { Room, Vase }
 import ../rules/walk { Frame, Walk }
 import ../vector { Vector }
+
+// A picture of a made room, with no bait in it.
+pub fn draw_still(pen: Pen, room: Room) {
+  palace.draw(pen, room, workshop_hue)
+  for vase in room.vases { pottery.draw_vase(pen, vase) }
+  griffin.draw(
+    pen,
+    Pose { body: room.start, looks_at: none, mood: :alert, gait: 0.0, clock: 0.0 },
+    room,
+  )
+  curtains.draw(pen, room, room.start, 0.0)
+}
 
 // The room before the griffin is let go. `walk` has taken no steps yet.
 pub fn draw_waiting(pen: Pen, walk: Walk, hint: [Chalk], clock: F64) {

@@ -6,18 +6,14 @@ import ../art/scene
 import ../cursor
 import ../keeper
 import ../playback
+import ../rules/room { Room }
 import ../rules/walk { Walk }
 
 live waiting = Walk(keeper.plan)
 
 pub view Board() {
   <div class="board">
-    <canvas
-      class="palace"
-      key={keeper.level.id}
-      aria-hidden="true"
-      on.mount={await keep_palace_drawn(element)}
-    ></canvas>
+    <canvas class="palace" aria-hidden="true" on.mount={await keep_palace_drawn(element)}></canvas>
     <canvas
       class="action tool-{keeper.tool.name}"
       class.watching={playback.replay is not none}
@@ -38,11 +34,14 @@ pub view Board() {
   </div>
 }
 
-// The palace has a canvas to itself, since it only has to be drawn again if its size changes.
+// The palace has a canvas to itself, since it only has to be drawn again if it or its size changes.
 fn keep_palace_drawn(canvas: HTMLCanvasElement) {
+  var drawn: (Room, Int)? = none
   loop {
-    if fit_to_screen(canvas) and Pen.on_blank(canvas) is some(pen) {
+    wanted = (keeper.level.room, keeper.level.hue)
+    if (fit_to_screen(canvas) or drawn != wanted) and Pen.on_blank(canvas) is some(pen) {
       palace.draw(pen, keeper.level.room, keeper.level.hue)
+      drawn = wanted
     }
 
     _ = await Window.next_frame()

@@ -1,5 +1,5 @@
 import icons { Icon }
-import ./rooms { go_to_room }
+import ./rooms { go_to }
 import ../keeper
 import ../levels { levels }
 import ../progress
@@ -20,9 +20,9 @@ pub view Goals(title: Str, stars: Stars, laid: Int) {
   </ol>
 }
 
-pub view Onward() {
-  if keeper.level_index + 1 < levels.size {
-    <button id="onward" class="primary go" on.click={go_to_room(keeper.level_index + 1)}>
+pub view Onward(from: Size) {
+  if from + 1 < levels.size {
+    <button id="onward" class="primary go" on.click={go_to(:palace(from + 1))}>
       "Next room"<Icon name={icons.arrow_right}/>
     </button>
   } else {

@@ -35,3 +35,8 @@ button[aria-current] {
 .won {
   color: var(--gold);
 }
+
+.mine {
+  border-style: dashed;
+  color: var(--gold);
+}

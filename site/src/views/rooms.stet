@@ -1,37 +1,49 @@
-import ../keeper
+import icons { Icon }
+import ./room_list { RoomList }
+import ../keeper { Place }
 import ../levels { levels }
 import ../playback
 import ../progress
-import ../rules/score { most_stars }
+import ../rules/score { Stars, most_stars }
 
-pub fn go_to_room(index: Int) {
+pub fn go_to(place: Place) {
   playback.forget()
-  keeper.enter(index)
+  keeper.enter(place)
   Window.scroll("html", 0, 0)
 }
 
 pub view RoomPicker() {
+  var shows_mine = false
+
   <nav aria-label="Rooms">
     for index, level in levels {
-      stars = progress.best_stars(level)
       <button
         class="plain"
         aria-label={level.title}
         aria-describedby="stars-{level.id}"
         data-tip={level.title}
-        aria-current={if index == keeper.level_index { "true" }}
-        on.click={go_to_room(index)}
+        aria-current={if keeper.place == :palace(index) { "true" }}
+        on.click={go_to(:palace(index))}
       >
         <span>{index + 1}</span>
-        <span
-          class="stars"
-          id="stars-{level.id}"
-          role="img"
-          aria-label={stars.with_noun("star", "stars")}
-        >
-          for star in 0..most_stars { <span class.won={star < stars}>"★"</span> }
-        </span>
+        <StarRow id={level.id} stars={progress.best_stars(level)}/>
       </button>
     }
+    <button
+      class="plain mine"
+      aria-label="My rooms"
+      data-tip="My rooms"
+      aria-current={if keeper.place is :mine(_) { "true" }}
+      on.click={@shows_mine = true}
+    >
+      <Icon name={icons.hammer}/>
+    </button>
   </nav>
+  if @shows_mine { <RoomList on.close={@shows_mine = false}/> }
+}
+
+pub view StarRow(id: Str, stars: Stars) {
+  <span class="stars" id="stars-{id}" role="img" aria-label={stars.with_noun("star", "stars")}>
+    for star in 0..most_stars { <span class.won={star < stars}>"★"</span> }
+  </span>
 }

@@ -1,0 +1,48 @@
+// Making rooms, and deleting them.
+import widgets/dialog
+import widgets/toasts
+import ./keeper
+import ./my_rooms { SavedRoom }
+import ./rules/layout { Layout }
+import ./rules/made_room { MadeRoom, Name, longest_name, name_from }
+import ./rules/plan { Plan }
+import ./views/rooms { go_to }
+
+pub fn make_empty() -> Bool { make("New room", Layout.empty()) }
+
+pub fn make_copy() -> Bool {
+  name = "Copy of {keeper.level.title}".chars.list()
+  make(
+    name_from(name[..min(name.size, longest_name)].map(it => "{it}").join(""))
+      else panic("a copy's name is cut to fit"),
+    Layout.copy_of(keeper.level.room) else panic("every room can be copied"),
+  )
+}
+
+// Returns false if there's no space for another room.
+fn make(name: Name, built: Layout) -> Bool {
+  id = my_rooms.add(SavedRoom.of(MadeRoom(name, built), Plan(built.room()))) else return false
+  go_to(:mine(id))
+  true
+}
+
+pub action ask_to_delete(id: Text, name: Text) {
+  skip if running
+
+  if await dialog.confirm(
+    "Delete “{name}”?",
+    detail: "Its trails, its record and its stars go with it, and Undo won't bring them back.",
+    accept: "Delete",
+    is_destructive: true,
+  ) {
+    if keeper.place == :mine(id) { go_to(:palace(0)) }
+    my_rooms.delete(id)
+  }
+}
+
+task leave_deleted_room {
+  run while keeper.place is :mine(id) and my_rooms.saved(id) is none
+
+  toasts.show("“{keeper.level.title}” was deleted in another tab.")
+  go_to(:palace(0))
+}
