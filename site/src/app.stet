@@ -8,10 +8,9 @@ import ./commands
 import ./keeper
 import ./my_rooms
 import ./playback
-import ./progress
 import ./sound
 import ./views/board { Board }
-import ./views/goals { Goals, Onward }
+import ./views/goals { Goals, Onward, Record }
 import ./views/help { Help }
 import ./views/link_notice { LinkNotice }
 import ./views/room_list { MakeRoom }
@@ -57,12 +56,12 @@ view Page() {
           <Verdict replay={replay}/>
           if playback.stars > 0 {
             <Goals title="This walk" stars={playback.stars} laid={replay.walk.plan.baits.size}/>
-            if keeper.place is :palace(index) { <Onward from={index}/> }
+            if keeper.place is :palace(index) { <Onward from={index}/> } else { <Record/> }
           }
         } else {
           <Goals
             title="Your best"
-            stars={keeper.made?.stars else progress.best_stars(keeper.level)}
+            stars={keeper.best_stars}
             laid={keeper.plan.baits.size}
           />
         }

@@ -128,3 +128,17 @@ pub fn store_rooms(tab: BrowserTab, count: Int) {
     tab.store_file("two-baits-rooms/0-{number}", json.encode(room).bytes)
   }
 }
+
+// What the page says that the third star takes.
+pub fn limit(tab: BrowserTab) -> Text { tab.texts(css(".goals li"))[2].cut_text(" (").0 }
+
+pub const no_limit = "…with the fewest baits yet"
+pub const one_bait = "…with at most 1 bait"
+
+// The stars of this walk during a replay, and otherwise the room's best.
+pub fn stars(tab: BrowserTab) -> Int { tab.count(css(".goals .won")) }
+
+pub fn win_with_far_seed(tab: BrowserTab) {
+  draw(tab, "Birdseed", [(9000, 1300)])
+  run_to_end(tab)
+}

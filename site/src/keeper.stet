@@ -7,6 +7,7 @@ import ./progress
 import ./rules/bait { Bait }
 import ./rules/geometry { Point }
 import ./rules/plan { Plan, Refusal }
+import ./rules/score { Stars }
 import ./rules/stroke { Stroke, Tool }
 import ./rules/trails { Trails }
 import ./rules/work { Work }
@@ -45,6 +46,8 @@ pub live level = match @place {
 // The baits that are on the floor.
 pub live plan = @gesture?.draft else @work.trails.on_floor()
 
+pub live best_stars = @made?.stars else progress.best_stars(@level)
+pub live lacks_record = @made is some(room) and room.record is none
 pub live is_borrowed = @work.trails.borrowed is not none
 pub live has_own = not @work.trails.own.baits.is_empty()
 pub live can_undo = @history.can_undo()
@@ -99,7 +102,8 @@ task follow_other_tabs {
   if @stored == :trails(@work.trails.own) or @stored == :room(as_saved()) { return }
   theirs = saved_at(@place) else return
   own = theirs.trails.own
-  followed = @work.trails.moved_to(own.room).over(own)
+  is_rebuilt = own.room != @work.trails.own.room
+  followed = (if is_rebuilt { @work.trails.moved_to(own.room) } else { @work.trails }).over(own)
   start_from(theirs)
 
   // A friend's trails stay on the floor, with the other tab's one Undo away.
@@ -113,7 +117,7 @@ pub fn borrow(baits: [Bait]) {
   if theirs == @plan { return }
 
   // A link takes the place of one that hasn't been changed, so that a single Undo is still enough.
-  if @work.trails.is_as_sent { @history.undo(edit @work) }
+  if @work.trails.is_as_sent { step(() => @history.undo(edit @work)) }
   @history.record(@work)
   @work.trails.borrow(theirs)
 }
@@ -128,7 +132,13 @@ fn settle_on(own: Plan) {
   saving(() => @history.change(edit @work, it => it.trails = Trails(own)))
 }
 
-pub fn switch_hint() { @shows_hint = not @shows_hint }
+// Takes note of a walk of the keeper's own. That isn't a step of Undo.
+pub fn award(laid: Plan, stars: Stars) {
+  if @place is :palace(_) { return progress.award(@level, stars) }
+  saving(() => if edit @work.made is some(room) { room.score(laid) })
+}
+
+pub fn switch_hint() { @shows_hint = not @shows_hint and not @lacks_record }
 
 pub fn pick(chosen: Tool) { @tool = chosen }
 
@@ -191,9 +201,17 @@ pub fn clear() {
 }
 
 pub fn undo() {
-  if @gesture is not none { call_off() } else { saving(() => @history.undo(edit @work)) }
+  if @gesture is not none { call_off() } else { step(() => @history.undo(edit @work)) }
 }
 
 pub fn redo() {
-  if @gesture is none { saving(() => @history.redo(edit @work)) }
+  if @gesture is none { step(() => @history.redo(edit @work)) }
+}
+
+fn step(through_history: fn()) {
+  before = copy @work
+  saving(() => {
+    through_history()
+    @work.keep_results_of(before)
+  })
 }

@@ -1,7 +1,6 @@
 // The replay that's being watched, and how far it has got.
 import ./cues { cues_between }
 import ./keeper
-import ./progress
 import ./rules/replay { Replay, steps_a_second }
 import ./rules/score { Stars }
 import ./sound
@@ -83,7 +82,10 @@ fn advance(steps: F64) {
 
 fn wind_to(new_position: F64) {
   @position = new_position.clamp(0.0, F64(@length))
-  if @earns_stars and keeper.made is none { progress.award(keeper.level, @stars) }
+  if @earns_stars and @has_ended and @replay is some(replay) {
+    @earns_stars = false
+    keeper.award(replay.walk.plan, @stars)
+  }
 }
 
 pub fn switch_speed() { @is_fast = not @is_fast }

@@ -10,7 +10,11 @@ pub view Goals(title: Str, stars: Stars, laid: Int) {
   live goals: List<Text> = [
     "Get it to bed",
     "…breaking nothing",
-    "…with at most {keeper.level.par} baits ({laid} laid)",
+    if keeper.lacks_record {
+      "…with the fewest baits yet ({laid} laid)"
+    } else {
+      "…with at most {keeper.level.par.with_noun("bait", "baits")} ({laid} laid)"
+    },
   ]
 
   <ol class="goals" aria-label="{title}: {stars} of {most_stars} stars">
@@ -31,4 +35,15 @@ pub view Onward(from: Size) {
       "{most_stars * levels.size} stars."
     </p>
   }
+}
+
+// A made room leads on to no other.
+pub view Record() {
+  <p id="onward">
+    if keeper.lacks_record {
+      "This room has no record yet."
+    } else {
+      "This room's record is {keeper.level.par.with_noun("bait", "baits")}."
+    }
+  </p>
 }

@@ -47,7 +47,7 @@ pub view EditingBar() {
     <button class="ghost" disabled={keeper.plan.baits.is_empty()} on.click={keeper.clear()}>
       <Icon name={icons.eraser}/>"Clear"
     </button>
-    <button class="ghost end" aria-pressed={keeper.shows_hint} on.click={keeper.switch_hint()}>
+    <button class="ghost end" disabled={keeper.lacks_record} aria-pressed={keeper.shows_hint} on.click={keeper.switch_hint()}>
       <Icon name={icons.lightbulb}/>"Hint"
     </button>
   </div>
