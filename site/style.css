@@ -88,6 +88,21 @@ main {
   font-size: 1.05rem;
 }
 
+.main-buttons {
+  display: flex;
+  flex-wrap: wrap;
+  gap: 0.375rem;
+}
+
+.main-buttons > button {
+  min-height: 3rem;
+}
+
+.main-buttons .go {
+  flex: 1;
+  padding-inline: 0.5rem;
+}
+
 .controls {
   display: grid;
   gap: 0.75rem;
@@ -144,7 +159,8 @@ main {
     background: #17101e;
   }
 
-  .controls .go {
+  .controls .main-buttons {
+    flex-wrap: nowrap;
     order: 1;
   }
 

@@ -18,6 +18,7 @@ import ./views/receipt { Receipt, Verdict }
 import ./views/replay_bar { ReplayBar }
 import ./views/rooms { RoomPicker }
 import ./views/tools { EditingBar, Tools }
+import ./views/workbench { BuildSwitch, Palette }
 
 // A room goes only once the keeper has said so.
 claim before my_rooms.delete(_) { dialog.confirm returned true }
@@ -48,8 +49,11 @@ view Page() {
         <hgroup><h2>{keeper.level.title}</h2><p>{keeper.level.story}</p></hgroup>
         <div class="controls">
           if keeper.is_borrowed { <LinkNotice/> }
-          <MainButton/>
-          if playback.replay is none { <Tools/> }
+          <div class="main-buttons">
+            if not keeper.is_building { <MainButton/> }
+            if keeper.can_build { <BuildSwitch/> }
+          </div>
+          if keeper.is_building { <Palette/> } else if playback.replay is none { <Tools/> }
         </div>
         if playback.replay is some(replay) {
           <Receipt bill={replay.bill_at(playback.step)}/>

@@ -6,6 +6,7 @@ import ./playback
 import ./rules/geometry { Point }
 import ./rules/room { floor }
 import ./vector { Vector }
+import ./workshop
 
 // No real pointer has this id.
 const keyboard = -100
@@ -51,7 +52,12 @@ fn moved(from: Point, by: Vector, is_turned: Bool) -> Point {
 // let go, since the browser may yet take it over to scroll or zoom.
 fn press(pointer: Int, at: Point) {
   @tapping = if playback.replay is none { none } else { pointer }
-  if @tapping is none { keeper.press(pointer, at) }
+  if @tapping is not none { return }
+  if keeper.is_building {
+    keeper.press_to_build(pointer, workshop.tool, at)
+  } else {
+    keeper.press(pointer, at)
+  }
 }
 
 fn lift(pointer: Int, at: Point) {

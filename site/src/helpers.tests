@@ -90,11 +90,26 @@ pub fn saved_trails(tab: BrowserTab) -> Text {
   json.decode<Stored>(tab.stored(:local, "two-baits") else `{}`).trails.get("gallery") else ""
 }
 
-// Makes a copy of the Long Gallery, in a fresh browser.
-pub fn open_copy() -> BrowserTab {
+// The workshop, on a copy of the Long Gallery in a fresh browser.
+pub fn build_copy() -> BrowserTab {
   tab = open_game()
   make_room(tab, "A copy of this room")
   tab
+}
+
+pub fn open_copy() -> BrowserTab {
+  tab = build_copy()
+  tab.click("Play this room")
+  tab
+}
+
+// Drags a tool of the workshop through the middles of these tiles.
+pub fn build(tab: BrowserTab, tool: Str, cells: [(Int, Int)]) {
+  draw(tab, tool, cells.map(((column, row)) => (400 * column + 200, 400 * row + 200)))
+}
+
+pub fn is_wall(tab: BrowserTab, column: Int, row: Int) -> Bool {
+  color(tab, 400 * column + 200, 400 * row + 200, canvas: "palace").r > 200
 }
 
 pub fn make_room(tab: BrowserTab, choice: Str) {

@@ -5,7 +5,9 @@ import ./levels { level_of, levels }
 import ./my_rooms { SavedRoom }
 import ./progress
 import ./rules/bait { Bait }
+import ./rules/building { BuildStroke, BuildTool }
 import ./rules/geometry { Point }
+import ./rules/layout { Layout }
 import ./rules/plan { Plan, Refusal }
 import ./rules/score { Stars }
 import ./rules/stroke { Stroke, Tool }
@@ -13,7 +15,8 @@ import ./rules/trails { Trails }
 import ./rules/work { Work }
 
 // A stroke that's under way. It works on a draft, which is dropped if it's called off.
-data Gesture { pointer: Int, stroke: Stroke, draft: Plan }
+data Gesture { pointer: Int, doing: Doing }
+type Doing = baiting(stroke: Stroke, draft: Plan) | building(BuildStroke)
 
 // One of the palace's ten rooms, or one that the keeper has made.
 pub type Place = palace(Size) | mine(id: Text)
@@ -24,6 +27,7 @@ fn first_level() -> Size {
 
 pub var place = Place.palace(first_level())
 pub var tool = Tool.seed
+pub var is_building = false
 
 // The first room starts with its chalk marks showing, since they explain the game.
 pub var shows_hint = @place == :palace(0)
@@ -36,22 +40,34 @@ var work = Work { trails: Trails(progress.saved_plan(levels[first_level()])) }
 var gesture: Gesture? = none
 var history = undo.History<Work>.new(max_steps: 200)
 
-pub live made = @work.made
+// The work as it would be if the room's stroke that's under way were let go.
+live shown = if @gesture?.doing is some(:building(stroke)) { @work.rebuilt(stroke.draft) } else { @work }
+
+pub live made = @shown.made
 
 pub live level = match @place {
   :palace(index) => levels[index]
-  :mine(_) => level_of(@made else panic("a made room is open"), "A room of your own.")
+  :mine(_) => level_of(@made else panic("a made room is open"), story())
 }
 
 // The baits that are on the floor.
-pub live plan = @gesture?.draft else @work.trails.on_floor()
+pub live plan = if @gesture?.doing is some(:baiting(_, draft)) { draft } else { @shown.trails.on_floor() }
 
 pub live best_stars = @made?.stars else progress.best_stars(@level)
 pub live lacks_record = @made is some(room) and room.record is none
+pub live can_build = @place is :mine(_)
 pub live is_borrowed = @work.trails.borrowed is not none
 pub live has_own = not @work.trails.own.baits.is_empty()
 pub live can_undo = @history.can_undo()
 pub live can_redo = @history.can_redo()
+
+fn story() -> Str {
+  if @is_building {
+    "Paint the tiles, and put the griffin and its bed where you like."
+  } else {
+    "A room of your own. Win it with as few baits as you can, and then challenge a friend."
+  }
+}
 
 task return_to_made_room {
   run while @is_returning and not my_rooms.is_loading
@@ -64,6 +80,7 @@ pub fn enter(next: Place) {
   @is_returning = false
   start_from(saved_at(next) else return)
   @place = next
+  @is_building = false
   @shows_hint = next == :palace(0)
   progress.save_room(match next {
     :palace(index) => levels[index].id
@@ -142,6 +159,11 @@ pub fn switch_hint() { @shows_hint = not @shows_hint and not @lacks_record }
 
 pub fn pick(chosen: Tool) { @tool = chosen }
 
+pub fn set_building(is_wanted: Bool) {
+  call_off()
+  @is_building = is_wanted and @can_build
+}
+
 // One pointer draws at a time, and the others are ignored until it's done.
 pub fn heeds(pointer: Int) -> Bool { (@gesture?.pointer else pointer) == pointer }
 
@@ -149,21 +171,44 @@ pub fn press(pointer: Int, at: Point) {
   if @gesture is not none { return }
   var draft = copy @plan
   stroke = Stroke.begin(@tool, edit draft, at)
-  @gesture = Gesture { pointer, stroke, draft }
+  @gesture = Gesture { pointer, doing: :baiting(stroke, draft) }
+}
+
+pub fn press_to_build(pointer: Int, in_hand: BuildTool, at: Point) {
+  if @gesture is none and @work.made is some(room) {
+    @gesture = Gesture { pointer, doing: :building(BuildStroke.begin(in_hand, room.layout, at)) }
+  }
 }
 
 pub fn drag(pointer: Int, to: Point) {
   if edit @gesture is some(held) and held.pointer == pointer {
-    held.stroke.drag(edit held.draft, to)
+    match edit held.doing {
+      :baiting(stroke, draft) => stroke.drag(edit draft, to)
+      :building(stroke) => stroke.drag(to)
+    }
   }
 }
 
 pub fn lift(pointer: Int, at: Point) {
   if @gesture?.pointer != pointer { return }
   var held = @gesture.take() else return
-  held.stroke.finish(edit held.draft, at)
-  if held.stroke.refusal is some(refusal) { explain(refusal, has_laid_any: held.draft != @plan) }
-  change_to(held.draft)
+  match edit held.doing {
+    :baiting(stroke, draft) => {
+      stroke.finish(edit draft, at)
+      if stroke.refusal is some(refusal) { explain(refusal, has_laid_any: draft != @plan) }
+      change_to(draft)
+    }
+    :building(stroke) => {
+      stroke.drag(at)
+      if stroke.is_blocked { toasts.show("The griffin and its bed can't overlap.") }
+      rebuild(stroke.draft)
+    }
+  }
+}
+
+pub fn rebuild(built: Layout) {
+  call_off()
+  saving(() => @history.change(edit @work, it => it = it.rebuilt(built)))
 }
 
 // Takes back a stroke that's under way.

@@ -11,6 +11,7 @@ test "a copy has the room's floor and supply, but not its trails or stars, and l
   draw(tab, "Birdseed", [(9000, 1300)])
   run_to_end(tab)
   make_room(tab, "A copy of this room")
+  tab.click("Play this room")
   expect title(tab) == "Copy of The Long Gallery" and supplies(tab) == ["20", "20"]
   expect is_color(color(tab, 6400, 5200, canvas: "palace"), 0x45a9c9)
 
@@ -84,6 +85,7 @@ test "a room that can't be saved can still be played" {
   tab = open_game()
   tab.set_storage_full(true)
   make_room(tab, "An empty room")
+  tab.click("Play this room")
   draw(tab, "Birdseed", [(1000, 2400)])
   expect title(tab) == "New room" and supplies(tab) == ["19", "20"]
 }

@@ -40,7 +40,7 @@ pub fn release_or_close() {
 }
 
 pub fn release() {
-  keeper.call_off()
+  keeper.set_building(false)
   @replay = Replay.of(keeper.plan)
   @earns_stars = not keeper.is_borrowed
   @position = 0.0
@@ -59,6 +59,14 @@ pub fn close() {
 pub fn forget() {
   close()
   @last_attempt = none
+}
+
+// A walk means nothing once its room has been changed, here or in another tab.
+task forget_old_walks {
+  restart on keeper.level.room
+
+  if @last_attempt?.walk.plan.room != keeper.level.room { @last_attempt = none }
+  if @replay is some(replay) and replay.walk.plan.room != keeper.level.room { forget() }
 }
 
 pub fn play_or_pause() {

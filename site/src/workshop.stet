@@ -1,12 +1,54 @@
-// Making rooms, and deleting them.
+// Making rooms, changing them and deleting them.
 import widgets/dialog
 import widgets/toasts
 import ./keeper
 import ./my_rooms { SavedRoom }
-import ./rules/layout { Layout }
+import ./playback
+import ./rules/building { BuildTool, faced }
+import ./rules/grid { Facing, Piece }
+import ./rules/layout { Layout, Tile, all_tiles }
 import ./rules/made_room { MadeRoom, Name, longest_name, name_from }
 import ./rules/plan { Plan }
 import ./views/rooms { go_to }
+
+pub const tools: List<BuildTool> =
+  all_tiles.map(it => BuildTool.paint(it)) + Piece.all.map(it => BuildTool.carry(it))
+
+pub table title_of(chosen: BuildTool) -> Str {
+  :paint(:floor)                => "Floor"
+  :paint(:furnishing(:wall))    => "Wall"
+  :paint(:furnishing(:table))   => "Table"
+  :paint(:furnishing(:pool))    => "Water"
+  :paint(:furnishing(:curtain)) => "Curtain"
+  :paint(:furnishing(:carpet))  => "Carpet"
+  :paint(:vase(kind))           => kind.title
+  :carry(:griffin)              => "Griffin"
+  :carry(:bed)                  => "Bed"
+}
+
+pub var tool = BuildTool.paint(:furnishing(:wall))
+
+// How the griffin or the bed stands, if one of them is in hand.
+pub live stance = if @tool is :carry(piece) { keeper.made?.layout.stance_of(piece) } else { none }
+
+pub fn pick(chosen: BuildTool) { @tool = chosen }
+
+pub fn face(facing: Facing) {
+  keeper.call_off()
+  if @tool is :carry(piece) and keeper.made is some(room) {
+    keeper.rebuild(faced(room.layout, piece, facing))
+  }
+}
+
+pub fn build_or_play() {
+  playback.close()
+  keeper.set_building(not keeper.is_building)
+}
+
+pub fn open(id: Str) {
+  go_to(:mine(id))
+  keeper.set_building(true)
+}
 
 pub fn make_empty() -> Bool { make("New room", Layout.empty()) }
 
@@ -22,7 +64,7 @@ pub fn make_copy() -> Bool {
 // Returns false if there's no space for another room.
 fn make(name: Name, built: Layout) -> Bool {
   id = my_rooms.add(SavedRoom.of(MadeRoom(name, built), Plan(built.room()))) else return false
-  go_to(:mine(id))
+  open(id)
   true
 }
 

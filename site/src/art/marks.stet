@@ -1,11 +1,14 @@
 // Marks on the floor that help the keeper, and that the griffin takes no notice of.
 import ./baits { color_of }
-import ./pen { Pen }
+import ./palace
+import ./pen { Pen, gold, ink }
 import ../levels { Chalk }
 import ../rules/bait { diet }
 import ../rules/body { Half }
-import ../rules/geometry { Point }
+import ../rules/floor_plan { tile }
+import ../rules/geometry { Point, Rect }
 import ../rules/replay { Replay }
+import ../rules/room { floor }
 import ../rules/stroke { Tool }
 import ../rules/walk { Frame }
 import ../vector { Vector }
@@ -53,6 +56,26 @@ pub fn draw_cursor(pen: Pen, tool: Tool, place: Point) {
   }
 
   pen.faded(0.7, () => pen.ring(F64(place.x), F64(place.y), F64(radius), color, 20.0))
+}
+
+// The builder's chalk lines, between the tiles that can be changed.
+pub fn draw_grid(pen: Pen) {
+  var lines = ""
+  for x in tile..floor.right by tile { lines.add("M{x} {tile} V{floor.bottom - tile} ") }
+  for y in tile..floor.bottom by tile { lines.add("M{tile} {y} H{floor.right - tile} ") }
+  pen.stroke(lines, "rgb(255 255 255 / 0.16)", 10.0)
+}
+
+// The tiles of the piece that's in hand.
+pub fn draw_footprint(pen: Pen, area: Rect, clock: F64) {
+  pen.dashed([90.0, 70.0], -80.0 * clock, () => pen.stroke(palace.outline(area), gold, 28.0))
+}
+
+// The tiles that a click would change.
+pub fn draw_target(pen: Pen, area: Rect) {
+  pen.fill(palace.outline(area), "rgb(255 255 255 / 0.15)")
+  pen.stroke(palace.outline(area), ink, 44.0)
+  pen.stroke(palace.outline(area), "white", 22.0)
 }
 
 fn draw_arrowhead(pen: Pen, points: [Point], color: Str) {

@@ -70,7 +70,7 @@ fn draw_walls(pen: Pen, walls: [Rect]) {
   }
 }
 
-fn outline(area: Rect) -> Text {
+pub fn outline(area: Rect) -> Text {
   "M{area.left} {area.top} H{area.right} V{area.bottom} H{area.left} Z"
 }
 

@@ -23,8 +23,8 @@ pub fn fit_to_screen(canvas: HTMLCanvasElement) -> Bool {
   true
 }
 
-// Wipes the canvas, and makes the palace floor fill it.
-pub fn Pen.on_blank(canvas: HTMLCanvasElement) -> Pen? {
+// Wipes the canvas, and makes the palace floor fill it, or else just a part of that.
+pub fn Pen.on_blank(canvas: HTMLCanvasElement, part: Rect = floor) -> Pen? {
   context = try canvas.get_context("2d")
   context.reset_transform()
   context.clear_rect(0, 0, canvas.width, canvas.height)
@@ -34,8 +34,9 @@ pub fn Pen.on_blank(canvas: HTMLCanvasElement) -> Pen? {
     context.rotate(tau / 4.0)
   }
 
-  scale = F64(max(canvas.width, canvas.height)) / F64(floor.width())
+  scale = F64(max(canvas.width, canvas.height)) / F64(part.width())
   context.scale(scale, scale)
+  context.translate(-part.left, -part.top)
   context.line_cap = :round
   context.line_join = :round
   Pen { context, is_turned }

@@ -1,9 +1,25 @@
 // All that one step of Undo brings back.
+import ./layout { Layout }
 import ./made_room { MadeRoom }
+import ./plan { Plan }
 import ./trails { Trails }
 
 // `made` is none in the palace's ten rooms.
 pub data Work { trails: Trails, made: MadeRoom? = none }
+
+// The work once the room has been changed. The ten never are.
+pub fn Work.rebuilt(self, built: Layout) -> Work {
+  claim if @made is none or @made?.layout == built { result == self }
+  claim if @made is some(was) and was.layout != built {
+    result.made == MadeRoom(was.name, built)
+      and result.trails.own == Plan.of(built.room(), @trails.own.baits)
+      and result.trails.on_floor() == Plan.of(built.room(), @trails.on_floor().baits)
+  }
+
+  was = @made else return self
+  if was.layout == built { return self }
+  Work { trails: @trails.moved_to(built.room()), made: was.rebuilt(built) }
+}
 
 // A record and stars outlast any step of Undo or Redo that leaves the room's layout as it is.
 pub fn Work.keep_results_of(edit self, earlier: Work) {

@@ -18,7 +18,7 @@ canvas {
   touch-action: none;
 }
 
-.tool-hand {
+.grabbing {
   cursor: grab;
 }
 

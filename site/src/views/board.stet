@@ -6,8 +6,11 @@ import ../art/scene
 import ../cursor
 import ../keeper
 import ../playback
+import ../rules/building { in_hand, indoors }
+import ../rules/grid { Cell }
 import ../rules/room { Room }
 import ../rules/walk { Walk }
+import ../workshop
 
 live waiting = Walk(keeper.plan)
 
@@ -15,7 +18,8 @@ pub view Board() {
   <div class="board">
     <canvas class="palace" aria-hidden="true" on.mount={await keep_palace_drawn(element)}></canvas>
     <canvas
-      class="action tool-{keeper.tool.name}"
+      class="action"
+      class.grabbing={if keeper.is_building { workshop.stance is not none } else { keeper.tool == :hand }}
       class.watching={playback.replay is not none}
       id="floor"
       role="application"
@@ -71,6 +75,19 @@ fn animate(canvas: HTMLCanvasElement) {
 fn draw_plan(pen: Pen, clock: F64) {
   if playback.last_attempt is some(attempt) { marks.draw_attempt(pen, attempt) }
   hint = if keeper.shows_hint { keeper.level.hint } else { [] }
+  if keeper.is_building { marks.draw_grid(pen) }
   scene.draw_waiting(pen, @waiting, hint, clock)
+  if keeper.is_building { return draw_builders_hand(pen, clock) }
   if cursor.place is some(place) { marks.draw_cursor(pen, keeper.tool, place) }
+}
+
+fn draw_builders_hand(pen: Pen, clock: F64) {
+  if workshop.stance is some(stance) { marks.draw_footprint(pen, stance.area(), clock) }
+  cell = Cell.at(cursor.place else return)
+  match workshop.stance {
+    some(stance) => if not stance.covers(cell) {
+      marks.draw_target(pen, indoors(in_hand(stance, cell)).area())
+    }
+    none => marks.draw_target(pen, cell.area())
+  }
 }

@@ -45,6 +45,11 @@ view Card(entry: Entry, on.leave) {
     on.leave()
   }
 
+  fn change() {
+    workshop.open(entry.id)
+    on.leave()
+  }
+
   <li>
     <button
       class="plain open"
@@ -62,6 +67,9 @@ view Card(entry: Entry, on.leave) {
       <strong>{entry.name}</strong>
     </button>
     <StarRow id={entry.id} stars={entry.stars}/>
+    <button class="ghost icon" aria-label="Rename or change {entry.name}" on.click={change()}>
+      <Icon name={icons.pencil}/>
+    </button>
     <button
       class="ghost icon"
       aria-label="Delete {entry.name}"

@@ -44,9 +44,11 @@ pub view EditingBar() {
     <button class="ghost" disabled={not keeper.can_redo} on.click={keeper.redo()}>
       <Icon name={icons.redo_2}/>"Redo"
     </button>
-    <button class="ghost" disabled={keeper.plan.baits.is_empty()} on.click={keeper.clear()}>
-      <Icon name={icons.eraser}/>"Clear"
-    </button>
+    if not keeper.is_building {
+      <button class="ghost" disabled={keeper.plan.baits.is_empty()} on.click={keeper.clear()}>
+        <Icon name={icons.eraser}/>"Clear"
+      </button>
+    }
     <button class="ghost end" disabled={keeper.lacks_record} aria-pressed={keeper.shows_hint} on.click={keeper.switch_hint()}>
       <Icon name={icons.lightbulb}/>"Hint"
     </button>

@@ -1,0 +1,54 @@
+.palette {
+  display: grid;
+  grid-template-columns: repeat(4, minmax(0, 1fr));
+  gap: 0.35rem;
+}
+
+.palette button {
+  display: grid;
+  place-items: center;
+  gap: 0.2rem;
+  padding: 0.3rem 0 0.2rem;
+  border: 1px solid var(--edge);
+  border-radius: var(--radius);
+  background: var(--panel);
+  font-size: 0.75rem;
+  line-height: 1.2;
+  text-align: center;
+}
+
+.palette button:enabled:hover {
+  border-color: var(--gold);
+}
+
+.palette button[aria-pressed="true"] {
+  border-color: var(--gold);
+  box-shadow: 0 0 0 1px var(--gold);
+  background: color-mix(in srgb, var(--gold) 20%, transparent);
+}
+
+canvas {
+  width: 2.4rem;
+  border-radius: 5px;
+}
+
+.palette .facing {
+  height: 2.25rem;
+  padding: 0;
+}
+
+.facing :global(svg) {
+  rotate: calc(var(--facing, 0deg) + var(--board-turn, 0deg));
+}
+
+.facing-east {
+  --facing: 90deg;
+}
+
+.facing-south {
+  --facing: 180deg;
+}
+
+.facing-west {
+  --facing: 270deg;
+}

@@ -1,0 +1,71 @@
+// The controls for building a room.
+import browser
+import icons { Icon }
+import ../art/pen { Pen }
+import ../art/scene
+import ../keeper
+import ../rules/building { BuildTool }
+import ../rules/geometry { Rect }
+import ../rules/grid { Cell, Facing }
+import ../rules/layout { Layout }
+import ../workshop { title_of }
+
+// One button goes both ways, so that it keeps the focus.
+pub view BuildSwitch() {
+  <button
+    class="build-switch"
+    class.go={keeper.is_building}
+    class.primary={keeper.is_building}
+    aria-label={if keeper.is_building { "Play this room" } else { "Build" }}
+    on.click={workshop.build_or_play()}
+  >
+    if keeper.is_building {
+      <Icon name={icons.paw_print}/>"Play this room"
+    } else {
+      <Icon name={icons.hammer}/><span class="word">"Build"</span>
+    }
+  </button>
+}
+
+pub view Palette() {
+  <div class="palette" role="group" aria-label="Building tools">
+    for index, tool in workshop.tools key index {
+      <button
+        class="plain"
+        aria-label={title_of(tool)}
+        aria-pressed={workshop.tool == tool}
+        on.click={workshop.pick(tool)}
+      >
+        <canvas width="120" height="120" on.mount={draw_sample(element, tool)}></canvas>
+        <span class="word">{title_of(tool)}</span>
+      </button>
+    }
+    for facing in Facing.all {
+      <button
+        class="plain facing facing-{facing.name}"
+        aria-label="Face {facing.name}"
+        aria-pressed={workshop.stance?.facing == facing}
+        disabled={workshop.stance is none}
+        on.click={workshop.face(facing)}
+      >
+        <Icon name={icons.arrow_up}/>
+      </button>
+    }
+  </div>
+}
+
+// Each tool is shown by a close look at an empty room in which it has been used.
+fn draw_sample(canvas: HTMLCanvasElement, tool: BuildTool) {
+  var sample = Layout.empty()
+  middle = Cell { column: 12, row: 7 }
+  part = match tool {
+    :paint(paint) => {
+      sample.paint(middle, paint)
+      middle.area().grown(60)
+    }
+    :carry(:griffin) => Rect { left: 2050, top: 3800, right: 2850, bottom: 4600 }
+    :carry(:bed) => Rect { left: 7500, top: 1100, right: 8500, bottom: 2100 }
+  }
+
+  if Pen.on_blank(canvas, part: part) is some(pen) { scene.draw_still(pen, sample.room()) }
+}
