@@ -18,7 +18,7 @@ import ./views/receipt { Receipt, Verdict }
 import ./views/replay_bar { ReplayBar }
 import ./views/rooms { RoomPicker }
 import ./views/tools { EditingBar, Tools }
-import ./views/workbench { BuildSwitch, Palette }
+import ./views/workbench { BuildSwitch, Palette, Settings }
 
 // A room goes only once the keeper has said so.
 claim before my_rooms.delete(_) { dialog.confirm returned true }
@@ -55,6 +55,7 @@ view Page() {
           </div>
           if keeper.is_building { <Palette/> } else if playback.replay is none { <Tools/> }
         </div>
+        if keeper.is_building { <Settings/> }
         if playback.replay is some(replay) {
           <Receipt bill={replay.bill_at(playback.step)}/>
           <Verdict replay={replay}/>

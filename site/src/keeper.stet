@@ -4,7 +4,7 @@ import widgets/toasts
 import ./levels { level_of, levels }
 import ./my_rooms { SavedRoom }
 import ./progress
-import ./rules/bait { Bait }
+import ./rules/bait { Bait, Food }
 import ./rules/building { BuildStroke, BuildTool }
 import ./rules/geometry { Point }
 import ./rules/layout { Layout }
@@ -17,6 +17,11 @@ import ./rules/work { Work }
 // A stroke that's under way. It works on a draft, which is dropped if it's called off.
 data Gesture { pointer: Int, doing: Doing }
 type Doing = baiting(stroke: Stroke, draft: Plan) | building(BuildStroke)
+
+// Typing a name, or moving a slider, is saved as it goes but is one step of Undo. Each value is
+// tried on the work as it was before, so a slider takes off no bait just by passing a low number.
+pub type Field = name | supply(Food)
+data Adjustment { field: Field, before: Work }
 
 // One of the palace's ten rooms, or one that the keeper has made.
 pub type Place = palace(Size) | mine(id: Text)
@@ -38,6 +43,7 @@ pub var is_returning =
 
 var work = Work { trails: Trails(progress.saved_plan(levels[first_level()])) }
 var gesture: Gesture? = none
+var adjustment: Adjustment? = none
 var history = undo.History<Work>.new(max_steps: 200)
 
 // The work as it would be if the room's stroke that's under way were let go.
@@ -58,8 +64,10 @@ pub live lacks_record = @made is some(room) and room.record is none
 pub live can_build = @place is :mine(_)
 pub live is_borrowed = @work.trails.borrowed is not none
 pub live has_own = not @work.trails.own.baits.is_empty()
-pub live can_undo = @history.can_undo()
-pub live can_redo = @history.can_redo()
+pub live adjusting = @adjustment?.field
+live has_adjusted = @adjustment is some(open) and open.before != @work
+pub live can_undo = @history.can_undo() or @has_adjusted
+pub live can_redo = @history.can_redo() and not @has_adjusted
 
 fn story() -> Str {
   if @is_building {
@@ -96,7 +104,7 @@ fn saved_at(wanted: Place) -> Work? {
 }
 
 fn start_from(fresh: Work) {
-  @gesture = none
+  call_off()
   @history.clear()
   @work = fresh
 }
@@ -169,12 +177,14 @@ pub fn heeds(pointer: Int) -> Bool { (@gesture?.pointer else pointer) == pointer
 
 pub fn press(pointer: Int, at: Point) {
   if @gesture is not none { return }
+  finish_adjusting()
   var draft = copy @plan
   stroke = Stroke.begin(@tool, edit draft, at)
   @gesture = Gesture { pointer, doing: :baiting(stroke, draft) }
 }
 
 pub fn press_to_build(pointer: Int, in_hand: BuildTool, at: Point) {
+  finish_adjusting()
   if @gesture is none and @work.made is some(room) {
     @gesture = Gesture { pointer, doing: :building(BuildStroke.begin(in_hand, room.layout, at)) }
   }
@@ -211,8 +221,22 @@ pub fn rebuild(built: Layout) {
   saving(() => @history.change(edit @work, it => it = it.rebuilt(built)))
 }
 
-// Takes back a stroke that's under way.
-pub fn call_off() { @gesture = none }
+pub fn adjust(field: Field, change: fn(Work) -> Work) {
+  if @adjusting != field { call_off() }
+  before = @adjustment?.before else @work
+  @adjustment = Adjustment { field, before }
+  saving(() => @work = change(before))
+}
+
+pub fn finish_adjusting() {
+  if @adjustment.take() is some(done) and done.before != @work { @history.record(done.before) }
+}
+
+// Takes back a stroke that's under way, and ends any adjustment.
+pub fn call_off() {
+  @gesture = none
+  finish_adjusting()
+}
 
 fn explain(refusal: Refusal, has_laid_any: Bool) {
   match refusal {
@@ -254,6 +278,7 @@ pub fn redo() {
 }
 
 fn step(through_history: fn()) {
+  finish_adjusting()
   before = copy @work
   saving(() => {
     through_history()

@@ -4,11 +4,13 @@ import widgets/toasts
 import ./keeper
 import ./my_rooms { SavedRoom }
 import ./playback
+import ./rules/bait { Food }
 import ./rules/building { BuildTool, faced }
 import ./rules/grid { Facing, Piece }
 import ./rules/layout { Layout, Tile, all_tiles }
 import ./rules/made_room { MadeRoom, Name, longest_name, name_from }
 import ./rules/plan { Plan }
+import ./rules/room { Supply }
 import ./views/rooms { go_to }
 
 pub const tools: List<BuildTool> =
@@ -38,6 +40,26 @@ pub fn face(facing: Facing) {
   if @tool is :carry(piece) and keeper.made is some(room) {
     keeper.rebuild(faced(room.layout, piece, facing))
   }
+}
+
+// While what's typed isn't a name, the room goes by the one that it had.
+pub fn rename(typed: Str) {
+  keeper.adjust(:name, before => if name_from(typed) is some(name) {
+    before.renamed(name)
+  } else {
+    before
+  })
+}
+
+pub fn stock(food: Food, count: Size) {
+  keeper.adjust(:supply(food), before => {
+    var built = before.made?.layout else return before
+    had = built.supply
+    built.stock(
+      if food == :seed { Supply { ..had, seed: count } } else { Supply { ..had, mice: count } }
+    )
+    before.rebuilt(built)
+  })
 }
 
 pub fn build_or_play() {

@@ -1,7 +1,7 @@
 import test_tabs { BrowserTab, css }
 import ./helpers {
   build, build_copy, color, draw, eagle_down, is_color, is_wall, limit, lion_fur, listed, make_room,
-  no_limit, one_bait, open_copy, open_game, open_listed, point, run_to_end, stars, supplies,
+  no_limit, one_bait, open_copy, open_game, open_listed, point, run_to_end, stars, supplies, title,
   win_with_far_seed,
 }
 
@@ -34,6 +34,8 @@ test "a wall over the doorway takes a seed, the record and the stars, and one Un
   tab.click("Back to the trails")
   draw(tab, "Birdseed", [(4600, 3300)])
   tab.click("Build")
+  tab.type("Name", "Shut")
+  expect stars(tab) == 3 and limit(tab) == one_bait
   build(tab, "Wall", [(11, 7), (11, 8)])
   tab.click("Play this room")
   expect is_wall(tab, 11, 7) and is_wall(tab, 11, 8)
@@ -42,9 +44,9 @@ test "a wall over the doorway takes a seed, the record and the stars, and one Un
   tab.click("Undo")
   expect not is_wall(tab, 11, 7) and not is_wall(tab, 11, 8)
   expect supplies(tab) == ["18", "20"] and stars(tab) == 3 and limit(tab) == one_bait
-  expect listed(tab) == ["Copy of The Long Gallery: 3"]
+  expect listed(tab) == ["Shut: 3"]
   tab.click("Redo")
-  expect sits_without_moving(tab) and listed(tab) == ["Copy of The Long Gallery: 0"]
+  expect sits_without_moving(tab) and listed(tab) == ["Shut: 0"]
 }
 
 test "a walk that breaks a painted vase earns one star, and sets no record" {
@@ -134,4 +136,42 @@ test "when another tab changes the room, a replay of the old one ends and sets n
   build(other, "Wall", [(11, 7), (11, 8)])
   expect is_wall(one, 11, 7) and limit(one) == no_limit and one.is_disabled("Undo")
   expect sits_without_moving(one)
+}
+
+test "a lower supply takes off the last laid, and one Undo brings back both" {
+  tab = open_copy()
+  for place in [(3000, 3000), (5800, 3000), (7000, 1000)] { draw(tab, "Birdseed", [place]) }
+  draw(tab, "Toy mice", [(1000, 2400)])
+  tab.click("Build")
+
+  // The slider goes too far, and comes back.
+  for key in ["home", "right", "right"] { tab.press_in("Supply of seed", key) }
+  tab.click("Play this room")
+  expect supplies(tab) == ["0", "19"] and color(tab, 7000, 1000).a == 0
+  expect color(tab, 3000, 3000).a == 255 and color(tab, 5800, 3000).a == 255
+  tab.click("Undo")
+  expect supplies(tab) == ["17", "19"] and color(tab, 7000, 1000).a == 255
+}
+
+test "a name is saved as it's typed, and each field is one step of Undo" {
+  tab = build_copy()
+  for typed in ["A", "At", "Attic "] { tab.type("Name", typed) }
+  expect tab.value("Name") == "Attic " and listed(open_game()) == ["Attic: 0"]
+  tab.type("Supply of mice", "40")
+  tab.type("Supply of seed", "0")
+  expect tab.texts(css(".stock strong")) == ["0", "40"]
+  tab.click("Undo")
+  expect tab.texts(css(".stock strong")) == ["20", "40"]
+  for _ in 0..2 { tab.click("Undo") }
+  expect tab.value("Name") == "Copy of The Long Gallery" and tab.is_disabled("Undo")
+}
+
+test "a name that's blank or too long is refused, and the room keeps the one that it had" {
+  tab = build_copy()
+  tab.type("Name", "🐭".repeat(40))
+  expect title(tab) == "🐭".repeat(40) and not tab.overflows_horizontally(css("html"))
+  tab.type("Name", each(" ", "🐭".repeat(41)))
+  expect tab.is_visible("A name needs 1 to 40 characters.")
+  tab.press("enter")
+  expect tab.value("Name") == "Copy of The Long Gallery" and tab.is_disabled("Undo")
 }

@@ -1,6 +1,6 @@
 // All that one step of Undo brings back.
 import ./layout { Layout }
-import ./made_room { MadeRoom }
+import ./made_room { MadeRoom, Name }
 import ./plan { Plan }
 import ./trails { Trails }
 
@@ -19,6 +19,19 @@ pub fn Work.rebuilt(self, built: Layout) -> Work {
   was = @made else return self
   if was.layout == built { return self }
   Work { trails: @trails.moved_to(built.room()), made: was.rebuilt(built) }
+}
+
+pub fn Work.renamed(self, name: Name) -> Work {
+  claim result.made == @made.map(it => it.renamed(name))
+  claim result.trails.own == @trails.own and result.trails.on_floor() == @trails.on_floor()
+
+  was = @made else return self
+  if was.name == name { return self }
+
+  // The latest step is no longer a link's, so the next link mustn't take its place.
+  var trails = copy @trails
+  trails.change_to(@trails.on_floor())
+  Work { trails, made: was.renamed(name) }
 }
 
 // A record and stars outlast any step of Undo or Redo that leaves the room's layout as it is.

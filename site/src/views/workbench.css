@@ -52,3 +52,43 @@ canvas {
 .facing-west {
   --facing: 270deg;
 }
+
+.settings {
+  display: grid;
+  gap: 0.25rem;
+}
+
+label {
+  display: grid;
+  grid-template-columns: 2.75rem minmax(0, 1fr);
+  align-items: center;
+  gap: 0.5rem;
+}
+
+input {
+  width: 100%;
+}
+
+.stock {
+  grid-template-columns: 2.75rem minmax(0, 1fr) 1.6rem;
+  min-height: 1.9rem;
+}
+
+.stock-seed {
+  --color: var(--seed);
+}
+
+.stock-mouse {
+  --color: var(--mouse);
+}
+
+.stock input {
+  accent-color: var(--color);
+}
+
+.stock strong {
+  color: var(--color);
+  font-size: 1.2rem;
+  font-variant-numeric: tabular-nums;
+  text-align: end;
+}

@@ -4,10 +4,12 @@ import icons { Icon }
 import ../art/pen { Pen }
 import ../art/scene
 import ../keeper
+import ../rules/bait { Food }
 import ../rules/building { BuildTool }
 import ../rules/geometry { Rect }
 import ../rules/grid { Cell, Facing }
-import ../rules/layout { Layout }
+import ../rules/layout { Layout, most_of_a_food }
+import ../rules/made_room { longest_name, name_from }
 import ../workshop { title_of }
 
 // One button goes both ways, so that it keeps the focus.
@@ -52,6 +54,54 @@ pub view Palette() {
       </button>
     }
   </div>
+}
+
+pub view Settings() {
+  var typed = ""
+  live name = if keeper.adjusting == :name { @typed } else { keeper.level.title }
+  live is_refused = name_from(@name) is none
+
+  <div class="settings">
+    <label>
+      "Name"
+      <input
+        value={@name}
+        aria-invalid={@is_refused}
+        aria-describedby="name-problem"
+        autocomplete="off"
+        on.input={
+          @typed = value
+          workshop.rename(value)
+        }
+        on.keydown.enter={keeper.finish_adjusting()}
+        on.blur={keeper.finish_adjusting()}
+      />
+    </label>
+    <small id="name-problem" class="danger" role="status">
+      if @is_refused { "A name needs 1 to {longest_name} characters." }
+    </small>
+    <Stock food={:seed} title="Seed"/>
+    <Stock food={:mouse} title="Mice"/>
+  </div>
+}
+
+view Stock(food: Food, title: Str) {
+  live count = keeper.level.room.supply.of(food)
+
+  <label class="stock stock-{food.name}">
+    {title}
+    <input
+      type="range"
+      aria-label="Supply of {title.lower_ascii()}"
+      min="0"
+      max={most_of_a_food}
+      value={@count}
+      on.input={workshop.stock(food, value)}
+      on.pointerdown={keeper.finish_adjusting()}
+      on.blur={keeper.finish_adjusting()}
+    />
+    <strong>{@count}</strong>
+  </label>
 }
 
 // Each tool is shown by a close look at an empty room in which it has been used.
