@@ -71,8 +71,19 @@ main {
   visibility: hidden;
 }
 
+.room-actions {
+  --gap: 0.375rem;
+}
+
 .room-actions > button {
   flex: auto;
+  padding-inline: 0.5rem;
+}
+
+.room-actions > p {
+  margin: 0;
+  color: var(--muted-foreground);
+  font-size: 0.9rem;
 }
 
 .stage {

@@ -8,6 +8,7 @@ import ./commands
 import ./keeper
 import ./my_rooms
 import ./playback
+import ./sharing
 import ./sound
 import ./views/board { Board }
 import ./views/goals { Goals, Onward, Record }
@@ -48,7 +49,7 @@ view Page() {
       <aside class="stack">
         <hgroup><h2>{keeper.level.title}</h2><p>{keeper.level.story}</p></hgroup>
         <div class="controls">
-          if keeper.is_borrowed { <LinkNotice/> }
+          if keeper.is_borrowed or keeper.place == :friends { <LinkNotice/> }
           <div class="main-buttons">
             if not keeper.is_building { <MainButton/> }
             if keeper.can_build { <BuildSwitch/> }
@@ -70,7 +71,7 @@ view Page() {
             laid={keeper.plan.baits.size}
           />
         }
-        <div class="row room-actions"><MakeRoom/></div>
+        <div class="row room-actions">if keeper.made is not none { <ShareRoom/> }<MakeRoom/></div>
       </aside>
     </main>
     <dialog.ConfirmDialog/>
@@ -88,6 +89,14 @@ view MainButton() {
       <Icon name={icons.pencil}/>"Back to the trails"
     }
   </button>
+}
+
+view ShareRoom() {
+  if keeper.lacks_record {
+    <p>"To share this room, get the griffin to bed with your own trails, and break nothing."</p>
+  } else {
+    <button on.click={sharing.share_room()}><Icon name={icons.link}/>"Share this room"</button>
+  }
 }
 
 view SoundSwitch() {

@@ -1,13 +1,16 @@
 import json { Json }
 import test_tabs { BrowserTab, TestColor, css, open_blank_tab, wait }
 import ./my_rooms { SavedRoom }
+import ./rules/bait { Bait }
+import ./rules/helpers { gallery_copy, seed }
 import ./rules/layout { Layout }
 import ./rules/made_room { MadeRoom }
 import ./rules/plan { Plan }
+import ./rules/room_link
 
 // Opens the page with few frames a second, which makes a long replay quick to test.
-pub fn open_game(address: Str = "/") -> BrowserTab {
-  tab = open_blank_tab()
+pub fn open_game(address: Str = "/", browser: Str = "tab") -> BrowserTab {
+  tab = open_blank_tab(browser: browser)
   tab.set_frame_rate(10)
   tab.visit(address)
   tab
@@ -156,4 +159,15 @@ pub fn stars(tab: BrowserTab) -> Int { tab.count(css(".goals .won")) }
 pub fn win_with_far_seed(tab: BrowserTab) {
   draw(tab, "Birdseed", [(9000, 1300)])
   run_to_end(tab)
+}
+
+// Which of the two ways to share are offered.
+pub fn offers(tab: BrowserTab) -> List<Str> {
+  ["Share this room", "Share"].filter(it => tab.is_visible(it))
+}
+
+// The address of a copy of the Long Gallery that's called Gift, and has the far seed as its record.
+pub fn gift(trails: List<Bait>? = none) -> Text {
+  won = MadeRoom("Gift", gallery_copy()).won_by([seed(9000, 1300)]) else panic("the far seed wins")
+  "/#{room_link.write(won, trails) else panic("it has a record")}"
 }

@@ -8,6 +8,7 @@ import ./rules/bait { Bait, Food }
 import ./rules/building { BuildStroke, BuildTool }
 import ./rules/geometry { Point }
 import ./rules/layout { Layout }
+import ./rules/made_room { MadeRoom }
 import ./rules/plan { Plan, Refusal }
 import ./rules/score { Stars }
 import ./rules/stroke { Stroke, Tool }
@@ -23,8 +24,8 @@ type Doing = baiting(stroke: Stroke, draft: Plan) | building(BuildStroke)
 pub type Field = name | supply(Food)
 data Adjustment { field: Field, before: Work }
 
-// One of the palace's ten rooms, or one that the keeper has made.
-pub type Place = palace(Size) | mine(id: Text)
+// One of the palace's ten rooms, one that the keeper has saved, or one that's only from a link.
+pub type Place = palace(Size) | mine(id: Text) | friends
 
 fn first_level() -> Size {
   levels.find_where(level => level.id == progress.last_room()) else 0
@@ -53,7 +54,7 @@ pub live made = @shown.made
 
 pub live level = match @place {
   :palace(index) => levels[index]
-  :mine(_) => level_of(@made else panic("a made room is open"), story())
+  :mine(_) | :friends => level_of(@made else panic("a made room is open"), story())
 }
 
 // The baits that are on the floor.
@@ -72,6 +73,8 @@ pub live can_redo = @history.can_redo() and not @has_adjusted
 fn story() -> Str {
   if @is_building {
     "Paint the tiles, and put the griffin and its bed where you like."
+  } else if @place == :friends {
+    "A friend made this room, and it has been won. Can you do it with as few baits?"
   } else {
     "A room of your own. Win it with as few baits as you can, and then challenge a friend."
   }
@@ -86,20 +89,44 @@ task return_to_made_room {
 pub fn enter(next: Place) {
   if next == @place and not @is_returning { return }
   @is_returning = false
-  start_from(saved_at(next) else return)
+  arrive(next, saved_at(next) else return)
+  remember_place()
+}
+
+// Nothing that's done in a friend's room is saved, until it's kept.
+pub fn visit(theirs: MadeRoom) {
+  @is_returning = false
+  arrive(:friends, Work { trails: Trails(Plan(theirs.layout.room())), made: theirs })
+}
+
+// Adds a friend's room to the keeper's own, if there's space for it.
+pub fn keep_room() {
+  if @place == :friends and as_saved() is some(room) and my_rooms.add(room) is some(id) {
+    @place = :mine(id)
+    remember_place()
+  }
+}
+
+fn arrive(next: Place, found: Work) {
+  start_from(found)
   @place = next
   @is_building = false
   @shows_hint = next == :palace(0)
-  progress.save_room(match next {
-    :palace(index) => levels[index].id
-    :mine(id) => id
-  })
+}
+
+fn remember_place() {
+  match @place {
+    :palace(index) => progress.save_room(levels[index].id)
+    :mine(id) => progress.save_room(id)
+    :friends => {}
+  }
 }
 
 fn saved_at(wanted: Place) -> Work? {
   match wanted {
     :palace(index) => Work { trails: Trails(progress.saved_plan(levels[index])) }
     :mine(id) => (try my_rooms.saved(id)).opened()
+    :friends => none
   }
 }
 
@@ -115,6 +142,7 @@ type Stored = trails(Plan) | room(SavedRoom?)
 live stored: Stored = match @place {
   :palace(index) => :trails(progress.saved_plan(levels[index]))
   :mine(id) => :room(my_rooms.saved(id))
+  :friends => :room(none)
 }
 
 fn as_saved() -> SavedRoom? { SavedRoom.of(try @work.made, @work.trails.own) }
@@ -148,7 +176,10 @@ pub fn borrow(baits: [Bait]) {
 }
 
 // Makes a friend's trails the keeper's own, in place of any that were saved.
-pub fn keep_borrowed() { settle_on(@work.trails.on_floor()) }
+pub fn keep_borrowed() {
+  keep_room()
+  if @place != :friends { settle_on(@work.trails.on_floor()) }
+}
 
 pub fn put_own_back() { settle_on(copy @work.trails.own) }
 
@@ -164,6 +195,8 @@ pub fn award(laid: Plan, stars: Stars) {
 }
 
 pub fn switch_hint() { @shows_hint = not @shows_hint and not @lacks_record }
+
+pub fn hide_hint() { @shows_hint = false }
 
 pub fn pick(chosen: Tool) { @tool = chosen }
 
@@ -261,6 +294,7 @@ fn saving(change: fn()) {
   match @place {
     :palace(_) => progress.save_plan(@level, @work.trails.own)
     :mine(id) => if as_saved() is some(room) { my_rooms.save(id, room) }
+    :friends => {}
   }
 }
 

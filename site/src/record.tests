@@ -1,6 +1,6 @@
 import test_tabs { BrowserTab, css }
 import ./helpers {
-  color, draw, limit, listed, no_limit, one_bait, open_copy, open_game, run_to_end, stars, supplies,
+  color, draw, limit, listed, no_limit, offers, one_bait, open_copy, open_game, run_to_end, stars, supplies,
   win_with_far_seed,
 }
 
@@ -16,11 +16,12 @@ test "the record is the fewest baits that have won, and sets the limit and the h
   set_time_limit(120s)
   tab = open_copy()
   expect supplies(tab) == ["20", "20"] and stars(tab) == 0 and limit(tab) == no_limit
-  expect tab.is_disabled("Hint")
+  expect tab.is_disabled("Hint") and offers(tab).is_empty()
+  expect tab.has_text(css("aside"), "To share this room, get the griffin to bed")
   draw(tab, "Birdseed", [(9000, 1300)])
   draw(tab, "Birdseed", [(4600, 3300)])
   run_to_end(tab)
-  expect tab.is_visible("Nothing was broken.")
+  expect tab.is_visible("Nothing was broken.") and offers(tab) == ["Share this room", "Share"]
   expect stars(tab) == 3 and limit(tab) == "…with at most 2 baits"
   walk_after(tab, "Sweep", 4600, 3300)
   expect stars(tab) == 3 and limit(tab) == one_bait

@@ -1,21 +1,41 @@
 // A link holds a room and its baits, as in #gallery/s2360x1000-m600x520. The same baits always
-// give the same walk, so that's all that a friend needs to watch it.
+// give the same walk, so that's all that a friend needs to watch it. rules/room_link.stet has the
+// link to a made room.
 import browser
 import router
 import widgets/toasts
 import ./keeper
 import ./levels { levels }
+import ./my_rooms
 import ./playback
 import ./rules/bait { Bait }
+import ./rules/made_room { MadeRoom }
+import ./rules/room_link { Sent }
 import ./rules/trail_text
 
-pub action copy_link(baits: List<Bait>) {
+// A made room from a link, which waits here until the keeper's own have loaded.
+var arrived: Sent? = none
+
+pub fn share_walk(baits: [Bait]) {
+  fragment = match keeper.made {
+    some(room) => room_link.write(room, baits) else return
+    none => "{keeper.level.id}/{trail_text.write(baits)}"
+  }
+
+  copy_link(fragment, "Whoever opens it will see this walk.")
+}
+
+pub fn share_room() {
+  fragment = room_link.write(keeper.made else return, none) else return
+  copy_link(fragment, "Whoever opens it can play this room.")
+}
+
+action copy_link(fragment: Text, promise: Text) {
   skip if running
 
-  page = "{window.origin}{window.location.pathname}"
-  link = "{page}#{keeper.level.id}/{trail_text.write(baits)}"
+  link = "{window.origin}{window.location.pathname}#{fragment}"
   if await Clipboard.write(link) {
-    toasts.show("Link copied. Whoever opens it will see this walk.", kind: :success)
+    toasts.show("Link copied. {promise}", kind: :success)
   } else {
     toasts.show("This browser wouldn't copy the link. Here it is: {link}", duration: 0s)
   }
@@ -25,20 +45,64 @@ task open_link {
   restart on router.fragment()
 
   if router.fragment().is_empty() { return }
-  if read_link(router.fragment()) is some((index, baits)) {
+  if router.fragment().starts_with(room_link.prefix) {
+    @arrived = room_link.read(router.fragment())
+    if @arrived is none {
+      toasts.show("That link is damaged, so its room can't be shown.", kind: :error)
+    }
+  } else if read_link(router.fragment()) is some((index, baits)) {
     playback.forget()
     keeper.enter(:palace(index))
-    keeper.borrow(baits)
-    playback.release()
-
-    // This scrolls at once. `Window.scroll` would be lost when the address changes below.
-    window.scroll_to(0, 0)
+    show(baits)
   } else {
     toasts.show("That link is damaged, so its trails can't be shown.", kind: :error)
   }
 
   // Otherwise a reload would bring the link's baits back over the keeper's own.
   router.replace("/")
+}
+
+task open_made_room {
+  run while @arrived is not none and not my_rooms.is_loading
+
+  sent = @arrived.take() else return
+  playback.forget()
+  if saved_twin(sent.room) is some(id) {
+    keeper.enter(:mine(id))
+  } else if sent.trails is none or not is_visiting(sent.room) {
+    keeper.visit(sent.room)
+  }
+
+  keeper.set_building(false)
+  keeper.hide_hint()
+  show(sent.trails)
+}
+
+fn show(trails: [Bait]?) {
+  if trails is some(baits) {
+    keeper.borrow(baits)
+    playback.release()
+  } else if keeper.is_borrowed {
+    keeper.put_own_back()
+  }
+
+  // This scrolls at once. `Window.scroll` would be lost when the address changes.
+  window.scroll_to(0, 0)
+}
+
+// Of the keeper's rooms with this layout, one with this name comes first, then the one that's open.
+fn saved_twin(room: MadeRoom) -> Text? {
+  my_rooms.entries
+    .filter(it => it.layout == room.layout)
+    .min_by(it => (it.name != room.name, keeper.place != :mine(it.id)))?.id
+}
+
+// Whether this friend's room is open already, with a record that's as good.
+fn is_visiting(room: MadeRoom) -> Bool {
+  open = keeper.made else return false
+  keeper.place == :friends
+    and (open.name, open.layout) == (room.name, room.layout)
+    and open.par() <= room.par()
 }
 
 fn read_link(fragment: Str) -> (Size, List<Bait>)? {

@@ -1,7 +1,7 @@
 import test_tabs { BrowserTab, css }
 import ./helpers {
   build, build_copy, color, draw, eagle_down, is_color, is_wall, limit, lion_fur, listed, make_room,
-  no_limit, one_bait, open_copy, open_game, open_listed, point, run_to_end, stars, supplies, title,
+  no_limit, offers, one_bait, open_copy, open_game, open_listed, point, run_to_end, stars, supplies, title,
   win_with_far_seed,
 }
 
@@ -40,6 +40,7 @@ test "a wall over the doorway takes a seed, the record and the stars, and one Un
   tab.click("Play this room")
   expect is_wall(tab, 11, 7) and is_wall(tab, 11, 8)
   expect supplies(tab) == ["19", "20"] and stars(tab) == 0 and limit(tab) == no_limit
+  expect offers(tab).is_empty()
 
   tab.click("Undo")
   expect not is_wall(tab, 11, 7) and not is_wall(tab, 11, 8)
@@ -55,7 +56,7 @@ test "a walk that breaks a painted vase earns one star, and sets no record" {
   tab.click("Play this room")
   win_with_far_seed(tab)
   expect tab.is_visible("Fast asleep") and tab.texts(css(".total dd")) == ["2,000 crowns"]
-  expect stars(tab) == 1 and tab.is_visible("This room has no record yet.")
+  expect stars(tab) == 1 and tab.is_visible("This room has no record yet.") and offers(tab).is_empty()
 }
 
 test "the griffin goes through a narrow door, until a curtain hangs across it" {

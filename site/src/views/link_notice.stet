@@ -1,4 +1,4 @@
-// Says that the trails on the floor are a friend's, and offers the two ways out of that.
+// Says that the room or the trails on the floor are a friend's, and offers the ways out of that.
 import ../keeper
 import ../playback
 
@@ -13,12 +13,32 @@ pub view LinkNotice() {
     keeper.put_own_back()
   }
 
-  <section class="link-notice" aria-label="A friend's trails">
+  live is_visiting = keeper.place == :friends
+
+  <section
+    class="link-notice"
+    aria-label={if @is_visiting { "A friend's room" } else { "A friend's trails" }}
+  >
     <p role="status">
-      "These trails came from a link, aren't saved and earn no stars."
-      if keeper.has_own { " " <strong>"Keeping them replaces yours."</strong> }
+      {news(@is_visiting, keeper.is_borrowed, keeper.is_building)}
+      if keeper.is_borrowed and keeper.has_own and not keeper.is_building {
+        " " <strong>"Keeping them replaces yours."</strong>
+      }
     </p>
-    <button class="small" on.click={keep()}>"Keep these trails"</button>
-    <button class="small" on.click={put_back()}>"Put mine back"</button>
+    if @is_visiting {
+      <button class="small" on.click={keeper.keep_room()}>"Keep this room"</button>
+    }
+    if keeper.is_borrowed and not keeper.is_building {
+      <button class="small" on.click={keep()}>"Keep these trails"</button>
+      <button class="small" on.click={put_back()}>"Put mine back"</button>
+    }
   </section>
+}
+
+// The workshop's tools leave a phone just one line for this.
+table news(is_visiting: Bool, is_borrowed: Bool, is_building: Bool) -> Str {
+  true | false | _ => "This is a friend's room, and isn't saved. A reload or leaving drops it, with your trails and stars."
+  true | true | _ => "This friend's room isn't saved. Nor are their trails, which earn no stars."
+  false | _ | true => "These trails came from a link, and aren't saved."
+  false | _ | false => "These trails came from a link, aren't saved and earn no stars."
 }

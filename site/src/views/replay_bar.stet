@@ -1,4 +1,5 @@
 import icons { Icon }
+import ../keeper
 import ../playback
 import ../rules/replay { Replay, steps_a_second }
 import ../sharing
@@ -32,9 +33,11 @@ pub view ReplayBar(replay: Replay) {
     <button class="ghost" aria-pressed={playback.is_fast} on.click={playback.switch_speed()}>
       <Icon name={icons.fast_forward}/>"Fast"
     </button>
-    <button class="ghost" on.click={sharing.copy_link(replay.walk.plan.baits)}>
-      <Icon name={icons.link}/>"Share"
-    </button>
+    if not keeper.lacks_record {
+      <button class="ghost" on.click={sharing.share_walk(replay.walk.plan.baits)}>
+        <Icon name={icons.link}/>"Share"
+      </button>
+    }
   </div>
 }
 

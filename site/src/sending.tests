@@ -1,0 +1,156 @@
+import test_tabs { BrowserTab, css }
+import ./helpers {
+  build, build_copy, color, draw, gift, limit, listed, make_room, no_limit, offers, one_bait,
+  open_copy, open_game, run_to_end, shared, stars, store_rooms, supplies, title, win_with_far_seed,
+}
+import ./rules/helpers as rules { cell, gallery_copy, mouse, seed }
+import ./rules/layout_text
+
+with test_tabs
+
+fn notice(tab: BrowserTab) -> Text { tab.texts(css(".link-notice p")).join("") }
+
+fn copied_address(tab: BrowserTab) -> Text {
+  "/#{(tab.copied() else "").cut('#').1 else panic("no link was copied")}"
+}
+
+test "a friend's room can be won but isn't saved, until it's kept beside one of the same name" {
+  set_time_limit(120s)
+  name = "Léo's <b>#1</b> / 100%"
+  maker = build_copy()
+  maker.type("Name", name)
+  maker.click("Play this room")
+  win_with_far_seed(maker)
+  maker.click("Share this room")
+  link = copied_address(maker)
+
+  tab = open_game(address: link, browser: "friend")
+  expect title(tab) == name and notice(tab).starts_with("This is a friend's room, and isn't saved.")
+  expect supplies(tab) == ["20", "20"] and color(tab, 9000, 1300).a == 0
+  expect limit(tab) == one_bait and stars(tab) == 0 and not tab.is_visible("Build")
+  tab.click("Hint")
+  expect color(tab, 9000, 1300).a > 150
+  win_with_far_seed(tab)
+  tab.click("Back to the trails")
+  expect stars(tab) == 3
+  tab.reload()
+  expect title(tab) == "The Long Gallery" and listed(tab).is_empty()
+
+  make_room(tab, "An empty room")
+  tab.type("Name", name)
+  tab.visit(link)
+  win_with_far_seed(tab)
+  tab.click("Keep this room")
+  expect notice(tab) == "" and tab.is_visible("Build")
+  tab.reload()
+  expect listed(tab) == ["{name}: 0", "{name}: 3"] and supplies(tab) == ["19", "20"]
+
+  tab.click("The Ballroom")
+  tab.visit(link)
+  expect notice(tab) == "" and supplies(tab) == ["19", "20"] and stars(tab) == 3
+  expect listed(tab).size == 2
+}
+
+test "a replay's link plays as a friend's trails, and keeping them keeps the room" {
+  set_time_limit(120s)
+  maker = open_copy()
+  win_with_far_seed(maker)
+  maker.click("Back to the trails")
+  draw(maker, "Move", [(9000, 1300), (8900, 1300)])
+  link = "/#{shared(maker)}"
+
+  tab = open_game(address: link, browser: "friend")
+  tab.press_in("Replay", "end")
+  expect stars(tab) == 1 and limit(tab) == one_bait
+  expect notice(tab) == "This friend's room isn't saved. Nor are their trails, which earn no stars."
+  expect listed(tab).is_empty() and tab.stored(:local, "two-baits") is none
+
+  tab.click("Keep these trails")
+  tab.reload()
+  expect listed(tab) == ["Copy of The Long Gallery: 0"] and "/#{shared(tab)}" == link
+}
+
+test "a damaged link changes nothing that's on the floor or saved" {
+  var walled = gallery_copy()
+  for row in [7, 8] { walled.paint(cell(11, row), :furnishing(:wall)) }
+  link = gift(trails: [seed(8900, 1300)])
+  damaged = each(
+    Text(link.first_bytes(link.size / 2)),
+    link.replace(layout_text.write(gallery_copy()), layout_text.write(walled)),
+  )
+  tab = open_copy()
+  draw(tab, "Toy mice", [(1000, 2400)])
+  tab.visit(damaged)
+  expect tab.is_visible("That link is damaged, so its room can't be shown.")
+  expect supplies(tab) == ["20", "19"] and notice(tab) == "" and tab.address() == "/"
+  tab.reload()
+  expect supplies(tab) == ["20", "19"] and listed(tab) == ["Copy of The Long Gallery: 0"]
+}
+
+test "a link opens a saved room as it is, and a friend's trails set no record until they're kept" {
+  maker = open_copy()
+  draw(maker, "Toy mice", [(1000, 2400)])
+  tab = open_game(address: gift(trails: [seed(9000, 1300)]))
+  tab.press_in("Replay", "end")
+  expect title(tab) == "Copy of The Long Gallery" and limit(tab) == no_limit
+  expect offers(tab).is_empty() and notice(tab).ends_with("Keeping them replaces yours.")
+  expect supplies(maker) == ["20", "19"] and listed(maker) == ["Copy of The Long Gallery: 0"]
+  tab.click("Keep these trails")
+  run_to_end(tab)
+  expect limit(maker) == one_bait and stars(maker) == 3
+}
+
+test "a room's link takes a friend's trails off a saved room" {
+  tab = open_copy()
+  tab.visit(gift(trails: [seed(9000, 1300)]))
+  tab.visit(gift())
+  expect notice(tab) == "" and supplies(tab) == ["20", "20"]
+}
+
+test "a second link takes back no change that was made to the room under the first" {
+  tab = open_copy()
+  tab.visit(gift(trails: [seed(9000, 1300)]))
+  tab.click("Build")
+  tab.type("Name", "Attic")
+  tab.visit(gift(trails: [mouse(1000, 2400)]))
+  expect listed(tab) == ["Attic: 0"] and tab.is_visible("Replay")
+}
+
+test "building under a friend's trails fits both to the room, and saves only the keeper's" {
+  tab = open_copy()
+  draw(tab, "Toy mice", [(1000, 2400)])
+  draw(tab, "Toy mice", [(4600, 3000)])
+  tab.visit(gift(trails: [seed(9000, 1300), seed(4600, 3000)]))
+  tab.click("Build")
+  build(tab, "Wall", [(11, 7)])
+  expect notice(tab) == "These trails came from a link, and aren't saved."
+  tab.click("Play this room")
+  expect supplies(tab) == ["19", "20"]
+  tab.reload()
+  expect supplies(tab) == ["20", "19"]
+}
+
+test "a replay of the friend's room that's open leaves the keeper's trails and stars there" {
+  tab = open_game(address: gift())
+  win_with_far_seed(tab)
+  tab.visit(gift(trails: [mouse(1000, 2400)]))
+  tab.click("Keep this room")
+  expect notice(tab).starts_with("These trails came from a link")
+  tab.reload()
+  expect supplies(tab) == ["19", "20"] and listed(tab) == ["Gift: 3"]
+}
+
+test "with thirty rooms, neither a friend's room nor their trails can be kept" {
+  tab = open_game()
+  store_rooms(tab, 30)
+  tab.visit(gift(trails: [seed(9000, 1300)]))
+  tab.click(each("Keep this room", "Keep these trails"))
+  expect tab.has_text(css(".toast"), "You have 30 rooms")
+  expect notice(tab).ends_with("which earn no stars.")
+}
+
+test "an old link wins over the made room that was last open" {
+  _ = open_copy()
+  tab = open_game(address: "/#gallery/s9000x1300")
+  expect title(tab) == "The Long Gallery" and tab.is_visible("Replay")
+}
