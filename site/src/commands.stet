@@ -1,10 +1,21 @@
 // The keyboard's shortcuts. The help dialog lists them from here.
-import widgets/shortcuts { Command }
+import widgets/shortcuts { Command, Keys }
 import ./keeper
 import ./playback
+import ./rules/building { BuildTool }
 import ./rules/stroke { Tool }
+import ./workshop
 
-pub type Action = pick(Tool) | release | pause | hint | undo | redo | cancel
+pub type Action =
+  | pick(Tool)
+  | release
+  | pause
+  | hint
+  | undo
+  | redo
+  | cancel
+  | build
+  | build_with(BuildTool)
 
 pub const commands: List<Command<Action>> = [
   Command { id: :pick(:seed), label: "Birdseed", keys: "1" },
@@ -19,10 +30,23 @@ pub const commands: List<Command<Action>> = [
   Command { id: :redo, label: "Redo", keys: "mod+shift+z" },
 ]
 
+pub const build_command = Command { id: Action.build, label: "Build, or play", keys: "w" }
+
+// These take the digits while a room is being built.
+pub const building_commands: List<Command<Action>> = List.filled_by(workshop.tools.size, index => {
+  tool = workshop.tools[index]
+  keys: Keys = ["1", "2", "3", "4", "5", "6", "7", "8", "9", "0", "g", "b"][index]
+  Command { id: Action.build_with(tool), label: workshop.title_of(tool), keys }
+})
+
+live available = (if keeper.is_building { building_commands } else { [] })
+  + (if keeper.can_build { [build_command].list() } else { [] })
+  + commands
+
 var listener = shortcuts.Listener()
 
 pub fn key_down(event: KeyEvent) {
-  chosen = @listener.press(event, commands) else return
+  chosen = @listener.press(event, @available) else return
 
   // Only Undo and Redo go on acting while their keys are held.
   if not event.repeat or chosen is :undo | :redo { perform(chosen) }
@@ -40,5 +64,7 @@ fn perform(chosen: Action) {
     :undo => keeper.undo()
     :redo => keeper.redo()
     :cancel => keeper.call_off()
+    :build => workshop.build_or_play()
+    :build_with(tool) => workshop.pick(tool)
   }
 }

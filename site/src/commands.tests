@@ -1,5 +1,8 @@
 import test_tabs { BrowserTab, css, role, wait }
-import ./helpers { color, draw, is_color, open_game, point, seed_yellow, supplies }
+import ./helpers {
+  color, draw, eagle_down, is_color, is_wall, open_copy, open_game, point, seed_yellow, supplies,
+  title,
+}
 
 with test_tabs
 
@@ -102,4 +105,36 @@ test "the handbook gives the prices, and keeps keys from the game while it's ope
   tab.press("r")
   tab.press("escape")
   expect tab.count(role(:dialog)) == 0 and tab.is_visible("Release the griffin")
+}
+
+test "a room can be built with the keyboard alone" {
+  tab = open_copy()
+  tab.focus(css("canvas.action"))
+  for key in ["w", "2", "up", "up"] { tab.press(key) }
+  tab.key_down("space")
+  for _ in 0..2 { tab.press("right") }
+  tab.key_up("space")
+  expect [5, 6, 7, 8, 9].map(column => is_wall(tab, column, 8)) == [false, true, true, true, false]
+
+  // The griffin lands on column 8, from row 7 to row 10.
+  for key in ["g", "shift+down", "space"] { tab.press(key) }
+  expect is_color(color(tab, 3400, 4120), eagle_down) and not is_wall(tab, 8, 8)
+  for key in ["ctrl+z", "w", "2"] { tab.press(key) }
+  expect is_wall(tab, 8, 8) and tab.attribute("Toy mice", "aria-pressed") == "true"
+}
+
+test "the keys that are typed in a room's name are no shortcuts" {
+  tab = open_copy()
+  tab.click("Build")
+  tab.type("Name", "a")
+  for key in ["w", "r", "1"] { tab.press(key) }
+  expect title(tab) == "awr1" and tab.attribute("Wall", "aria-pressed") == "true"
+}
+
+test "the handbook explains the workshop, and lists its keys" {
+  tab = open_game()
+  tab.click("How to play")
+  for words in ["Make a room", "record", "Share this room", "Keep this room", "Build, or play"] {
+    expect tab.has_text(role(:dialog), words)
+  }
 }

@@ -3,7 +3,9 @@
 import page
 import ./keeper
 import ./playback
+import ./rules/floor_plan { tile }
 import ./rules/geometry { Point }
+import ./rules/grid { Cell, Facing, columns, rows }
 import ./rules/room { floor }
 import ./vector { Vector }
 import ./workshop
@@ -82,7 +84,13 @@ pub fn key_down(event: KeyEvent) {
   from = @place else keeper.level.room.start.eagle
   if direction(event.key) is some(way) {
     event.prevent_default()
-    to = moved(from, way * if event.shift { 50.0 } else { 200.0 }, is_turned: is_board_turned())
+    if keeper.is_building and event.shift { return face(way) }
+    to = if keeper.is_building {
+      next_tile(from, way)
+    } else {
+      moved(from, way * if event.shift { 50.0 } else { 200.0 }, is_turned: is_board_turned())
+    }
+
     @place = to
     keeper.drag(keyboard, to)
   } else if event.key == " " {
@@ -90,6 +98,17 @@ pub fn key_down(event: KeyEvent) {
     @place = from
     if not event.repeat { press(keyboard, from) }
   }
+}
+
+// The builder's hand goes from the middle of one tile to the next, and stops at the outer wall.
+fn next_tile(from: Point, way: Vector) -> Point {
+  cell = Cell.at(moved(from, way * F64(tile), is_turned: is_board_turned()))
+  Cell { column: cell.column.clamp(1, columns - 2), row: cell.row.clamp(1, rows - 2) }.area().center()
+}
+
+fn face(way: Vector) {
+  ahead = moved(floor.center(), way, is_turned: is_board_turned())
+  workshop.face(Facing.from(floor.center(), ahead))
 }
 
 fn is_board_turned() -> Bool {

@@ -27,6 +27,14 @@ pub fn Cell.is_indoors(self) -> Bool { 1 <= @column < columns - 1 and 1 <= @row 
 // North is the top of a board that hasn't been turned.
 pub type Facing = north | east | south | west
 
+pub fn Facing.from(tail: Point, head: Point) -> Facing {
+  if head.x == tail.x {
+    if head.y < tail.y { :north } else { :south }
+  } else {
+    if head.x < tail.x { :west } else { :east }
+  }
+}
+
 pub table Piece | length: Size | width: Size {
   griffin       | 4            | 1
   bed           | 5            | 2

@@ -72,25 +72,17 @@ pub fn Layout.copy_of(room: Room) -> Layout? {
   griffin = Stance {
     piece: :griffin,
     corner: Cell.at(Point { x: min(eagle.x, lion.x), y: min(eagle.y, lion.y) }),
-    facing: facing_from(lion, eagle),
+    facing: Facing.from(lion, eagle),
   }
 
   bed = Stance {
     piece: :bed,
     corner: Cell.at(Point { x: room.bed.area.left, y: room.bed.area.top }),
-    facing: facing_from(room.bed.area.center(), room.bed.pillow.center()),
+    facing: Facing.from(room.bed.area.center(), room.bed.pillow.center()),
   }
 
   tiles = List.filled_by(columns * rows, i => tile_in(room, Cell.numbered(i).area().center()))
   Layout.of(tiles, griffin, bed, room.supply)
-}
-
-fn facing_from(tail: Point, head: Point) -> Facing {
-  if head.x == tail.x {
-    if head.y < tail.y { :north } else { :south }
-  } else {
-    if head.x < tail.x { :west } else { :east }
-  }
 }
 
 fn tile_in(room: Room, middle: Point) -> Tile {

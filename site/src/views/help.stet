@@ -1,7 +1,7 @@
 import icons { Icon }
 import widgets/dialog
 import widgets/shortcuts
-import ../commands { commands }
+import ../commands { build_command, building_commands, commands }
 import ../rules/room { Pottery }
 
 pub view Help() {
@@ -55,7 +55,36 @@ view Lore() {
         "“Keep these trails” saves them in place of yours, and they earn stars from the next release. “Put mine back” returns to your own. Undo takes back either."
       </li>
     </ul>
+    <WorkshopLore/>
   </section>
+}
+
+view WorkshopLore() {
+  <h3>"The workshop"</h3>
+  <ul>
+    <li>
+      "“Make a room” starts an empty one, or a copy of the one you're in. Yours are saved as you work, behind the last door, “My rooms”, where you can play, rename, change or delete them. You can have thirty."
+    </li>
+    <li>
+      "Click or drag to paint the tiles. To move the griffin or the bed, pick it, and drag it or click where it should go. The arrows face it, and it clears the tiles that it lands on. Paint skips both, and the outer wall."
+    </li>
+    <li>
+      "A name has 1 to 40 characters, and there can be up to 40 each of seed and mice. A change takes off baits that have lost their space, and then the last laid of any over the supply. Undo brings back all that it took."
+    </li>
+    <li>
+      "A room's record is your walk with the fewest baits that reached bed and broke nothing. It sets the third star's limit, and Hint chalks it. Any change but the name drops the record and the stars, which don't count toward the palace's thirty."
+    </li>
+  </ul>
+  <h3>"Sending a room"</h3>
+  <ul>
+    <li>
+      "Once there's a record, “Share this room” copies a link to the room, and a replay's Share adds the trails."
+    </li>
+    <li>
+      "You can play a friend's room for stars, but a reload or leaving drops it all. “Keep this room” adds it to yours, with your trails and stars, and lets you change it. Keeping their trails keeps the room too."
+    </li>
+    <li>"If you already have a room with the same layout and supply, the link opens that one."</li>
+  </ul>
 }
 
 fn price_list() -> Text {
@@ -68,6 +97,11 @@ view Keys() {
     <shortcuts.Sheet commands={commands}/>
     <p>
       "On the board, the arrow keys move your hand, finely with Shift. Tap Space to click, or hold it to drag."
+    </p>
+    <h3>"Keys in the workshop"</h3>
+    <shortcuts.Sheet commands={[build_command].list() + building_commands}/>
+    <p>
+      "There the arrows move your hand a tile at a time, and Shift with an arrow faces the griffin or the bed."
     </p>
   </section>
 }
