@@ -106,11 +106,12 @@ main {
 }
 
 .main-buttons > button {
+  flex: auto;
   min-height: 3rem;
 }
 
 .main-buttons .go {
-  flex: 1;
+  flex: 99;
   padding-inline: 0.5rem;
 }
 
@@ -137,6 +138,7 @@ main {
 
   .page > header nav {
     order: 1;
+    gap: 0.2rem;
     width: 100%;
   }
 
@@ -190,7 +192,11 @@ main {
     white-space: normal;
   }
 
-  .controls:has(.link-notice):has(.tools) .go svg {
+  .controls:has(.link-notice):has(.tools) .build-switch {
+    padding: 0 0.6rem;
+  }
+
+  .controls:has(.link-notice):has(.tools) :is(.go svg, .build-switch span) {
     display: none;
   }
 }
@@ -200,10 +206,24 @@ main {
 @media (orientation: portrait) and (max-width: 44rem) {
   .page {
     --around-board: 13.25rem;
+    --board-turn: 90deg;
   }
 
   .page:has(.link-notice) {
     --around-board: 16rem;
+  }
+
+  .page:has(.palette) {
+    --around-board: 14.25rem;
+  }
+
+  .page:has(.palette):has(.link-notice) {
+    --around-board: 16.25rem;
+  }
+
+  .page:has(.palette) .go {
+    height: 2.25rem;
+    min-height: 0;
   }
 
   .page > header {
@@ -238,7 +258,12 @@ main {
   }
 
   .page > header {
+    gap: 0.25rem;
     padding-block: 0.5rem;
+  }
+
+  .page > header nav {
+    gap: 0.125rem;
   }
 
   main {

@@ -65,13 +65,11 @@ view Page() {
             if keeper.place is :palace(index) { <Onward from={index}/> } else { <Record/> }
           }
         } else {
-          <Goals
-            title="Your best"
-            stars={keeper.best_stars}
-            laid={keeper.plan.baits.size}
-          />
+          <Goals title="Your best" stars={keeper.best_stars} laid={keeper.plan.baits.size}/>
         }
-        <div class="row room-actions">if keeper.made is not none { <ShareRoom/> }<MakeRoom/></div>
+        <div class="row room-actions">
+          if keeper.made is not none { <ShareRoom/> }<MakeRoom/>
+        </div>
       </aside>
     </main>
     <dialog.ConfirmDialog/>

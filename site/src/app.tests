@@ -1,8 +1,10 @@
 import test_tabs { BoundingBox, BrowserTab, becomes_true, css, open_blank_tab, wait }
 import ./helpers {
-  color, draw, eagle_down, is_color, lion_fur, open_game, saved_trails, seed_yellow,
+  color, draw, eagle_down, gift, make_room, is_color, is_wall, lion_fur, open_game, saved_trails,
+  seed_yellow,
 }
 import ./levels { levels }
+import ./rules/helpers as rules { seed }
 
 with test_tabs
 
@@ -123,6 +125,47 @@ test "on any upright phone, however the keeper comes to the board, all of it is 
   }
 }
 
+test "on any upright phone, a friend's room and the workshop are all in reach" {
+  set_time_limit(3m)
+  (width, height) = each((360, 640), (430, 640), (375, 667), (412, 780), (360, 932), (430, 932))
+  phone = open_phone(width, height)
+  tab = phone.tab
+  tab.visit(gift())
+  phone.expect_playable(tools: 4)
+
+  // The notice is longest when there are trails to replace.
+  tab.finger_down(css("canvas.action"), 100.0, 60.0)
+  tab.finger_up()
+  tab.visit(gift(trails: [seed(9000, 1300)]))
+  expect tab.is_visible("Keeping them replaces yours.")
+  phone.expect_playable(tools: 0)
+  for button in [
+    "Back to the trails", "Keep this room", "Build", "Play this room", "Put mine back",
+  ] {
+    tab.tap(button)
+    phone.expect_playable(tools: if button == "Build" { 0 } else { 4 })
+  }
+
+  make_room(tab, "An empty room")
+  phone.expect_playable(tools: 0)
+  expect tab.count(css(".palette button")) == 16 and not tab.overflows_horizontally(css("html"))
+}
+
+test "on a phone, a finger paints the tiles that it crosses, and the arrows follow the screen" {
+  tab = open_phone(390, 664).tab
+  make_room(tab, "An empty room")
+  board = css("canvas.action")
+  scale = tab.bounding_box(board).height / 9600.0
+  tab.finger_down(board, 5400.0 * scale, 4600.0 * scale)
+  tab.finger_move(board, 4600.0 * scale, 4600.0 * scale)
+  tab.finger_up()
+  tab.tap("Griffin")
+  tab.press_in(board, "shift+right")
+  expect tab.attribute("Face north", "aria-pressed") == "true"
+  tab.resize(1280, 800)
+  expect [1, 2, 3, 4].map(row => is_wall(tab, 11, row)) == [true, true, true, false]
+}
+
 test "the arrow keys follow the screen when the palace is turned" {
   tab = open_game()
   tab.resize(390, 800)
@@ -169,6 +212,22 @@ test "at any size of window, the controls are clear of each other, and the slide
   }
 }
 
+test "at any size of window, a made room's controls are clear of each other" {
+  set_time_limit(120s)
+  tab = open_game(address: gift(trails: [seed(9000, 1300)]))
+  tab.press("r")
+  for button in ["Keep this room", "Build"][..each(0..=2)] { tab.click(button) }
+  for width in [320, 390, 568, 667, 844, 1280] {
+    for height in [320, 480, 700, 1024] {
+      tab.resize(width, height)
+      expect not tab.overflows_horizontally(css("html"))
+      expect not tab.overflows_horizontally(css(".controls"))
+      boxes = tab.bounding_boxes(css(".board, hgroup, .settings, .goals, .room-actions > *"))
+      for i, box in boxes { expect not boxes[..i].any(other => other.overlaps(box)) }
+    }
+  }
+}
+
 test "the sound can be turned off, and stays off" {
   tab = open_game()
   expect tab.attribute("Sound", "aria-pressed") == "true"
@@ -181,5 +240,12 @@ test "no run of clicks and keys makes the page panic" {
   set_time_limit(120s)
   tab = open_game()
   draw(tab, "Birdseed", [(2600, 4200), (4200, 2700)])
+  tab.run_random_steps(60)
+}
+
+test "no run of clicks and keys makes the workshop panic" {
+  set_time_limit(120s)
+  tab = open_game(address: gift(trails: [seed(9000, 1300)]))
+  for button in ["Keep this room", "Build", "Griffin"] { tab.click(button) }
   tab.run_random_steps(60)
 }

@@ -26,7 +26,7 @@ button {
 
 @media (orientation: portrait) and (max-width: 44rem) {
   .link-notice {
-    gap: 0.25rem 0.5rem;
+    gap: 0.25rem;
     padding: 0.25rem 0.375rem;
   }
 
@@ -38,5 +38,13 @@ button {
   button {
     height: 2rem;
     min-height: 0;
+    padding-inline: 0.25rem;
+  }
+}
+
+/* A friend's room and trails have three buttons, which have to share one row. */
+@media (orientation: portrait) and (max-width: 26rem) {
+  .link-notice:has(button:nth-of-type(3)) button {
+    font-size: 0.8rem;
   }
 }

@@ -65,8 +65,13 @@ label {
   gap: 0.5rem;
 }
 
-input {
+label > * {
+  grid-column: auto;
   width: 100%;
+}
+
+.settings small:empty {
+  display: none;
 }
 
 .stock {
@@ -82,13 +87,37 @@ input {
   --color: var(--mouse);
 }
 
-.stock input {
-  accent-color: var(--color);
-}
-
 .stock strong {
   color: var(--color);
   font-size: 1.2rem;
   font-variant-numeric: tabular-nums;
   text-align: end;
+}
+
+/* With little height to spare, the tools go by their pictures alone. */
+@media (orientation: portrait) and (max-width: 60rem), (width < 34rem), (max-height: 32rem) {
+  .palette {
+    grid-template-columns: repeat(8, minmax(0, 1fr));
+    gap: 0.25rem;
+  }
+
+  .palette button,
+  .palette .facing {
+    height: 2.25rem;
+    padding: 0;
+  }
+
+  canvas {
+    width: min(1.9rem, 90%);
+  }
+
+  .palette .word {
+    display: none;
+  }
+}
+
+@media (orientation: landscape) and (max-height: 32rem) and (width >= 34rem) {
+  .palette {
+    grid-template-columns: repeat(6, minmax(0, 1fr));
+  }
 }

@@ -24,7 +24,7 @@ pub view BuildSwitch() {
     if keeper.is_building {
       <Icon name={icons.paw_print}/>"Play this room"
     } else {
-      <Icon name={icons.hammer}/><span class="word">"Build"</span>
+      <Icon name={icons.hammer}/><span>"Build"</span>
     }
   </button>
 }
