@@ -9,10 +9,10 @@ import ../vector { Vector }
 
 pub fn draw(pen: Pen, room: Room, hue: Int) {
   draw_tiles(pen, hue)
-  for area in areas_of(room, :carpet) { draw_carpet(pen, area, hue) }
+  draw_carpets(pen, areas_of(room, :carpet), hue)
   draw_bed(pen, room.bed)
-  for area in areas_of(room, :pool) { draw_pool(pen, area) }
-  for area in areas_of(room, :table) { draw_table(pen, area) }
+  draw_pools(pen, areas_of(room, :pool))
+  draw_tables(pen, areas_of(room, :table))
   draw_walls(pen, areas_of(room, :wall))
 }
 
@@ -74,13 +74,28 @@ pub fn outline(area: Rect) -> Text {
   "M{area.left} {area.top} H{area.right} V{area.bottom} H{area.left} Z"
 }
 
+// One layer of all the pools, tables or carpets. A painted one may be several rectangles, one above
+// another, so a slab across each join hides the seam.
+fn draw_layer(pen: Pen, areas: [Rect], color: Str, inset: Int = 0, rounding: Int = 0) {
+  for area in areas {
+    pen.slab(area, color, inset: inset, rounding: rounding)
+    for below in areas {
+      (left, right) = (max(area.left, below.left), min(area.right, below.right))
+      if below.top == area.bottom and left < right {
+        join = Rect { left, top: area.top, right, bottom: below.bottom }
+        pen.slab(join, color, inset: inset, rounding: rounding)
+      }
+    }
+  }
+}
+
 // A carpet is close to the floor's own color, so that nobody takes it for an obstacle.
-fn draw_carpet(pen: Pen, area: Rect, hue: Int) {
+fn draw_carpets(pen: Pen, areas: [Rect], hue: Int) {
   (wool, thread) = ("hsl({hue + 25} 34% 26%)", "hsl({hue + 25} 22% 38%)")
-  pen.slab(area, wool, inset: 10)
-  pen.slab(area, thread, inset: 60)
-  pen.slab(area, wool, inset: 80)
-  for square in tiles_in(area) {
+  draw_layer(pen, areas, wool, inset: 10)
+  draw_layer(pen, areas, thread, inset: 60)
+  draw_layer(pen, areas, wool, inset: 80)
+  for square in areas.flat_map(tiles_in) {
     pen.at(Vector.of(square.center()), 0.0, () => {
       pen.stroke("M0 -8 L8 0 L0 8 L-8 0 Z", thread, 1.3)
       pen.disc(0.0, 0.0, 1.6, thread)
@@ -88,11 +103,15 @@ fn draw_carpet(pen: Pen, area: Rect, hue: Int) {
   }
 }
 
-fn draw_pool(pen: Pen, area: Rect) {
-  pen.slab(shifted(area, 40), shadow, rounding: 50)
-  pen.slab(area, "#dfe3dd", rounding: 50)
-  pen.slab(area, "#2a7fa3", inset: 70, rounding: 30)
-  pen.slab(area, "#45a9c9", inset: 105, rounding: 40)
+fn draw_pools(pen: Pen, areas: [Rect]) {
+  for area in areas { pen.slab(shifted(area, 40), shadow, rounding: 50) }
+  draw_layer(pen, areas, "#dfe3dd", rounding: 50)
+  draw_layer(pen, areas, "#2a7fa3", inset: 70, rounding: 30)
+  draw_layer(pen, areas, "#45a9c9", inset: 105, rounding: 40)
+  for area in areas { draw_ripples(pen, area) }
+}
+
+fn draw_ripples(pen: Pen, area: Rect) {
   for index, square in tiles_in(area) {
     pen.at(Vector.of(square.center()), 0.0, () => {
       if scatter(index + area.left) > 0.72 {
@@ -105,10 +124,14 @@ fn draw_pool(pen: Pen, area: Rect) {
   }
 }
 
-fn draw_table(pen: Pen, area: Rect) {
-  pen.slab(shifted(area, 50), shadow, rounding: 50)
-  pen.slab(area, "#4a2a1a", rounding: 50)
-  pen.slab(area, "#8a5330", inset: 24, rounding: 36)
+fn draw_tables(pen: Pen, areas: [Rect]) {
+  for area in areas { pen.slab(shifted(area, 50), shadow, rounding: 50) }
+  draw_layer(pen, areas, "#4a2a1a", rounding: 50)
+  draw_layer(pen, areas, "#8a5330", inset: 24, rounding: 36)
+  for area in areas { draw_plates(pen, area) }
+}
+
+fn draw_plates(pen: Pen, area: Rect) {
   for index, square in tiles_in(area) {
     pen.at(Vector.of(square.center()), 0.0, () => {
       pen.disc(0.0, 0.0, 9.5, "#c9c2b8")

@@ -1,5 +1,7 @@
 import test_tabs { BrowserTab }
-import ../helpers { color, draw, is_color, mouse_pink, open_game, run_to_end, seed_yellow }
+import ../helpers {
+  build, build_copy, color, draw, is_color, mouse_pink, open_game, run_to_end, seed_yellow,
+}
 
 with test_tabs
 
@@ -49,4 +51,11 @@ test "a curtain is drawn across its doorway" {
   tab.click("The Little Theater")
   cloth = color(tab, 6250, 1400)
   expect cloth.a == 255 and cloth.r > cloth.g and color(tab, 6600, 1400).a == 0
+}
+
+test "water that's painted round a bend is one pool, with a rim only at its edge" {
+  tab = build_copy()
+  build(tab, "Water", [(13, 5), (15, 5), (15, 7)])
+  expect is_color(color(tab, 6200, 2400, canvas: "palace"), 0x45a9c9)
+  expect is_color(color(tab, 5800, 2370, canvas: "palace"), 0xdfe3dd)
 }
