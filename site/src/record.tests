@@ -1,7 +1,8 @@
+import random
 import test_tabs { BrowserTab, css }
 import ./helpers {
-  color, draw, limit, listed, no_limit, offers, one_bait, open_copy, open_game, run_to_end, stars, supplies,
-  win_with_far_seed,
+  build, color, draw, limit, listed, no_limit, offers, one_bait, open_copy, open_game, run_to_end,
+  stars, supplies, title, win_with_far_seed,
 }
 
 with test_tabs
@@ -58,4 +59,67 @@ test "a record that another tab sets isn't lost to this one's next stroke" {
   draw(one, "Toy mice", [(1400, 3000)])
   one.reload()
   expect limit(one) == one_bait and stars(one) == 3 and supplies(one) == ["19", "19"]
+}
+
+// A point that Undo and Redo can reach. Points in a row with the same tiles have the same `era`,
+// and share a record. The far seed is always laid, and wins with or without the near one.
+data Stage { name: Text, has_near_seed: Bool, has_carpet: Bool, era: Int }
+
+test "whatever the order of edits, walks and Undo, the record is the best since the room changed" {
+  set_time_limit(3m)
+  var rng = random.new(each(0..3))
+  tab = open_copy()
+  draw(tab, "Birdseed", [(9000, 1300)])
+  var stages = [Stage { name: title(tab), has_near_seed: false, has_carpet: false, era: 0 }].list()
+  var now = 0, records = Map<Int, Int>()
+  for turn in 1..=30 {
+    var next = copy stages[now]
+    match rng.below(11) {
+      0 | 1 => {
+        draw(tab, if next.has_near_seed { "Sweep" } else { "Birdseed" }, [(4600, 3300)])
+        next.has_near_seed = not next.has_near_seed
+      }
+      2 => {
+        tab.click("Build")
+        build(tab, if next.has_carpet { "Floor" } else { "Carpet" }, [(1, 1)])
+        tab.click("Play this room")
+        next = Stage { ..next, has_carpet: not next.has_carpet, era: turn }
+      }
+      3 => {
+        next.name = "Room {turn}"
+        tab.click("Build")
+        tab.type("Name", next.name)
+        tab.click("Play this room")
+      }
+      4..=6 => {
+        run_to_end(tab)
+        tab.click("Back to the trails")
+        laid = if next.has_near_seed { 2 } else { 1 }
+        records[next.era] = min(laid, records.get(next.era) else laid)
+      }
+      7 | 8 if now > 0 => {
+        tab.click("Undo")
+        now -= 1
+        next = stages[now]
+      }
+      else => {
+        tab.press("ctrl+shift+z")
+        now = min(now + 1, stages.size - 1)
+        next = stages[now]
+      }
+    }
+
+    if next != stages[now] {
+      now += 1
+      stages.truncate(now)
+      stages.push(next)
+    }
+
+    if turn == 30 { tab.reload() }
+    best = records.get(next.era) else 0
+    expect title(tab) == next.name
+      and supplies(tab)[0] == if next.has_near_seed { "18" } else { "19" }
+    expect limit(tab) == [no_limit, one_bait, "…with at most 2 baits"][best]
+    expect stars(tab) == if best == 0 { 0 } else { 3 }
+  }
 }

@@ -1,8 +1,8 @@
 import test_tabs { BrowserTab, css }
 import ./helpers {
   build, build_copy, color, draw, eagle_down, is_color, is_wall, limit, lion_fur, listed, make_room,
-  no_limit, offers, one_bait, open_copy, open_game, open_listed, point, run_to_end, stars, supplies, title,
-  win_with_far_seed,
+  no_limit, offers, one_bait, open_copy, open_game, open_listed, point, run_to_end, stars, supplies,
+  title, win_with_far_seed,
 }
 
 with test_tabs
@@ -56,7 +56,9 @@ test "a walk that breaks a painted vase earns one star, and sets no record" {
   tab.click("Play this room")
   win_with_far_seed(tab)
   expect tab.is_visible("Fast asleep") and tab.texts(css(".total dd")) == ["2,000 crowns"]
-  expect stars(tab) == 1 and tab.is_visible("This room has no record yet.") and offers(tab).is_empty()
+  expect stars(tab) == 1
+    and tab.is_visible("This room has no record yet.")
+    and offers(tab).is_empty()
 }
 
 test "the griffin goes through a narrow door, until a curtain hangs across it" {
@@ -175,4 +177,20 @@ test "a name that's blank or too long is refused, and the room keeps the one tha
   expect tab.is_visible("A name needs 1 to 40 characters.")
   tab.press("enter")
   expect tab.value("Name") == "Copy of The Long Gallery" and tab.is_disabled("Undo")
+}
+
+test "two tabs that are painting their own rooms at the same time both keep their work" {
+  one = build_copy()
+  point(one, 3400, 3400)
+  one.pointer_down()
+  other = open_game()
+  make_room(other, "An empty room")
+  point(other, 5000, 3400)
+  other.pointer_down()
+  for tab in [one, other] { tab.pointer_up() }
+  one.reload()
+  for position in [1, 2] {
+    open_listed(one, position)
+    expect (is_wall(one, 8, 8), is_wall(one, 12, 8)) == (position == 1, position == 2)
+  }
 }

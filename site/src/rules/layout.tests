@@ -1,9 +1,13 @@
+import math
 import random
+import ./body { Body }
 import ./geometry { Rect }
 import ./helpers { at, cell, cluttered, gallery_copy, scattered, seed, stance }
 import ./plan { Plan }
 import ./replay { Replay }
+import ../art/wriggle { snuggled }
 import ../levels { levels }
+import ../vector { Vector }
 
 fn walk_in(built: Layout, x: Int, y: Int) -> Replay {
   Replay.of(Plan.of(built.room(), [seed(x, y)]))
@@ -76,5 +80,25 @@ test "in any room that can be made, the spine keeps 10 cm off every solid tile" 
     (left, top) = (index % 24 * 400, index / 24 * 400)
     margin = Rect { left: left - 100, top: top - 100, right: left + 500, bottom: top + 500 }
     expect not frames.any(frame => margin.meets(frame.body.eagle, frame.body.lion))
+  }
+}
+
+test "the wriggle in a bed that's ringed with vases passes through none that's still standing" {
+  var built = Layout.empty(), rng = random.new(1), sleeps = 0
+  built.place(stance(:bed, 10, 4, each(Facing.all)))
+  for index in 0..360 { built.paint(Cell.numbered(index), :vase(:ming)) }
+  made = built.room()
+  area = made.bed.area
+  while sleeps < 100 {
+    eagle = at(area.left + rng.below(area.width()), area.top + rng.below(area.height()))
+    lion = (Vector.of(eagle) + Vector.toward(math.tau * rng.float()) * 1200.0).rounded()
+    var now = Body.between(eagle, lion) else continue
+    if not made.bed.has_on_pillow(now, :eagle) { continue }
+    sleeps += 1
+    whole = made.vases.filter(vase => not now.touches(vase.at, 130))
+    for _ in 0..45 {
+      now = snuggled(now, made, 1)
+      expect not whole.any(vase => now.touches(vase.at, 130))
+    }
   }
 }
