@@ -293,7 +293,12 @@ fn saving(change: fn()) {
   if @work.trails.own == before.trails.own and @work.made == before.made { return }
   match @place {
     :palace(_) => progress.save_plan(@level, @work.trails.own)
-    :mine(id) => if as_saved() is some(room) { my_rooms.save(id, room) }
+    :mine(id) => if as_saved() is some(room) {
+      my_rooms.save(id, room)
+
+      // Another tab may have opened a room since, but a reload should show the work just done.
+      remember_place()
+    }
     :friends => {}
   }
 }

@@ -125,7 +125,6 @@ test "painting in one tab loses no room that another has made" {
   for tab in [one, other] {
     tab.reload()
     expect listed(tab) == ["Copy of The Long Gallery: 0", "New room: 0"]
-    open_listed(tab, 1)
     expect is_wall(tab, 8, 8)
   }
 }
