@@ -3,8 +3,12 @@ import ./helpers {
   build, build_copy, color, draw, gift, limit, listed, make_room, no_limit, offers, one_bait,
   open_copy, open_game, run_to_end, shared, stars, store_rooms, supplies, title, win_with_far_seed,
 }
-import ./rules/helpers as rules { cell, gallery_copy, mouse, seed }
+import ./rules/helpers as rules { cell, gallery_copy, mouse, seed, stance }
+import ./rules/layout { Layout }
 import ./rules/layout_text
+import ./rules/made_room { MadeRoom }
+import ./rules/room { Supply }
+import ./rules/room_link
 
 with test_tabs
 
@@ -153,4 +157,33 @@ test "an old link wins over the made room that was last open" {
   _ = open_copy()
   tab = open_game(address: "/#gallery/s9000x1300")
   expect title(tab) == "The Long Gallery" and tab.is_visible("Replay")
+}
+
+test "the fullest room, record and trails make a link of under 2,000 characters, and can be kept" {
+  set_time_limit(120s)
+  var built = Layout.empty()
+  built.place(stance(:griffin, 1, 1, :east))
+  built.place(stance(:bed, 18, 1, :east))
+  built.stock(Supply { seed: 40, mice: 40 })
+  for row in 3..14 {
+    for column in 1..23 {
+      built.paint(
+        cell(column, row),
+        :furnishing(if (row + column) % 2 == 0 { :wall } else { :curtain }),
+      )
+    }
+  }
+
+  baits = List.filled_by(40, i => seed(2400 + 170 * i, 800))
+    + List.filled_by(40, i => mouse(1200 + 170 * i, 800))
+  made = MadeRoom("🐭".repeat(40), built).won_by(baits) else panic("the two trails win")
+  link = room_link.write(made, baits) else panic("it has a record")
+
+  tab = open_game()
+  store_rooms(tab, 29)
+  tab.visit("/#{link}")
+  tab.click("Keep these trails")
+  tab.reload()
+  expect limit(tab) == "…with at most 80 baits"
+  expect shared(tab) == link and (tab.copied() else "").size < 2000
 }
