@@ -36,7 +36,8 @@ a friend's, the page says so.
   earlier trails again, and leaves the friend's on the floor. A link takes the place of one that you
   haven't changed, so your own trails are one Undo away however many you open in a row.
 - If a link, or a change to one, leaves exactly your saved trails on the floor, they're yours. That
-  means the same baits in the same order, since the order settles a tie.
+  means the same baits in the same order, since the order settles a tie. They earn stars from the
+  next release on, and not from the link's own replay.
 - If another tab saves the room, the friend's trails stay as you've changed them, and yours are
   what that tab saved. If it saved those very trails, they earn stars from the next release on.
 

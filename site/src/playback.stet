@@ -39,12 +39,18 @@ pub fn release_or_close() {
   if @replay is none { release() } else { close() }
 }
 
-pub fn release() {
+fn release() {
   keeper.set_building(false)
   @replay = Replay.of(keeper.plan)
   @earns_stars = not keeper.is_borrowed
   @position = 0.0
   @is_playing = true
+}
+
+// Opening a link changes no stars and no record, even if its trails are the keeper's own.
+pub fn release_for_link() {
+  release()
+  @earns_stars = false
 }
 
 pub fn close() {

@@ -187,3 +187,16 @@ test "the fullest room, record and trails make a link of under 2,000 characters,
   expect limit(tab) == "…with at most 80 baits"
   expect shared(tab) == link and (tab.copied() else "").size < 2000
 }
+
+test "a link to the keeper's very own trails earns nothing until they release the griffin" {
+  is_made = each(false, true)
+  tab = if is_made { open_copy() } else { open_game() }
+  draw(tab, "Birdseed", [(9000, 1300)])
+  tab.visit(if is_made { gift(trails: [seed(9000, 1300)]) } else { "/#gallery/s9000x1300" })
+  tab.press_in("Replay", "end")
+  tab.click("Back to the trails")
+  expect notice(tab) == "" and stars(tab) == 0
+  run_to_end(tab)
+  tab.click("Back to the trails")
+  expect stars(tab) == 3
+}

@@ -81,7 +81,7 @@ task open_made_room {
 fn show(trails: [Bait]?) {
   if trails is some(baits) {
     keeper.borrow(baits)
-    playback.release()
+    playback.release_for_link()
   } else if keeper.is_borrowed {
     keeper.put_own_back()
   }
