@@ -103,7 +103,8 @@ pub fn key_down(event: KeyEvent) {
 // The builder's hand goes from the middle of one tile to the next, and stops at the outer wall.
 fn next_tile(from: Point, way: Vector) -> Point {
   cell = Cell.at(moved(from, way * F64(tile), is_turned: is_board_turned()))
-  Cell { column: cell.column.clamp(1, columns - 2), row: cell.row.clamp(1, rows - 2) }.area().center()
+  Cell { column: cell.column.clamp(1, columns - 2), row: cell.row.clamp(1, rows - 2) }.area()
+    .center()
 }
 
 fn face(way: Vector) {

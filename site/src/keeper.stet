@@ -48,7 +48,11 @@ var adjustment: Adjustment? = none
 var history = undo.History<Work>.new(max_steps: 200)
 
 // The work as it would be if the room's stroke that's under way were let go.
-live shown = if @gesture?.doing is some(:building(stroke)) { @work.rebuilt(stroke.draft) } else { @work }
+live shown = if @gesture?.doing is some(:building(stroke)) {
+  @work.rebuilt(stroke.draft)
+} else {
+  @work
+}
 
 pub live made = @shown.made
 
@@ -58,7 +62,11 @@ pub live level = match @place {
 }
 
 // The baits that are on the floor.
-pub live plan = if @gesture?.doing is some(:baiting(_, draft)) { draft } else { @shown.trails.on_floor() }
+pub live plan = if @gesture?.doing is some(:baiting(_, draft)) {
+  draft
+} else {
+  @shown.trails.on_floor()
+}
 
 pub live best_stars = @made?.stars else progress.best_stars(@level)
 pub live lacks_record = @made is some(room) and room.record is none

@@ -19,7 +19,9 @@ pub view Board() {
     <canvas class="palace" aria-hidden="true" on.mount={await keep_palace_drawn(element)}></canvas>
     <canvas
       class="action"
-      class.grabbing={if keeper.is_building { workshop.stance is not none } else { keeper.tool == :hand }}
+      class.grabbing={
+        if keeper.is_building { workshop.stance is not none } else { keeper.tool == :hand }
+      }
       class.watching={playback.replay is not none}
       id="floor"
       role="application"

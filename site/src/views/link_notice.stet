@@ -37,8 +37,8 @@ pub view LinkNotice() {
 
 // The workshop's tools leave a phone just one line for this.
 table news(is_visiting: Bool, is_borrowed: Bool, is_building: Bool) -> Str {
-  true | false | _ => "This is a friend's room, and isn't saved. A reload or leaving drops it, with your trails and stars."
-  true | true | _ => "This friend's room isn't saved. Nor are their trails, which earn no stars."
-  false | _ | true => "These trails came from a link, and aren't saved."
-  false | _ | false => "These trails came from a link, aren't saved and earn no stars."
+  true  | false | _     => "This is a friend's room, and isn't saved. A reload or leaving drops it, with your trails and stars."
+  true  | true  | _     => "This friend's room isn't saved. Nor are their trails, which earn no stars."
+  false | _     | true  => "These trails came from a link, and aren't saved."
+  false | _     | false => "These trails came from a link, aren't saved and earn no stars."
 }

@@ -49,7 +49,12 @@ pub view EditingBar() {
         <Icon name={icons.eraser}/>"Clear"
       </button>
     }
-    <button class="ghost end" disabled={keeper.lacks_record} aria-pressed={keeper.shows_hint} on.click={keeper.switch_hint()}>
+    <button
+      class="ghost end"
+      disabled={keeper.lacks_record}
+      aria-pressed={keeper.shows_hint}
+      on.click={keeper.switch_hint()}
+    >
       <Icon name={icons.lightbulb}/>"Hint"
     </button>
   </div>
