@@ -19,7 +19,8 @@ dotted line shows what each half will go for first. **Move** and **Sweep** mend 
 and **Share** copies a link that plays the same walk for a friend.
 
 A room gives one star for bed, a second for breaking nothing, and a third for doing that with few
-baits. Stars and trails are kept in the browser. The handbook, under the question mark, lists the keys.
+baits. Stars, trails and the rooms that you make are kept in the browser. The handbook, under the
+question mark, lists the keys.
 
 ## A friend's link
 
@@ -92,7 +93,7 @@ and its stars. They say nothing of a call that panics, or of what's drawn.
 | Every bait is eaten at most once. | No bait is eaten twice. One is eaten on a step exactly when a half was heading for it, and ends that step within 20 cm of it. | |
 | Bait comes from a fixed supply. | No plan has more seed or mice than its room allows, even one from a link or a saved game, and only a plan's baits are eaten. A list of baits within the supply is laid just as it is, if each is on the floor, outside the curtains and over 10 cm from all that's solid. | |
 | The body keeps its length. | Its ends are always 1,200 mm apart, give or take 2 mm for rounding. | |
-| It never passes through a wall. | No point of its spine is ever in a wall, a table or a pool, at a step or on the straight way between two steps. | That the flesh around the spine keeps off their sides and corners too, but for a squeeze of under 15 mm. In all ten rooms, it's rammed into them and walked on random baits. Also that the body slides, turns and gets through doors. |
+| It never passes through a wall. | No point of its spine is ever in a wall, a table or a pool, at a step or on the straight way between two steps. | That the flesh around the spine keeps off their sides and corners too, but for a squeeze of under 15 mm. In all ten rooms, it's rammed into them and walked on random baits. A made room can wedge it harder, and 23 mm has been seen. Also that the body slides, turns and gets through doors. |
 
 The last two hold because they're checked on every step. Floating-point code proposes a step, and a
 whole-number check refuses one that would break either rule, so the griffin stays put. It's that
@@ -120,6 +121,17 @@ It's proved that a press with Move changes nothing, and that a drag puts the bai
 where it began as the hand has gone, or leaves it be if there's no space there. Which bait is picked
 up, and letting go, are only tested. Moving a bait is proved to change no other, and a sweep to take
 just the baits within its reach.
+
+| The workshop's rule | Proved | Only tested |
+|-|-|-|
+| The griffin keeps its length and never passes through a wall. | The first table covers made rooms, once their tiles have been read as furnishings. | That reading. In random rooms, each tile comes out as it was painted, and the spine keeps 10 cm off every solid one. |
+| A room keeps to its limits. | In every layout, even a link's, the outer ring is wall, the griffin and the bed are inside it and share no tile, there's bare floor under them, and there are at most 40 of each bait. Paint changes just its own tile. A piece goes where it's put if there's space, and changes no tile that it doesn't cover. | The pieces' sizes, turning a drag into paint or a move, facing, and how curtains hang. |
+| The record is the fewest baits that won. | A walk that's scored becomes the record exactly when it's in this very room, sleeps, breaks nothing, and has fewer baits than any record so far. A new name keeps the record and the stars, and a new layout or supply drops them. | Which walks the page scores, and what Undo brings back. |
+| Any room that a link opens can be won with three stars. | A link that's read has a record, which is a lawful plan for its room and earns three stars there. That's because the record is walked every time that a link is read. | That a sound link is read at all, and gives back what was sent. Its length. Opening a saved room in its place, which either has a record or takes any clean win as one. |
+
+Which baits a change of room takes off is only tested, against a plain model. So is that a link saves
+nothing, and that two tabs lose no room. It's proved that the page deletes a room only after a
+confirmation.
 
 All the rest is only tested: reading the maps, turning a drag into baits and sweeps, reading links,
 saving, and what the page shows. That includes random runs of links, edits, Keep, Put mine back and
@@ -152,16 +164,40 @@ sounds are due, but nobody has listened to them.
 - A click or a tap on the board ends a replay, and a swipe only scrolls.
 - Two tabs in one room show the same trails. A change in one clears the other's Undo steps.
 
+## What the workshop's ticket left open
+
+- A new room has 20 of each bait, and a copy has its original's. A friend's room can be copied too.
+- A name's characters are Unicode code points, and spaces at its ends are dropped. While what's typed
+  is no name, the room keeps the one that it had.
+- Typing a name, or moving a slider, is one step of Undo. Making, keeping and deleting a room aren't
+  steps, so undoing Keep these trails leaves their room saved.
+- A piece that's dragged stops at the outer wall, and waits if the other is in its way. It turns about
+  its middle, or as near as there's space.
+- Away from a doorway, a curtain joins those beside it, or else stands out from a wall.
+- Until there's a record the third star has no limit, so the first clean win earns all three. You can
+  beat the record in a friend's room, and it's yours that's then kept and shared.
+- A friend's trails stay on the floor while you build, and lose baits as your own do.
+- Of several saved rooms that match a link, it opens one of the same name, or else the one that's
+  open, or else the oldest. A replay of the friend's room that you're in leaves your trails and stars
+  there, unless it brings a better record.
+- With thirty rooms, a friend's room can't be kept, and nor can their trails in it.
+- If another tab changes the room, a replay of the old one ends. If it deletes the room, you're taken
+  to the first of the ten. If both change one room in the same instant, the later change wins.
+- A reload comes back to the room that was last entered, or the made room that was last changed.
+- On an upright phone, the workshop's first screen has the board, the tools and Play this room. The
+  name, the supply and Undo are a scroll away.
+
 ## The code
 
 | In site/src | |
 |-|-|
-| rules/ | The game itself, with no vars or views. Start at walk.stet. |
+| rules/ | The game itself, with no vars or views. Start at walk.stet, or for the workshop at layout.stet and made_room.stet. |
 | levels/ | The ten rooms, as maps made of characters |
 | art/ | Drawing on the canvas |
 | keeper.stet, playback.stet and the other files at the top | The page's state |
 | app.stet, views/ | The markup |
 
-The page uses Stet's look, icons, dialog, toasts, tooltips, shortcuts and extra/undo. The bill is a
-few labeled sums on a paper slip, with nothing to sort or select, so it's a `<dl>` and not
-extra/data_table. A drag has to lay bait and not pan the room, so there's no extra/zoomable.
+The page uses Stet's look, icons, dialog, menus, toasts, tooltips, shortcuts and extra/undo. The
+bill is a few labeled sums on a paper slip, with nothing to sort or select, so it's a `<dl>` and not
+extra/data_table. Nor is My rooms, which is a grid of pictures. A drag has to lay bait and not pan
+the room, so there's no extra/zoomable.

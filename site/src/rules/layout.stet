@@ -31,6 +31,7 @@ pub type Layout {
   // The griffin and the bed are inside it and apart, with bare floor under them.
   claim @griffin.piece == :griffin and @bed.piece == :bed
   claim @griffin.is_indoors() and @bed.is_indoors() and not @griffin.overlaps(@bed)
+  claim every cell: Cell { not (@griffin.covers(cell) and @bed.covers(cell)) }
   claim every i, laid in @tiles {
     if @griffin.covers(Cell.numbered(i)) or @bed.covers(Cell.numbered(i)) { laid == :floor }
   }
