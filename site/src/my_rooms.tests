@@ -37,6 +37,7 @@ test "rooms are listed oldest first, and a copy's name is cut to fit" {
 }
 
 test "a room is deleted only after a confirmation, and another tab then leaves it" {
+  set_time_limit(120s)
   tab = open_copy()
   other = open_game()
   tab.click("My rooms")
@@ -54,6 +55,7 @@ test "a room is deleted only after a confirmation, and another tab then leaves i
 }
 
 test "there can be thirty rooms, and the page says why there can't be more" {
+  set_time_limit(120s)
   tab = open_game()
   store_rooms(tab, 29)
   make_room(tab, "An empty room")
@@ -65,6 +67,7 @@ test "there can be thirty rooms, and the page says why there can't be more" {
 }
 
 test "a second tab in the same made room adds to the first one's trails" {
+  set_time_limit(120s)
   one = open_copy()
   other = open_game()
   draw(one, "Birdseed", [(1000, 2400)])

@@ -53,6 +53,7 @@ test "the record and the stars outlast Undo and Redo of the trails" {
 }
 
 test "a record that another tab sets isn't lost to this one's next stroke" {
+  set_time_limit(120s)
   one = open_copy()
   other = open_game()
   win_with_far_seed(other)

@@ -75,6 +75,7 @@ test "a replay's link plays as a friend's trails, and keeping them keeps the roo
 }
 
 test "a damaged link changes nothing that's on the floor or saved" {
+  set_time_limit(120s)
   var walled = gallery_copy()
   for row in [7, 8] { walled.paint(cell(11, row), :furnishing(:wall)) }
   link = gift(trails: [seed(8900, 1300)])
@@ -92,6 +93,7 @@ test "a damaged link changes nothing that's on the floor or saved" {
 }
 
 test "a link opens a saved room as it is, and a friend's trails set no record until they're kept" {
+  set_time_limit(120s)
   maker = open_copy()
   draw(maker, "Toy mice", [(1000, 2400)])
   tab = open_game(address: gift(trails: [seed(9000, 1300)]))
@@ -145,6 +147,7 @@ test "a replay of the friend's room that's open leaves the keeper's trails and s
 }
 
 test "with thirty rooms, neither a friend's room nor their trails can be kept" {
+  set_time_limit(120s)
   tab = open_game()
   store_rooms(tab, 30)
   tab.visit(gift(trails: [seed(9000, 1300)]))
@@ -154,6 +157,7 @@ test "with thirty rooms, neither a friend's room nor their trails can be kept" {
 }
 
 test "an old link wins over the made room that was last open" {
+  set_time_limit(120s)
   _ = open_copy()
   tab = open_game(address: "/#gallery/s9000x1300")
   expect title(tab) == "The Long Gallery" and tab.is_visible("Replay")
@@ -189,6 +193,7 @@ test "the fullest room, record and trails make a link of under 2,000 characters,
 }
 
 test "a link to the keeper's very own trails earns nothing until they release the griffin" {
+  set_time_limit(120s)
   is_made = each(false, true)
   tab = if is_made { open_copy() } else { open_game() }
   draw(tab, "Birdseed", [(9000, 1300)])

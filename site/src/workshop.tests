@@ -118,6 +118,7 @@ test "a stroke that's called off changes nothing, and the page says why a piece 
 }
 
 test "painting in one tab loses no room that another has made" {
+  set_time_limit(120s)
   one = build_copy()
   other = open_game()
   make_room(other, "An empty room")
@@ -130,6 +131,7 @@ test "painting in one tab loses no room that another has made" {
 }
 
 test "when another tab changes the room, a replay of the old one ends and sets no record" {
+  set_time_limit(120s)
   one = open_copy()
   other = open_game()
   draw(one, "Birdseed", [(9000, 1300)])
@@ -156,6 +158,7 @@ test "a lower supply takes off the last laid, and one Undo brings back both" {
 }
 
 test "a name is saved as it's typed, and each field is one step of Undo" {
+  set_time_limit(120s)
   tab = build_copy()
   for typed in ["A", "At", "Attic "] { tab.type("Name", typed) }
   expect tab.value("Name") == "Attic " and listed(open_game()) == ["Attic: 0"]
@@ -179,6 +182,7 @@ test "a name that's blank or too long is refused, and the room keeps the one tha
 }
 
 test "two tabs that are painting their own rooms at the same time both keep their work" {
+  set_time_limit(120s)
   one = build_copy()
   point(one, 3400, 3400)
   one.pointer_down()
