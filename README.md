@@ -77,9 +77,35 @@ name and its record. A replay's **Share** holds the trails too. Both need a reco
   friend's room and isn't saved. You can play it for stars, but a reload or leaving drops it all.
 - **Keep this room** adds it to yours, with your trails and stars there, and replaces nothing. Only
   then can you change it. Keeping a friend's trails keeps their room too.
-- If you've saved a room with the same layout and supply, the link opens that one, as it is. A link's
-  trails are a friend's there, as they are in the ten.
+- If you've saved a room with the same layout and supply, the link opens that one, with your name for
+  it, your trails and your stars. A link's trails are a friend's there, as they are in the ten.
 - A link is refused as damaged if its room breaks these rules, or its record doesn't win there.
+
+## When a friend beats your record
+
+Two things must always hold. Whenever a made room has a limit, Hint chalks exactly that many baits,
+and they win there. And in a room that you've saved, a link's record never takes the place of a
+better one.
+
+If either kind of link opens one of your saved rooms, and its record has fewer baits than the one to
+beat, or there's none, the friend's record becomes the one to beat. A tie or a worse one changes
+nothing.
+
+- The page says so, with the friend's count. That's the third star's limit, and your walks are scored
+  against it. **Hint** chalks their baits once you ask, and both kinds of Share pass their record on.
+- Once your own trails reach bed and break nothing with as few baits or fewer, that walk is the
+  record, and the message goes. A friend's trails have to be kept first, and a link's own replay
+  counts for nothing.
+- Any change to the room but its name drops the friend's record, and Undo brings it back. Undoing a
+  link, or **Put mine back**, leaves it standing.
+- **A friend's record isn't saved,** because opening a link never changes your saved rooms. It stays
+  in the tab that opened the link, even while you're in other rooms. After a reload, or in another
+  tab, the one to beat is your own until you open their link there.
+- Your stars stay, and your own record is saved as before, even if it's set by a walk that doesn't
+  match the friend's.
+
+**An open question for the owner:** should a friend's record outlast a reload? The ticket doesn't
+say. It would take an exception to the rule that a link changes no saved room.
 
 ## The rules, and what's proved
 
