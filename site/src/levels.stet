@@ -37,9 +37,20 @@ pub const levels: List<Level> = [
 
 pub const workshop_hue = 170
 
-// A made room is played as the ten are. Its limit and its chalk marks come from its record.
+// A made room is played as the ten are. Its limit and its chalk marks come from the record
+// to beat.
 pub fn level_of(made: MadeRoom, story: Str) -> Level {
-  best = made.record?.baits else []
+  // Hint chalks just as many baits as the limit, and they're the ones that are known to win.
+  claim if made.to_beat() is some(won) {
+    result.room == won.room
+      and result.par == won.baits.size
+      and result.hint.size == result.par
+      and every i, chalk in result.hint {
+        chalk.food == won.baits[i].food and chalk.points == [won.baits[i].at] and not chalk.is_line
+      }
+  }
+
+  best = made.to_beat()?.baits else []
   Level {
     id: "made",
     title: made.name,

@@ -13,20 +13,33 @@ pub type Name = Text where 1 <= it.char_count() <= longest_name
 // Spaces round a name don't count, so a blank one is refused.
 pub fn name_from(typed: Str) -> Name? { Name.of(unicode.trim(typed)) }
 
+// `challenge` is a friend's record that the keeper has yet to match. It stands beside `record` and
+// not in its place, since it comes from a link, and a link mustn't change what's saved.
 pub type MadeRoom {
   pub readonly name: Name,
   pub readonly layout: Layout,
   pub readonly record: Plan? = none,
+  pub readonly challenge: Plan? = none,
   pub readonly stars: Stars = 0,
 }
   // A record is for this very room, and really wins there.
   claim if @record is some(best) { best.room == @layout.room() and wins(Replay.of(best)) }
+  claim if @challenge is some(theirs) { theirs.room == @layout.room() and wins(Replay.of(theirs)) }
+
+  // A friend's record never stands over one of the keeper's that's as good.
+  claim if @challenge is some(theirs) and @record is some(own) {
+    theirs.baits.size < own.baits.size
+  }
 
 fn wins(walked: Replay) -> Bool { walked.ending == :asleep and walked.breakages.is_empty() }
 
+fn has_fewer_baits(laid: Plan, than: Plan?) -> Bool {
+  if than is some(best) { laid.baits.size < best.baits.size } else { true }
+}
+
 pub fn MadeRoom.new(name: Name, built: Layout) -> MadeRoom {
   claim result.name == name and result.layout == built
-  claim result.record is none and result.stars == 0
+  claim result.record is none and result.challenge is none and result.stars == 0
 
   MadeRoom { name, layout: built }
 }
@@ -38,9 +51,11 @@ pub fn MadeRoom.won_by(self, baits: [Bait]) -> MadeRoom? {
     won.record?.baits == baits and (won.name, won.layout, won.stars) == (@name, @layout, @stars)
   }
 
+  claim result?.challenge is none
+
   best = Plan.of(@layout.room(), baits)
   if best.baits == baits and wins(Replay.of(best)) {
-    MadeRoom { ..self, record: best }
+    MadeRoom { ..self, record: best, challenge: none }
   } else {
     none
   }
@@ -48,9 +63,37 @@ pub fn MadeRoom.won_by(self, baits: [Bait]) -> MadeRoom? {
 
 pub fn MadeRoom.with_stars(self, stars: Stars) -> MadeRoom { MadeRoom { ..self, stars } }
 
+// The record that sets the limit, that Hint chalks and that a link passes on.
+pub fn MadeRoom.to_beat(self) -> Plan? {
+  claim result == if @challenge is none { @record } else { @challenge }
+
+  if @challenge is none { @record } else { @challenge }
+}
+
+// Takes note of a friend's record, if it wins here and is better than the one to beat.
+pub fn MadeRoom.hear_of(edit self, theirs: Plan) {
+  spec walked = Replay.of(theirs)
+  spec wins_here =
+    theirs.room == (old @layout).room() and walked.ending == :asleep and walked.breakages.is_empty()
+  spec is_fewer = if old @to_beat() is some(best) {
+    theirs.baits.size < best.baits.size
+  } else {
+    true
+  }
+
+  claim if wins_here and is_fewer { @challenge == theirs } else { @challenge == old @challenge }
+
+  // It costs the keeper nothing that's saved, and never takes the place of a better record.
+  claim (@name, @layout, @record, @stars) == old (@name, @layout, @record, @stars)
+  claim if old @to_beat() is some(best) { @to_beat() == best or @par() < best.baits.size }
+
+  if theirs.room != @layout.room() or not has_fewer_baits(theirs, @to_beat()) { return }
+  if wins(Replay.of(theirs)) { @challenge = theirs }
+}
+
 // The third star's limit. Until there's a record, any walk that wins will set one.
 pub fn MadeRoom.par(self) -> Int {
-  @record?.baits.size else @layout.supply.seed + @layout.supply.mice
+  @to_beat()?.baits.size else @layout.supply.seed + @layout.supply.mice
 }
 
 // Takes note of a walk. One that was laid before the room changed counts for nothing.
@@ -66,31 +109,49 @@ pub fn MadeRoom.score(edit self, laid: Plan) {
     @record == old @record
   }
 
+  // A friend's record goes when it's matched, and that walk is then the one to beat.
+  claim if old @challenge is some(theirs)
+      and is_here
+      and stars_for(walked, theirs.baits.size) == 3 {
+    @challenge is none and @record == laid
+  } else {
+    @challenge == old @challenge
+  }
+
   claim @stars == if is_here { max(old @stars, stars_for(walked, @par())) } else { old @stars }
 
   if laid.room != @layout.room() { return }
   outcome = Replay.of(laid)
-  if wins(outcome) and (@record is none or laid.baits.size < @par()) { @record = laid }
+  if wins(outcome) and has_fewer_baits(laid, @record) {
+    if @challenge is some(theirs) and laid.baits.size <= theirs.baits.size { @challenge = none }
+    @record = laid
+  }
+
   @stars = max(@stars, stars_for(outcome, @par()))
 }
 
 pub fn MadeRoom.renamed(self, name: Name) -> MadeRoom {
   claim result.name == name
   claim (result.layout, result.record, result.stars) == (@layout, @record, @stars)
+  claim result.challenge == @challenge
 
   MadeRoom { ..self, name }
 }
 
 pub fn MadeRoom.rebuilt(self, built: Layout) -> MadeRoom {
   claim result.name == @name and result.layout == built
-  claim if built == @layout { result == self } else { result.record is none and result.stars == 0 }
+  claim if built == @layout {
+    result == self
+  } else {
+    result.record is none and result.challenge is none and result.stars == 0
+  }
 
   if built == @layout { self } else { MadeRoom(@name, built) }
 }
 
-// Whoever lays a room's record there gets three stars.
+// Whoever lays a room's record to beat there gets three stars.
 pub proof fn record_earns_three_stars(made: MadeRoom, best: Plan) {
-  require made.record == best
+  require made.to_beat() == best
   claim if made.layout.room() returns room {
     if Replay.of(best) returns walked { best.room == room and stars_for(walked, made.par()) == 3 }
   }

@@ -3,6 +3,7 @@ import ./room { Supply }
 
 const far = seed(9000, 1300)
 const near = seed(4600, 3300)
+const middle = seed(6500, 2400)
 
 fn after_walks(built: Layout, walks: [List<Bait>]) -> MadeRoom {
   var made = MadeRoom("Mine", built)
@@ -37,6 +38,46 @@ test "a record from outside has to be lawful to the last bait, and has to win" {
   expect made.won_by([far, near])?.par() == 2
   expect made.won_by(each<List<Bait>>([], [near], [far, seed(200, 200)], [far, mouse(1000, 2400)]))
     is none
+}
+
+fn in_gallery(baits: [Bait]) -> Plan { Plan.of(gallery_copy().room(), baits) }
+
+test "a friend's record is the one to beat only if it has fewer baits than any so far" {
+  var made = after_walks(gallery_copy(), [[far, near]])
+  made.hear_of(in_gallery(each<List<Bait>>([far, middle], [far, near, middle])))
+  expect made.challenge is none and made.to_beat() == in_gallery([far, near])
+  for baits in [[far].list(), [far, middle].list()] { made.hear_of(in_gallery(baits)) }
+  expect made.challenge == in_gallery([far]) and made.par() == 1
+  expect made.record == in_gallery([far, near]) and made.stars == 3
+}
+
+test "with no record to beat, a friend's counts even if it takes the whole supply" {
+  var built = gallery_copy()
+  built.stock(Supply { seed: 2, mice: 0 })
+  var made = MadeRoom("Mine", built)
+  made.hear_of(Plan.of(built.room(), [far, near]))
+  expect made.challenge?.baits == [far, near].list()
+}
+
+test "a friend's record counts for nothing if it loses, or is for another room" {
+  var built = gallery_copy()
+  built.paint(cell(1, 1), :furnishing(:carpet))
+  var made = MadeRoom("Mine", gallery_copy())
+  made.hear_of(each(in_gallery([]), in_gallery([seed(8900, 1300)]), Plan.of(built.room(), [far])))
+  expect made.to_beat() is none
+}
+
+test "a friend's record stands until a clean walk has as few baits, or fewer" {
+  var made = MadeRoom("Mine", gallery_copy())
+  made.hear_of(in_gallery([far, middle]))
+  for baits in [[seed(8900, 1300)].list(), [far, near, middle].list()] {
+    made.score(in_gallery(baits))
+  }
+
+  expect made.par() == 2 and made.stars == 2 and made.record?.baits.size == 3
+  mine = in_gallery(each<List<Bait>>([far, near], [far]))
+  made.score(mine)
+  expect made.challenge is none and made.to_beat() == mine and made.stars == 3
 }
 
 test "a name has 1 to 40 characters, however many bytes they take" {

@@ -13,9 +13,9 @@ const mouse_flag = 0x8000
 
 pub data Sent { room: MadeRoom, trails: List<Bait>? }
 
-// This gives none for a room that has no record.
+// The link has the record to beat, whoever set it. This gives none for a room that has no record.
 pub fn write(made: MadeRoom, trails: [Bait]?) -> Text? {
-  var parts = [codec.base64_url(made.name), packed((try made.record).baits)].list()
+  var parts = [codec.base64_url(made.name), packed((try made.to_beat()).baits)].list()
   if trails is some(baits) { parts.push(packed(baits)) }
   parts.push(layout_text.write(made.layout))
   prefix + parts.join("/")
@@ -25,6 +25,7 @@ pub fn write(made: MadeRoom, trails: [Bait]?) -> Text? {
 pub fn read(text: Str) -> Sent? {
   // Any room that a link opens can be won with three stars, and has none to begin with.
   claim if result is some(sent) { sent.room.record is not none and sent.room.stars == 0 }
+  claim result?.room.challenge is none
 
   parts = (try text.strip_prefix(prefix)).split('/').list()
   if parts.size is not 3 | 4 { return none }

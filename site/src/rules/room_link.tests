@@ -1,4 +1,5 @@
 import ./helpers { cell, gallery_copy, mouse, seed }
+import ./plan { Plan }
 import ./room { Supply }
 
 const far = seed(9000, 1300)
@@ -16,6 +17,13 @@ test "a link gives back the room, its name, its record and any trails, but no st
   made = won(each("Léo's <b>#1</b> / 100%", "a"))
   trails = each<List<Bait>?>(none, some([]), some([mouse(9099, 5499), seed(501, 501)]))
   expect read(link_to(made.with_stars(3), trails)) == Sent { room: made, trails }
+}
+
+test "a link passes on a friend's record, whether or not the keeper has one" {
+  bare = MadeRoom("Mine", gallery_copy())
+  var made = each(bare, bare.won_by([far, seed(4600, 3300)]) else panic("the two seeds win"))
+  made.hear_of(Plan.of(gallery_copy().room(), [far]))
+  expect read(link_to(made, none))?.room == won("Mine")
 }
 
 test "a room with no record has no link" {

@@ -34,12 +34,12 @@ pub fn Work.renamed(self, name: Name) -> Work {
   Work { trails, made: was.renamed(name) }
 }
 
-// A record and stars outlast any step of Undo or Redo that leaves the room's layout as it is.
+// Records and stars outlast any step of Undo or Redo that leaves the room's layout as it is.
 pub fn Work.keep_results_of(edit self, earlier: Work) {
   claim @trails == old @trails
   claim @made?.name == (old @made)?.name and @made?.layout == (old @made)?.layout
   claim if earlier.made is some(was) and @made is some(now) and was.layout == now.layout {
-    now.record == was.record and now.stars == was.stars
+    now.record == was.record and now.challenge == was.challenge and now.stars == was.stars
   }
 
   if earlier.made is some(was) and @made is some(now) and was.layout == now.layout {
