@@ -11,7 +11,7 @@ import ./playback
 import ./sharing
 import ./sound
 import ./views/board { Board }
-import ./views/goals { Goals, Onward, Record }
+import ./views/goals { Challenge, Goals, Onward, Record }
 import ./views/help { Help }
 import ./views/link_notice { LinkNotice }
 import ./views/room_list { MakeRoom }
@@ -49,6 +49,7 @@ view Page() {
       <aside class="stack">
         <hgroup><h2>{keeper.level.title}</h2><p>{keeper.level.story}</p></hgroup>
         <div class="controls">
+          if keeper.challenge is some(theirs) { <Challenge baits={theirs.baits.size}/> }
           if keeper.is_borrowed or keeper.place == :friends { <LinkNotice/> }
           <div class="main-buttons">
             if not keeper.is_building { <MainButton/> }

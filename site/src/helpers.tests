@@ -166,8 +166,14 @@ pub fn offers(tab: BrowserTab) -> List<Str> {
   ["Share this room", "Share"].filter(it => tab.is_visible(it))
 }
 
-// The address of a copy of the Long Gallery that's called Gift, and has the far seed as its record.
-pub fn gift(trails: List<Bait>? = none) -> Text {
-  won = MadeRoom("Gift", gallery_copy()).won_by([seed(9000, 1300)]) else panic("the far seed wins")
+pub fn notice(tab: BrowserTab) -> Text { tab.texts(css(".link-notice p")).join("") }
+
+pub fn copied_address(tab: BrowserTab) -> Text {
+  "/#{(tab.copied() else "").cut('#').1 else panic("no link was copied")}"
+}
+
+// The address of a copy of the Long Gallery that's called Gift.
+pub fn gift(trails: List<Bait>? = none, record: List<Bait> = [seed(9000, 1300)]) -> Text {
+  won = MadeRoom("Gift", gallery_copy()).won_by(record) else panic("a gift's record has to win")
   "/#{room_link.write(won, trails) else panic("it has a record")}"
 }

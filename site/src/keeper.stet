@@ -69,7 +69,11 @@ pub live plan = if @gesture?.doing is some(:baiting(_, draft)) {
 }
 
 pub live best_stars = @made?.stars else progress.best_stars(@level)
-pub live lacks_record = @made is some(room) and room.record is none
+pub live lacks_record = @made is some(room) and room.to_beat() is none
+
+// This waits for a stroke to end, so that the message doesn't go, and shift the board, during one.
+pub live challenge = @work.made?.challenge
+
 pub live can_build = @place is :mine(_)
 pub live is_borrowed = @work.trails.borrowed is not none
 pub live has_own = not @work.trails.own.baits.is_empty()
@@ -83,6 +87,8 @@ fn story() -> Str {
     "Paint the tiles, and put the griffin and its bed where you like."
   } else if @place == :friends {
     "A friend made this room, and it has been won. Can you do it with as few baits?"
+  } else if @challenge is not none {
+    "A room of your own. Your friend's record isn't saved, so after a reload, open their link again."
   } else {
     "A room of your own. Win it with as few baits as you can, and then challenge a friend."
   }
@@ -200,6 +206,14 @@ fn settle_on(own: Plan) {
 pub fn award(laid: Plan, stars: Stars) {
   if @place is :palace(_) { return progress.award(@level, stars) }
   saving(() => if edit @work.made is some(room) { room.score(laid) })
+}
+
+// Takes note of a link's record. That's neither saved nor a step of Undo.
+pub fn hear_of(theirs: Plan) {
+  claim my_rooms.save never called
+
+  call_off()
+  if edit @work.made is some(room) { room.hear_of(theirs) }
 }
 
 pub fn switch_hint() { @shows_hint = not @shows_hint and not @lacks_record }

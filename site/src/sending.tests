@@ -1,7 +1,8 @@
-import test_tabs { BrowserTab, css }
+import test_tabs { css }
 import ./helpers {
-  build, build_copy, color, draw, gift, limit, listed, make_room, no_limit, offers, one_bait,
-  open_copy, open_game, run_to_end, shared, stars, store_rooms, supplies, title, win_with_far_seed,
+  build, build_copy, color, copied_address, draw, gift, limit, listed, make_room, no_limit, notice,
+  offers, one_bait, open_copy, open_game, run_to_end, shared, stars, store_rooms, supplies, title,
+  win_with_far_seed,
 }
 import ./rules/helpers as rules { cell, gallery_copy, mouse, seed, stance }
 import ./rules/layout { Layout }
@@ -11,12 +12,6 @@ import ./rules/room { Supply }
 import ./rules/room_link
 
 with test_tabs
-
-fn notice(tab: BrowserTab) -> Text { tab.texts(css(".link-notice p")).join("") }
-
-fn copied_address(tab: BrowserTab) -> Text {
-  "/#{(tab.copied() else "").cut('#').1 else panic("no link was copied")}"
-}
 
 test "a friend's room can be won but isn't saved, until it's kept beside one of the same name" {
   set_time_limit(120s)
@@ -92,14 +87,15 @@ test "a damaged link changes nothing that's on the floor or saved" {
   expect supplies(tab) == ["20", "19"] and listed(tab) == ["Copy of The Long Gallery: 0"]
 }
 
-test "a link opens a saved room as it is, and a friend's trails set no record until they're kept" {
+test "a link leaves a saved room as it is, and a friend's trails set no record until they're kept" {
   set_time_limit(120s)
   maker = open_copy()
   draw(maker, "Toy mice", [(1000, 2400)])
   tab = open_game(address: gift(trails: [seed(9000, 1300)]))
   tab.press_in("Replay", "end")
-  expect title(tab) == "Copy of The Long Gallery" and limit(tab) == no_limit
-  expect offers(tab).is_empty() and notice(tab).ends_with("Keeping them replaces yours.")
+  expect title(tab) == "Copy of The Long Gallery" and limit(tab) == one_bait
+  expect notice(tab).ends_with("Keeping them replaces yours.")
+  expect limit(maker) == no_limit and offers(maker).is_empty()
   expect supplies(maker) == ["20", "19"] and listed(maker) == ["Copy of The Long Gallery: 0"]
   tab.click("Keep these trails")
   run_to_end(tab)

@@ -69,6 +69,7 @@ task open_made_room {
   playback.forget()
   if saved_twin(sent.room) is some(id) {
     keeper.enter(:mine(id))
+    keeper.hear_of(sent.room.record else panic("a link that's read has a record"))
   } else if sent.trails is none or not is_visiting(sent.room) {
     keeper.visit(sent.room)
   }

@@ -27,3 +27,13 @@ li :global(svg) {
   color: var(--gold);
   fill: currentColor;
 }
+
+.challenge {
+  margin: 0;
+  padding: 0.6rem 0.7rem;
+  border: 1px solid var(--gold);
+  border-radius: var(--radius);
+  background: color-mix(in srgb, var(--gold) 14%, transparent);
+  color: var(--gold);
+  line-height: 1.3;
+}

@@ -24,6 +24,12 @@ pub view Goals(title: Str, stars: Stars, laid: Int) {
   </ol>
 }
 
+pub view Challenge(baits: Int) {
+  <p class="challenge" role="status">
+    "A friend won this room with {baits.with_noun("bait", "baits")}. Can you match it?"
+  </p>
+}
+
 pub view Onward(from: Size) {
   if from + 1 < levels.size {
     <button id="onward" class="primary go" on.click={go_to(:palace(from + 1))}>

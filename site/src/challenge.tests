@@ -1,0 +1,182 @@
+import test_tabs { BrowserTab, css }
+import ./helpers {
+  build, color, copied_address, draw, gift, is_color, limit, listed, make_room, no_limit, notice,
+  offers, one_bait, open_copy, open_game, run_to_end, seed_yellow, shared, stars, supplies, title,
+}
+import ./rules/bait { Bait }
+import ./rules/helpers as rules { seed }
+import ./rules/room_link
+
+with test_tabs
+
+// The far seed wins in the Long Gallery, with or without either of the others.
+const far = seed(9000, 1300)
+const near = seed(4600, 3300)
+const middle = seed(6500, 2400)
+
+const two_baits = "…with at most 2 baits"
+const beaten_with_one = "A friend won this room with 1 bait. Can you match it?"
+const beaten_with_two = "A friend won this room with 2 baits. Can you match it?"
+
+fn message(tab: BrowserTab) -> Text { tab.texts(css(".challenge")).join("") }
+
+fn lay(tab: BrowserTab, baits: [Bait]) {
+  for bait in baits { draw(tab, "Birdseed", [(bait.at.x, bait.at.y)]) }
+}
+
+fn sweep(tab: BrowserTab, bait: Bait) { draw(tab, "Sweep", [(bait.at.x, bait.at.y)]) }
+
+// Returns this walk's stars.
+fn walk(tab: BrowserTab) -> Int {
+  run_to_end(tab)
+  earned = stars(tab)
+  tab.click("Back to the trails")
+  earned
+}
+
+fn won_with(baits: [Bait], browser: Str = "tab") -> BrowserTab {
+  tab = open_game(browser: browser)
+  make_room(tab, "A copy of this room")
+  tab.click("Play this room")
+  lay(tab, baits)
+  expect walk(tab) == 3
+  tab
+}
+
+fn room_address(tab: BrowserTab) -> Text {
+  tab.click("Share this room")
+  copied_address(tab)
+}
+
+fn on_floor(tab: BrowserTab) -> List<Bait> {
+  [far, near, middle].filter(it => is_color(color(tab, it.at.x, it.at.y), seed_yellow))
+}
+
+// A bait would cover its chalk mark, so this clears the floor for a moment.
+fn chalked(tab: BrowserTab) -> List<Bait> {
+  has_baits = not tab.is_disabled("Clear")
+  if has_baits { tab.click("Clear") }
+  found = [far, near, middle].filter(it => color(tab, it.at.x, it.at.y).a > 150)
+  if has_baits { tab.click("Undo") }
+  found
+}
+
+test "a friend's better record is the one to beat, until the keeper matches it" {
+  set_time_limit(120s)
+  tab = won_with([far, near])
+  tab.click("Hint")
+  tab.visit(room_address(won_with([far], browser: "friend")))
+  expect on_floor(tab) == [far, near] and chalked(tab).is_empty() and stars(tab) == 3
+  expect limit(tab) == one_bait and message(tab) == beaten_with_one and notice(tab) == ""
+  tab.click("Hint")
+  expect chalked(tab) == [far]
+  expect walk(tab) == 2 and message(tab) == beaten_with_one
+
+  sweep(tab, near)
+  expect walk(tab) == 3 and message(tab) == ""
+  tab.reload()
+  expect limit(tab) == one_bait and message(tab) == ""
+}
+
+test "a friend's record that ties or is worse changes nothing" {
+  set_time_limit(120s)
+  tab = won_with([far, near])
+  tab.visit(gift(record: each<List<Bait>>([far, middle], [far, near, middle])))
+  tab.click("Hint")
+  expect message(tab) == "" and limit(tab) == two_baits and chalked(tab) == [far, near]
+}
+
+test "of several links, the best record stands" {
+  set_time_limit(120s)
+  tab = won_with([far, near, middle])
+  first = gift(record: [far, near])
+  for link in [first, gift(record: [far, middle])] { tab.visit(link) }
+  tab.click("Hint")
+  expect limit(tab) == two_baits and message(tab) == beaten_with_two and chalked(tab) == [far, near]
+  for link in [gift(record: [far]), first] {
+    tab.visit(link)
+    expect limit(tab) == one_bait and message(tab) == beaten_with_one
+  }
+}
+
+test "with no record of the keeper's, a friend's sets the limit, and both kinds of Share pass it on" {
+  set_time_limit(120s)
+  tab = open_copy()
+  tab.visit(gift())
+  expect limit(tab) == one_bait and not tab.is_disabled("Hint") and stars(tab) == 0
+  third = open_game(address: room_address(tab), browser: "third")
+  expect title(third) == "Copy of The Long Gallery" and limit(third) == one_bait
+  lay(tab, [far, near])
+  expect walk(tab) == 2 and message(tab) == beaten_with_one and stars(tab) == 2
+  sent = room_link.read(shared(tab)) else panic("the link is sound")
+  expect sent.room.record?.baits == [far].list() and sent.trails == [far, near].list()
+}
+
+test "a friend's record outlasts a new name but no other change, and Undo brings it back" {
+  set_time_limit(120s)
+  tab = won_with([far, near])
+  tab.visit(gift())
+  tab.click("Build")
+  tab.type("Name", "Attic")
+  expect limit(tab) == one_bait and message(tab) == beaten_with_one
+  if each(true, false) { build(tab, "Carpet", [(1, 1)]) } else { tab.type("Supply of mice", "3") }
+  expect message(tab) == "" and limit(tab) == no_limit and offers(tab).is_empty()
+  for name in ["Attic", "Copy of The Long Gallery"] {
+    tab.click("Undo")
+    expect title(tab) == name and limit(tab) == one_bait and message(tab) == beaten_with_one
+  }
+}
+
+test "a replay's link brings its record, which stays when its trails go" {
+  set_time_limit(120s)
+  friend = won_with([far], browser: "friend")
+  draw(friend, "Move", [(9000, 1300), (8900, 1300)])
+  tab = won_with([far, near])
+  tab.visit("/#{shared(friend)}")
+  tab.press_in("Replay", "end")
+  expect stars(tab) == 1 and notice(tab).starts_with("These trails came from a link")
+  expect limit(tab) == one_bait and message(tab) == beaten_with_one
+  if each(true, false) { tab.click("Put mine back") } else { tab.press("ctrl+z") }
+  expect on_floor(tab) == [far, near] and notice(tab) == ""
+  expect limit(tab) == one_bait and message(tab) == beaten_with_one
+}
+
+test "a friend's trails match their record only once they're kept and released" {
+  set_time_limit(120s)
+  tab = open_copy()
+  are_own = each(false, true)
+  if are_own { lay(tab, [far]) }
+  tab.visit(gift(trails: [far]))
+  tab.press_in("Replay", "end")
+  tab.click("Back to the trails")
+  if not are_own {
+    expect walk(tab) == 3
+    tab.click("Keep these trails")
+  }
+
+  expect message(tab) == beaten_with_one and stars(tab) == 0
+  expect walk(tab) == 3 and message(tab) == "" and stars(tab) == 3
+}
+
+test "a friend's record is never saved, even along with the keeper's later work" {
+  set_time_limit(120s)
+  tab = won_with([far, near])
+  tab.visit(gift(trails: each<List<Bait>?>(none, some([far]))))
+  if tab.is_visible("Put mine back") { tab.click("Put mine back") }
+  lay(tab, [middle])
+  expect walk(tab) == 2 and tab.has_text(css("hgroup"), "Your friend's record isn't saved")
+  tab.reload()
+  tab.click("Hint")
+  expect message(tab) == "" and limit(tab) == two_baits and chalked(tab) == [far, near]
+  expect supplies(tab) == ["17", "20"] and listed(tab) == ["Copy of The Long Gallery: 3"]
+}
+
+test "a room that isn't saved has no message, even once it's kept" {
+  set_time_limit(120s)
+  tab = open_game(address: gift(record: [far, near]))
+  tab.visit(gift())
+  expect limit(tab) == one_bait and message(tab) == ""
+  tab.click("Keep this room")
+  tab.visit(gift())
+  expect limit(tab) == one_bait and message(tab) == ""
+}
