@@ -1,7 +1,8 @@
 import test_tabs { BrowserTab, css }
 import ./helpers {
   build, color, copied_address, draw, gift, is_color, limit, listed, make_room, no_limit, notice,
-  offers, one_bait, open_copy, open_game, run_to_end, seed_yellow, shared, stars, supplies, title,
+  offers, one_bait, open_copy, open_game, open_listed, run_to_end, seed_yellow, shared, stars,
+  supplies, title,
 }
 import ./rules/bait { Bait }
 import ./rules/helpers as rules { seed }
@@ -179,4 +180,44 @@ test "a room that isn't saved has no message, even once it's kept" {
   tab.click("Keep this room")
   tab.visit(gift())
   expect limit(tab) == one_bait and message(tab) == ""
+}
+
+test "a friend's record waits in its own room while the keeper is elsewhere" {
+  set_time_limit(120s)
+  tab = won_with([far, near, middle])
+  tab.visit(gift())
+  make_room(tab, "A copy of this room")
+  expect message(tab) == "" and limit(tab) == no_limit
+  tab.click("The Long Gallery")
+  expect message(tab) == ""
+  tab.visit(gift(record: [far, near]))
+  expect title(tab) == "Copy of The Long Gallery" and message(tab) == beaten_with_one
+
+  // One that has been dropped stays dropped, even once the room is as it was.
+  tab.click("Build")
+  for tool in ["Carpet", "Floor"] { build(tab, tool, [(1, 1)]) }
+  for position in [2, 1] { open_listed(tab, position) }
+  expect message(tab) == "" and limit(tab) == no_limit
+}
+
+test "a friend's record outlasts another tab's work, until that matches it or changes the room" {
+  set_time_limit(120s)
+  other = won_with([far, near, middle])
+  tab = open_game(address: gift())
+  sweep(other, middle)
+  expect walk(other) == 3 and limit(other) == two_baits
+  expect supplies(tab) == ["18", "20"] and message(tab) == beaten_with_one
+
+  (is_away, is_matched) = (each(false, true), each(false, true))
+  if is_away { tab.click("The Ballroom") }
+  if is_matched {
+    sweep(other, near)
+    expect walk(other) == 3
+  } else {
+    other.click("Build")
+    build(other, "Carpet", [(1, 1)])
+  }
+
+  if is_away { open_listed(tab, 1) }
+  expect message(tab) == "" and limit(tab) == if is_matched { one_bait } else { no_limit }
 }

@@ -47,6 +47,9 @@ var gesture: Gesture? = none
 var adjustment: Adjustment? = none
 var history = undo.History<Work>.new(max_steps: 200)
 
+// The friend's record in each saved room, as it stood when the keeper left.
+var challenges_left = Map<Text, Plan?>()
+
 // The work as it would be if the room's stroke that's under way were let go.
 live shown = if @gesture?.doing is some(:building(stroke)) {
   @work.rebuilt(stroke.draft)
@@ -122,6 +125,7 @@ pub fn keep_room() {
 }
 
 fn arrive(next: Place, found: Work) {
+  if @place is :mine(id) { @challenges_left[id] = @challenge }
   start_from(found)
   @place = next
   @is_building = false
@@ -139,9 +143,18 @@ fn remember_place() {
 fn saved_at(wanted: Place) -> Work? {
   match wanted {
     :palace(index) => Work { trails: Trails(progress.saved_plan(levels[index])) }
-    :mine(id) => (try my_rooms.saved(id)).opened()
+    :mine(id) => {
+      var found = try (try my_rooms.saved(id)).opened()
+      if challenge_in(id) is some(theirs) and edit found.made is some(room) { room.hear_of(theirs) }
+      found
+    }
     :friends => none
   }
+}
+
+// A friend's record isn't saved with its room, so it has to be put back whenever that's read.
+fn challenge_in(id: Text) -> Plan? {
+  if @place == :mine(id) { @challenge } else { try @challenges_left.get(id) }
 }
 
 fn start_from(fresh: Work) {
