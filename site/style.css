@@ -182,7 +182,7 @@ main {
     grid-template-columns: auto 1fr;
   }
 
-  .controls .link-notice {
+  .controls :is(.challenge, .link-notice) {
     grid-column: 1 / -1;
   }
 
@@ -221,6 +221,14 @@ main {
     --around-board: 16.25rem;
   }
 
+  .page:has(.challenge) {
+    --around-board: 14.75rem;
+  }
+
+  .page:has(.challenge):has(.link-notice, .palette) {
+    --around-board: 16.25rem;
+  }
+
   .page:has(.palette) .go {
     height: 2.25rem;
     min-height: 0;
@@ -248,6 +256,12 @@ main {
     gap: 0.375rem;
     margin-block: -0.625rem -0.375rem;
     padding-block: 0.375rem;
+  }
+
+  /* The workshop has no line to spare for both a friend's record and their trails. */
+  .controls:has(.challenge):has(.link-notice):has(.palette) {
+    gap: 0.125rem;
+    padding-bottom: 0.125rem;
   }
 }
 

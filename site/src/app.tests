@@ -1,7 +1,7 @@
 import test_tabs { BoundingBox, BrowserTab, becomes_true, css, open_blank_tab, wait }
 import ./helpers {
-  color, draw, eagle_down, gift, make_room, is_color, is_wall, lion_fur, open_game, saved_trails,
-  seed_yellow,
+  color, draw, eagle_down, gift, make_room, is_color, is_wall, limit, lion_fur, no_limit, open_game,
+  run_to_end, saved_trails, seed_yellow,
 }
 import ./levels { levels }
 import ./rules/helpers as rules { seed }
@@ -62,7 +62,7 @@ fn Phone.shows(self, box: BoundingBox) -> Bool {
 fn Phone.expect_playable(self, tools: Int) {
   expect @tab.bounding_box(css(".board")).height >= 380.0
   expect @tab.count(css(".tools button")) == tools
-  needed = @tab.bounding_boxes(css(".board, .controls button, .link-notice p"))
+  needed = @tab.bounding_boxes(css(".board, .controls button, .link-notice p, .challenge"))
   for i, box in needed {
     expect @shows(box) and not needed[..i].any(it => it.overlaps(box))
   }
@@ -149,6 +149,43 @@ test "on any upright phone, a friend's room and the workshop are all in reach" {
   make_room(tab, "An empty room")
   phone.expect_playable(tools: 0)
   expect tab.count(css(".palette button")) == 16 and not tab.overflows_horizontally(css("html"))
+}
+
+test "on any upright phone, a friend's record is in view with the board, and whatever else is due" {
+  set_time_limit(3m)
+  (width, height) = each((360, 640), (430, 640), (375, 667), (412, 780), (360, 932), (430, 932))
+  phone = open_phone(width, height)
+  tab = phone.tab
+  make_room(tab, "A copy of this room")
+
+  // On one phone this button comes up under the menu's item, and a quick tap is a double press.
+  wait(500ms)
+  tab.tap("Play this room")
+  for (x, y) in [(9000.0, 1300.0), (4600.0, 3300.0)] {
+    scale = tab.bounding_box(css("canvas.action")).height / 9600.0
+    tab.finger_down(css("canvas.action"), (6000.0 - y) * scale, x * scale)
+    tab.finger_up()
+  }
+
+  run_to_end(tab)
+  expect limit(tab) == "…with at most 2 baits"
+  tab.visit(gift())
+  phone.expect_playable(tools: 4)
+  tab.visit(gift(trails: [seed(8900, 1300)]))
+  expect tab.is_visible("Keeping them replaces yours.")
+  phone.expect_playable(tools: 0)
+  for button in ["Back to the trails", "Build", "Play this room", "Put mine back", "Build"] {
+    tab.tap(button)
+    expect tab.is_visible("A friend won this room with 1 bait. Can you match it?")
+    phone.expect_playable(tools: if button == "Build" { 0 } else { 4 })
+  }
+
+  // The stroke that drops their record doesn't move the board from under the finger.
+  board = tab.bounding_box(css(".board"))
+  tab.finger_down(css("canvas.action"), board.width / 2.0, board.height / 4.0)
+  expect limit(tab) == no_limit and tab.bounding_box(css(".board")) == board
+  tab.finger_up()
+  expect tab.count(css(".challenge")) == 0
 }
 
 test "on a phone, a finger paints the tiles that it crosses, and the arrows follow the screen" {

@@ -37,3 +37,15 @@ li :global(svg) {
   color: var(--gold);
   line-height: 1.3;
 }
+
+/* An upright phone has just one line for this. */
+@media (orientation: portrait) and (max-width: 44rem) {
+  .challenge {
+    padding: 0;
+    border: 0;
+    background: none;
+    font-size: 0.8rem;
+    line-height: 1rem;
+    text-align: center;
+  }
+}
