@@ -1,6 +1,6 @@
 import test_tabs { BrowserTab, css }
 import ./helpers {
-  build, color, copied_address, draw, gift, is_color, limit, listed, make_room, no_limit, notice,
+  build, color, copied_address, draw, gift, is_color, limit, listed, make_room, message, no_limit, notice,
   offers, one_bait, open_copy, open_game, open_listed, run_to_end, seed_yellow, shared, stars,
   supplies, title,
 }
@@ -18,8 +18,6 @@ const middle = seed(6500, 2400)
 const two_baits = "…with at most 2 baits"
 const beaten_with_one = "A friend won this room with 1 bait. Can you match it?"
 const beaten_with_two = "A friend won this room with 2 baits. Can you match it?"
-
-fn message(tab: BrowserTab) -> Text { tab.texts(css(".challenge")).join("") }
 
 fn lay(tab: BrowserTab, baits: [Bait]) {
   for bait in baits { draw(tab, "Birdseed", [(bait.at.x, bait.at.y)]) }

@@ -168,6 +168,9 @@ pub fn offers(tab: BrowserTab) -> List<Str> {
 
 pub fn notice(tab: BrowserTab) -> Text { tab.texts(css(".link-notice p")).join("") }
 
+// What the page says of a friend's record.
+pub fn message(tab: BrowserTab) -> Text { tab.texts(css(".challenge")).join("") }
+
 pub fn copied_address(tab: BrowserTab) -> Text {
   "/#{(tab.copied() else "").cut('#').1 else panic("no link was copied")}"
 }

@@ -1,9 +1,10 @@
 import random
 import test_tabs { BrowserTab, css }
 import ./helpers {
-  build, color, draw, limit, listed, no_limit, offers, one_bait, open_copy, open_game, run_to_end,
-  stars, supplies, title, win_with_far_seed,
+  build, color, draw, gift, limit, listed, message, no_limit, offers, one_bait, open_copy,
+  open_game, run_to_end, stars, supplies, title, win_with_far_seed,
 }
+import ./rules/helpers as rules { seed }
 
 with test_tabs
 
@@ -66,15 +67,24 @@ test "a record that another tab sets isn't lost to this one's next stroke" {
 // and share a record. The far seed is always laid, and wins with or without the near one.
 data Stage { name: Text, has_near_seed: Bool, has_carpet: Bool, era: Int }
 
-test "whatever the order of edits, walks and Undo, the record is the best since the room changed" {
+test "whatever the order of edits, walks, links and Undo, the record is the best since the room changed" {
   set_time_limit(3m)
   var rng = random.new(each(0..3))
+  has_links = each(false, true)
   tab = open_copy()
   draw(tab, "Birdseed", [(9000, 1300)])
   var stages = [Stage { name: title(tab), has_near_seed: false, has_carpet: false, era: 0 }].list()
-  var now = 0, records = Map<Int, Int>()
+  var now = 0, records = Map<Int, Int>(), friends = Map<Int, Int>(), earned = Map<Int, Int>()
   for turn in 1..=30 {
     var next = copy stages[now]
+    if has_links and not next.has_carpet and rng.below(3) == 0 {
+      count = 1 + rng.below(2)
+      tab.visit(gift(record: [seed(9000, 1300), seed(6500, 2400)][..count]))
+      if count < (friends.get(next.era) else records.get(next.era) else 3) {
+        friends[next.era] = count
+      }
+    }
+
     match rng.below(11) {
       0 | 1 => {
         draw(tab, if next.has_near_seed { "Sweep" } else { "Birdseed" }, [(4600, 3300)])
@@ -97,6 +107,9 @@ test "whatever the order of edits, walks and Undo, the record is the best since 
         tab.click("Back to the trails")
         laid = if next.has_near_seed { 2 } else { 1 }
         records[next.era] = min(laid, records.get(next.era) else laid)
+        if laid <= (friends.get(next.era) else 0) { _ = friends.swap_remove(next.era) }
+        is_fewest = laid == records.get(next.era) and not friends.has(next.era)
+        earned[next.era] = max(if is_fewest { 3 } else { 2 }, earned.get(next.era) else 0)
       }
       7 | 8 if now > 0 => {
         tab.click("Undo")
@@ -116,11 +129,16 @@ test "whatever the order of edits, walks and Undo, the record is the best since 
       stages.push(next)
     }
 
-    if turn == 30 { tab.reload() }
-    best = records.get(next.era) else 0
+    if turn == 30 {
+      tab.reload()
+      friends.clear()
+    }
+
+    best = friends.get(next.era) else records.get(next.era) else 0
+    expect (message(tab) != "") == friends.has(next.era)
     expect title(tab) == next.name
       and supplies(tab)[0] == if next.has_near_seed { "18" } else { "19" }
     expect limit(tab) == [no_limit, one_bait, "…with at most 2 baits"][best]
-    expect stars(tab) == if best == 0 { 0 } else { 3 }
+    expect stars(tab) == (earned.get(next.era) else 0)
   }
 }

@@ -1,13 +1,16 @@
+import json
 import test_tabs { css }
 import ./helpers {
-  build, build_copy, color, copied_address, draw, gift, limit, listed, make_room, no_limit, notice,
-  offers, one_bait, open_copy, open_game, run_to_end, shared, stars, store_rooms, supplies, title,
-  win_with_far_seed,
+  build, build_copy, color, copied_address, draw, gift, limit, listed, make_room, message, no_limit,
+  notice, offers, one_bait, open_copy, open_game, run_to_end, shared, stars, store_rooms, supplies,
+  title, win_with_far_seed,
 }
+import ./my_rooms { SavedRoom }
 import ./rules/helpers as rules { cell, gallery_copy, mouse, seed, stance }
 import ./rules/layout { Layout }
 import ./rules/layout_text
 import ./rules/made_room { MadeRoom }
+import ./rules/plan { Plan }
 import ./rules/room { Supply }
 import ./rules/room_link
 
@@ -159,8 +162,9 @@ test "an old link wins over the made room that was last open" {
   expect title(tab) == "The Long Gallery" and tab.is_visible("Replay")
 }
 
-test "the fullest room, record and trails make a link of under 2,000 characters, and can be kept" {
-  set_time_limit(120s)
+// A crammed room with the longest name, and a link with every bait as both its record and its
+// trails.
+fn fullest() -> (Layout, Text) {
   var built = Layout.empty()
   built.place(stance(:griffin, 1, 1, :east))
   built.place(stance(:bed, 18, 1, :east))
@@ -177,8 +181,12 @@ test "the fullest room, record and trails make a link of under 2,000 characters,
   baits = List.filled_by(40, i => seed(2400 + 170 * i, 800))
     + List.filled_by(40, i => mouse(1200 + 170 * i, 800))
   made = MadeRoom("🐭".repeat(40), built).won_by(baits) else panic("the two trails win")
-  link = room_link.write(made, baits) else panic("it has a record")
+  (built, room_link.write(made, baits) else panic("it has a record"))
+}
 
+test "the fullest room, record and trails make a link of under 2,000 characters, and can be kept" {
+  set_time_limit(120s)
+  link = fullest().1
   tab = open_game()
   store_rooms(tab, 29)
   tab.visit("/#{link}")
@@ -186,6 +194,20 @@ test "the fullest room, record and trails make a link of under 2,000 characters,
   tab.reload()
   expect limit(tab) == "…with at most 80 baits"
   expect shared(tab) == link and (tab.copied() else "").size < 2000
+}
+
+test "the fullest link brings its record to a saved room, and a phone still has one line for it" {
+  set_time_limit(120s)
+  (built, link) = fullest()
+  tab = open_game()
+  tab.resize(360, 640)
+  store_rooms(tab, 29)
+  unwon = SavedRoom.of(MadeRoom("🐭".repeat(40), built), Plan(built.room()))
+  tab.store_file("two-baits-rooms/full", json.encode(unwon).bytes)
+  tab.visit("/#{link}")
+  expect message(tab) == "A friend won this room with 80 baits. Can you match it?"
+  expect tab.bounding_box(css(".challenge")).height == 16.0 and shared(tab) == link
+  expect tab.stored_file("two-baits-rooms/full")?.text() == json.encode(unwon)
 }
 
 test "a link to the keeper's very own trails earns nothing until they release the griffin" {
