@@ -65,7 +65,12 @@ pub fn MadeRoom.with_stars(self, stars: Stars) -> MadeRoom { MadeRoom { ..self, 
 
 // The record that sets the limit, that Hint chalks and that a link passes on.
 pub fn MadeRoom.to_beat(self) -> Plan? {
-  claim result == if @challenge is none { @record } else { @challenge }
+  // It's the better of the keeper's and a friend's.
+  claim result == @record or result == @challenge
+  claim if @record is some(own) { result is some(best) and best.baits.size <= own.baits.size }
+  claim if @challenge is some(theirs) {
+    result is some(best) and best.baits.size <= theirs.baits.size
+  }
 
   if @challenge is none { @record } else { @challenge }
 }
