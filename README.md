@@ -67,8 +67,9 @@ thirty.
 
 **The record** is the room's walk with the fewest baits that reached bed and broke nothing, and the
 earlier wins a tie. A friend's trails can't set it until they're kept. It outlasts changes to the
-trails, its count is the third star's limit, and **Hint** chalks its baits. Any change to the room
-but its name drops the record and the stars. These stars don't count toward the palace's thirty.
+trails. Unless a friend has beaten it, its count is the third star's limit, and **Hint** chalks its
+baits. Any change to the room but its name drops the record and the stars. These stars don't count
+toward the palace's thirty.
 
 **Sending.** **Share this room** copies a link of under 2,000 characters that holds the room, its
 name and its record. A replay's **Share** holds the trails too. Both need a record.
@@ -109,7 +110,7 @@ say. It would take an exception to the rule that a link changes no saved room.
 
 ## The rules, and what's proved
 
-The proofs are about the code in site/src/rules, and cover every room and every way of laying bait.
+The proofs are mostly about site/src/rules, and cover every room and every way of laying bait.
 They start from a room's furnishings and a list of baits, and stop at the finished replay, its bill
 and its stars. They say nothing of a call that panics, or of what's drawn.
 
@@ -152,8 +153,10 @@ just the baits within its reach.
 |-|-|-|
 | The griffin keeps its length and never passes through a wall. | The first table covers made rooms, once their tiles have been read as furnishings. | That reading. In random rooms, each tile comes out as it was painted, and the spine keeps 10 cm off every solid one. |
 | A room keeps to its limits. | In every layout, even a link's, the outer ring is wall, the griffin and the bed are inside it and share no tile, there's bare floor under them, and there are at most 40 of each bait. Paint changes just its own tile. A piece goes where it's put if there's space, and changes no tile that it doesn't cover. | The pieces' sizes, turning a drag into paint or a move, facing, and how curtains hang. |
-| The record is the fewest baits that won. | A walk that's scored becomes the record exactly when it's in this very room, sleeps, breaks nothing, and has fewer baits than any record so far. A new name keeps the record and the stars, and a new layout or supply drops them. | Which walks the page scores, and what Undo brings back. |
-| Any room that a link opens can be won with three stars. | A link that's read has a record, which is a lawful plan for its room and earns three stars there. That's because the record is walked every time that a link is read. | That a sound link is read at all, and gives back what was sent. Its length. Opening a saved room in its place, which either has a record or takes any clean win as one. |
+| The record is the fewest baits that won. | A walk that's scored becomes your record exactly when it's in this very room, sleeps, breaks nothing, and has fewer baits than any record of yours so far. A new name keeps the record and the stars, and a new layout or supply drops them. | Which walks the page scores, and what Undo brings back. |
+| Any room that a link opens can be won with three stars. | A link that's read has a record, which is a lawful plan for its room and earns three stars there. That's because the record is walked every time that a link is read. | That a sound link is read at all, and gives back what was sent. Its length. Opening a saved room in its place, which then has the better of the two records. |
+| A link's record never takes the place of a better one. | A friend's record that's offered to a room becomes the one to beat exactly when it wins there and has fewer baits than the one to beat, or there's none. It leaves your own record and stars as they were. It goes when a walk that's scored wins with as few baits, which is then the record, and no other walk changes it. A new name keeps it, and a new layout or supply drops it. | That a link offers its record to the right room, that it's never saved, and that it lasts through Undo, other rooms and other tabs' work. The message, and that Share passes it on. |
+| Hint chalks as many baits as the limit, and they win. | Whenever a made room has a record to beat, yours or a friend's, the hint is one spot for each of its baits, the limit is their count, and laying them in their order earns three stars there. That's because a record is walked before it's taken. | Drawing the chalk, and hiding it until you ask. |
 
 Which baits a change of room takes off is only tested, against a plain model. So is that a link saves
 nothing, and that two tabs lose no room. It's proved that the page deletes a room only after a
@@ -184,8 +187,9 @@ sounds are due, but nobody has listened to them.
   space, the bait waits at the last place that had some.
 - A shortcut acts once for each press. Only Undo, Redo and the arrows repeat while they're held.
 - On an upright phone, from 360x640 to 430x932, opening the page, a room or a link shows the whole
-  board, uncovered and at least 380 px tall, with the main button, any notice and, outside a replay,
-  the tools. The story is a scroll away. Leaving a replay scrolls back to the board.
+  board, uncovered and at least 380 px tall, with the main button, any notice, any friend's record
+  and, outside a replay, the tools. The story is a scroll away. Leaving a replay scrolls back to the
+  board.
 - One pointer draws at a time, and the others are ignored until it's done.
 - A click or a tap on the board ends a replay, and a swipe only scrolls.
 - Two tabs in one room show the same trails. A change in one clears the other's Undo steps.

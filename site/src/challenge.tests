@@ -1,8 +1,8 @@
 import test_tabs { BrowserTab, css }
 import ./helpers {
-  build, color, copied_address, draw, gift, is_color, limit, listed, make_room, message, no_limit, notice,
-  offers, one_bait, open_copy, open_game, open_listed, run_to_end, seed_yellow, shared, stars,
-  supplies, title,
+  build, color, copied_address, draw, gift, is_color, limit, listed, make_room, message, no_limit,
+  notice, offers, one_bait, open_copy, open_game, open_listed, run_to_end, seed_yellow, shared,
+  stars, supplies, title,
 }
 import ./rules/bait { Bait }
 import ./rules/helpers as rules { seed }
@@ -218,4 +218,12 @@ test "a friend's record outlasts another tab's work, until that matches it or ch
 
   if is_away { open_listed(tab, 1) }
   expect message(tab) == "" and limit(tab) == if is_matched { one_bait } else { no_limit }
+}
+
+test "the handbook says how a friend's record works" {
+  tab = open_game()
+  tab.click("How to play")
+  for words in ["When a friend beats your record", "as few baits", "only until a reload"] {
+    expect tab.has_text(css("dialog"), words)
+  }
 }

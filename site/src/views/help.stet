@@ -85,6 +85,18 @@ view WorkshopLore() {
     </li>
     <li>"If you already have a room with the same layout and supply, the link opens that one."</li>
   </ul>
+  <h3>"When a friend beats your record"</h3>
+  <ul>
+    <li>
+      "If that link's record has fewer baits than the one to beat, or there's none, the friend's takes over. It sets the third star's limit, Hint chalks it, and both kinds of Share pass it on. A tie changes nothing."
+    </li>
+    <li>
+      "Win with your own trails and as few baits, breaking nothing, and the record is yours. A friend's trails have to be kept first. Any change but the name drops their record, and Undo brings it back."
+    </li>
+    <li>
+      "A link never changes what you've saved, so you keep your stars, and a friend's record lasts only until a reload. Open their link again to bring it back."
+    </li>
+  </ul>
 }
 
 fn price_list() -> Text {
