@@ -110,9 +110,10 @@ say. It would take an exception to the rule that a link changes no saved room.
 
 ## The rules, and what's proved
 
-The proofs are mostly about site/src/rules, and cover every room and every way of laying bait.
-They start from a room's furnishings and a list of baits, and stop at the finished replay, its bill
-and its stars. They say nothing of a call that panics, or of what's drawn.
+The proofs are mostly about site/src/rules, and cover every room and every way of laying bait. They
+follow a walk from the room's furnishings and a list of baits to its bill and its stars, and they
+cover a made room's limits and records. They say nothing of a call that panics, of what's drawn, or
+of what's saved and read back. REVIEWS.md has the bugs that are known.
 
 | The brief's rule | Proved | Only tested |
 |-|-|-|
@@ -139,10 +140,10 @@ may brush over them.
 The wriggle to the middle of the bed comes after the walk, so it breaks nothing. It's proved to keep
 the same margin from all that's solid, and tested to keep off the vases that are still standing.
 
-It's proved that a link, and any change to its trails, leaves your own trails as they were, that the
-trails count as a friend's until they're exactly yours, and that they stay on the floor when another
-tab's are taken up. That's about the value in rules/trails.stet. That the page saves and scores only
-your own, the notice, its two buttons and Undo are only tested.
+Three things are proved of a link's trails. Laying or changing them leaves your own as they were.
+They count as a friend's until they're exactly yours. And they stay on the floor when another tab's
+trails replace your own. It's only tested that the page saves and scores just your own, and that the
+notice, its two buttons and Undo work.
 
 It's proved that a press with Move changes nothing, and that a drag puts the bait just as far from
 where it began as the hand has gone, or leaves it be if there's no space there. Which bait is picked
@@ -152,11 +153,20 @@ just the baits within its reach.
 | The workshop's rule | Proved | Only tested |
 |-|-|-|
 | The griffin keeps its length and never passes through a wall. | The first table covers made rooms, once their tiles have been read as furnishings. | That reading. In random rooms, each tile comes out as it was painted, and the spine keeps 10 cm off every solid one. |
-| A room keeps to its limits. | In every layout, even a link's, the outer ring is wall, the griffin and the bed are inside it and share no tile, there's bare floor under them, and there are at most 40 of each bait. Paint changes just its own tile. A piece goes where it's put if there's space, and changes no tile that it doesn't cover. | The pieces' sizes, turning a drag into paint or a move, facing, and how curtains hang. |
+| A room keeps to its limits. | In every layout, even a link's, the outer ring is wall, the griffin and the bed are inside it and share no tile, there's bare floor under them, and there are at most 40 of each bait. Paint changes just its own tile. A piece goes where it's put if there's space, and changes no tile that it doesn't cover. | The pieces' sizes, which places have space for them, turning a drag into paint or a move, facing, and how curtains hang. |
 | The record is the fewest baits that won. | A walk that's scored becomes your record exactly when it's in this very room, sleeps, breaks nothing, and has fewer baits than any record of yours so far. A new name keeps the record and the stars, and a new layout or supply drops them. | Which walks the page scores, and what Undo brings back. |
-| Any room that a link opens can be won with three stars. | A link that's read has a record, which is a lawful plan for its room and earns three stars there. That's because the record is walked every time that a link is read. | That a sound link is read at all, and gives back what was sent. Its length. Opening a saved room in its place, which then has the better of the two records. |
-| A link's record never takes the place of a better one. | A friend's record that's offered to a room becomes the one to beat exactly when it wins there and has fewer baits than the one to beat, or there's none. It leaves your own record and stars as they were. It goes when a walk that's scored wins with as few baits, which is then the record, and no other walk changes it. A new name keeps it, and a new layout or supply drops it. | That a link offers its record to the right room, that it's never saved, and that it lasts through Undo, other rooms and other tabs' work. The message, and that Share passes it on. |
-| Hint chalks as many baits as the limit, and they win. | Whenever a made room has a record to beat, yours or a friend's, the hint is one spot for each of its baits, the limit is their count, and laying them in their order earns three stars there. That's because a record is walked before it's taken. | Drawing the chalk, and hiding it until you ask. |
+| Any room that a link opens can be won with three stars. | Every link that's accepted has a record whose baits fit its room and its supply, and earn three stars there. That's checked each time, by walking the record. | That a sound link is read at all, and gives back what was sent. Its length. Opening a saved room in its place, which then has the better of the two records. |
+| A link's record never takes the place of a better one. | A friend's record takes over exactly when it wins in that room, and has fewer baits than the one to beat or there's none. Your own record and stars stay as they were. It goes once a walk that's scored wins with as few baits, which is then the record, and no other walk changes it. A new name keeps it, and a new layout or supply drops it. | That a link reaches the right room, and that its record is never saved. That the record lasts through this tab's Undo, visits to other rooms, and another tab's trails and walks. The message, and that Share passes the record on. |
+| Hint chalks as many baits as the limit, and they win. | Whenever a made room has a record to beat, yours or a friend's, the hint has one spot for each of its baits, and the limit is their count. Those baits earn three stars there, which is checked by walking a record before it's taken. | Drawing the chalk, and hiding it until you ask. |
+
+Those last three rules promise less than they may seem to:
+
+- **A record is proved to win only as it was laid,** to the millimeter and in the same order. Nothing
+  proves that you can copy it from the chalk. The chalk shows no order, a bait hides the mark under
+  it, and a seed and a mouse on one spot show as one mark, which is a bug.
+- **A link's record is compared only with your own and with those that this tab remembers.** After a
+  reload, or in a new tab, a worse link can take the place of a friend's better one. A tab also
+  forgets the friend's record if another changes the room and undoes that, which is a bug.
 
 Which baits a change of room takes off is only tested, against a plain model. So is that a link saves
 nothing, and that two tabs lose no room. It's proved that the page deletes a room only after a
