@@ -1,55 +1,19 @@
 import test_tabs { BrowserTab, css }
 import ./helpers {
-  build, color, copied_address, draw, gift, is_color, limit, listed, make_room, message, no_limit,
-  notice, offers, one_bait, open_copy, open_game, open_listed, run_to_end, seed_yellow, shared,
-  stars, supplies, title,
+  build, color, draw, far, gift, lay, limit, listed, make_room, message, middle, near, no_limit,
+  notice, offers, on_floor, one_bait, open_copy, open_game, open_listed, room_address, shared,
+  stars, supplies, title, walk, won_with,
 }
 import ./rules/bait { Bait }
-import ./rules/helpers as rules { seed }
 import ./rules/room_link
 
 with test_tabs
-
-// The far seed wins in the Long Gallery, with or without either of the others.
-const far = seed(9000, 1300)
-const near = seed(4600, 3300)
-const middle = seed(6500, 2400)
 
 const two_baits = "…with at most 2 baits"
 const beaten_with_one = "A friend won this room with 1 bait. Can you match it?"
 const beaten_with_two = "A friend won this room with 2 baits. Can you match it?"
 
-fn lay(tab: BrowserTab, baits: [Bait]) {
-  for bait in baits { draw(tab, "Birdseed", [(bait.at.x, bait.at.y)]) }
-}
-
 fn sweep(tab: BrowserTab, bait: Bait) { draw(tab, "Sweep", [(bait.at.x, bait.at.y)]) }
-
-// Returns this walk's stars.
-fn walk(tab: BrowserTab) -> Int {
-  run_to_end(tab)
-  earned = stars(tab)
-  tab.click("Back to the trails")
-  earned
-}
-
-fn won_with(baits: [Bait], browser: Str = "tab") -> BrowserTab {
-  tab = open_game(browser: browser)
-  make_room(tab, "A copy of this room")
-  tab.click("Play this room")
-  lay(tab, baits)
-  expect walk(tab) == 3
-  tab
-}
-
-fn room_address(tab: BrowserTab) -> Text {
-  tab.click("Share this room")
-  copied_address(tab)
-}
-
-fn on_floor(tab: BrowserTab) -> List<Bait> {
-  [far, near, middle].filter(it => is_color(color(tab, it.at.x, it.at.y), seed_yellow))
-}
 
 // A bait would cover its chalk mark, so this clears the floor for a moment.
 fn chalked(tab: BrowserTab) -> List<Bait> {

@@ -9,17 +9,20 @@ import ./rules/plan { Plan }
 import ./rules/room_link
 
 // Opens the page with few frames a second, which makes a long replay quick to test.
-pub fn open_game(address: Str = "/", browser: Str = "tab") -> BrowserTab {
+pub fn open_game(address: Str = "/", browser: Str = "tab", is_touch: Bool = false) -> BrowserTab {
   tab = open_blank_tab(browser: browser)
+  if is_touch { tab.add_touch_screen() }
   tab.set_frame_rate(10)
   tab.visit(address)
   tab
 }
 
-// A place in the palace, in millimeters, as pixels on the board.
+// A place in the palace, in millimeters, as pixels on the board, which a phone turns.
 pub fn on_board(tab: BrowserTab, x: Int, y: Int) -> (F64, F64) {
-  scale = tab.bounding_box(css("canvas.action")).width / 9600.0
-  (F64(x) * scale, F64(y) * scale)
+  board = tab.bounding_box(css("canvas.action"))
+  scale = max(board.width, board.height) / 9600.0
+  (across, down) = if board.height > board.width { (6000 - y, x) } else { (x, y) }
+  (F64(across) * scale, F64(down) * scale)
 }
 
 // What's drawn at a place in the palace, on the canvas that has this class.
@@ -180,3 +183,41 @@ pub fn gift(trails: List<Bait>? = none, record: List<Bait> = [seed(9000, 1300)])
   won = MadeRoom("Gift", gallery_copy()).won_by(record) else panic("a gift's record has to win")
   "/#{room_link.write(won, trails) else panic("it has a record")}"
 }
+
+// The far seed wins in the Long Gallery, with or without either of the others.
+pub const far = seed(9000, 1300)
+pub const near = seed(4600, 3300)
+pub const middle = seed(6500, 2400)
+
+pub fn lay(tab: BrowserTab, baits: [Bait]) {
+  for bait in baits {
+    draw(tab, if bait.food == :seed { "Birdseed" } else { "Toy mice" }, [(bait.at.x, bait.at.y)])
+  }
+}
+
+// Returns this walk's stars.
+pub fn walk(tab: BrowserTab) -> Int {
+  run_to_end(tab)
+  earned = stars(tab)
+  tab.click("Back to the trails")
+  earned
+}
+
+pub fn won_with(baits: [Bait], browser: Str = "tab", room: Str = "A copy of this room", is_touch: Bool = false) -> BrowserTab {
+  tab = open_game(browser: browser, is_touch: is_touch)
+  make_room(tab, room)
+  tab.click("Play this room")
+  lay(tab, baits)
+  expect walk(tab) == 3
+  tab
+}
+
+pub fn room_address(tab: BrowserTab) -> Text {
+  tab.click("Share this room")
+  copied_address(tab)
+}
+
+pub fn on_floor(tab: BrowserTab) -> List<Bait> {
+  [far, near, middle].filter(it => is_color(color(tab, it.at.x, it.at.y), seed_yellow))
+}
+
