@@ -1,6 +1,7 @@
 import test_tabs { BrowserTab, css }
 import ./helpers {
-  far, gift, limit, message, middle, near, no_limit, on_floor, one_bait, stars, won_with,
+  build, far, gift, limit, message, middle, near, no_limit, on_floor, one_bait, stars, title,
+  won_with,
 }
 import ./rules/bait { Bait }
 
@@ -99,4 +100,45 @@ test "a tap or a sideways drag sets the supply, as one step of Undo" {
     tab.tap("Undo")
     expect shown(tab) == as_won
   }
+}
+
+// Presses a slider's track at the first of these counts, and drags through the rest.
+fn hold(tab: BrowserTab, slider: Str, counts: [Int]) {
+  for index, count in counts {
+    (x, y) = knob(tab, slider, count)
+    tab.point_at(slider, x, y)
+    if index == 0 { tab.pointer_down() }
+  }
+}
+
+fn slide(tab: BrowserTab, slider: Str, counts: [Int]) {
+  hold(tab, slider, counts)
+  tab.pointer_up()
+}
+
+test "a drag that ends where the supply began changes nothing, whatever was clicked before" {
+  set_time_limit(120s)
+  tab = build_won_copy(1920, 950)
+  match each("Name", "Mice", "Floor") {
+    "Name" => tab.click("Name")
+    "Mice" => slide(tab, mice_slider, [20])
+    else => build(tab, "Floor", [(8, 8)])
+  }
+
+  slide(tab, seed_slider, [1, 20])
+  expect shown(tab) == as_won
+  reload_to_build(tab)
+  expect shown(tab) == as_won
+}
+
+test "a drag straight after typing a name is a step of Undo of its own" {
+  set_time_limit(120s)
+  tab = build_won_copy(1920, 950)
+  tab.type("Name", "Attic")
+  slide(tab, seed_slider, [1, 2])
+  expect shown(tab) == with_two_seeds
+  tab.click("Undo")
+  expect shown(tab) == as_won and title(tab) == "Attic"
+  tab.click("Undo")
+  expect shown(tab) == as_won and title(tab) == "Copy of The Long Gallery"
 }
