@@ -1,7 +1,8 @@
+import random
 import test_tabs { BrowserTab, css }
 import ./helpers {
-  build, far, gift, limit, message, middle, near, no_limit, on_floor, one_bait, stars, title,
-  won_with,
+  build, far, gift, lay, limit, message, middle, near, no_limit, offers, on_floor, one_bait,
+  open_copy, open_game, stars, title, won_with,
 }
 import ./rules/bait { Bait }
 
@@ -44,7 +45,7 @@ fn reload_to_build(tab: BrowserTab) {
   tab.click("Build")
 }
 
-fn scroll_to_foot(tab: BrowserTab) { tab.scroll_by(css(".goals"), 0.0, 2000.0) }
+fn scroll_to_foot(tab: BrowserTab) { tab.scroll_by(css(".room-actions"), 0.0, 2000.0) }
 
 // Where the middle of a supply's knob is, when it's at this count.
 fn knob(tab: BrowserTab, slider: Str, count: Int) -> (F64, F64) {
@@ -141,4 +142,123 @@ test "a drag straight after typing a name is a step of Undo of its own" {
   expect shown(tab) == as_won and title(tab) == "Attic"
   tab.click("Undo")
   expect shown(tab) == as_won and title(tab) == "Copy of The Long Gallery"
+}
+
+// Leaves the focus on one of the workshop's controls, and the room as it is.
+fn fidget(tab: BrowserTab, choice: Int) {
+  match choice % 5 {
+    0 => tab.click("Name")
+    1 => tab.type("Name", " ")
+    2 => build(tab, "Floor", [(21, 8)])
+    3 => for key in ["left", "right"] { tab.press_in(seed_slider, key) }
+    else => tab.focus(mice_slider)
+  }
+
+  scroll_to_foot(tab)
+}
+
+fn any_counts(edit rng: random.Rng) -> List<Int> {
+  List.filled_by(1 + rng.below(3), _ => rng.below(41))
+}
+
+// A finger drags from the first of these counts through the rest, and stays down.
+fn rub(tab: BrowserTab, slider: Str, counts: [Int]) {
+  touch(tab, slider, counts[0])
+
+  // A first move that's short doesn't show the browser which way the finger is going.
+  for count in [(counts[0] + 20) % 40].list() + counts {
+    (x, y) = knob(tab, slider, count)
+    tab.finger_move(slider, x, y)
+  }
+}
+
+test "whatever came before, a drag is one step of Undo, and only where it ends counts" {
+  set_time_limit(3m)
+  is_finger = each(false, true)
+  var rng = random.new(Int(is_finger))
+  tab = build_won_copy(360, 640)
+  for turn in 0..10 {
+    fidget(tab, turn)
+    end = [0, 1, 2, 3, 19, 21, 40][rng.below(7)]
+    (slider, seed, mice) = if turn < 5 { (seed_slider, end, 20) } else { (mice_slider, 20, end) }
+    counts = any_counts(edit rng) + [end]
+    if is_finger { rub(tab, slider, counts) } else { hold(tab, slider, counts) }
+    if is_finger { tab.finger_up() } else { tab.pointer_up() }
+    expect shown(tab) == Shown {
+      supply: [seed, mice, seed, mice].map(it => "{it}"),
+      baits: as_won.baits[..min(seed, 3)],
+      limit: no_limit,
+      stars: 0,
+    }
+
+    tab.click("Undo")
+    expect shown(tab) == as_won
+  }
+}
+
+type Idle = round_trip | finger_round_trip | straight_swipe | slanted_swipe | interrupted | escaped
+
+// The other tab would forget its friend's record if the room were saved changed, even for a moment.
+test "no swipe, and no drag that's undone or called off, changes the room here or in another tab" {
+  set_time_limit(3m)
+  idle = each(Idle.all)
+  var rng = random.new(Int(idle))
+  tab = build_won_copy(360, 640)
+  tab.type(mice_slider, "7")
+  tab.click("Undo")
+  other = open_game(address: gift())
+  for turn in [0, 1, 2, 4] {
+    fidget(tab, turn)
+    slider = [seed_slider, mice_slider][rng.below(2)]
+    counts = any_counts(edit rng)
+    match idle {
+      :round_trip => slide(tab, slider, counts + [20])
+      :finger_round_trip => {
+        rub(tab, slider, counts + [20])
+        tab.finger_up()
+      }
+      :straight_swipe => swipe(tab, slider, knob(tab, slider, counts[0]), 0.0, 140.0)
+
+      // At this angle, Chromium both scrolls the page and goes on moving the knob.
+      :slanted_swipe => swipe(tab, slider, knob(tab, slider, counts[0]), -64.0, 64.0)
+      :interrupted => {
+        rub(tab, slider, counts)
+        tab.cancel_touch()
+      }
+      :escaped => {
+        hold(tab, slider, counts)
+        tab.press("escape")
+        tab.point_at(slider, 30.0, 5.0)
+        tab.pointer_up()
+      }
+    }
+
+    expect shown(tab) == as_won and tab.is_enabled("Redo") and limit(other) == one_bait
+  }
+
+  // The keys still work afterward.
+  tab.press_in(seed_slider, "end")
+  expect shown(tab).supply == ["40", "20", "40", "20"]
+}
+
+test "a swipe from the replay's slider doesn't wind it, and so sets no record" {
+  set_time_limit(120s)
+  tab = open_copy()
+  lay(tab, [far])
+  tab.resize(360, 640)
+  tab.click("Release the griffin")
+  tab.type("Replay", "30")
+  for across in [0.0, -64.0] {
+    scroll_to_foot(tab)
+    track = tab.bounding_box("Replay")
+    swipe(tab, "Replay", (track.width - 9.0, track.height / 2.0), across, 64.0)
+    expect tab.value("Replay") == "30" and offers(tab).is_empty()
+  }
+
+  // A drag that has shown the end earns its stars, wherever it's let go.
+  track = tab.bounding_box("Replay")
+  tab.finger_down("Replay", 20.0, track.height / 2.0)
+  for x in [track.width, 0.0] { tab.finger_move("Replay", x, track.height / 2.0) }
+  tab.finger_up()
+  expect tab.value("Replay") == "0" and offers(tab) == ["Share this room", "Share"]
 }
