@@ -15,12 +15,16 @@ import ./rules/stroke { Stroke, Tool }
 import ./rules/trails { Trails }
 import ./rules/work { Work }
 
-// A stroke that's under way. It works on a draft, which is dropped if it's called off.
+// A stroke, or a drag of a supply's slider, that's under way. It works on a draft, which is dropped
+// if it's called off.
 data Gesture { pointer: Int, doing: Doing }
-type Doing = baiting(stroke: Stroke, draft: Plan) | building(BuildStroke)
+type Doing =
+  | baiting(stroke: Stroke, draft: Plan)
+  | building(BuildStroke)
+  | stocking(food: Food, draft: Layout)
 
-// Typing a name, or moving a slider, is saved as it goes but is one step of Undo. Each value is
-// tried on the work as it was before, so a slider takes off no bait just by passing a low number.
+// Typing a name, or moving a slider by the keys, is saved as it goes but is one step of Undo. Each
+// value is tried on the work as it was before, so passing a low number takes off no bait.
 pub type Field = name | supply(Food)
 data Adjustment { field: Field, before: Work }
 
@@ -50,11 +54,11 @@ var history = undo.History<Work>.new(max_steps: 200)
 // The friend's record in each saved room, as it stood when the keeper left.
 var challenges_left = Map<Text, Plan?>()
 
-// The work as it would be if the room's stroke that's under way were let go.
-live shown = if @gesture?.doing is some(:building(stroke)) {
-  @work.rebuilt(stroke.draft)
-} else {
-  @work
+// The work as it would be if the change to the room that's under way were let go.
+live shown = match @gesture?.doing {
+  some(:building(stroke)) => @work.rebuilt(stroke.draft)
+  some(:stocking(_, draft)) => @work.rebuilt(draft)
+  else => @work
 }
 
 pub live made = @shown.made
@@ -263,6 +267,7 @@ pub fn drag(pointer: Int, to: Point) {
     match edit held.doing {
       :baiting(stroke, draft) => stroke.drag(edit draft, to)
       :building(stroke) => stroke.drag(to)
+      :stocking(_, _) => {}
     }
   }
 }
@@ -281,7 +286,44 @@ pub fn lift(pointer: Int, at: Point) {
       if stroke.is_blocked { toasts.show("The griffin and its bed can't overlap.") }
       rebuild(stroke.draft)
     }
+    :stocking(_, draft) => rebuild(draft)
   }
+}
+
+// The board loses the focus just after a slider is pressed, which mustn't end that drag.
+pub fn leave_board() {
+  if @gesture?.doing is not some(:stocking(_, _)) { call_off() }
+}
+
+pub fn press_slider(pointer: Int, food: Food) {
+  claim my_rooms.save never called
+
+  finish_adjusting()
+  if @gesture is none and @work.made is some(room) {
+    @gesture = Gesture { pointer, doing: :stocking(food, room.layout) }
+  }
+}
+
+pub fn slide(food: Food, count: Size) {
+  claim my_rooms.save never called
+
+  if edit @gesture is some(held) and edit held.doing is :stocking(stocked, draft) and stocked == food {
+    draft.stock(draft.supply.having(food, count))
+  }
+}
+
+pub fn lift_slider(food: Food) {
+  if slider_draft(food) is some(draft) { rebuild(draft) }
+}
+
+pub fn call_off_slider(food: Food) {
+  claim my_rooms.save never called
+
+  if slider_draft(food) is not none { call_off() }
+}
+
+fn slider_draft(food: Food) -> Layout? {
+  if @gesture?.doing is some(:stocking(stocked, draft)) and stocked == food { draft } else { none }
 }
 
 pub fn rebuild(built: Layout) {
@@ -300,7 +342,7 @@ pub fn finish_adjusting() {
   if @adjustment.take() is some(done) and done.before != @work { @history.record(done.before) }
 }
 
-// Takes back a stroke that's under way, and ends any adjustment.
+// Takes back a stroke or a drag that's under way, and ends any adjustment.
 pub fn call_off() {
   @gesture = none
   finish_adjusting()

@@ -60,9 +60,12 @@ fn touch(tab: BrowserTab, slider: Str, count: Int) {
 
 // Swipes from a point of a slider, and expects that to scroll the page.
 fn swipe(tab: BrowserTab, slider: Str, from: (F64, F64), across: F64, down: F64) {
-  top = tab.bounding_box(css(".board")).y
-  tab.finger_down(slider, from.0, from.1)
-  tab.finger_move(slider, from.0 + across, from.1 + down)
+  // These are whole pixels of the window, so that nothing can change the swipe's angle.
+  before = tab.bounding_box(slider)
+  (x, y) = ((before.x + from.0).round(), (before.y + from.1).round())
+  tab.finger_down(slider, x - before.x, y - before.y)
+  (track, top) = (tab.bounding_box(slider), tab.bounding_box(css(".board")).y)
+  tab.finger_move(slider, x + across - track.x, y + down - track.y)
   tab.finger_up()
   expect (tab.bounding_box(css(".board")).y - top) * down > 0.0
 }
@@ -219,8 +222,8 @@ test "no swipe, and no drag that's undone or called off, changes the room here o
       }
       :straight_swipe => swipe(tab, slider, knob(tab, slider, counts[0]), 0.0, 140.0)
 
-      // At this angle, Chromium both scrolls the page and goes on moving the knob.
-      :slanted_swipe => swipe(tab, slider, knob(tab, slider, counts[0]), -64.0, 64.0)
+      // At a hair over 45°, Chromium both scrolls the page and goes on moving the knob.
+      :slanted_swipe => swipe(tab, slider, knob(tab, slider, counts[0]), -64.0, 64.02)
       :interrupted => {
         rub(tab, slider, counts)
         tab.cancel_touch()
@@ -251,7 +254,7 @@ test "a swipe from the replay's slider doesn't wind it, and so sets no record" {
   for across in [0.0, -64.0] {
     scroll_to_foot(tab)
     track = tab.bounding_box("Replay")
-    swipe(tab, "Replay", (track.width - 9.0, track.height / 2.0), across, 64.0)
+    swipe(tab, "Replay", (track.width - 9.0, track.height / 2.0), across, 64.02)
     expect tab.value("Replay") == "30" and offers(tab).is_empty()
   }
 

@@ -10,7 +10,6 @@ import ./rules/grid { Facing, Piece }
 import ./rules/layout { Layout, Tile, all_tiles }
 import ./rules/made_room { MadeRoom, Name, longest_name, name_from }
 import ./rules/plan { Plan }
-import ./rules/room { Supply }
 import ./views/rooms { go_to }
 
 pub const tools: List<BuildTool> =
@@ -54,10 +53,7 @@ pub fn rename(typed: Str) {
 pub fn stock(food: Food, count: Size) {
   keeper.adjust(:supply(food), before => {
     var built = before.made?.layout else return before
-    had = built.supply
-    built.stock(
-      if food == :seed { Supply { ..had, seed: count } } else { Supply { ..had, mice: count } }
-    )
+    built.stock(built.supply.having(food, count))
     before.rebuilt(built)
   })
 }

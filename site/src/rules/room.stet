@@ -36,6 +36,13 @@ pub fn Supply.of(self, food: Food) -> Size {
   }
 }
 
+pub fn Supply.having(self, food: Food, count: Size) -> Supply {
+  match food {
+    :seed => Supply { ..self, seed: count }
+    :mouse => Supply { ..self, mice: count }
+  }
+}
+
 // The pillow is a part of the bed's area.
 pub data Bed { area: Rect, pillow: Rect }
 

@@ -34,7 +34,7 @@ pub view Board() {
       on.pointerleave={cursor.pointer_leave(event)}
       on.keydown={cursor.key_down(event)}
       on.keyup={cursor.key_up(event)}
-      on.blur={keeper.call_off()}
+      on.blur={keeper.leave_board()}
       on.pointercancel={cursor.pointer_cancel(event)}
     ></canvas>
   </div>

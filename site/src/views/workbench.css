@@ -65,7 +65,7 @@ label {
   gap: 0.5rem;
 }
 
-label > * {
+label > :global(*) {
   grid-column: auto;
   width: 100%;
 }

@@ -1,6 +1,7 @@
 // The controls for building a room.
 import browser
 import icons { Icon }
+import ./slider { Slider }
 import ../art/pen { Pen }
 import ../art/scene
 import ../keeper
@@ -90,14 +91,15 @@ view Stock(food: Food, title: Str) {
 
   <label class="stock stock-{food.name}">
     {title}
-    <input
-      type="range"
+    <Slider
       aria-label="Supply of {title.lower_ascii()}"
-      min="0"
       max={most_of_a_food}
-      value={@count}
-      on.input={workshop.stock(food, value)}
-      on.pointerdown={keeper.finish_adjusting()}
+      position={@count}
+      on.press={keeper.press_slider(value, food)}
+      on.slide={keeper.slide(food, value)}
+      on.lift={keeper.lift_slider(food)}
+      on.call_off={keeper.call_off_slider(food)}
+      on.step={workshop.stock(food, value)}
       on.blur={keeper.finish_adjusting()}
     />
     <strong>{@count}</strong>
