@@ -22,6 +22,11 @@ pub var is_fast = false
 // This is settled at the release, since another tab may make a friend's trails the keeper's own.
 var earns_stars = false
 
+// A drag of the replay's slider may turn out to be a scroll, so it earns nothing until it's let go.
+data Winding { from: F64, was_playing: Bool, furthest: Int = 0 }
+
+var winding: Winding? = none
+
 pub live last_step = @replay?.walk.last_step() else 0
 pub live length = @last_step + settling_steps
 pub live step = @position.to_int_clamped(0, @length)
@@ -43,6 +48,7 @@ fn release() {
   keeper.set_building(false)
   @replay = Replay.of(keeper.plan)
   @earns_stars = not keeper.is_borrowed
+  @winding = none
   @position = 0.0
   @is_playing = true
 }
@@ -84,6 +90,27 @@ pub fn play_or_pause() {
 pub fn seek(to: Int) {
   wind_to(F64(to))
   @is_playing = false
+}
+
+pub fn slide(to: Int) {
+  claim keeper.award never called
+
+  begun = @winding else Winding { from: @position, was_playing: @is_playing }
+  @winding = Winding { ..begun, furthest: max(begun.furthest, to) }
+  @position = F64(to)
+  @is_playing = false
+}
+
+// A drag that has shown the end earns its stars, wherever it's let go.
+pub fn lift_slider() {
+  done = @winding.take() else return
+  for place in [F64(done.furthest), @position] { wind_to(place) }
+}
+
+pub fn call_off_slider() {
+  undone = @winding.take() else return
+  @position = undone.from
+  @is_playing = undone.was_playing
 }
 
 fn advance(steps: F64) {

@@ -258,6 +258,13 @@ test "a swipe from the replay's slider doesn't wind it, and so sets no record" {
     expect tab.value("Replay") == "30" and offers(tab).is_empty()
   }
 
+  // One that was playing goes on.
+  tab.click("Play")
+  scroll_to_foot(tab)
+  swipe(tab, "Replay", (150.0, 8.0), 0.0, 64.0)
+  tab.click("Pause")
+  expect tab.value("Replay").to_int() is some(30..=90)
+
   // A drag that has shown the end earns its stars, wherever it's let go.
   track = tab.bounding_box("Replay")
   tab.finger_down("Replay", 20.0, track.height / 2.0)

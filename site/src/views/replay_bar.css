@@ -12,7 +12,7 @@
   flex: 1;
 }
 
-.track input {
+.track :global(input) {
   width: 100%;
 }
 

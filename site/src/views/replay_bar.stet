@@ -1,4 +1,5 @@
 import icons { Icon }
+import ./slider { Slider }
 import ../keeper
 import ../playback
 import ../rules/replay { Replay, steps_a_second }
@@ -14,14 +15,15 @@ pub view ReplayBar(replay: Replay) {
       <Icon name={if playback.is_playing { icons.pause } else { icons.play }}/>
     </button>
     <div class="track">
-      <input
-        type="range"
+      <Slider
         aria-label="Replay"
         aria-valuetext="{seconds(playback.step)} seconds"
-        min="0"
         max={playback.length}
-        value={playback.step}
-        on.input={playback.seek(value)}
+        position={playback.step}
+        on.slide={playback.slide(value)}
+        on.lift={playback.lift_slider()}
+        on.call_off={playback.call_off_slider()}
+        on.step={playback.seek(value)}
       />
       for i, breakage in replay.breakages key i {
         if breakage.step <= playback.step {
