@@ -203,7 +203,12 @@ pub fn walk(tab: BrowserTab) -> Int {
   earned
 }
 
-pub fn won_with(baits: [Bait], browser: Str = "tab", room: Str = "A copy of this room", is_touch: Bool = false) -> BrowserTab {
+pub fn won_with(
+  baits: [Bait],
+  browser: Str = "tab",
+  room: Str = "A copy of this room",
+  is_touch: Bool = false,
+) -> BrowserTab {
   tab = open_game(browser: browser, is_touch: is_touch)
   make_room(tab, room)
   tab.click("Play this room")
@@ -220,4 +225,3 @@ pub fn room_address(tab: BrowserTab) -> Text {
 pub fn on_floor(tab: BrowserTab) -> List<Bait> {
   [far, near, middle].filter(it => is_color(color(tab, it.at.x, it.at.y), seed_yellow))
 }
-

@@ -18,6 +18,7 @@ import ./rules/work { Work }
 // A stroke, or a drag of a supply's slider, that's under way. It works on a draft, which is dropped
 // if it's called off.
 data Gesture { pointer: Int, doing: Doing }
+
 type Doing =
   | baiting(stroke: Stroke, draft: Plan)
   | building(BuildStroke)
@@ -307,7 +308,9 @@ pub fn press_slider(pointer: Int, food: Food) {
 pub fn slide(food: Food, count: Size) {
   claim my_rooms.save never called
 
-  if edit @gesture is some(held) and edit held.doing is :stocking(stocked, draft) and stocked == food {
+  if edit @gesture is some(held)
+      and edit held.doing is :stocking(stocked, draft)
+      and stocked == food {
     draft.stock(draft.supply.having(food, count))
   }
 }

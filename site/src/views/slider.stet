@@ -43,13 +43,11 @@ pub view Slider(
     type="range"
     min="0"
     value={position}
-    on.input={
-      match @grip {
-        :free => on.step(value)
-        :held(_) => on.slide(value)
-        :lost => {}
-      }
-    }
+    on.input={match @grip {
+      :free => on.step(value)
+      :held(_) => on.slide(value)
+      :lost => {}
+    }}
     on.pointerdown={press(event)}
     on.pointerup={lift(event.id)}
     on.pointercancel={lose()}
