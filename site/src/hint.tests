@@ -1,0 +1,69 @@
+import math { tau }
+import test_tabs { BrowserTab, TestColor, css, wait }
+import ./helpers { far, gift, lay, limit, near, on_board, open_game, room_address, walk, won_with }
+import ./rules/bait { Bait, Food }
+import ./rules/helpers as rules { mouse, seed }
+
+with test_tabs
+
+// What's drawn at these distances, in millimeters, from a bait's place.
+fn colors_round(tab: BrowserTab, bait: Bait, offsets: [(F64, F64)]) -> List<TestColor> {
+  wait(110ms)
+  offsets.map(((x, y)) => {
+    (across, down) = on_board(tab, bait.at.x + x.to_int_clamped(), bait.at.y + y.to_int_clamped())
+    tab.color_at(css("canvas.action"), across, down)
+  })
+}
+
+// Whether it's nearer to this food's yellow or pink than to the other's.
+fn is_tint_of(food: Food, found: TestColor) -> Bool {
+  is_yellow = found.g - found.b > 45
+  found.a > 200
+    and found.r > 150
+    and if food == :seed { is_yellow } else { not is_yellow and found.r - found.g > 45 }
+}
+
+// A mark is plain if its kind's color shows on most sides of its spot, further out than a bait
+// goes.
+fn is_marked(tab: BrowserTab, bait: Bait) -> Bool {
+  ring = List.filled_by(8, i => F64(i) * tau / 8.0).map(it => (265.0 * it.cos(), 265.0 * it.sin()))
+  colors_round(tab, bait, ring).count(it => is_tint_of(bait.food, it)) >= 3
+}
+
+fn is_seen(tab: BrowserTab, bait: Bait) -> Bool {
+  patch = List.filled_by(25, i => (F64(i % 5 - 2) * 45.0, F64(i / 5 - 2) * 45.0))
+  colors_round(tab, bait, patch).count(it => is_tint_of(bait.food, it)) >= 4
+}
+
+fn fit(tab: BrowserTab, is_phone: Bool) {
+  if is_phone { tab.resize(360, 640, pixel_ratio: 3.0) } else { tab.resize(1280, 800) }
+}
+
+test "a seed and a mouse on one spot each have a mark, which shows with both baits on it" {
+  set_time_limit(120s)
+  pair = [seed(7800, 1600), mouse(7800, 1600)].list()
+  record = each(pair, pair.reversed())
+  tab = open_game(address: room_address(won_with(record, room: "An empty room")), browser: "friend")
+  expect limit(tab) == "…with at most 2 baits" and not pair.any(it => is_marked(tab, it))
+  tab.click("Hint")
+  for is_laid in [false, true] {
+    if is_laid { lay(tab, record) }
+    for is_phone in [true, false] {
+      fit(tab, is_phone)
+      expect pair.all(it => is_marked(tab, it))
+      if is_laid { expect pair.all(it => is_seen(tab, it)) }
+    }
+  }
+
+  expect walk(tab) == 3
+}
+
+test "a bait on a mark hides neither the mark nor itself, and one that's on none has none" {
+  set_time_limit(120s)
+  tab = won_with([far, near])
+  tab.visit(gift())
+  expect not is_marked(tab, far)
+  tab.click("Hint")
+  expect is_marked(tab, far) and is_seen(tab, far)
+  expect not is_marked(tab, near) and is_seen(tab, near)
+}
