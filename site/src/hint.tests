@@ -1,8 +1,12 @@
 import math { tau }
+import random
 import test_tabs { BrowserTab, TestColor, css, wait }
 import ./helpers { far, gift, lay, limit, near, on_board, open_game, room_address, walk, won_with }
 import ./rules/bait { Bait, Food }
-import ./rules/helpers as rules { mouse, seed }
+import ./rules/helpers as rules { cell, mouse, seed }
+import ./rules/layout { Layout }
+import ./rules/made_room { MadeRoom }
+import ./rules/room_link
 
 with test_tabs
 
@@ -66,4 +70,52 @@ test "a bait on a mark hides neither the mark nor itself, and one that's on none
   tab.click("Hint")
   expect is_marked(tab, far) and is_seen(tab, far)
   expect not is_marked(tab, near) and is_seen(tab, near)
+}
+
+// An empty room that the far seed wins, with a long cupboard for baits that the griffin can't see.
+fn link_with_cupboard(record: [Bait], trails: [Bait]) -> Text {
+  var built = Layout.empty()
+  for column in 1..=12 { built.paint(cell(column, 5), :furnishing(:wall)) }
+  for row in 1..=4 { built.paint(cell(12, row), :furnishing(:wall)) }
+  won = MadeRoom("Cupboard", built).won_by([far].list() + record) else panic("the far seed wins")
+  "/#{room_link.write(won, trails) else panic("it has a record")}"
+}
+
+// A seed and a mouse, in either order, at each of four places and no more than `spread` from it.
+fn clumps(edit rng: random.Rng, spread: Int) -> List<Bait> {
+  var baits = List<Bait>()
+  for x in [1000, 2100, 3200, 4300] {
+    first = rng.below(2)
+    for make in [first, 1 - first] {
+      (across, down) = (rng.below(2 * spread + 1) - spread, rng.below(2 * spread + 1) - spread)
+      baits.push(
+        if make == 0 { seed(x + across, 1200 + down) } else { mouse(x + across, 1200 + down) }
+      )
+    }
+  }
+
+  baits
+}
+
+test "however marks and baits are heaped together, each of them can be made out" {
+  set_time_limit(3m)
+  spread = each(0, 40, 120, 240)
+  var rng = random.new(spread)
+  (record, trails) = (clumps(edit rng, spread), clumps(edit rng, spread))
+  tab = open_game(address: link_with_cupboard(record, trails))
+  for button in ["Back to the trails", "Hint"] { tab.click(button) }
+  for is_phone in [false, true] {
+    fit(tab, is_phone)
+    expect record.filter(it => not is_marked(tab, it)) == []
+    expect trails.filter(it => not is_seen(tab, it)) == []
+  }
+}
+
+test "the eagle's dream of seed hides no mark, and no bait" {
+  under_dream = mouse(2430, 3680)
+  tab = open_game(address: gift(record: [far, under_dream]))
+  tab.click("Hint")
+  expect is_tint_of(:mouse, colors_round(tab, under_dream, [(0.0, 0.0)])[0])
+  lay(tab, [under_dream])
+  expect is_marked(tab, under_dream) and is_seen(tab, under_dream)
 }
