@@ -15,7 +15,7 @@ const beaten_with_two = "A friend won this room with 2 baits. Can you match it?"
 
 fn sweep(tab: BrowserTab, bait: Bait) { draw(tab, "Sweep", [(bait.at.x, bait.at.y)]) }
 
-// A bait would cover its chalk mark, so this clears the floor for a moment.
+// A bait would cover the middle of its chalk mark, so this clears the floor for a moment.
 fn chalked(tab: BrowserTab) -> List<Bait> {
   has_baits = not tab.is_disabled("Clear")
   if has_baits { tab.click("Clear") }

@@ -1,7 +1,9 @@
 import math { tau }
 import random
 import test_tabs { BrowserTab, TestColor, css, wait }
-import ./helpers { far, gift, lay, limit, near, on_board, open_game, room_address, walk, won_with }
+import ./helpers {
+  far, gift, is_color, lay, limit, near, on_board, open_game, room_address, walk, won_with,
+}
 import ./rules/bait { Bait, Food }
 import ./rules/helpers as rules { cell, mouse, seed }
 import ./rules/layout { Layout }
@@ -118,4 +120,21 @@ test "the eagle's dream of seed hides no mark, and no bait" {
   expect is_tint_of(:mouse, colors_round(tab, under_dream, [(0.0, 0.0)])[0])
   lay(tab, [under_dream])
   expect is_marked(tab, under_dream) and is_seen(tab, under_dream)
+}
+
+// Whether there's yellow writing on a dark disc, just off a corner of a seed's mark.
+fn has_count(tab: BrowserTab, bait: Bait) -> Bool {
+  [(400.0, 0.0), (0.0, 400.0), (-400.0, 0.0), (0.0, -400.0)].any(((x, y)) => {
+    across = colors_round(tab, bait, List.filled_by(13, i => (x + F64(i - 6) * 20.0, y)))
+    is_color(across[0], 0x2b1c22) and across.any(it => is_tint_of(:seed, it))
+  })
+}
+
+test "seeds that are nearly on one spot have one mark, with a count" {
+  set_time_limit(120s)
+  (heap, single) = ([seed(1000, 1200), seed(1000, 1200), seed(1100, 1200)], seed(3000, 1200))
+  tab = open_game(address: link_with_cupboard(heap.list() + [single], heap))
+  for button in ["Back to the trails", "Hint"] { tab.click(button) }
+  expect is_marked(tab, heap[0]) and has_count(tab, heap[0])
+  expect is_marked(tab, single) and not has_count(tab, single)
 }

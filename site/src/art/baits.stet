@@ -2,6 +2,9 @@ import ./pen { Pen, ink, scatter, shadow }
 import ../rules/bait { Bait, Food }
 import ../vector { Vector }
 
+// A seed and a mouse whose middles are this far apart can both be made out.
+const clearance = 170
+
 // Everything that has to do with a food, or with the half that eats it, is in that food's color.
 pub table color_of(food: Food) -> Str {
   :seed  => "#ffd84d"
@@ -14,6 +17,21 @@ pub fn draw_bait(pen: Pen, bait: Bait) {
     pen.oval(1.5, 3.0, 11.0, 8.0, shadow)
     draw_food(pen, bait.food)
   }))
+}
+
+// Where to draw the baits so that a seed and a mouse don't hide each other. On one spot, the mouse
+// goes toward `down`.
+pub fn parted(baits: [Bait], down: Vector) -> List<Bait> {
+  baits.map(bait => {
+    other = baits
+        .filter(it => it.food != bait.food and it.at.is_within(clearance, bait.at))
+        .min_by(it => it.at.squared_distance(bait.at))
+      else return bait
+    gap = Vector.of(bait.at) - Vector.of(other.at)
+    away = if gap.length() > 0.0 { gap } else if bait.food == :mouse { down } else { down * -1.0 }
+    shift = away.with_length((F64(clearance) - gap.length()) / 2.0)
+    Bait { ..bait, at: (Vector.of(bait.at) + shift).rounded() }
+  })
 }
 
 pub fn draw_food(pen: Pen, food: Food) {

@@ -29,21 +29,11 @@ pub fn draw_attempt(pen: Pen, attempt: Replay) {
   }
 }
 
-pub fn draw_chalk(pen: Pen, chalk: Chalk, clock: F64) {
+pub fn draw_chalk_line(pen: Pen, chalk: Chalk, clock: F64) {
   color = color_of(chalk.food)
   pen.faded(0.75, () => {
-    if chalk.is_line {
-      pen.dashed(
-        [110.0, 110.0],
-        -120.0 * clock,
-        () => pen.stroke(through(chalk.points), color, 26.0),
-      )
-      draw_arrowhead(pen, chalk.points, color)
-    } else {
-      for spot in chalk.points {
-        pen.upright(Vector.of(spot), () => pen.stroke("M-7 -7 L7 7 M7 -7 L-7 7", color, 3.0))
-      }
-    }
+    pen.dashed([110.0, 110.0], -120.0 * clock, () => pen.stroke(through(chalk.points), color, 26.0))
+    draw_arrowhead(pen, chalk.points, color)
   })
 }
 

@@ -52,6 +52,11 @@ pub fn Pen.upright(self, place: Vector, draw: fn()) {
   @at(place, if @is_turned { -tau / 4.0 } else { 0.0 }, draw)
 }
 
+// The direction in the palace that's down on the screen.
+pub fn Pen.down(self) -> Vector {
+  if @is_turned { Vector { x: 1.0 } } else { Vector { y: 1.0 } }
+}
+
 pub fn Pen.moved(self, x: F64, y: F64, angle: F64, draw: fn()) {
   @context.save()
   @context.translate(x, y)
@@ -116,6 +121,14 @@ pub fn Pen.ring(self, x: F64, y: F64, radius: F64, color: Str, width: F64) {
   @context.begin_path()
   @context.arc(x, y, radius, 0, tau)
   @context.stroke()
+}
+
+// Writes a few bold characters, centered on the origin.
+pub fn Pen.write(self, text: Str, color: Str, size: F64) {
+  @context.fill_style = color
+  @context.font = "bold {size}px sans-serif"
+  @context.text_align = :center
+  @context.fill_text(text, 0, 0.36 * size)
 }
 
 // Fills a rectangle, less `inset` on each side.

@@ -1,6 +1,7 @@
 // Puts together all that moves or changes in a room.
 import math { pi }
-import ./baits { color_of, draw_bait, draw_food }
+import ./baits { color_of, draw_bait, draw_food, parted }
+import ./chalk
 import ./curtains
 import ./effects
 import ./griffin { Mood, Pose }
@@ -35,11 +36,15 @@ pub fn draw_waiting(pen: Pen, walk: Walk, hint: [Chalk], clock: F64) {
   frame = walk.frames[0]
   for vase in walk.plan.room.vases { pottery.draw_vase(pen, vase) }
   draw_griffin(pen, walk, frame, :alert, gait: 0.0, clock: clock)
+  draw_wishes(pen, frame, clock)
 
   // These go on top, so that nothing is hidden under the griffin while the keeper is working.
-  for chalk in hint { marks.draw_chalk(pen, chalk, clock) }
-  draw_baits(pen, walk, frame)
-  draw_wishes(pen, frame, clock)
+  for line in hint.filter(it => it.is_line) { marks.draw_chalk_line(pen, line, clock) }
+  spots = chalk.spots_in(hint)
+  baits = if spots.is_empty() { walk.plan.baits } else { parted(walk.plan.baits, pen.down()) }
+  chalk.draw_under_baits(pen, spots)
+  for bait in baits { draw_bait(pen, bait) }
+  chalk.draw_over_baits(pen, spots, baits)
 }
 
 // The room at one moment of a replay. `position` counts steps, and may be past the last.

@@ -46,6 +46,12 @@ view Lore() {
       </li>
       <li>"Pottery breaks at a touch. In crowns: {price_list()}."</li>
     </ul>
+    <h3>"Hint"</h3>
+    <ul>
+      <li>
+        "A dashed line is a trail to drag. A yellow diamond marks the spot for a seed, and a pink square for a mouse. A number beside one says how many go there."
+      </li>
+    </ul>
     <h3>"Links"</h3>
     <ul>
       <li>
