@@ -8,7 +8,7 @@ import ./commands
 import ./keeper
 import ./my_rooms
 import ./playback
-import ./sharing
+import ./sharing { BrowserCopier, Copier }
 import ./sound
 import ./views/board { Board }
 import ./views/goals { Challenge, Goals, Onward, Record }
@@ -20,6 +20,8 @@ import ./views/replay_bar { ReplayBar }
 import ./views/rooms { RoomPicker }
 import ./views/tools { EditingBar, Tools }
 import ./views/workbench { BuildSwitch, Palette, Settings }
+
+with Copier = BrowserCopier {}
 
 // A room goes only once the keeper has said so.
 claim before my_rooms.delete(_) { dialog.confirm returned true }

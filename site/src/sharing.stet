@@ -13,6 +13,19 @@ import ./rules/made_room { MadeRoom }
 import ./rules/room_link { Sent }
 import ./rules/trail_text
 
+// The clipboard is behind a port of our own, since that's the only way for a test to deny it.
+pub port Copier {
+  write(text: Str) within forever -> copied | refused
+}
+
+pub data BrowserCopier {}
+
+pub BrowserCopier is Copier {
+  fn write(self, text: Str) -> Copier.write {
+    if await Clipboard.write(text) { :copied } else { :refused }
+  }
+}
+
 // A made room from a link, which waits here until the keeper's own have loaded.
 var arrived: Sent? = none
 
@@ -34,7 +47,7 @@ action copy_link(fragment: Text, promise: Text) {
   skip if running
 
   link = "{window.origin}{window.location.pathname}#{fragment}"
-  if await Clipboard.write(link) {
+  if await Copier.write(link) is :copied {
     toasts.show("Link copied. {promise}", kind: :success)
   } else {
     toasts.show("This browser wouldn't copy the link. Here it is: {link}", duration: 0s)

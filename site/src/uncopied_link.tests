@@ -1,0 +1,45 @@
+import test_tabs { BoundingBox, BrowserTab, css, role }
+import ./helpers { far, limit, middle, near, open_game, won_with }
+import ./sharing { Copier }
+
+type DeniedClipboard {}
+
+DeniedClipboard is Copier {
+  fn write(self, _text: Str) -> Copier.write { :refused }
+}
+
+with test_tabs, Copier = DeniedClipboard {}
+
+const message = css(".toast, dialog")
+
+fn is_within(box: BoundingBox, width: Int, height: Int) -> Bool {
+  0.0 <= box.x <= F64(width) - box.width and 0.0 <= box.y <= F64(height) - box.height
+}
+
+fn expect_in_view(tab: BrowserTab, width: Int, height: Int) {
+  expect is_within(tab.bounding_box(message), width, height)
+  expect is_within(tab.bounding_box(css(":is(.toast, dialog) button")), width, height)
+  expect not tab.overflows_horizontally(css("html, .toast, dialog, textarea"))
+}
+
+// The address in the link that the page tried to copy, which the keys then copy by hand.
+fn copy_by_hand(tab: BrowserTab) -> Text {
+  tab.press("ctrl+c")
+  link = tab.copied() else ""
+  expect link == Copier.write.calls.last()?.args.text
+  "/#{link.cut('#').1 else ""}"
+}
+
+test "a room's link that the browser won't copy can be read, copied by hand and closed" {
+  set_time_limit(120s)
+  (width, height) = each((360, 640), (1280, 800))
+  tab = won_with([far, near, middle])
+  tab.resize(width, height)
+  tab.click("Share this room")
+  expect_in_view(tab, width, height)
+  expect limit(open_game(address: copy_by_hand(tab), browser: "friend")) == "…with at most 3 baits"
+  tab.click("Close")
+  expect tab.count(message) == 0
+  tab.click("Release the griffin")
+  expect tab.is_visible("Back to the trails")
+}
