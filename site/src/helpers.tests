@@ -2,10 +2,11 @@ import json { Json }
 import test_tabs { BrowserTab, TestColor, css, open_blank_tab, wait }
 import ./my_rooms { SavedRoom }
 import ./rules/bait { Bait }
-import ./rules/helpers { gallery_copy, seed }
+import ./rules/helpers { cell, gallery_copy, mouse, seed, stance }
 import ./rules/layout { Layout }
 import ./rules/made_room { MadeRoom }
 import ./rules/plan { Plan }
+import ./rules/room { Supply }
 import ./rules/room_link
 
 // Opens the page with few frames a second, which makes a long replay quick to test.
@@ -224,4 +225,26 @@ pub fn room_address(tab: BrowserTab) -> Text {
 
 pub fn on_floor(tab: BrowserTab) -> List<Bait> {
   [far, near, middle].filter(it => is_color(color(tab, it.at.x, it.at.y), seed_yellow))
+}
+
+// A crammed room with the longest name, and a link with every bait as both its record and its
+// trails.
+pub fn fullest() -> (Layout, Text) {
+  var built = Layout.empty()
+  built.place(stance(:griffin, 1, 1, :east))
+  built.place(stance(:bed, 18, 1, :east))
+  built.stock(Supply { seed: 40, mice: 40 })
+  for row in 3..14 {
+    for column in 1..23 {
+      built.paint(
+        cell(column, row),
+        :furnishing(if (row + column) % 2 == 0 { :wall } else { :curtain }),
+      )
+    }
+  }
+
+  baits = List.filled_by(40, i => seed(2400 + 170 * i, 800))
+    + List.filled_by(40, i => mouse(1200 + 170 * i, 800))
+  made = MadeRoom("🐭".repeat(40), built).won_by(baits) else panic("the two trails win")
+  (built, room_link.write(made, baits) else panic("it has a record"))
 }

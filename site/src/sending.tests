@@ -1,18 +1,15 @@
 import json
 import test_tabs { css }
 import ./helpers {
-  build, build_copy, color, copied_address, draw, gift, limit, listed, make_room, message, no_limit,
-  notice, offers, one_bait, open_copy, open_game, run_to_end, shared, stars, store_rooms, supplies,
-  title, win_with_far_seed,
+  build, build_copy, color, copied_address, draw, fullest, gift, limit, listed, make_room, message,
+  no_limit, notice, offers, one_bait, open_copy, open_game, run_to_end, shared, stars, store_rooms,
+  supplies, title, win_with_far_seed,
 }
 import ./my_rooms { SavedRoom }
-import ./rules/helpers as rules { cell, gallery_copy, mouse, seed, stance }
-import ./rules/layout { Layout }
+import ./rules/helpers as rules { cell, gallery_copy, mouse, seed }
 import ./rules/layout_text
 import ./rules/made_room { MadeRoom }
 import ./rules/plan { Plan }
-import ./rules/room { Supply }
-import ./rules/room_link
 
 with test_tabs
 
@@ -160,28 +157,6 @@ test "an old link wins over the made room that was last open" {
   _ = open_copy()
   tab = open_game(address: "/#gallery/s9000x1300")
   expect title(tab) == "The Long Gallery" and tab.is_visible("Replay")
-}
-
-// A crammed room with the longest name, and a link with every bait as both its record and its
-// trails.
-fn fullest() -> (Layout, Text) {
-  var built = Layout.empty()
-  built.place(stance(:griffin, 1, 1, :east))
-  built.place(stance(:bed, 18, 1, :east))
-  built.stock(Supply { seed: 40, mice: 40 })
-  for row in 3..14 {
-    for column in 1..23 {
-      built.paint(
-        cell(column, row),
-        :furnishing(if (row + column) % 2 == 0 { :wall } else { :curtain }),
-      )
-    }
-  }
-
-  baits = List.filled_by(40, i => seed(2400 + 170 * i, 800))
-    + List.filled_by(40, i => mouse(1200 + 170 * i, 800))
-  made = MadeRoom("🐭".repeat(40), built).won_by(baits) else panic("the two trails win")
-  (built, room_link.write(made, baits) else panic("it has a record"))
 }
 
 test "the fullest room, record and trails make a link of under 2,000 characters, and can be kept" {

@@ -1,5 +1,5 @@
-import test_tabs { BoundingBox, BrowserTab, css, role }
-import ./helpers { far, limit, middle, near, open_game, won_with }
+import test_tabs { BoundingBox, BrowserTab, css }
+import ./helpers { build_copy, far, fullest, gift, limit, middle, near, open_game, won_with }
 import ./sharing { Copier }
 
 type DeniedClipboard {}
@@ -42,4 +42,45 @@ test "a room's link that the browser won't copy can be read, copied by hand and 
   expect tab.count(message) == 0
   tab.click("Release the griffin")
   expect tab.is_visible("Back to the trails")
+}
+
+fn expect_in_view_at_any_size(tab: BrowserTab) {
+  for width in [280, 360, 568, 844, 1920] {
+    for height in [240, 390, 640, 1024] {
+      tab.resize(width, height)
+      expect_in_view(tab, width, height)
+    }
+  }
+}
+
+test "whichever link isn't copied, it fits any window, and a click selects just the link" {
+  set_time_limit(120s)
+  (address, button) = each<(Text, Text)>(
+    ("/#gallery/s9000x1300", "Share"),
+    (gift(), "Share this room"),
+    ("/#{fullest().1}", "Share"),
+  )
+  tab = open_game(address: address)
+  tab.click(button)
+  expect_in_view_at_any_size(tab)
+  tab.resize(360, 640)
+  tab.click(css("dialog h2"))
+  tab.click("Link")
+  expect copy_by_hand(tab) == address
+  tab.press("escape")
+  expect tab.count(message) == 0 and tab.is_focused(button)
+}
+
+test "a message with a room's name in it fits any window, even if the name has no spaces" {
+  set_time_limit(120s)
+  name = "W".repeat(40)
+  tab = build_copy()
+  tab.type("Name", name)
+  other = open_game()
+  for button in ["My rooms", "Delete {name}"] { other.click(button) }
+  other.resize(360, 640)
+  expect not other.overflows_horizontally(css("dialog.confirm"))
+  other.click("Delete")
+  expect tab.has_text(message, "was deleted in another tab")
+  expect_in_view_at_any_size(tab)
 }
