@@ -60,6 +60,11 @@ h2 {
   overflow-wrap: anywhere;
 }
 
+/* A message may have a room's name in it, which needn't have a space. */
+.toast {
+  overflow-wrap: anywhere;
+}
+
 main {
   display: grid;
   grid-template-columns: minmax(0, 1fr) clamp(14rem, 40%, 18.5rem);

@@ -19,6 +19,7 @@ import ./views/receipt { Receipt, Verdict }
 import ./views/replay_bar { ReplayBar }
 import ./views/rooms { RoomPicker }
 import ./views/tools { EditingBar, Tools }
+import ./views/uncopied_link { UncopiedLink }
 import ./views/workbench { BuildSwitch, Palette, Settings }
 
 with Copier = BrowserCopier {}
@@ -75,6 +76,7 @@ view Page() {
         </div>
       </aside>
     </main>
+    if sharing.uncopied is some(link) { <UncopiedLink link={link}/> }
     <dialog.ConfirmDialog/>
     <toasts.ToastList/>
     <tooltips.Tooltips/>

@@ -29,6 +29,9 @@ pub BrowserCopier is Copier {
 // A made room from a link, which waits here until the keeper's own have loaded.
 var arrived: Sent? = none
 
+// A link that the browser wouldn't copy, which is shown until it's dismissed.
+pub var uncopied: Text? = none
+
 pub fn share_walk(baits: [Bait]) {
   fragment = match keeper.made {
     some(room) => room_link.write(room, baits) else return
@@ -50,9 +53,11 @@ action copy_link(fragment: Text, promise: Text) {
   if await Copier.write(link) is :copied {
     toasts.show("Link copied. {promise}", kind: :success)
   } else {
-    toasts.show("This browser wouldn't copy the link. Here it is: {link}", duration: 0s)
+    @uncopied = link
   }
 }
+
+pub fn dismiss() { @uncopied = none }
 
 task open_link {
   restart on router.fragment()

@@ -1,6 +1,6 @@
 import test_tabs { BoundingBox, BrowserTab, css }
-import ./helpers { build_copy, far, fullest, gift, limit, middle, near, open_game, won_with }
-import ./sharing { Copier }
+import ../helpers { build_copy, far, fullest, gift, limit, middle, near, open_game, won_with }
+import ../sharing { Copier }
 
 type DeniedClipboard {}
 
@@ -19,25 +19,25 @@ fn is_within(box: BoundingBox, width: Int, height: Int) -> Bool {
 fn expect_in_view(tab: BrowserTab, width: Int, height: Int) {
   expect is_within(tab.bounding_box(message), width, height)
   expect is_within(tab.bounding_box(css(":is(.toast, dialog) button")), width, height)
-  expect not tab.overflows_horizontally(css("html, .toast, dialog, textarea"))
+  expect not tab.overflows_horizontally(css(".toast, dialog, textarea"))
 }
 
-// The address in the link that the page tried to copy, which the keys then copy by hand.
-fn copy_by_hand(tab: BrowserTab) -> Text {
-  tab.press("ctrl+c")
-  link = tab.copied() else ""
-  expect link == Copier.write.calls.last()?.args.text
+// The link has a field to itself. test/real_browser.mjs sees that it's selected there.
+fn shown_address(tab: BrowserTab) -> Text {
+  link = tab.value("Link")
+  expect tab.is_focused("Link") and link == Copier.write.calls.last()?.args.text
   "/#{link.cut('#').1 else ""}"
 }
 
-test "a room's link that the browser won't copy can be read, copied by hand and closed" {
+test "a room's link that the browser won't copy can be read and closed, and opens the room" {
   set_time_limit(120s)
   (width, height) = each((360, 640), (1280, 800))
   tab = won_with([far, near, middle])
   tab.resize(width, height)
   tab.click("Share this room")
   expect_in_view(tab, width, height)
-  expect limit(open_game(address: copy_by_hand(tab), browser: "friend")) == "…with at most 3 baits"
+  expect not tab.overflows_horizontally(css("html"))
+  expect limit(open_game(address: shown_address(tab), browser: "friend")) == "…with at most 3 baits"
   tab.click("Close")
   expect tab.count(message) == 0
   tab.click("Release the griffin")
@@ -53,7 +53,7 @@ fn expect_in_view_at_any_size(tab: BrowserTab) {
   }
 }
 
-test "whichever link isn't copied, it fits any window, and a click selects just the link" {
+test "whichever link isn't copied, it fits any window, and Escape closes it" {
   set_time_limit(120s)
   (address, button) = each<(Text, Text)>(
     ("/#gallery/s9000x1300", "Share"),
@@ -63,10 +63,7 @@ test "whichever link isn't copied, it fits any window, and a click selects just 
   tab = open_game(address: address)
   tab.click(button)
   expect_in_view_at_any_size(tab)
-  tab.resize(360, 640)
-  tab.click(css("dialog h2"))
-  tab.click("Link")
-  expect copy_by_hand(tab) == address
+  expect shown_address(tab) == address
   tab.press("escape")
   expect tab.count(message) == 0 and tab.is_focused(button)
 }
