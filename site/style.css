@@ -11,6 +11,10 @@
   --mouse: #ff9ecb;
   --panel: rgb(255 240 220 / 0.06);
   --edge: rgb(255 230 190 / 0.18);
+
+  /* Otherwise the board would shift whenever a scroll bar came or went. */
+  scrollbar-gutter: stable;
+  background: #17101e;
 }
 
 body {
@@ -22,6 +26,7 @@ body {
 .page {
   box-sizing: content-box;
   max-width: max(56rem, (100dvh - 10.5rem) * 1.6 + 20rem);
+  min-height: calc(var(--least-height) - 1rem);
   margin: auto;
   padding: 0 1.5rem 1rem;
   background: none;

@@ -5,6 +5,7 @@ import widgets/dialog
 import widgets/toasts
 import widgets/tooltips
 import ./commands
+import ./cursor
 import ./keeper
 import ./my_rooms
 import ./playback
@@ -35,7 +36,11 @@ task open_at_the_top {
 }
 
 view Page() {
-  <div class="page dark" on.keydown={commands.key_down(event)}>
+  <div
+    class="page dark"
+    style.--least-height="{cursor.least_page_height}px"
+    on.keydown={commands.key_down(event)}
+  >
     <header>
       <h1>"Two Baits " <small>"for a"</small> " Griffin"</h1>
       <RoomPicker/>

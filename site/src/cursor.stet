@@ -18,8 +18,27 @@ pub var place: Point? = none
 // The pointer that was last pressed, if that was during a replay.
 var tapping: Int? = none
 
+// The pointer that's down on the board, and how things stood when it came down.
+data Press { pointer: Int, in_window: (F64, F64), at: Point, page_height: F64 }
+
+var pressed: Press? = none
+
+// If the page got shorter during a press, it might scroll, and move the board.
+pub live least_page_height = @pressed?.page_height else 0.0
+
 pub fn pointer_down(event: PointerEvent) {
-  if event.button == 0 { press(event.id, place_of(event)) }
+  if event.button != 0 { return }
+  at = place_under(event)
+  if keeper.heeds(event.id) {
+    @pressed = Press {
+      pointer: event.id,
+      in_window: (event.client_x, event.client_y),
+      at,
+      page_height: page.rect(".page")?.height else panic("the board is on the page"),
+    }
+  }
+
+  press(event.id, at)
 }
 
 pub fn pointer_move(event: PointerEvent) {
@@ -28,17 +47,36 @@ pub fn pointer_move(event: PointerEvent) {
   keeper.drag(event.id, place_of(event))
 }
 
-pub fn pointer_up(event: PointerEvent) { lift(event.id, place_of(event)) }
+pub fn pointer_up(event: PointerEvent) {
+  lift(event.id, place_of(event))
+  forget_press(event.id)
+}
 
 pub fn pointer_cancel(event: PointerEvent) {
   if keeper.heeds(event.id) { keeper.call_off() }
+  forget_press(event.id)
 }
 
 pub fn pointer_leave(event: PointerEvent) {
   if keeper.heeds(event.id) { @place = none }
 }
 
+fn forget_press(pointer: Int) {
+  if @pressed?.pointer == pointer { @pressed = none }
+}
+
+// A pointer that hasn't moved is still where it was pressed, even if the board has shifted.
 fn place_of(event: PointerEvent) -> Point {
+  if @pressed is some(down)
+      and down.pointer == event.id
+      and down.in_window == (event.client_x, event.client_y) {
+    return down.at
+  }
+
+  place_under(event)
+}
+
+fn place_under(event: PointerEvent) -> Point {
   from_middle = Vector { x: event.x - event.width / 2.0, y: event.y - event.height / 2.0 }
   scale = F64(floor.width()) / max(event.width, event.height)
   moved(floor.center(), from_middle * scale, is_turned: event.height > event.width)
