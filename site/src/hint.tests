@@ -138,3 +138,11 @@ test "seeds that are nearly on one spot have one mark, with a count" {
   expect is_marked(tab, heap[0]) and has_count(tab, heap[0])
   expect is_marked(tab, single) and not has_count(tab, single)
 }
+
+test "where a trail of mice runs along a trail of seed, both can be seen" {
+  set_time_limit(120s)
+  trails = [0, 170, 340].flat_map(it => [seed(2000 + it, 1200), mouse(2010 + it, 1200)].list())
+  tab = open_game(address: link_with_cupboard(trails, trails))
+  for button in ["Back to the trails", "Hint"] { tab.click(button) }
+  expect trails.filter(it => not is_seen(tab, it) or not is_marked(tab, it)) == []
+}

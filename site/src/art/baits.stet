@@ -19,17 +19,19 @@ pub fn draw_bait(pen: Pen, bait: Bait) {
   }))
 }
 
-// Where to draw the baits so that a seed and a mouse don't hide each other. On one spot, the mouse
-// goes toward `down`.
+// Where to draw the baits so that a seed and a mouse don't hide each other. They step aside from
+// the line between them, which two trails may share, and the mouse takes the side toward `down`.
 pub fn parted(baits: [Bait], down: Vector) -> List<Bait> {
   baits.map(bait => {
-    other = baits
-        .filter(it => it.food != bait.food and it.at.is_within(clearance, bait.at))
-        .min_by(it => it.at.squared_distance(bait.at))
-      else return bait
-    gap = Vector.of(bait.at) - Vector.of(other.at)
-    away = if gap.length() > 0.0 { gap } else if bait.food == :mouse { down } else { down * -1.0 }
-    shift = away.with_length((F64(clearance) - gap.length()) / 2.0)
+    others = baits.filter(it => it.food != bait.food and it.at.is_within(clearance, bait.at))
+    other = others.min_by(it => it.at.squared_distance(bait.at)) else return bait
+    (seed, mouse) = if bait.food == :seed { (bait.at, other.at) } else { (other.at, bait.at) }
+    gap = Vector.of(mouse) - Vector.of(seed)
+    aside = if seed == mouse { down } else { Vector { x: -gap.y, y: gap.x } }
+    step = F64(clearance * clearance - seed.squared_distance(mouse)).sqrt() / 2.0
+    shift = aside.with_length(
+      if (aside.dot(down) >= 0.0) == (bait.food == :mouse) { step } else { -step }
+    )
     Bait { ..bait, at: (Vector.of(bait.at) + shift).rounded() }
   })
 }
