@@ -2,7 +2,7 @@ import random
 import test_tabs { BrowserTab, css }
 import ./helpers {
   build, far, gift, lay, limit, message, middle, near, no_limit, offers, on_floor, one_bait,
-  open_copy, open_game, stars, title, won_with,
+  open_copy, open_game, point, stars, title, won_with,
 }
 import ./rules/bait { Bait }
 
@@ -271,4 +271,42 @@ test "a swipe from the replay's slider doesn't wind it, and so sets no record" {
   for x in [track.width, 0.0] { tab.finger_move("Replay", x, track.height / 2.0) }
   tab.finger_up()
   expect tab.value("Replay") == "0" and offers(tab) == ["Share this room", "Share"]
+}
+
+test "while the mouse has a slider or the board, a finger on either changes nothing" {
+  set_time_limit(120s)
+  tab = build_won_copy(1280, 800)
+  hold(tab, seed_slider, [1])
+  touch(tab, mice_slider, 5)
+  tab.finger_up()
+  tab.finger_down(css("canvas.action"), 300.0, 300.0)
+  tab.finger_up()
+  (x, y) = knob(tab, seed_slider, 20)
+  tab.point_at(seed_slider, x, y)
+  tab.pointer_up()
+  expect shown(tab) == as_won
+
+  tab.click("Floor")
+  point(tab, 8600, 3400)
+  tab.pointer_down()
+  touch(tab, seed_slider, 1)
+  tab.finger_up()
+  tab.pointer_up()
+  expect shown(tab) == as_won
+}
+
+test "a slider that loses the focus ends its keys' step of Undo, and calls off its drag" {
+  set_time_limit(120s)
+  tab = build_won_copy(1280, 800)
+  for _ in 0..2 {
+    tab.press_in(seed_slider, "left")
+    tab.focus("Name")
+  }
+
+  tab.click("Undo")
+  hold(tab, seed_slider, [1])
+  tab.focus("Name")
+  tab.pointer_up()
+  expect shown(tab)
+    == Shown { ..as_won, supply: ["19", "20", "19", "20"], limit: no_limit, stars: 0 }
 }
