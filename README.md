@@ -5,7 +5,7 @@ and they share one long, stiff body. Draw a trail for each, let it go, and watch
 squeezes through ten rooms of a palace toward its bed. The Chamberlain bills you for the vases.
 
     stet run --watch    # serves it at http://127.0.0.1:8080, and needs Node 22.15 or later
-    stet test           # the page's tests need Chromium
+    stet test --scripts # the page's tests need Chromium
     stet prove
     stet release        # writes the site to site/dist
 
@@ -17,6 +17,12 @@ Pick **Birdseed** or **Toy mice**. Drag on the floor to lay a trail, or click to
 dotted line shows what each half will go for first. **Move** and **Sweep** mend a trail, and
 **Hint** chalks one that works. Then **Release the griffin**. You can wind the replay either way,
 and **Share** copies a link that plays the same walk for a friend.
+
+Hint marks a single seed with a yellow diamond and a single mouse with a pink square, each with a
+cross on its spot. Both show on one spot, and round any bait that's there. Marks of one kind within
+12 cm of the first show as one, with a count. While there are such marks, a seed and a mouse that
+would hide each other are drawn up to 9 cm aside. If the browser won't copy a link, a dialog shows
+it, selected, to copy by hand.
 
 A room gives one star for bed, a second for breaking nothing, and a third for doing that with few
 baits. Stars, trails and the rooms that you make are kept in the browser. The handbook, under the
@@ -44,10 +50,16 @@ a friend's, the page says so.
 
 ## The workshop
 
-Three things must always hold. Any room that a link opens can be won with three stars. Opening a
-link never changes your saved rooms, trails or stars, and saving one room never loses another, even
-from a second tab. And in every room that can be made, the griffin keeps its length and never passes
-through a wall.
+These must always hold:
+
+- Any room that a link opens can be won with three stars.
+- Opening a link never changes your saved rooms, trails or stars, and saving one room never loses
+  another, even from a second tab.
+- In every room that can be made, the griffin keeps its length and never passes through a wall.
+- A swipe that scrolls the page, or a slider's drag that ends where the supply began, never changes
+  a room, its trails, its record or its stars.
+- Hint shows a mark that you can make out for every bait of the record.
+- A click that doesn't move paints one tile at most.
 
 **Making.** **Make a room** opens the workshop on an empty room, or on a copy of the one you're in,
 without its trails, record or stars. The ten never change. Yours are saved as you work, and the last
@@ -64,6 +76,9 @@ thirty.
 - One button goes between building and playing. Changing the room takes off the baits that have lost
   their space, and then the last laid of any over the supply.
 - Each stroke or change is one step of Undo, which brings back all that it took away.
+- A tap or a drag on a supply's slider counts only where it's let go, and nothing is saved before
+  that. Escape calls it off, and so does a swipe that scrolls.
+- Nothing that a stroke does moves the board or changes its size before it's let go.
 
 **The record** is the room's walk with the fewest baits that reached bed and broke nothing, and the
 earlier wins a tie. A friend's trails can't set it until they're kept. It outlasts changes to the
@@ -105,15 +120,33 @@ nothing.
 - Your stars stay, and your own record is saved as before, even if it's set by a walk that doesn't
   match the friend's.
 
-**An open question for the owner:** should a friend's record outlast a reload? The ticket doesn't
-say. It would take an exception to the rule that a link changes no saved room.
+## Known limits
+
+- If another tab changes the room that's open here and then undoes that, your own record comes back
+  but this tab forgets the friend's.
+- When the browser resets its graphics, the walls, the floor and the bed vanish until you change
+  rooms.
+- **Play** in My rooms leaves you in the workshop if you're already building that room.
+
+## What the owner has settled
+
+- A friend's record isn't saved. A link's record is compared only with yours and with those that its
+  tab remembers, so after a reload, or in a new tab, a worse link can follow a better one.
+- In a friend's room that you haven't kept, another link to the room, or a replay's link with a new
+  name or a better record, starts it afresh.
+- A link picks among matching rooms by name, and not by which you've won. Leaving a room, even by a
+  link, ends its Undo.
+- Hint doesn't show the order of the baits.
+- A win counts only once its replay has reached the end.
+- A curtain doesn't join one that hangs from wall to wall.
+- A link to one of the ten that's been cut short is refused only if what's left can't be read.
 
 ## The rules, and what's proved
 
 The proofs are mostly about site/src/rules, and cover every room and every way of laying bait. They
 follow a walk from the room's furnishings and a list of baits to its bill and its stars, and they
 cover a made room's limits and records. They say nothing of a call that panics, of what's drawn, or
-of what's saved and read back. REVIEWS.md has the bugs that are known.
+of what's saved and read back.
 
 | The brief's rule | Proved | Only tested |
 |-|-|-|
@@ -157,16 +190,18 @@ just the baits within its reach.
 | The record is the fewest baits that won. | A walk that's scored becomes your record exactly when it's in this very room, sleeps, breaks nothing, and has fewer baits than any record of yours so far. A new name keeps the record and the stars, and a new layout or supply drops them. | Which walks the page scores, and what Undo brings back. |
 | Any room that a link opens can be won with three stars. | Every link that's accepted has a record whose baits fit its room and its supply, and earn three stars there. That's checked each time, by walking the record. | That a sound link is read at all, and gives back what was sent. Its length. Opening a saved room in its place, which then has the better of the two records. |
 | A link's record never takes the place of a better one. | A friend's record takes over exactly when it wins in that room, and has fewer baits than the one to beat or there's none. Your own record and stars stay as they were. It goes once a walk that's scored wins with as few baits, which is then the record, and no other walk changes it. A new name keeps it, and a new layout or supply drops it. | That a link reaches the right room, and that its record is never saved. That the record lasts through this tab's Undo, visits to other rooms, and another tab's trails and walks. The message, and that Share passes the record on. |
-| Hint chalks as many baits as the limit, and they win. | Whenever a made room has a record to beat, yours or a friend's, the hint has one spot for each of its baits, and the limit is their count. Those baits earn three stars there, which is checked by walking a record before it's taken. | Drawing the chalk, and hiding it until you ask. |
+| Hint chalks as many baits as the limit, and they win. | Whenever a made room has a record to beat, yours or a friend's, the hint has one spot for each of its baits, and the limit is their count. Those baits earn three stars there, which is checked by walking a record before it's taken. Given those baits, each has a mark of its kind within 12 cm, each mark is at one of them, no two of a kind are within 12 cm, and each kind's counts add up. | Handing the hint's baits on to be marked. Drawing the marks and counts so that they and the baits can be made out, and hiding them until you ask. |
 
 Those last three rules promise less than they may seem to:
 
 - **A record is proved to win only as it was laid,** to the millimeter and in the same order. Nothing
-  proves that you can copy it from the chalk. The chalk shows no order, a bait hides the mark under
-  it, and a seed and a mouse on one spot show as one mark, which is a bug.
-- **A link's record is compared only with your own and with those that this tab remembers.** After a
-  reload, or in a new tab, a worse link can take the place of a friend's better one. A tab also
-  forgets the friend's record if another changes the room and undoes that, which is a bug.
+  proves that you can copy it from the chalk, which shows no order, and has one spot for baits that
+  share a count.
+- **A link's record is compared only with your own and with those that this tab remembers.**
+
+It's proved that pressing a supply's slider, dragging it and calling that off save no room, and that
+dragging the replay's slider scores no walk. It's only tested that the page tells a drag from a
+swipe, what happens when one is let go, and that the board holds still under a press.
 
 Which baits a change of room takes off is only tested, against a plain model. So is that a link saves
 nothing, and that two tabs lose no room. It's proved that the page deletes a room only after a
@@ -200,8 +235,9 @@ sounds are due, but nobody has listened to them.
   board, uncovered and at least 380 px tall, with the main button, any notice, any friend's record
   and, outside a replay, the tools. The story is a scroll away. Leaving a replay scrolls back to the
   board.
-- One pointer draws at a time, and the others are ignored until it's done.
-- A click or a tap on the board ends a replay, and a swipe only scrolls.
+- One pointer at a time draws or drags a supply, and the others are ignored until it's done.
+- A click or a tap on the board ends a replay, and a swipe only scrolls, even from the replay's
+  slider. A drag of that slider that has shown the end earns its stars when it's let go.
 - Two tabs in one room show the same trails. A change in one clears the other's Undo steps.
 
 ## What the workshop's ticket left open
@@ -209,8 +245,8 @@ sounds are due, but nobody has listened to them.
 - A new room has 20 of each bait, and a copy has its original's. A friend's room can be copied too.
 - A name's characters are Unicode code points, and spaces at its ends are dropped. While what's typed
   is no name, the room keeps the one that it had.
-- Typing a name, or moving a slider, is one step of Undo. Making, keeping and deleting a room aren't
-  steps, so undoing Keep these trails leaves their room saved.
+- Typing a name, or moving a slider by the keys, is saved as it goes and is one step of Undo. Making,
+  keeping and deleting a room aren't steps, so undoing Keep these trails leaves their room saved.
 - A piece that's dragged stops at the outer wall, and waits if the other is in its way. It turns about
   its middle, or as near as there's space.
 - Away from a doorway, a curtain joins those beside it, or else stands out from a wall.
@@ -237,7 +273,11 @@ sounds are due, but nobody has listened to them.
 | keeper.stet, playback.stet and the other files at the top | The page's state |
 | app.stet, views/ | The markup |
 
+test/real_browser.mjs tries the built site with scroll bars that take up space, which a page test
+can't have, and with the clipboard really denied.
+
 The page uses Stet's look, icons, dialog, menus, toasts, tooltips, shortcuts and extra/undo. The
 bill is a few labeled sums on a paper slip, with nothing to sort or select, so it's a `<dl>` and not
 extra/data_table. Nor is My rooms, which is a grid of pictures. A drag has to lay bait and not pan
-the room, so there's no extra/zoomable.
+the room, so there's no extra/zoomable. A toast holds only plain text, so a link that wasn't copied
+is in a dialog. A slider has one knob, so it's the browser's own and not widgets/range_slider.

@@ -1,5 +1,8 @@
 # Reviews
 
+These say what was found at the time. README.md lists the three bugs that remain, as known limits,
+and has the owner's answers to the questions.
+
 ## 2027-01-09, at 3e0c08b
 
 A, B and C are the ticket's seeds, at (9000, 1300), (4600, 3300) and (6500, 2400). "The copy" is an
