@@ -13,8 +13,7 @@
   --edge: rgb(255 230 190 / 0.18);
 
   /* Otherwise the board would shift whenever a scroll bar came or went. */
-  scrollbar-gutter: stable;
-  background: #17101e;
+  overflow-y: scroll;
 }
 
 body {
