@@ -1,6 +1,7 @@
 import test_tabs { BrowserTab, css, wait }
 import ./helpers {
-  color, draw, eagle_down, is_color, lion_fur, open_game, point, run_to_end, seed_yellow, supplies,
+  color, draw, eagle_down, far, lay, saved_trails, is_color, lion_fur, open_game, point, run_to_end,
+  seed_yellow, supplies,
 }
 
 with test_tabs
@@ -63,6 +64,22 @@ test "a press on the board during a replay goes back to the trails, and lays not
   point(tab, 8000, 3200)
   tab.pointer_up()
   expect supplies(tab) == ["19", "20"]
+}
+
+test "Space on the board ends a replay when it's let go, and lays nothing until it's pressed again" {
+  tab = open_game()
+  lay(tab, [far])
+  tab.click("Release the griffin")
+  point(tab, 6000, 3200)
+  tab.focus(css("canvas.action"))
+  tab.key_down("space")
+  wait(500ms)
+  expect tab.is_visible("Pause")
+  tab.key_up("space")
+  expect tab.is_visible("Release the griffin") and tab.count(css("nav .won")) == 0
+  expect saved_trails(tab) == "s9000x1300"
+  tab.press("space")
+  expect saved_trails(tab) == "s9000x1300-s6000x3200"
 }
 
 test "on a phone, a swipe over the board scrolls down to the bill, and the replay stays open" {

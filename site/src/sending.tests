@@ -1,9 +1,9 @@
 import json
 import test_tabs { css }
 import ./helpers {
-  build, build_copy, color, copied_address, draw, fullest, gift, limit, listed, make_room, message,
-  no_limit, notice, offers, one_bait, open_copy, open_game, run_to_end, shared, stars, store_rooms,
-  supplies, title, win_with_far_seed,
+  build, build_copy, color, copied_address, far, lay, near, on_floor, open_listed, room_address,
+  walk, draw, fullest, gift, limit, listed, make_room, message, no_limit, notice, offers, one_bait,
+  open_copy, open_game, run_to_end, shared, stars, store_rooms, supplies, title, win_with_far_seed,
 }
 import ./my_rooms { SavedRoom }
 import ./rules/helpers as rules { cell, gallery_copy, mouse, seed }
@@ -197,4 +197,78 @@ test "a link to the keeper's very own trails earns nothing until they release th
   run_to_end(tab)
   tab.click("Back to the trails")
   expect stars(tab) == 3
+}
+
+// Links like this one are already out in the world, so it's written out and not made by the code.
+const sent_long_ago = "/#made/R2lmdA/IygFFBH4DOQ/IsQFFIPoCWA/20.20.3x10xeast.16x3xeast."
+  + "wwwwwwwwwwwwwwwwwwwwwwwwwoooooooooowooooooooooowwovottttovowouooooooojow"
+  + "wooottttooowooooooooooowwoooooooooowooooooooooowworrrrrrroowooooooooooow"
+  + "worrrrrrrovwvoooooooooowworrrrrrroooooooooooooowwooooooooooooooorrrrroow"
+  + "woooooooooowoooorrrrroowwooooooooovwvooorrrrroowwoooooooooowooooooooooow"
+  + "wojooooouoowoopppppoomowwoooooooooowoopppppoooowwwwwwwwwwwwwwwwwwwwwwwww"
+
+test "a replay's link that was sent long ago plays the same walk, and is shared as it came" {
+  tab = open_game(address: sent_long_ago)
+  tab.press_in("Replay", "end")
+  expect title(tab) == "Gift" and notice(tab).starts_with("This friend's room isn't saved.")
+  expect tab.texts(css(".time")) == ["2.1 s"] and tab.is_visible("It sat down, bored")
+  expect tab.texts(css(".total dd")) == ["0 crowns"] and "/#{shared(tab)}" == sent_long_ago
+  tab.click("Back to the trails")
+  expect limit(tab) == "…with at most 2 baits" and supplies(tab) == ["19", "19"]
+}
+
+test "of the rooms that match a link, it opens one of its name, or the open one, or the oldest" {
+  set_time_limit(120s)
+  tab = open_game()
+  for name in ["Attic", "Gift", "Cellar"] {
+    make_room(tab, "A copy of this room")
+    tab.type("Name", name)
+  }
+
+  tab.visit(gift())
+  expect title(tab) == "Gift"
+  tab.click("Build")
+  tab.type("Name", "Loft")
+  open_listed(tab, 3)
+  tab.visit(gift())
+  expect title(tab) == "Cellar"
+
+  // A new tab goes back to the last room before it looks at the link.
+  expect title(open_game(address: gift())) == "Cellar"
+  tab.click("The Ballroom")
+  tab.visit(gift())
+  expect title(tab) == "Attic" and listed(tab) == ["Attic: 0", "Loft: 0", "Cellar: 0"]
+}
+
+test "a record that beats the link's in a friend's room is the one that's shared and kept" {
+  set_time_limit(120s)
+  tab = open_game(address: gift(record: [far, near]))
+  lay(tab, [far])
+  expect walk(tab) == 3 and limit(tab) == one_bait and message(tab) == ""
+  expect limit(open_game(address: room_address(tab), browser: "third")) == one_bait
+  tab.click("Keep this room")
+  tab.reload()
+  expect title(tab) == "Gift" and on_floor(tab) == [far] and limit(tab) == one_bait
+  expect listed(tab) == ["Gift: 3"]
+}
+
+test "a copy of a friend's room has none of its baits, record or stars, and doesn't keep it" {
+  set_time_limit(120s)
+  tab = open_game(address: gift())
+  lay(tab, [far])
+  expect walk(tab) == 3
+  make_room(tab, "A copy of this room")
+  expect title(tab) == "Copy of Gift" and on_floor(tab).is_empty() and notice(tab) == ""
+  expect limit(tab) == no_limit and stars(tab) == 0 and tab.is_disabled("Hint")
+  expect listed(tab) == ["Copy of Gift: 0"]
+}
+
+test "undoing Keep these trails makes them a friend's again, and leaves their room saved" {
+  set_time_limit(120s)
+  tab = open_game(address: gift(trails: [seed(8900, 1300)]))
+  for button in ["Keep these trails", "Undo"] { tab.click(button) }
+  expect supplies(tab) == ["19", "20"] and notice(tab).starts_with("These trails came from a link")
+  expect listed(tab) == ["Gift: 0"]
+  tab.reload()
+  expect title(tab) == "Gift" and supplies(tab) == ["20", "20"] and limit(tab) == one_bait
 }

@@ -1,10 +1,11 @@
 import random
 import test_tabs { BrowserTab, css }
 import ./helpers {
-  build, far, gift, lay, limit, message, middle, near, no_limit, offers, on_floor, one_bait,
-  open_copy, open_game, point, stars, title, won_with,
+  build, far, gift, is_wall, lay, limit, message, middle, near, no_limit, offers, on_floor,
+  one_bait, open_copy, open_game, point, stars, title, won_with,
 }
 import ./rules/bait { Bait }
+import ./rules/helpers as rules { mouse }
 
 with test_tabs
 
@@ -24,6 +25,13 @@ const as_won = Shown {
   baits: [far, near, middle],
   limit: "…with at most 3 baits",
   stars: 3,
+}
+
+const with_one_seed = Shown {
+  supply: ["1", "20", "1", "20"],
+  baits: [far],
+  limit: no_limit,
+  stars: 0,
 }
 
 const with_two_seeds = Shown {
@@ -309,4 +317,46 @@ test "a slider that loses the focus ends its keys' step of Undo, and calls off i
   tab.pointer_up()
   expect shown(tab)
     == Shown { ..as_won, supply: ["19", "20", "19", "20"], limit: no_limit, stars: 0 }
+}
+
+test "Undo in the middle of a drag calls off just the drag, and leaves the name that was typed" {
+  set_time_limit(120s)
+  tab = build_won_copy(1280, 800)
+  tab.type("Name", "Attic")
+  hold(tab, seed_slider, [1])
+  expect shown(tab) == with_one_seed
+  tab.press("ctrl+z")
+  (x, y) = knob(tab, seed_slider, 2)
+  tab.point_at(seed_slider, x, y)
+  tab.pointer_up()
+  expect shown(tab) == as_won and title(tab) == "Attic"
+  tab.click("Undo")
+  expect title(tab) == "Copy of The Long Gallery"
+}
+
+test "another tab doesn't see a drag, and calls it off by changing the trails" {
+  set_time_limit(120s)
+  tab = build_won_copy(1280, 800)
+  other = open_game()
+  hold(tab, seed_slider, [1])
+  expect shown(tab) == with_one_seed
+  expect on_floor(other) == as_won.baits and limit(other) == as_won.limit and stars(other) == 3
+  lay(other, [mouse(1000, 2400)])
+  tab.pointer_up()
+  for each_tab in [tab, other] {
+    expect each_tab.is_visible("…with at most 3 baits (4 laid)") and stars(each_tab) == 3
+  }
+
+  expect shown(tab) == as_won and tab.is_disabled("Undo")
+}
+
+test "a drag that's let go over the board sets the supply, and paints nothing" {
+  set_time_limit(120s)
+  tab = build_won_copy(1280, 800)
+  hold(tab, seed_slider, [5])
+  point(tab, 8600, 3400)
+  tab.pointer_up()
+  expect shown(tab).supply == ["0", "20", "0", "20"] and not is_wall(tab, 21, 8)
+  tab.click("Undo")
+  expect shown(tab) == as_won
 }
