@@ -1,5 +1,5 @@
 #!/usr/bin/env node
-// What a page test's browser can't show: scroll bars that take up space, and what's selected.
+// What a page test's browser can't show: scroll bars that take up space, what's selected, and a pen.
 // This drives the built site in Chromium, over its DevTools pipe.
 import assert from "node:assert/strict";
 import { spawn, spawnSync } from "node:child_process";
@@ -72,9 +72,10 @@ async function openWonRoom(width, height) {
     assert.fail(`no answer to ${expression}`);
   }
 
-  const mouse = (type, at) =>
-    tell("Input.dispatchMouseEvent", { type, ...at, button: "left", clickCount: 1 });
-  const board = () => ask(`document.querySelector("#floor").getBoundingClientRect().toJSON()`);
+  const mouse = (type, at, pointerType = "mouse") =>
+    tell("Input.dispatchMouseEvent", { type, ...at, button: "left", clickCount: 1, pointerType });
+  const box = (css) => ask(`document.querySelector("${css}").getBoundingClientRect().toJSON()`);
+  const board = () => box("#floor");
   const third = () => ask(`document.querySelector(".goals .won:last-child")?.textContent ?? ""`);
 
   async function click(label) {
@@ -104,7 +105,7 @@ async function openWonRoom(width, height) {
   await ask(`document.querySelector("#onward")?.id`);
   await click("Back to the trails");
   const close = () => send("Target.disposeBrowserContext", { browserContextId });
-  return { ask, click, clickFloor, walls, third, close };
+  return { ask, mouse, box, click, clickFloor, walls, third, close };
 }
 
 try {
@@ -125,6 +126,19 @@ try {
     assert.equal(await tab.ask("getSelection().toString()"), link);
     await tab.close();
   }
+
+  // A slider doesn't capture a pen as it does a mouse, so it's the board that hears this one lift.
+  const tab = await openWonRoom(1280, 800);
+  await tab.click("Build");
+  const [track, board] = [await tab.box(".stock-seed input"), await tab.box("#floor")];
+  const overBoard = { x: board.x + board.width * 0.8, y: board.y + (board.height * 8.5) / 15 };
+  await tab.mouse("mousePressed", { x: track.x + 2, y: track.y + track.height / 2 }, "pen");
+  for (const type of ["mouseMoved", "mouseReleased"]) await tab.mouse(type, overBoard, "pen");
+  const supply = () => tab.ask(`document.querySelector(".stock-seed strong").textContent`);
+  assert.deepEqual([await supply(), await tab.walls()], ["0", []]);
+  await tab.click("Undo");
+  assert.equal(await supply(), "20");
+  await tab.close();
 } finally {
   chromium.kill();
   await once(chromium, "exit");
