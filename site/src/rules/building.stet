@@ -11,24 +11,24 @@ const interval = 20
 pub type BuildTool = paint(Tile) | carry(Piece)
 
 // A piece that's carried stood at `from` when the hand was on `pressed`.
-type Work = painting(Tile) | carrying(from: Stance, pressed: Cell)
+type Building = painting(Tile) | carrying(from: Stance, pressed: Cell)
 
 // `is_blocked` says that the other piece is in the way of the one that's carried.
 pub type BuildStroke {
   before: Layout,
-  work: Work,
+  doing: Building,
   last: Point,
   pub readonly draft: Layout,
   pub readonly is_blocked: Bool = false,
 }
 
 pub fn BuildStroke.begin(tool: BuildTool, before: Layout, at: Point) -> BuildStroke {
-  work: Work = match tool {
+  doing: Building = match tool {
     :paint(paint) => :painting(paint)
     :carry(piece) => :carrying(in_hand(before.stance_of(piece), Cell.at(at)), Cell.at(at))
   }
 
-  var stroke = BuildStroke { before, work, last: at, draft: before }
+  var stroke = BuildStroke { before, doing, last: at, draft: before }
   stroke.drag(at)
   stroke
 }
@@ -55,7 +55,7 @@ pub fn indoors(stance: Stance) -> Stance {
 }
 
 pub fn BuildStroke.drag(edit self, to: Point) {
-  match @work {
+  match @doing {
     :painting(paint) => {
       // A quick drag is reported as a few long jumps, so this fills in what lies between.
       (from, line) = (Vector.of(@last), Vector.of(to) - Vector.of(@last))

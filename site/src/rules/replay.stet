@@ -60,8 +60,6 @@ pub fn Replay.bill_at(self, step: Int) -> Bill {
   bill.bill_for(@breakages.filter(it => it.step <= step))
 }
 
-pub fn Replay.bill(self) -> Bill { bill.bill_for(@breakages) }
-
 fn is_on_pillow(walk: Walk, half: Half) -> Bool {
   walk.plan.room.bed.has_on_pillow(walk.latest().body, half)
 }

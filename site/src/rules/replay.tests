@@ -13,10 +13,12 @@ const hall = """
 
 fn played(picture: Str, baits: [Bait]) -> Replay { Replay.of(Plan.of(room_of(picture), baits)) }
 
+fn final_bill(replay: Replay) -> Bill { replay.bill_at(replay.walk.last_step()) }
+
 test "a griffin that's led to its pillow falls asleep, and owes nothing for vases that it missed" {
   replay = played(hall, [seed(5800, 1000)])
   expect replay.ending == :asleep
-  expect replay.bill() == Bill { lines: [], total: 0 }
+  expect final_bill(replay) == Bill { lines: [], total: 0 }
 }
 
 test "it stays awake if it's short of the pillow, or has its lion half on the floor" {
@@ -74,9 +76,9 @@ test "it walks for over a minute without giving up, if it is fed all the way" {
 test "each vase is charged once, from the step on which it broke" {
   // The eagle follows the row of pottery, and the lion is dragged over the pieces.
   replay = played(hall, [seed(1800, 600), seed(3500, 600)])
-  expect replay.bill().lines.map(line => (line.kind.title, Int(line.count), line.amount))
+  expect final_bill(replay).lines.map(line => (line.kind.title, Int(line.count), line.amount))
     == [("Kitchen jug", 2, 30), ("Delft vase", 1, 120)]
-  expect replay.bill().total == 150
+  expect final_bill(replay).total == 150
 
   // The first jug is 400 mm off, and breaks at 280 mm, which is five strides away.
   expect replay.breakages[0].step is 5 | 6

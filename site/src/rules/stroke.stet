@@ -17,18 +17,18 @@ pub const reach = 220
 pub type Tool = seed | mice | hand | broom
 
 // A bait that's carried was at `from` when the hand was `pressed` near it.
-type Work = laying(Food) | carrying(bait: Size, from: Point, pressed: Point) | sweeping | nothing
+type Baiting = laying(Food) | carrying(bait: Size, from: Point, pressed: Point) | sweeping | nothing
 
 // `refusal` is the last reason that a bait couldn't be laid.
-pub type Stroke { work: Work, last: Point, pub readonly refusal: Refusal? = none }
+pub type Stroke { doing: Baiting, last: Point, pub readonly refusal: Refusal? = none }
 
 pub fn Stroke.begin(tool: Tool, edit plan: Plan, at: Point) -> Stroke {
   claim if tool == :hand { plan == old plan }
-  claim if result.work is :carrying(bait, from, pressed) {
+  claim if result.doing is :carrying(bait, from, pressed) {
     plan.baits.get(bait)?.at == from and pressed == at
   }
 
-  work: Work = match tool {
+  doing: Baiting = match tool {
     :seed => :laying(:seed)
     :mice => :laying(:mouse)
     :hand => match plan.bait_near(at, reach) {
@@ -38,7 +38,7 @@ pub fn Stroke.begin(tool: Tool, edit plan: Plan, at: Point) -> Stroke {
     :broom => :sweeping
   }
 
-  var stroke = Stroke { work, last: at }
+  var stroke = Stroke { doing, last: at }
   stroke.act(edit plan, at)
   stroke
 }
@@ -46,8 +46,8 @@ pub fn Stroke.begin(tool: Tool, edit plan: Plan, at: Point) -> Stroke {
 // A quick drag is reported as a few long jumps, so this fills in what lies between.
 pub fn Stroke.drag(edit self, edit plan: Plan, to: Point) {
   // A bait that's carried goes just as far as the hand has, or stays put if there's no space there.
-  claim if old @work is :carrying(bait, from, pressed) {
-    @work == old @work and every place: Point {
+  claim if old @doing is :carrying(bait, from, pressed) {
+    @doing == old @doing and every place: Point {
       if place.x - from.x == to.x - pressed.x and place.y - from.y == to.y - pressed.y {
         plan.baits[bait].at
           == if plan.room.has_space_at(place) { place } else { (old plan).baits[bait].at }
@@ -55,7 +55,7 @@ pub fn Stroke.drag(edit self, edit plan: Plan, to: Point) {
     }
   }
 
-  interval = match @work {
+  interval = match @doing {
     :laying(_) => spacing
     :sweeping => reach / 4
     :carrying(bait, from, pressed) => {
@@ -78,7 +78,7 @@ pub fn Stroke.finish(edit self, edit plan: Plan, at: Point) {
 
 fn Stroke.act(edit self, edit plan: Plan, at: Point) {
   @last = at
-  match @work {
+  match @doing {
     :laying(food) if not is_crowded(plan, food, at) => {
       plan.lay(Bait { food, at }) catch refusal { @refusal = refusal }
     }
