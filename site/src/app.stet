@@ -57,8 +57,8 @@ view Page() {
       <aside class="stack">
         <hgroup><h2>{keeper.level.title}</h2><p>{keeper.level.story}</p></hgroup>
         <div class="controls">
-          if keeper.challenge is some(theirs) { <Challenge baits={theirs.baits.size}/> }
-          if keeper.is_borrowed or keeper.place == :friends { <LinkNotice/> }
+          if keeper.friends_record is some(theirs) { <Challenge baits={theirs.baits.size}/> }
+          if keeper.has_friends_trails or keeper.place == :friends_room { <LinkNotice/> }
           <div class="main-buttons">
             if not keeper.is_building { <MainButton/> }
             if keeper.can_build { <BuildSwitch/> }

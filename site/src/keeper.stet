@@ -30,7 +30,7 @@ pub type Field = name | supply(Food)
 data Adjustment { field: Field, before: Work }
 
 // One of the palace's ten rooms, one that the keeper has saved, or one that's only from a link.
-pub type Place = palace(Size) | mine(id: Text) | friends
+pub type Place = palace(Size) | mine(id: Text) | friends_room
 
 fn first_level() -> Size {
   levels.find_where(level => level.id == progress.last_room()) else 0
@@ -53,7 +53,7 @@ var adjustment: Adjustment? = none
 var history = undo.History<Work>.new(max_steps: 200)
 
 // The friend's record in each saved room, as it stood when the keeper left.
-var challenges_left = Map<Text, Plan?>()
+var friends_records_left = Map<Text, Plan?>()
 
 // The work as it would be if the change to the room that's under way were let go.
 live shown = match @gesture?.doing {
@@ -66,7 +66,7 @@ pub live made = @shown.made
 
 pub live level = match @place {
   :palace(index) => levels[index]
-  :mine(_) | :friends => level_of(@made else panic("a made room is open"), story())
+  :mine(_) | :friends_room => level_of(@made else panic("a made room is open"), story())
 }
 
 // The baits that are on the floor.
@@ -80,10 +80,10 @@ pub live best_stars = @made?.stars else progress.best_stars(@level)
 pub live lacks_record = @made is some(room) and room.to_beat() is none
 
 // This waits for a stroke to end, so that the message doesn't go, and shift the board, during one.
-pub live challenge = @work.made?.challenge
+pub live friends_record = @work.made?.friends_record
 
 pub live can_build = @place is :mine(_)
-pub live is_borrowed = @work.trails.borrowed is not none
+pub live has_friends_trails = @work.trails.friends_plan is not none
 pub live has_own = not @work.trails.own.baits.is_empty()
 pub live adjusting = @adjustment?.field
 live has_adjusted = @adjustment is some(open) and open.before != @work
@@ -93,9 +93,9 @@ pub live can_redo = @history.can_redo() and not @has_adjusted
 fn story() -> Str {
   if @is_building {
     "Paint the tiles, and put the griffin and its bed where you like."
-  } else if @place == :friends {
+  } else if @place == :friends_room {
     "A friend made this room, and it has been won. Can you do it with as few baits?"
-  } else if @challenge is not none {
+  } else if @friends_record is not none {
     "A room of your own. Your friend's record isn't saved, so after a reload, open their link again."
   } else {
     "A room of your own. Win it with as few baits as you can, and then challenge a friend."
@@ -118,19 +118,19 @@ pub fn enter(next: Place) {
 // Nothing that's done in a friend's room is saved, until it's kept.
 pub fn visit(theirs: MadeRoom) {
   @is_returning = false
-  arrive(:friends, Work { trails: Trails(Plan(theirs.layout.room())), made: theirs })
+  arrive(:friends_room, Work { trails: Trails(Plan(theirs.layout.room())), made: theirs })
 }
 
 // Adds a friend's room to the keeper's own, if there's space for it.
 pub fn keep_room() {
-  if @place == :friends and as_saved() is some(room) and my_rooms.add(room) is some(id) {
+  if @place == :friends_room and as_saved() is some(room) and my_rooms.add(room) is some(id) {
     @place = :mine(id)
     remember_place()
   }
 }
 
 fn arrive(next: Place, found: Work) {
-  if @place is :mine(id) { @challenges_left[id] = @challenge }
+  if @place is :mine(id) { @friends_records_left[id] = @friends_record }
   start_from(found)
   @place = next
   @is_building = false
@@ -141,7 +141,7 @@ fn remember_place() {
   match @place {
     :palace(index) => progress.save_room(levels[index].id)
     :mine(id) => progress.save_room(id)
-    :friends => {}
+    :friends_room => {}
   }
 }
 
@@ -150,16 +150,19 @@ fn saved_at(wanted: Place) -> Work? {
     :palace(index) => Work { trails: Trails(progress.saved_plan(levels[index])) }
     :mine(id) => {
       var found = try (try my_rooms.saved(id)).opened()
-      if challenge_in(id) is some(theirs) and edit found.made is some(room) { room.hear_of(theirs) }
+      if friends_record_in(id) is some(theirs) and edit found.made is some(room) {
+        room.hear_of(theirs)
+      }
+
       found
     }
-    :friends => none
+    :friends_room => none
   }
 }
 
 // A friend's record isn't saved with its room, so it has to be put back whenever that's read.
-fn challenge_in(id: Text) -> Plan? {
-  if @place == :mine(id) { @challenge } else { try @challenges_left.get(id) }
+fn friends_record_in(id: Text) -> Plan? {
+  if @place == :mine(id) { @friends_record } else { try @friends_records_left.get(id) }
 }
 
 fn start_from(fresh: Work) {
@@ -174,7 +177,7 @@ type Stored = trails(Plan) | room(SavedRoom?)
 live stored: Stored = match @place {
   :palace(index) => :trails(progress.saved_plan(levels[index]))
   :mine(id) => :room(my_rooms.saved(id))
-  :friends => :room(none)
+  :friends_room => :room(none)
 }
 
 fn as_saved() -> SavedRoom? { SavedRoom.of(try @work.made, @work.trails.own) }
@@ -196,7 +199,7 @@ task follow_other_tabs {
 }
 
 // Lays someone else's baits. What was on the floor is one Undo away.
-pub fn borrow(baits: [Bait]) {
+pub fn lay_friends_trails(baits: [Bait]) {
   call_off()
   theirs = Plan.of(@level.room, baits)
   if theirs == @plan { return }
@@ -204,13 +207,13 @@ pub fn borrow(baits: [Bait]) {
   // A link takes the place of one that hasn't been changed, so that a single Undo is still enough.
   if @work.trails.is_as_sent { step(() => @history.undo(edit @work)) }
   @history.record(@work)
-  @work.trails.borrow(theirs)
+  @work.trails.lay_friends_plan(theirs)
 }
 
 // Makes a friend's trails the keeper's own, in place of any that were saved.
-pub fn keep_borrowed() {
+pub fn keep_friends_trails() {
   keep_room()
-  if @place != :friends { settle_on(@work.trails.on_floor()) }
+  if @place != :friends_room { settle_on(@work.trails.on_floor()) }
 }
 
 pub fn put_own_back() { settle_on(copy @work.trails.own) }
@@ -379,7 +382,7 @@ fn saving(change: fn()) {
       // Another tab may have opened a room since, but a reload should show the work just done.
       remember_place()
     }
-    :friends => {}
+    :friends_room => {}
   }
 }
 

@@ -47,7 +47,7 @@ pub fn release_or_close() {
 fn release() {
   keeper.set_building(false)
   @replay = Replay.of(keeper.plan)
-  @earns_stars = not keeper.is_borrowed
+  @earns_stars = not keeper.has_friends_trails
   @winding = none
   @position = 0.0
   @is_playing = true

@@ -99,9 +99,9 @@ task open_made_room {
 
 fn show(trails: [Bait]?) {
   if trails is some(baits) {
-    keeper.borrow(baits)
+    keeper.lay_friends_trails(baits)
     playback.release_for_link()
-  } else if keeper.is_borrowed {
+  } else if keeper.has_friends_trails {
     keeper.put_own_back()
   }
 
@@ -119,7 +119,7 @@ fn saved_twin(room: MadeRoom) -> Text? {
 // Whether this friend's room is open already, with a record that's as good.
 fn is_visiting(room: MadeRoom) -> Bool {
   open = keeper.made else return false
-  keeper.place == :friends
+  keeper.place == :friends_room
     and (open.name, open.layout) == (room.name, room.layout)
     and open.par() <= room.par()
 }

@@ -13,21 +13,23 @@ pub type Name = Text where 1 <= it.char_count() <= longest_name
 // Spaces round a name don't count, so a blank one is refused.
 pub fn name_from(typed: Str) -> Name? { Name.of(unicode.trim(typed)) }
 
-// `challenge` is a friend's record that the keeper has yet to match. It stands beside `record` and
-// not in its place, since it comes from a link, and a link mustn't change what's saved.
+// `friends_record` is one that the keeper has yet to match. It stands beside `record` and not in
+// its place, since it comes from a link, and a link mustn't change what's saved.
 pub type MadeRoom {
   pub readonly name: Name,
   pub readonly layout: Layout,
   pub readonly record: Plan? = none,
-  pub readonly challenge: Plan? = none,
+  pub readonly friends_record: Plan? = none,
   pub readonly stars: Stars = 0,
 }
   // A record is for this very room, and really wins there.
   claim if @record is some(best) { best.room == @layout.room() and wins(Replay.of(best)) }
-  claim if @challenge is some(theirs) { theirs.room == @layout.room() and wins(Replay.of(theirs)) }
+  claim if @friends_record is some(theirs) {
+    theirs.room == @layout.room() and wins(Replay.of(theirs))
+  }
 
   // A friend's record never stands over one of the keeper's that's as good.
-  claim if @challenge is some(theirs) and @record is some(own) {
+  claim if @friends_record is some(theirs) and @record is some(own) {
     theirs.baits.size < own.baits.size
   }
 
@@ -39,7 +41,7 @@ fn has_fewer_baits(laid: Plan, than: Plan?) -> Bool {
 
 pub fn MadeRoom.new(name: Name, built: Layout) -> MadeRoom {
   claim result.name == name and result.layout == built
-  claim result.record is none and result.challenge is none and result.stars == 0
+  claim result.record is none and result.friends_record is none and result.stars == 0
 
   MadeRoom { name, layout: built }
 }
@@ -51,11 +53,11 @@ pub fn MadeRoom.won_by(self, baits: [Bait]) -> MadeRoom? {
     won.record?.baits == baits and (won.name, won.layout, won.stars) == (@name, @layout, @stars)
   }
 
-  claim result?.challenge is none
+  claim result?.friends_record is none
 
   best = Plan.of(@layout.room(), baits)
   if best.baits == baits and wins(Replay.of(best)) {
-    MadeRoom { ..self, record: best, challenge: none }
+    MadeRoom { ..self, record: best, friends_record: none }
   } else {
     none
   }
@@ -66,13 +68,13 @@ pub fn MadeRoom.with_stars(self, stars: Stars) -> MadeRoom { MadeRoom { ..self, 
 // The record that sets the limit, that Hint chalks and that a link passes on.
 pub fn MadeRoom.to_beat(self) -> Plan? {
   // It's the better of the keeper's and a friend's.
-  claim result == @record or result == @challenge
+  claim result == @record or result == @friends_record
   claim if @record is some(own) { result is some(best) and best.baits.size <= own.baits.size }
-  claim if @challenge is some(theirs) {
+  claim if @friends_record is some(theirs) {
     result is some(best) and best.baits.size <= theirs.baits.size
   }
 
-  if @challenge is none { @record } else { @challenge }
+  if @friends_record is none { @record } else { @friends_record }
 }
 
 // Takes note of a friend's record, if it wins here and is better than the one to beat.
@@ -86,14 +88,18 @@ pub fn MadeRoom.hear_of(edit self, theirs: Plan) {
     true
   }
 
-  claim if wins_here and is_fewer { @challenge == theirs } else { @challenge == old @challenge }
+  claim if wins_here and is_fewer {
+    @friends_record == theirs
+  } else {
+    @friends_record == old @friends_record
+  }
 
   // It costs the keeper nothing that's saved, and never takes the place of a better record.
   claim (@name, @layout, @record, @stars) == old (@name, @layout, @record, @stars)
   claim if old @to_beat() is some(best) { @to_beat() == best or @par() < best.baits.size }
 
   if theirs.room != @layout.room() or not has_fewer_baits(theirs, @to_beat()) { return }
-  if wins(Replay.of(theirs)) { @challenge = theirs }
+  if wins(Replay.of(theirs)) { @friends_record = theirs }
 }
 
 // The third star's limit. Until there's a record, any walk that wins will set one.
@@ -115,12 +121,12 @@ pub fn MadeRoom.score(edit self, laid: Plan) {
   }
 
   // A friend's record goes when it's matched, and that walk is then the one to beat.
-  claim if old @challenge is some(theirs)
+  claim if old @friends_record is some(theirs)
       and is_here
       and stars_for(walked, theirs.baits.size) == 3 {
-    @challenge is none and @record == laid
+    @friends_record is none and @record == laid
   } else {
-    @challenge == old @challenge
+    @friends_record == old @friends_record
   }
 
   claim @stars == if is_here { max(old @stars, stars_for(walked, @par())) } else { old @stars }
@@ -128,7 +134,10 @@ pub fn MadeRoom.score(edit self, laid: Plan) {
   if laid.room != @layout.room() { return }
   outcome = Replay.of(laid)
   if wins(outcome) and has_fewer_baits(laid, @record) {
-    if @challenge is some(theirs) and laid.baits.size <= theirs.baits.size { @challenge = none }
+    if @friends_record is some(theirs) and laid.baits.size <= theirs.baits.size {
+      @friends_record = none
+    }
+
     @record = laid
   }
 
@@ -138,7 +147,7 @@ pub fn MadeRoom.score(edit self, laid: Plan) {
 pub fn MadeRoom.renamed(self, name: Name) -> MadeRoom {
   claim result.name == name
   claim (result.layout, result.record, result.stars) == (@layout, @record, @stars)
-  claim result.challenge == @challenge
+  claim result.friends_record == @friends_record
 
   MadeRoom { ..self, name }
 }
@@ -148,7 +157,7 @@ pub fn MadeRoom.rebuilt(self, built: Layout) -> MadeRoom {
   claim if built == @layout {
     result == self
   } else {
-    result.record is none and result.challenge is none and result.stars == 0
+    result.record is none and result.friends_record is none and result.stars == 0
   }
 
   if built == @layout { self } else { MadeRoom(@name, built) }

@@ -45,9 +45,9 @@ fn in_gallery(baits: [Bait]) -> Plan { Plan.of(gallery_copy().room(), baits) }
 test "a friend's record is the one to beat only if it has fewer baits than any so far" {
   var made = after_walks(gallery_copy(), [[far, near]])
   made.hear_of(in_gallery(each<List<Bait>>([far, middle], [far, near, middle])))
-  expect made.challenge is none and made.to_beat() == in_gallery([far, near])
+  expect made.friends_record is none and made.to_beat() == in_gallery([far, near])
   for baits in [[far].list(), [far, middle].list()] { made.hear_of(in_gallery(baits)) }
-  expect made.challenge == in_gallery([far]) and made.par() == 1
+  expect made.friends_record == in_gallery([far]) and made.par() == 1
   expect made.record == in_gallery([far, near]) and made.stars == 3
 }
 
@@ -56,7 +56,7 @@ test "with no record to beat, a friend's counts even if it takes the whole suppl
   built.stock(Supply { seed: 2, mice: 0 })
   var made = MadeRoom("Mine", built)
   made.hear_of(Plan.of(built.room(), [far, near]))
-  expect made.challenge?.baits == [far, near].list()
+  expect made.friends_record?.baits == [far, near].list()
 }
 
 test "a friend's record counts for nothing if it loses, or is for another room" {
@@ -77,7 +77,7 @@ test "a friend's record stands until a clean walk has as few baits, or fewer" {
   expect made.par() == 2 and made.stars == 2 and made.record?.baits.size == 3
   mine = in_gallery(each<List<Bait>>([far, near], [far]))
   made.score(mine)
-  expect made.challenge is none and made.to_beat() == mine and made.stars == 3
+  expect made.friends_record is none and made.to_beat() == mine and made.stars == 3
 }
 
 test "a name has 1 to 40 characters, however many bytes they take" {

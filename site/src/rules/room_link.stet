@@ -25,7 +25,7 @@ pub fn write(made: MadeRoom, trails: [Bait]?) -> Text? {
 pub fn read(text: Str) -> Sent? {
   // Any room that a link opens can be won with three stars, and has none to begin with.
   claim if result is some(sent) { sent.room.record is not none and sent.room.stars == 0 }
-  claim result?.room.challenge is none
+  claim result?.room.friends_record is none
 
   parts = (try text.strip_prefix(prefix)).split('/').list()
   if parts.size is not 3 | 4 { return none }

@@ -16,7 +16,7 @@ test "any change of room takes off just the baits that a plain model does" (chan
   var rng = random.new(chance)
   (was, now) = (cluttered(edit rng).room(), cluttered(edit rng).room())
   var before = Trails(Plan.of(was, scattered(edit rng, 80)))
-  before.borrow(Plan.of(was, scattered(edit rng, 80)))
+  before.lay_friends_plan(Plan.of(was, scattered(edit rng, 80)))
   after = before.moved_to(now)
   expect after.own.baits == left_in(now, before.own.baits)
   expect after.on_floor().baits == left_in(now, before.on_floor().baits)

@@ -39,7 +39,7 @@ pub fn Work.keep_results_of(edit self, earlier: Work) {
   claim @trails == old @trails
   claim @made?.name == (old @made)?.name and @made?.layout == (old @made)?.layout
   claim if earlier.made is some(was) and @made is some(now) and was.layout == now.layout {
-    now.record == was.record and now.challenge == was.challenge and now.stars == was.stars
+    now.record == was.record and now.friends_record == was.friends_record and now.stars == was.stars
   }
 
   if earlier.made is some(was) and @made is some(now) and was.layout == now.layout {

@@ -5,7 +5,7 @@ import ../playback
 pub view LinkNotice() {
   fn keep() {
     playback.close()
-    keeper.keep_borrowed()
+    keeper.keep_friends_trails()
   }
 
   fn put_back() {
@@ -13,22 +13,22 @@ pub view LinkNotice() {
     keeper.put_own_back()
   }
 
-  live is_visiting = keeper.place == :friends
+  live is_visiting = keeper.place == :friends_room
 
   <section
     class="link-notice"
     aria-label={if @is_visiting { "A friend's room" } else { "A friend's trails" }}
   >
     <p role="status">
-      {news(@is_visiting, keeper.is_borrowed, keeper.is_building)}
-      if keeper.is_borrowed and keeper.has_own and not keeper.is_building {
+      {news(@is_visiting, keeper.has_friends_trails, keeper.is_building)}
+      if keeper.has_friends_trails and keeper.has_own and not keeper.is_building {
         " " <strong>"Keeping them replaces yours."</strong>
       }
     </p>
     if @is_visiting {
       <button class="small" on.click={keeper.keep_room()}>"Keep this room"</button>
     }
-    if keeper.is_borrowed and not keeper.is_building {
+    if keeper.has_friends_trails and not keeper.is_building {
       <button class="small" on.click={keep()}>"Keep these trails"</button>
       <button class="small" on.click={put_back()}>"Put mine back"</button>
     }
@@ -36,7 +36,7 @@ pub view LinkNotice() {
 }
 
 // The workshop's tools leave a phone just one line for this.
-table news(is_visiting: Bool, is_borrowed: Bool, is_building: Bool) -> Str {
+table news(is_visiting: Bool, has_friends_trails: Bool, is_building: Bool) -> Str {
   true  | false | _     => "This is a friend's room, and isn't saved. A reload or leaving drops it, with your trails and stars."
   true  | true  | _     => "This friend's room isn't saved. Nor are their trails, which earn no stars."
   false | _     | true  => "These trails came from a link, and aren't saved."
