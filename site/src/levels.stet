@@ -1,11 +1,12 @@
 // The rooms of the palace, in the order that they're played.
 import ./levels/downstairs
 import ./levels/upstairs
-import ./rules/bait { Food }
+import ./rules/bait { Bait, Food }
 import ./rules/floor_plan
 import ./rules/geometry { Point }
 import ./rules/made_room { MadeRoom }
 import ./rules/room { Room, Supply }
+import ./rules/spots { Spot, spots_for }
 
 // `id` names the level in saved games and in links, so it mustn't change. `par` is the most baits
 // that can earn the third star.
@@ -16,11 +17,12 @@ pub data Level {
   hue: Int,
   par: Int,
   room: Room,
-  hint: List<Chalk>,
+  hint: Hint,
 }
 
-// The head keeper's marks on the floor: a line to drag along, or spots to click on.
-pub data Chalk { food: Food, points: List<Point>, is_line: Bool }
+// The head keeper's marks on the floor: lines to drag along, and spots to click on.
+pub data Hint { lines: List<ChalkLine> = [], spots: List<Spot> = [] }
+pub data ChalkLine { food: Food, points: List<Point> }
 
 pub const levels: List<Level> = [
   downstairs.gallery(),
@@ -44,13 +46,10 @@ pub fn level_of(made: MadeRoom, story: Str) -> Level {
   claim if made.to_beat() is some(won) {
     result.room == won.room
       and result.par == won.baits.size
-      and result.hint.size == result.par
-      and every i, chalk in result.hint {
-        chalk.food == won.baits[i].food and chalk.points == [won.baits[i].at] and not chalk.is_line
-      }
+      and result.hint.spots.sum(it => it.count) == result.par
+      and result.hint == Hint { lines: [], spots: spots_for(won.baits) }
   }
 
-  best = made.to_beat()?.baits else []
   Level {
     id: "made",
     title: made.name,
@@ -58,7 +57,7 @@ pub fn level_of(made: MadeRoom, story: Str) -> Level {
     hue: workshop_hue,
     par: made.par(),
     room: made.layout.room(),
-    hint: best.map(bait => spots(bait.food, [(bait.at.x, bait.at.y)])),
+    hint: Hint { spots: spots_for(made.to_beat()?.baits else []) },
   }
 }
 
@@ -66,10 +65,10 @@ pub fn drawn(supply: Supply, picture: Str) -> Room {
   floor_plan.read_room(picture, supply) else panic("a level's map isn't a room")
 }
 
-pub fn line(food: Food, places: [(Int, Int)]) -> Chalk {
-  Chalk { ..spots(food, places), is_line: true }
+pub fn line(food: Food, places: [(Int, Int)]) -> ChalkLine {
+  ChalkLine { food, points: places.map(((x, y)) => Point { x, y }) }
 }
 
-pub fn spots(food: Food, places: [(Int, Int)]) -> Chalk {
-  Chalk { food, points: places.map(((x, y)) => Point { x, y }), is_line: false }
+pub fn spots_at(food: Food, places: [(Int, Int)]) -> List<Spot> {
+  spots_for(places.map(((x, y)) => Bait { food, at: Point { x, y } }))
 }

@@ -1,7 +1,6 @@
 import math
 import random
 import ./art/wriggle { snuggled }
-import ./rules/bait { Bait }
 import ./rules/body { Body }
 import ./rules/floor_plan { tile }
 import ./rules/geometry { Rect }
@@ -88,18 +87,16 @@ fn along(corners: [Point]) -> List<Point> {
   places
 }
 
+fn tool_for(food: Food) -> Tool {
+  if food == :seed { :seed } else { :mice }
+}
+
 test "following a room's chalk marks gets the griffin to bed without breaking anything" {
   level = levels[each(0..levels.size)]
   var plan = Plan(level.room)
-  for chalk in level.hint {
-    tool: Tool = if chalk.food == :seed { :seed } else { :mice }
-    strokes = if chalk.is_line {
-      [along(chalk.points)].list()
-    } else {
-      chalk.points.map(it => [it].list())
-    }
-
-    for points in strokes { plan = traced(plan, tool, points) }
+  for spot in level.hint.spots { plan = traced(plan, tool_for(spot.food), [spot.at]) }
+  for chalk in level.hint.lines {
+    plan = traced(plan, tool_for(chalk.food), along(chalk.points))
   }
 
   replay = Replay.of(plan)

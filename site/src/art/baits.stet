@@ -2,9 +2,6 @@ import ./pen { Pen, ink, scatter, shadow }
 import ../rules/bait { Bait, Food }
 import ../vector { Vector }
 
-// A seed and a mouse whose middles are this far apart can both be made out.
-const clearance = 170
-
 // Everything that has to do with a food, or with the half that eats it, is in that food's color.
 pub table color_of(food: Food) -> Str {
   :seed  => "#ffd84d"
@@ -17,23 +14,6 @@ pub fn draw_bait(pen: Pen, bait: Bait) {
     pen.oval(1.5, 3.0, 11.0, 8.0, shadow)
     draw_food(pen, bait.food)
   }))
-}
-
-// Where to draw the baits so that a seed and a mouse don't hide each other. They step aside from
-// the line between them, which two trails may share, and the mouse takes the side toward `down`.
-pub fn parted(baits: [Bait], down: Vector) -> List<Bait> {
-  baits.map(bait => {
-    others = baits.filter(it => it.food != bait.food and it.at.is_within(clearance, bait.at))
-    other = others.min_by(it => it.at.squared_distance(bait.at)) else return bait
-    (seed, mouse) = if bait.food == :seed { (bait.at, other.at) } else { (other.at, bait.at) }
-    gap = Vector.of(mouse) - Vector.of(seed)
-    aside = if seed == mouse { down } else { Vector { x: -gap.y, y: gap.x } }
-    step = F64(clearance * clearance - seed.squared_distance(mouse)).sqrt() / 2.0
-    shift = aside.with_length(
-      if (aside.dot(down) >= 0.0) == (bait.food == :mouse) { step } else { -step }
-    )
-    Bait { ..bait, at: (Vector.of(bait.at) + shift).rounded() }
-  })
 }
 
 pub fn draw_food(pen: Pen, food: Food) {

@@ -1,8 +1,7 @@
 // Marks on the floor that help the keeper, and that the griffin takes no notice of.
 import ./baits { color_of }
 import ./palace
-import ./pen { Pen, gold, ink }
-import ../levels { Chalk }
+import ./pen { Pen, gold, ink, path_through }
 import ../rules/bait { diet }
 import ../rules/body { Half }
 import ../rules/floor_plan { tile }
@@ -17,7 +16,7 @@ import ../vector { Vector }
 pub fn draw_tracks(pen: Pen, frames: [Frame]) {
   for half in Half.all {
     places = frames.chunks(4).map(few => few[0].body.end(half))
-    pen.faded(0.28, () => pen.stroke(through(places), color_of(diet(half)), 36.0))
+    pen.faded(0.28, () => pen.stroke(path_through(places), color_of(diet(half)), 36.0))
   }
 }
 
@@ -27,14 +26,6 @@ pub fn draw_attempt(pen: Pen, attempt: Replay) {
   for each in attempt.breakages {
     pen.upright(Vector.of(each.vase.at), () => pen.ring(0.0, -2.0, 24.0, "#ff6b5b", 2.5))
   }
-}
-
-pub fn draw_chalk_line(pen: Pen, chalk: Chalk, clock: F64) {
-  color = color_of(chalk.food)
-  pen.faded(0.75, () => {
-    pen.dashed([110.0, 110.0], -120.0 * clock, () => pen.stroke(through(chalk.points), color, 26.0))
-    draw_arrowhead(pen, chalk.points, color)
-  })
 }
 
 // The ring has the color of the bait that's in hand, or else shows how far the tool reaches.
@@ -67,10 +58,3 @@ pub fn draw_target(pen: Pen, area: Rect) {
   pen.stroke(palace.outline(area), ink, 44.0)
   pen.stroke(palace.outline(area), "white", 22.0)
 }
-
-fn draw_arrowhead(pen: Pen, points: [Point], color: Str) {
-  (before, tip) = (Vector.of(points[points.size - 2]), Vector.of(points[points.size - 1]))
-  pen.at(tip, (tip - before).angle(), () => pen.outlined("M4 0 L-12 -9 L-8 0 L-12 9 Z", color))
-}
-
-fn through(places: [Point]) -> Text { "M" + places.map(place => "{place.x} {place.y}").join(" L") }

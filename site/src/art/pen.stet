@@ -2,7 +2,7 @@
 // centimeters around their own middles.
 import browser
 import math { tau }
-import ../rules/geometry { Rect }
+import ../rules/geometry { Point, Rect }
 import ../rules/room { floor }
 import ../vector { Vector }
 
@@ -143,6 +143,10 @@ pub fn Pen.slab(self, area: Rect, color: Str, inset: Int = 0, rounding: Int = 0)
     rounding,
   )
   @context.fill()
+}
+
+pub fn path_through(places: [Point]) -> Text {
+  "M" + places.map(place => "{place.x} {place.y}").join(" L")
 }
 
 // A number from 0 to 1 that looks random, but is the same in every frame.

@@ -1,6 +1,6 @@
 // Puts together all that moves or changes in a room.
 import math { pi }
-import ./baits { color_of, draw_bait, draw_food, parted }
+import ./baits { color_of, draw_bait, draw_food }
 import ./chalk
 import ./curtains
 import ./effects
@@ -10,7 +10,7 @@ import ./palace
 import ./pen { Pen }
 import ./pottery
 import ./wriggle { snuggled }
-import ../levels { Chalk, workshop_hue }
+import ../levels { Hint, workshop_hue }
 import ../rules/bait { diet, is_eaten }
 import ../rules/bill { Breakage }
 import ../rules/body { Half }
@@ -32,19 +32,14 @@ pub fn draw_still(pen: Pen, room: Room) {
 }
 
 // The room before the griffin is let go. `walk` has taken no steps yet.
-pub fn draw_waiting(pen: Pen, walk: Walk, hint: [Chalk], clock: F64) {
+pub fn draw_waiting(pen: Pen, walk: Walk, hint: Hint, clock: F64) {
   frame = walk.frames[0]
   for vase in walk.plan.room.vases { pottery.draw_vase(pen, vase) }
   draw_griffin(pen, walk, frame, :alert, gait: 0.0, clock: clock)
   draw_wishes(pen, frame, clock)
 
   // These go on top, so that nothing is hidden under the griffin while the keeper is working.
-  for line in hint.filter(it => it.is_line) { marks.draw_chalk_line(pen, line, clock) }
-  spots = chalk.spots_in(hint)
-  baits = if spots.is_empty() { walk.plan.baits } else { parted(walk.plan.baits, pen.down()) }
-  chalk.draw_under_baits(pen, spots)
-  for bait in baits { draw_bait(pen, bait) }
-  chalk.draw_over_baits(pen, spots, baits)
+  chalk.draw_hint_and_baits(pen, hint, walk.plan.baits, clock)
 }
 
 // The room at one moment of a replay. `position` counts steps, and may be past the last.

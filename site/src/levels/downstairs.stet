@@ -1,5 +1,5 @@
 // The first five rooms, each of which teaches one thing. floor_plan.stet has the key to the maps.
-import ../levels { Level, drawn, line, spots }
+import ../levels { Hint, Level, drawn, line, spots_at }
 import ../rules/room { Supply }
 
 pub fn gallery() -> Level {
@@ -26,16 +26,18 @@ pub fn gallery() -> Level {
       #..........#..~~~~~....#
       ########################
       """),
-    hint: [
-      line(:seed, [
-        (2600, 4200), (3400, 3400), (4200, 3200), (5400, 3200), (6000, 2600), (6200, 1800),
-        (7000, 1600), (8200, 1600),
-      ]),
-      line(:mouse, [
-        (1400, 4200), (2800, 4400), (3600, 3600), (4200, 3400), (5600, 3400), (6200, 2800),
-        (6400, 2000), (7000, 1600),
-      ]),
-    ],
+    hint: Hint {
+      lines: [
+        line(:seed, [
+          (2600, 4200), (3400, 3400), (4200, 3200), (5400, 3200), (6000, 2600), (6200, 1800),
+          (7000, 1600), (8200, 1600),
+        ]),
+        line(:mouse, [
+          (1400, 4200), (2800, 4400), (3600, 3600), (4200, 3400), (5600, 3400), (6200, 2800),
+          (6400, 2000), (7000, 1600),
+        ]),
+      ],
+    },
   }
 }
 
@@ -63,16 +65,18 @@ pub fn corner() -> Level {
       #u.........v....v.....j#
       ########################
       """),
-    hint: [
-      line(:seed, [
-        (2600, 1400), (7400, 1400), (8200, 2200), (8300, 3000), (8200, 3800), (7400, 4600),
-        (6200, 4800), (1700, 4800),
-      ]),
-      line(:mouse, [
-        (1400, 1400), (3000, 1200), (7800, 1200), (8500, 2000), (8500, 4000), (7800, 4900),
-        (3000, 4800),
-      ]),
-    ],
+    hint: Hint {
+      lines: [
+        line(:seed, [
+          (2600, 1400), (7400, 1400), (8200, 2200), (8300, 3000), (8200, 3800), (7400, 4600),
+          (6200, 4800), (1700, 4800),
+        ]),
+        line(:mouse, [
+          (1400, 1400), (3000, 1200), (7800, 1200), (8500, 2000), (8500, 4000), (7800, 4900),
+          (3000, 4800),
+        ]),
+      ],
+    },
   }
 }
 
@@ -100,14 +104,16 @@ pub fn ballroom() -> Level {
       #j......#......#.BBBBP.#
       ########################
       """),
-    hint: [
-      line(:seed, [
-        (2400, 4600), (2400, 1400), (2800, 1000), (8000, 1000), (8400, 1400), (8500, 5400),
-      ]),
-      line(:mouse, [
-        (1200, 4600), (1200, 1400), (1600, 1000), (6800, 1000), (7200, 1400), (7200, 5400),
-      ]),
-    ],
+    hint: Hint {
+      lines: [
+        line(:seed, [
+          (2400, 4600), (2400, 1400), (2800, 1000), (8000, 1000), (8400, 1400), (8500, 5400),
+        ]),
+        line(:mouse, [
+          (1200, 4600), (1200, 1400), (1600, 1000), (6800, 1000), (7200, 1400), (7200, 5400),
+        ]),
+      ],
+    },
   }
 }
 
@@ -135,13 +141,15 @@ pub fn rotunda() -> Level {
       #j....###.......###...j#
       ########################
       """),
-    hint: [
-      line(:seed, [(2200, 3000), (4600, 3000), (5000, 2600), (4800, 2000)]),
-      line(:mouse, [
-        (1000, 3000), (3000, 3200), (4200, 3600), (5400, 3800), (6400, 3400), (7000, 3200),
-        (9000, 3200),
-      ]),
-    ],
+    hint: Hint {
+      lines: [
+        line(:seed, [(2200, 3000), (4600, 3000), (5000, 2600), (4800, 2000)]),
+        line(:mouse, [
+          (1000, 3000), (3000, 3200), (4200, 3600), (5400, 3800), (6400, 3400), (7000, 3200),
+          (9000, 3200),
+        ]),
+      ],
+    },
   }
 }
 
@@ -169,17 +177,17 @@ pub fn fountain() -> Level {
       #j.....u...v...BBBBP...#
       ########################
       """),
-    hint: [
-      spots(:seed, [
+    hint: Hint {
+      spots: spots_at(:seed, [
         (3800, 1000), (5400, 1000), (7000, 1000), (8600, 1200), (8400, 3000), (6800, 3000),
         (5200, 3000), (3600, 3000), (2000, 3000), (1400, 4000), (2200, 5000), (3800, 4900),
         (5800, 4900), (7900, 5200),
-      ]),
-      spots(:mouse, [
-        (2600, 1000), (4200, 1000), (5800, 1000), (7400, 1000), (8600, 1600), (8200, 3200),
-        (6400, 3000), (4800, 3000), (3200, 3000), (1800, 3200), (1600, 4800), (3400, 4800),
-        (5000, 4900), (6600, 5200),
-      ]),
-    ],
+      ])
+        + spots_at(:mouse, [
+          (2600, 1000), (4200, 1000), (5800, 1000), (7400, 1000), (8600, 1600), (8200, 3200),
+          (6400, 3000), (4800, 3000), (3200, 3000), (1800, 3200), (1600, 4800), (3400, 4800),
+          (5000, 4900), (6600, 5200),
+        ]),
+    },
   }
 }

@@ -1,5 +1,5 @@
 // The last five rooms. floor_plan.stet has the key to the maps.
-import ../levels { Level, drawn, line, spots }
+import ../levels { Hint, Level, drawn, line, spots_at }
 import ../rules/room { Supply }
 
 pub fn theater() -> Level {
@@ -26,14 +26,16 @@ pub fn theater() -> Level {
       #j.....:.......:......j#
       ########################
       """),
-    hint: [
-      line(:seed, [
-        (2200, 1400), (7200, 1400), (7700, 2000), (7800, 4200), (7400, 4900), (550, 4800),
-      ]),
-      line(:mouse, [
-        (1000, 1400), (7200, 1400), (7700, 2000), (7800, 4200), (7400, 4900), (1800, 4800),
-      ]),
-    ],
+    hint: Hint {
+      lines: [
+        line(:seed, [
+          (2200, 1400), (7200, 1400), (7700, 2000), (7800, 4200), (7400, 4900), (550, 4800),
+        ]),
+        line(:mouse, [
+          (1000, 1400), (7200, 1400), (7700, 2000), (7800, 4200), (7400, 4900), (1800, 4800),
+        ]),
+      ],
+    },
   }
 }
 
@@ -61,13 +63,15 @@ pub fn scullery() -> Level {
       #j.==..###..#v........j#
       ########################
       """),
-    hint: [
-      line(:seed, [(2200, 1800), (5400, 1800)]),
-      line(:seed, [(4600, 4600), (5800, 4600), (7000, 4800), (8600, 4800)]),
-      line(:mouse, [
-        (1000, 1800), (4200, 1800), (4400, 2400), (4400, 4400), (4000, 4800), (3400, 4800),
-      ]),
-    ],
+    hint: Hint {
+      lines: [
+        line(:seed, [(2200, 1800), (5400, 1800)]),
+        line(:seed, [(4600, 4600), (5800, 4600), (7000, 4800), (8600, 4800)]),
+        line(:mouse, [
+          (1000, 1800), (4200, 1800), (4400, 2400), (4400, 4400), (4000, 4800), (3400, 4800),
+        ]),
+      ],
+    },
   }
 }
 
@@ -95,13 +99,15 @@ pub fn banquet() -> Level {
       #j..m...v....v...BBBBP.#
       ########################
       """),
-    hint: [
-      spots(:seed, [(8700, 5200)]),
-      line(:mouse, [
-        (2200, 1000), (7800, 900), (8600, 1400), (8600, 2600), (8000, 3000), (1800, 2600),
-        (1100, 3000), (1200, 4600), (2600, 5000), (3800, 4800),
-      ]),
-    ],
+    hint: Hint {
+      spots: spots_at(:seed, [(8700, 5200)]),
+      lines: [
+        line(:mouse, [
+          (2200, 1000), (7800, 900), (8600, 1400), (8600, 2600), (8000, 3000), (1800, 2600),
+          (1100, 3000), (1200, 4600), (2600, 5000), (3800, 4800),
+        ]),
+      ],
+    },
   }
 }
 
@@ -129,18 +135,20 @@ pub fn ming() -> Level {
       #..m..m.m.m..m.m.BBBBP.#
       ########################
       """),
-    hint: [
-      line(:seed, [
-        (2200, 1000), (3000, 1400), (2900, 2200), (2700, 3400), (2700, 4400), (3200, 4900),
-        (4000, 4700), (4300, 3800), (4500, 2600), (5000, 1600), (5800, 1200), (7400, 1200),
-        (8100, 2000), (8000, 3000), (7000, 4000), (7000, 4800), (7800, 5300), (8600, 5200),
-      ]),
-      line(:mouse, [
-        (1000, 1000), (2600, 1000), (3100, 1600), (2900, 2200), (2700, 3400), (2600, 4400),
-        (3200, 5000), (4000, 4800), (4300, 3800), (4500, 2600), (5000, 1400), (5800, 1100),
-        (7400, 1200), (8100, 2000), (8000, 3000), (7000, 4000), (6900, 4800), (7400, 5200),
-      ]),
-    ],
+    hint: Hint {
+      lines: [
+        line(:seed, [
+          (2200, 1000), (3000, 1400), (2900, 2200), (2700, 3400), (2700, 4400), (3200, 4900),
+          (4000, 4700), (4300, 3800), (4500, 2600), (5000, 1600), (5800, 1200), (7400, 1200),
+          (8100, 2000), (8000, 3000), (7000, 4000), (7000, 4800), (7800, 5300), (8600, 5200),
+        ]),
+        line(:mouse, [
+          (1000, 1000), (2600, 1000), (3100, 1600), (2900, 2200), (2700, 3400), (2600, 4400),
+          (3200, 5000), (4000, 4800), (4300, 3800), (4500, 2600), (5000, 1400), (5800, 1100),
+          (7400, 1200), (8100, 2000), (8000, 3000), (7000, 4000), (6900, 4800), (7400, 5200),
+        ]),
+      ],
+    },
   }
 }
 
@@ -168,15 +176,17 @@ pub fn apartments() -> Level {
       #######m..v...v#j.....u#
       ########################
       """),
-    hint: [
-      line(:seed, [
-        (1400, 1400), (2600, 1800), (3800, 1500), (4600, 1300), (7600, 1400), (8200, 2200),
-        (8200, 4200), (8400, 5400),
-      ]),
-      line(:mouse, [
-        (1400, 2600), (1400, 2000), (2200, 1800), (3800, 1500), (4600, 1300), (7600, 1400),
-        (8200, 2200), (8000, 4200), (7400, 4600), (5800, 4600), (4600, 4800), (700, 4800),
-      ]),
-    ],
+    hint: Hint {
+      lines: [
+        line(:seed, [
+          (1400, 1400), (2600, 1800), (3800, 1500), (4600, 1300), (7600, 1400), (8200, 2200),
+          (8200, 4200), (8400, 5400),
+        ]),
+        line(:mouse, [
+          (1400, 2600), (1400, 2000), (2200, 1800), (3800, 1500), (4600, 1300), (7600, 1400),
+          (8200, 2200), (8000, 4200), (7400, 4600), (5800, 4600), (4600, 4800), (700, 4800),
+        ]),
+      ],
+    },
   }
 }

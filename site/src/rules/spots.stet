@@ -19,6 +19,7 @@ pub fn spots_for(baits: [Bait]) -> List<Spot> {
   claim every spot in result { baits.has(Bait { food: spot.food, at: spot.at }) }
 
   // The counts add up, and no mark lies on another of its kind.
+  claim result.sum(it => it.count) == baits.size
   claim every food: Food {
     result.sum(it => if it.food == food { it.count } else { 0 })
       == baits.count(it => it.food == food)

@@ -5,6 +5,7 @@ import ../art/pen { Pen, fit_to_screen }
 import ../art/scene
 import ../cursor
 import ../keeper
+import ../levels { Hint }
 import ../playback
 import ../rules/building { in_hand, indoors }
 import ../rules/grid { Cell }
@@ -76,7 +77,7 @@ fn animate(canvas: HTMLCanvasElement) {
 
 fn draw_plan(pen: Pen, clock: F64) {
   if playback.last_attempt is some(attempt) { marks.draw_attempt(pen, attempt) }
-  hint = if keeper.shows_hint { keeper.level.hint } else { [] }
+  hint = if keeper.shows_hint { keeper.level.hint } else { Hint {} }
   if keeper.is_building { marks.draw_grid(pen) }
   scene.draw_waiting(pen, @waiting, hint, clock)
   if keeper.is_building { return draw_builders_hand(pen, clock) }
