@@ -1,8 +1,9 @@
 // What the keeper is working on: the room, the baits that are laid in it, and the tool in hand.
-import extra/undo
 import widgets/toasts
-import ./levels { level_of, levels }
+import ./history { Field }
+import ./levels { level_of, levels, made_room_story }
 import ./my_rooms { SavedRoom }
+import ./places { Place }
 import ./progress
 import ./rules/bait { Bait, Food }
 import ./rules/building { BuildStroke, BuildTool }
@@ -24,19 +25,7 @@ type Doing =
   | building(BuildStroke)
   | stocking(food: Food, draft: Layout)
 
-// Typing a name, or moving a slider by the keys, is saved as it goes but is one step of Undo. Each
-// value is tried on the work as it was before, so passing a low number takes off no bait.
-pub type Field = name | supply(Food)
-data Adjustment { field: Field, before: Work }
-
-// One of the palace's ten rooms, one that the keeper has saved, or one that's only from a link.
-pub type Place = palace(Size) | mine(id: Text) | friends_room
-
-fn first_level() -> Size {
-  levels.find_where(level => level.id == progress.last_room()) else 0
-}
-
-pub var place = Place.palace(first_level())
+pub var place = places.first_place()
 pub var tool = Tool.seed
 pub var is_building = false
 
@@ -47,27 +36,26 @@ pub var shows_hint = @place == :palace(0)
 pub var is_returning =
   not progress.last_room().is_empty() and levels.all(level => level.id != progress.last_room())
 
-var work = Work { trails: Trails(progress.saved_plan(levels[first_level()])) }
 var gesture: Gesture? = none
-var adjustment: Adjustment? = none
-var history = undo.History<Work>.new(max_steps: 200)
 
 // The friend's record in each saved room, as it stood when the keeper left.
 var friends_records_left = Map<Text, Plan?>()
 
 // The work as it would be if the change to the room that's under way were let go.
 live shown = match @gesture?.doing {
-  some(:building(stroke)) => @work.rebuilt(stroke.draft)
-  some(:stocking(_, draft)) => @work.rebuilt(draft)
-  else => @work
+  some(:building(stroke)) => history.work.rebuilt(stroke.draft)
+  some(:stocking(_, draft)) => history.work.rebuilt(draft)
+  else => history.work
 }
 
 pub live made = @shown.made
 
 pub live level = match @place {
   :palace(index) => levels[index]
-  :mine(_) | :friends_room => level_of(@made else panic("a made room is open"), story())
+  :mine(_) | :friends_room => level_of(@made else panic("a made room is open"), @story)
 }
+
+live story = made_room_story(@is_building, @place == :friends_room, @friends_record is not none)
 
 // The baits that are on the floor.
 pub live plan = if @gesture?.doing is some(:baiting(_, draft)) {
@@ -80,27 +68,11 @@ pub live best_stars = @made?.stars else progress.best_stars(@level)
 pub live lacks_record = @made is some(room) and room.to_beat() is none
 
 // This waits for a stroke to end, so that the message doesn't go, and shift the board, during one.
-pub live friends_record = @work.made?.friends_record
+pub live friends_record = history.work.made?.friends_record
 
 pub live can_build = @place is :mine(_)
-pub live has_friends_trails = @work.trails.friends_plan is not none
-pub live has_own = not @work.trails.own.baits.is_empty()
-pub live adjusting = @adjustment?.field
-live has_adjusted = @adjustment is some(open) and open.before != @work
-pub live can_undo = @history.can_undo() or @has_adjusted
-pub live can_redo = @history.can_redo() and not @has_adjusted
-
-fn story() -> Str {
-  if @is_building {
-    "Paint the tiles, and put the griffin and its bed where you like."
-  } else if @place == :friends_room {
-    "A friend made this room, and it has been won. Can you do it with as few baits?"
-  } else if @friends_record is not none {
-    "A room of your own. Your friend's record isn't saved, so after a reload, open their link again."
-  } else {
-    "A room of your own. Win it with as few baits as you can, and then challenge a friend."
-  }
-}
+pub live has_friends_trails = history.work.trails.friends_plan is not none
+pub live has_own = not history.work.trails.own.baits.is_empty()
 
 task return_to_made_room {
   run while @is_returning and not my_rooms.is_loading
@@ -112,7 +84,7 @@ pub fn enter(next: Place) {
   if next == @place and not @is_returning { return }
   @is_returning = false
   arrive(next, saved_at(next) else return)
-  remember_place()
+  places.save_as_last(@place)
 }
 
 // Nothing that's done in a friend's room is saved, until it's kept.
@@ -125,7 +97,7 @@ pub fn visit(theirs: MadeRoom) {
 pub fn keep_room() {
   if @place == :friends_room and as_saved() is some(room) and my_rooms.add(room) is some(id) {
     @place = :mine(id)
-    remember_place()
+    places.save_as_last(@place)
   }
 }
 
@@ -137,27 +109,15 @@ fn arrive(next: Place, found: Work) {
   @shows_hint = next == :palace(0)
 }
 
-fn remember_place() {
-  match @place {
-    :palace(index) => progress.save_room(levels[index].id)
-    :mine(id) => progress.save_room(id)
-    :friends_room => {}
-  }
-}
-
 fn saved_at(wanted: Place) -> Work? {
-  match wanted {
-    :palace(index) => Work { trails: Trails(progress.saved_plan(levels[index])) }
-    :mine(id) => {
-      var found = try (try my_rooms.saved(id)).opened()
-      if friends_record_in(id) is some(theirs) and edit found.made is some(room) {
-        room.hear_of(theirs)
-      }
-
-      found
-    }
-    :friends_room => none
+  var found = try places.load(wanted)
+  if wanted is :mine(id)
+      and friends_record_in(id) is some(theirs)
+      and edit found.made is some(room) {
+    room.hear_of(theirs)
   }
+
+  found
 }
 
 // A friend's record isn't saved with its room, so it has to be put back whenever that's read.
@@ -166,9 +126,8 @@ fn friends_record_in(id: Text) -> Plan? {
 }
 
 fn start_from(fresh: Work) {
-  call_off()
-  @history.clear()
-  @work = fresh
+  @gesture = none
+  history.start_from(fresh)
 }
 
 // What the browser has for this room, which is only the trails in one of the ten.
@@ -180,22 +139,27 @@ live stored: Stored = match @place {
   :friends_room => :room(none)
 }
 
-fn as_saved() -> SavedRoom? { SavedRoom.of(try @work.made, @work.trails.own) }
+fn as_saved() -> SavedRoom? { SavedRoom.of(try history.work.made, history.work.trails.own) }
 
 // Another tab may change this room or its trails. A stroke or an Undo that began from the old ones
 // would then save over its work.
 task follow_other_tabs {
   restart on @stored
 
-  if @stored == :trails(@work.trails.own) or @stored == :room(as_saved()) { return }
+  if @stored == :trails(history.work.trails.own) or @stored == :room(as_saved()) { return }
   theirs = saved_at(@place) else return
   own = theirs.trails.own
-  is_rebuilt = own.room != @work.trails.own.room
-  followed = (if is_rebuilt { @work.trails.moved_to(own.room) } else { @work.trails }).over(own)
+  is_rebuilt = own.room != history.work.trails.own.room
+  followed = (if is_rebuilt {
+    history.work.trails.moved_to(own.room)
+  } else {
+    history.work.trails
+  }).over(own)
+
   start_from(theirs)
 
   // A friend's trails stay on the floor, with the other tab's one Undo away.
-  @history.change(edit @work, it => it.trails = copy followed)
+  history.step(it => it.trails = copy followed)
 }
 
 // Lays someone else's baits. What was on the floor is one Undo away.
@@ -205,28 +169,28 @@ pub fn lay_friends_trails(baits: [Bait]) {
   if theirs == @plan { return }
 
   // A link takes the place of one that hasn't been changed, so that a single Undo is still enough.
-  if @work.trails.is_as_sent { step(() => @history.undo(edit @work)) }
-  @history.record(@work)
-  @work.trails.lay_friends_plan(theirs)
+  if history.work.trails.is_as_sent { history.go_back() }
+  history.mark()
+  history.amend(it => it.trails.lay_friends_plan(theirs))
 }
 
 // Makes a friend's trails the keeper's own, in place of any that were saved.
 pub fn keep_friends_trails() {
   keep_room()
-  if @place != :friends_room { settle_on(@work.trails.on_floor()) }
+  if @place != :friends_room { settle_on(history.work.trails.on_floor()) }
 }
 
-pub fn put_own_back() { settle_on(copy @work.trails.own) }
+pub fn put_own_back() { settle_on(copy history.work.trails.own) }
 
 fn settle_on(own: Plan) {
   call_off()
-  saving(() => @history.change(edit @work, it => it.trails = Trails(own)))
+  saving(() => history.step(it => it.trails = Trails(own)))
 }
 
 // Takes note of a walk of the keeper's own. That isn't a step of Undo.
 pub fn award(laid: Plan, stars: Stars) {
   if @place is :palace(_) { return progress.award(@level, stars) }
-  saving(() => if edit @work.made is some(room) { room.score(laid) })
+  saving(() => history.amend(it => if edit it.made is some(room) { room.score(laid) }))
 }
 
 // Takes note of a link's record. That's neither saved nor a step of Undo.
@@ -234,7 +198,7 @@ pub fn hear_of(theirs: Plan) {
   claim my_rooms.save never called
 
   call_off()
-  if edit @work.made is some(room) { room.hear_of(theirs) }
+  history.amend(it => if edit it.made is some(room) { room.hear_of(theirs) })
 }
 
 pub fn switch_hint() { @shows_hint = not @shows_hint and not @lacks_record }
@@ -253,15 +217,15 @@ pub fn heeds(pointer: Int) -> Bool { (@gesture?.pointer else pointer) == pointer
 
 pub fn press(pointer: Int, at: Point) {
   if @gesture is not none { return }
-  finish_adjusting()
+  history.finish_adjusting()
   var draft = copy @plan
   stroke = Stroke.begin(@tool, edit draft, at)
   @gesture = Gesture { pointer, doing: :baiting(stroke, draft) }
 }
 
 pub fn press_to_build(pointer: Int, in_hand: BuildTool, at: Point) {
-  finish_adjusting()
-  if @gesture is none and @work.made is some(room) {
+  history.finish_adjusting()
+  if @gesture is none and history.work.made is some(room) {
     @gesture = Gesture { pointer, doing: :building(BuildStroke.begin(in_hand, room.layout, at)) }
   }
 }
@@ -302,8 +266,8 @@ pub fn leave_board() {
 pub fn press_slider(pointer: Int, food: Food) {
   claim my_rooms.save never called
 
-  finish_adjusting()
-  if @gesture is none and @work.made is some(room) {
+  history.finish_adjusting()
+  if @gesture is none and history.work.made is some(room) {
     @gesture = Gesture { pointer, doing: :stocking(food, room.layout) }
   }
 }
@@ -334,24 +298,18 @@ fn slider_draft(food: Food) -> Layout? {
 
 pub fn rebuild(built: Layout) {
   call_off()
-  saving(() => @history.change(edit @work, it => it = it.rebuilt(built)))
+  saving(() => history.step(it => it = it.rebuilt(built)))
 }
 
 pub fn adjust(field: Field, change: fn(Work) -> Work) {
-  if @adjusting != field { call_off() }
-  before = @adjustment?.before else @work
-  @adjustment = Adjustment { field, before }
-  saving(() => @work = change(before))
-}
-
-pub fn finish_adjusting() {
-  if @adjustment.take() is some(done) and done.before != @work { @history.record(done.before) }
+  @gesture = none
+  saving(() => history.adjust(field, change))
 }
 
 // Takes back a stroke or a drag that's under way, and ends any adjustment.
 pub fn call_off() {
   @gesture = none
-  finish_adjusting()
+  history.finish_adjusting()
 }
 
 fn explain(refusal: Refusal, has_laid_any: Bool) {
@@ -364,23 +322,22 @@ fn explain(refusal: Refusal, has_laid_any: Bool) {
 
 fn change_to(changed: Plan) {
   if changed == @plan { return }
-  @history.record(@work)
-  saving(() => @work.trails.change_to(changed))
+  saving(() => history.step(it => it.trails.change_to(changed)))
 }
 
 // Nothing is written unless the room or the keeper's own trails change. Otherwise work on a
 // friend's could put them back over what another tab has only just saved.
 fn saving(change: fn()) {
-  before = copy @work
+  before = copy history.work
   change()
-  if @work.trails.own == before.trails.own and @work.made == before.made { return }
+  if history.work.trails.own == before.trails.own and history.work.made == before.made { return }
   match @place {
-    :palace(_) => progress.save_plan(@level, @work.trails.own)
+    :palace(_) => progress.save_plan(@level, history.work.trails.own)
     :mine(id) => if as_saved() is some(room) {
       my_rooms.save(id, room)
 
       // Another tab may have opened a room since, but a reload should show the work just done.
-      remember_place()
+      places.save_as_last(@place)
     }
     :friends_room => {}
   }
@@ -392,18 +349,9 @@ pub fn clear() {
 }
 
 pub fn undo() {
-  if @gesture is not none { call_off() } else { step(() => @history.undo(edit @work)) }
+  if @gesture is not none { call_off() } else { saving(() => history.go_back()) }
 }
 
 pub fn redo() {
-  if @gesture is none { step(() => @history.redo(edit @work)) }
-}
-
-fn step(through_history: fn()) {
-  finish_adjusting()
-  before = copy @work
-  saving(() => {
-    through_history()
-    @work.keep_results_of(before)
-  })
+  if @gesture is none { saving(() => history.go_forward()) }
 }

@@ -61,6 +61,17 @@ pub fn level_of(made: MadeRoom, story: Str) -> Level {
   }
 }
 
+pub table made_room_story(
+  is_building: Bool,
+  is_friends_room: Bool,
+  has_friends_record: Bool,
+) -> Str {
+  true  | _     | _     => "Paint the tiles, and put the griffin and its bed where you like."
+  false | true  | _     => "A friend made this room, and it has been won. Can you do it with as few baits?"
+  false | false | true  => "A room of your own. Your friend's record isn't saved, so after a reload, open their link again."
+  false | false | false => "A room of your own. Win it with as few baits as you can, and then challenge a friend."
+}
+
 pub fn drawn(supply: Supply, picture: Str) -> Room {
   floor_plan.read_room(picture, supply) else panic("a level's map isn't a room")
 }

@@ -1,7 +1,8 @@
 import icons { Icon }
 import ./room_list { RoomList }
-import ../keeper { Place }
+import ../keeper
 import ../levels { levels }
+import ../places { Place }
 import ../playback
 import ../progress
 import ../rules/score { Stars, most_stars }

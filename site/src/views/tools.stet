@@ -1,5 +1,6 @@
 // The controls for laying bait.
 import icons { Icon }
+import ../history
 import ../keeper
 import ../rules/bait { Food }
 import ../rules/stroke { Tool }
@@ -38,10 +39,10 @@ view Sack(tool: Tool, food: Food, title: Str, eater: Str, children: view()) {
 
 pub view EditingBar() {
   <div class="row">
-    <button class="ghost" disabled={not keeper.can_undo} on.click={keeper.undo()}>
+    <button class="ghost" disabled={not history.can_undo} on.click={keeper.undo()}>
       <Icon name={icons.undo_2}/>"Undo"
     </button>
-    <button class="ghost" disabled={not keeper.can_redo} on.click={keeper.redo()}>
+    <button class="ghost" disabled={not history.can_redo} on.click={keeper.redo()}>
       <Icon name={icons.redo_2}/>"Redo"
     </button>
     if not keeper.is_building {

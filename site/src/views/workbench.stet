@@ -4,6 +4,7 @@ import icons { Icon }
 import ./slider { Slider }
 import ../art/pen { Pen }
 import ../art/scene
+import ../history
 import ../keeper
 import ../rules/bait { Food }
 import ../rules/building { BuildTool }
@@ -59,7 +60,7 @@ pub view Palette() {
 
 pub view Settings() {
   var typed = ""
-  live name = if keeper.adjusting == :name { @typed } else { keeper.level.title }
+  live name = if history.adjusting == :name { @typed } else { keeper.level.title }
   live is_refused = name_from(@name) is none
 
   <div class="settings">
@@ -74,8 +75,8 @@ pub view Settings() {
           @typed = value
           workshop.rename(value)
         }
-        on.keydown.enter={keeper.finish_adjusting()}
-        on.blur={keeper.finish_adjusting()}
+        on.keydown.enter={history.finish_adjusting()}
+        on.blur={history.finish_adjusting()}
       />
     </label>
     <small id="name-problem" class="danger" role="status">
@@ -100,7 +101,7 @@ view Stock(food: Food, title: Str) {
       on.lift={keeper.lift_slider(food)}
       on.call_off={keeper.call_off_slider(food)}
       on.step={workshop.stock(food, value)}
-      on.blur={keeper.finish_adjusting()}
+      on.blur={history.finish_adjusting()}
     />
     <strong>{@count}</strong>
   </label>
