@@ -6,8 +6,11 @@ import widgets/toasts
 import widgets/tooltips
 import ./commands
 import ./cursor
+import ./doors
+import ./friends
 import ./keeper
 import ./my_rooms
+import ./other_tabs  // Its tasks run only if it is imported.
 import ./playback
 import ./sharing { BrowserCopier, Copier }
 import ./sound
@@ -47,7 +50,7 @@ view Page() {
       <SoundSwitch/>
       <Help/>
     </header>
-    <main class.returning={keeper.is_returning}>
+    <main class.returning={doors.is_returning}>
       <div class="stage">
         <Board/>
         <div class="under-board">
@@ -57,8 +60,8 @@ view Page() {
       <aside class="stack">
         <hgroup><h2>{keeper.level.title}</h2><p>{keeper.level.story}</p></hgroup>
         <div class="controls">
-          if keeper.friends_record is some(theirs) { <Challenge baits={theirs.baits.size}/> }
-          if keeper.has_friends_trails or keeper.place == :friends_room { <LinkNotice/> }
+          if friends.record is some(theirs) { <Challenge baits={theirs.baits.size}/> }
+          if friends.has_trails or friends.is_visiting { <LinkNotice/> }
           <div class="main-buttons">
             if not keeper.is_building { <MainButton/> }
             if keeper.can_build { <BuildSwitch/> }

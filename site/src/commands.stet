@@ -1,5 +1,6 @@
 // The keyboard's shortcuts. The help dialog lists them from here.
 import widgets/shortcuts { Command, Keys }
+import ./hint
 import ./keeper
 import ./playback
 import ./rules/building { BuildTool }
@@ -60,7 +61,7 @@ fn perform(chosen: Action) {
     :release => playback.release_or_close()
     :pause => if playback.replay is not none { playback.play_or_pause() }
     :pick(tool) => keeper.pick(tool)
-    :hint => keeper.switch_hint()
+    :hint => hint.switch()
     :undo => keeper.undo()
     :redo => keeper.redo()
     :cancel => keeper.call_off()

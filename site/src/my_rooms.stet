@@ -30,6 +30,9 @@ pub fn SavedRoom.of(made: MadeRoom, own: Plan) -> SavedRoom {
   }
 }
 
+// This gives none in the palace's ten rooms.
+pub fn SavedRoom.of_work(work: Work) -> SavedRoom? { SavedRoom.of(try work.made, work.trails.own) }
+
 pub fn SavedRoom.opened(self) -> Work? {
   made = MadeRoom(@name, try layout_text.read(@layout)).with_stars(@stars)
   own = Plan.of(made.layout.room(), trail_text.read(@trails) else [])

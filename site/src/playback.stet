@@ -1,5 +1,6 @@
 // The replay that's being watched, and how far it has got.
 import ./cues { cues_between }
+import ./friends
 import ./keeper
 import ./rules/replay { Replay, steps_a_second }
 import ./rules/score { Stars }
@@ -47,7 +48,7 @@ pub fn release_or_close() {
 fn release() {
   keeper.set_building(false)
   @replay = Replay.of(keeper.plan)
-  @earns_stars = not keeper.has_friends_trails
+  @earns_stars = not friends.has_trails
   @winding = none
   @position = 0.0
   @is_playing = true

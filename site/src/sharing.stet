@@ -4,6 +4,9 @@
 import browser
 import router
 import widgets/toasts
+import ./doors
+import ./friends
+import ./hint
 import ./keeper
 import ./levels { levels }
 import ./my_rooms
@@ -70,7 +73,7 @@ task open_link {
     }
   } else if read_link(router.fragment()) is some((index, baits)) {
     playback.forget()
-    keeper.enter(:palace(index))
+    doors.enter(:palace(index))
     show(baits)
   } else {
     toasts.show("That link is damaged, so its trails can't be shown.", kind: :error)
@@ -86,23 +89,23 @@ task open_made_room {
   sent = @arrived.take() else return
   playback.forget()
   if saved_twin(sent.room) is some(id) {
-    keeper.enter(:mine(id))
-    keeper.hear_of(sent.room.record else panic("a link that's read has a record"))
-  } else if sent.trails is none or not is_visiting(sent.room) {
-    keeper.visit(sent.room)
+    doors.enter(:mine(id))
+    friends.hear_of(sent.room.record else panic("a link that's read has a record"))
+  } else if sent.trails is none or not is_open_already(sent.room) {
+    doors.visit(sent.room)
   }
 
   keeper.set_building(false)
-  keeper.hide_hint()
+  hint.hide()
   show(sent.trails)
 }
 
 fn show(trails: [Bait]?) {
   if trails is some(baits) {
-    keeper.lay_friends_trails(baits)
+    friends.lay_trails(baits)
     playback.release_for_link()
-  } else if keeper.has_friends_trails {
-    keeper.put_own_back()
+  } else if friends.has_trails {
+    friends.put_own_back()
   }
 
   // This scrolls at once. `Window.scroll` would be lost when the address changes.
@@ -116,10 +119,10 @@ fn saved_twin(room: MadeRoom) -> Text? {
     .min_by(it => (it.name != room.name, keeper.place != :mine(it.id)))?.id
 }
 
-// Whether this friend's room is open already, with a record that's as good.
-fn is_visiting(room: MadeRoom) -> Bool {
+// Whether this friend's room is the one that's open, with a record that's as good.
+fn is_open_already(room: MadeRoom) -> Bool {
   open = keeper.made else return false
-  keeper.place == :friends_room
+  friends.is_visiting
     and (open.name, open.layout) == (room.name, room.layout)
     and open.par() <= room.par()
 }

@@ -1,6 +1,6 @@
 // Making rooms, changing them and deleting them.
 import widgets/dialog
-import widgets/toasts
+import ./doors { go_to }
 import ./keeper
 import ./my_rooms { SavedRoom }
 import ./playback
@@ -10,7 +10,6 @@ import ./rules/grid { Facing, Piece }
 import ./rules/layout { Layout, Tile, all_tiles }
 import ./rules/made_room { MadeRoom, Name, longest_name, name_from }
 import ./rules/plan { Plan }
-import ./views/rooms { go_to }
 
 pub const tools: List<BuildTool> =
   all_tiles.map(it => BuildTool.paint(it)) + Piece.all.map(it => BuildTool.carry(it))
@@ -98,11 +97,4 @@ pub action ask_to_delete(id: Text, name: Text) {
     if keeper.place == :mine(id) { go_to(:palace(0)) }
     my_rooms.delete(id)
   }
-}
-
-task leave_deleted_room {
-  run while keeper.place is :mine(id) and my_rooms.saved(id) is none
-
-  toasts.show("“{keeper.level.title}” was deleted in another tab.")
-  go_to(:palace(0))
 }

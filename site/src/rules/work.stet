@@ -34,6 +34,10 @@ pub fn Work.renamed(self, name: Name) -> Work {
   Work { trails, made: was.renamed(name) }
 }
 
+pub fn Work.hear_of(edit self, friends_record: Plan) {
+  if edit @made is some(room) { room.hear_of(friends_record) }
+}
+
 // Records and stars outlast any step of Undo or Redo that leaves the room's layout as it is.
 pub fn Work.keep_results_of(edit self, earlier: Work) {
   claim @trails == old @trails

@@ -4,8 +4,8 @@ import ../art/palace
 import ../art/pen { Pen, fit_to_screen }
 import ../art/scene
 import ../cursor
+import ../hint
 import ../keeper
-import ../levels { Hint }
 import ../playback
 import ../rules/building { in_hand, indoors }
 import ../rules/grid { Cell }
@@ -77,9 +77,8 @@ fn animate(canvas: HTMLCanvasElement) {
 
 fn draw_plan(pen: Pen, clock: F64) {
   if playback.last_attempt is some(attempt) { marks.draw_attempt(pen, attempt) }
-  hint = if keeper.shows_hint { keeper.level.hint } else { Hint {} }
   if keeper.is_building { marks.draw_grid(pen) }
-  scene.draw_waiting(pen, @waiting, hint, clock)
+  scene.draw_waiting(pen, @waiting, hint.marks, clock)
   if keeper.is_building { return draw_builders_hand(pen, clock) }
   if cursor.place is some(place) { marks.draw_cursor(pen, keeper.tool, place) }
 }

@@ -1,5 +1,5 @@
 import icons { Icon }
-import ./rooms { go_to }
+import ../doors { go_to }
 import ../keeper
 import ../levels { levels }
 import ../progress

@@ -1,34 +1,33 @@
 // Says that the room or the trails on the floor are a friend's, and offers the ways out of that.
+import ../friends
 import ../keeper
 import ../playback
 
 pub view LinkNotice() {
   fn keep() {
     playback.close()
-    keeper.keep_friends_trails()
+    friends.keep_trails()
   }
 
   fn put_back() {
     playback.close()
-    keeper.put_own_back()
+    friends.put_own_back()
   }
-
-  live is_visiting = keeper.place == :friends_room
 
   <section
     class="link-notice"
-    aria-label={if @is_visiting { "A friend's room" } else { "A friend's trails" }}
+    aria-label={if friends.is_visiting { "A friend's room" } else { "A friend's trails" }}
   >
     <p role="status">
-      {news(@is_visiting, keeper.has_friends_trails, keeper.is_building)}
-      if keeper.has_friends_trails and keeper.has_own and not keeper.is_building {
+      {news(friends.is_visiting, friends.has_trails, keeper.is_building)}
+      if friends.has_trails and keeper.has_own and not keeper.is_building {
         " " <strong>"Keeping them replaces yours."</strong>
       }
     </p>
-    if @is_visiting {
-      <button class="small" on.click={keeper.keep_room()}>"Keep this room"</button>
+    if friends.is_visiting {
+      <button class="small" on.click={friends.keep_room()}>"Keep this room"</button>
     }
-    if keeper.has_friends_trails and not keeper.is_building {
+    if friends.has_trails and not keeper.is_building {
       <button class="small" on.click={keep()}>"Keep these trails"</button>
       <button class="small" on.click={put_back()}>"Put mine back"</button>
     }

@@ -3,9 +3,10 @@ import browser
 import icons { Icon }
 import widgets/dialog
 import widgets/menus
-import ./rooms { StarRow, go_to }
+import ./rooms { StarRow }
 import ../art/pen { Pen }
 import ../art/scene
+import ../doors { go_to }
 import ../keeper
 import ../my_rooms { Entry, most_rooms }
 import ../rules/layout { Layout }

@@ -1,17 +1,10 @@
 import icons { Icon }
 import ./room_list { RoomList }
+import ../doors { go_to }
 import ../keeper
 import ../levels { levels }
-import ../places { Place }
-import ../playback
 import ../progress
 import ../rules/score { Stars, most_stars }
-
-pub fn go_to(place: Place) {
-  playback.forget()
-  keeper.enter(place)
-  Window.scroll("html", 0, 0)
-}
 
 pub view RoomPicker() {
   var shows_mine = false

@@ -1,5 +1,6 @@
 // The controls for laying bait.
 import icons { Icon }
+import ../hint
 import ../history
 import ../keeper
 import ../rules/bait { Food }
@@ -53,8 +54,8 @@ pub view EditingBar() {
     <button
       class="ghost end"
       disabled={keeper.lacks_record}
-      aria-pressed={keeper.shows_hint}
-      on.click={keeper.switch_hint()}
+      aria-pressed={hint.is_on}
+      on.click={hint.switch()}
     >
       <Icon name={icons.lightbulb}/>"Hint"
     </button>
