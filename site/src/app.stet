@@ -5,7 +5,7 @@ import widgets/dialog
 import widgets/toasts
 import widgets/tooltips
 import ./commands
-import ./cursor
+import ./presses/cursor
 import ./doors
 import ./friends
 import ./keeper

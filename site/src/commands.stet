@@ -1,5 +1,6 @@
 // The keyboard's shortcuts. The help dialog lists them from here.
 import widgets/shortcuts { Command, Keys }
+import ./edits
 import ./hint
 import ./keeper
 import ./playback
@@ -62,9 +63,9 @@ fn perform(chosen: Action) {
     :pause => if playback.replay is not none { playback.play_or_pause() }
     :pick(tool) => keeper.pick(tool)
     :hint => hint.switch()
-    :undo => keeper.undo()
-    :redo => keeper.redo()
-    :cancel => keeper.call_off()
+    :undo => edits.undo()
+    :redo => edits.redo()
+    :cancel => keeper.end_open_edit()
     :build => workshop.build_or_play()
     :build_with(tool) => workshop.pick(tool)
   }

@@ -5,6 +5,7 @@
 //   saved.
 // - Their room, `Place.friends_room`, is one that the keeper hasn't saved. There the link's record
 //   is the room's ordinary `record`, since there's none of the keeper's to protect.
+import ./edits
 import ./history
 import ./keeper
 import ./my_rooms { SavedRoom }
@@ -27,7 +28,7 @@ var records_left = Map<Text, Plan?>()
 pub fn lay_trails(baits: [Bait]) {
   claim my_rooms.save never called and progress.save_plan never called
 
-  keeper.call_off()
+  keeper.end_open_edit()
   theirs = Plan.of(keeper.level.room, baits)
   if theirs == keeper.plan { return }
 
@@ -41,7 +42,7 @@ pub fn lay_trails(baits: [Bait]) {
 pub fn hear_of(theirs: Plan) {
   claim my_rooms.save never called
 
-  keeper.call_off()
+  keeper.end_open_edit()
   history.amend(it => it.hear_of(theirs))
 }
 
@@ -74,7 +75,7 @@ pub fn keep_room() {
 // Saves a friend's trails as the keeper's own, and their room too if it's theirs.
 pub fn keep_trails() {
   keep_room()
-  if not @is_visiting { keeper.settle_on(history.work.trails.on_floor()) }
+  if not @is_visiting { edits.settle_on(history.work.trails.on_floor()) }
 }
 
-pub fn put_own_back() { keeper.settle_on(copy history.work.trails.own) }
+pub fn put_own_back() { edits.settle_on(copy history.work.trails.own) }

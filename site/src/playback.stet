@@ -1,5 +1,6 @@
 // The replay that's being watched, and how far it has got.
 import ./cues { cues_between }
+import ./edits
 import ./friends
 import ./keeper
 import ./rules/replay { Replay, steps_a_second }
@@ -94,7 +95,7 @@ pub fn seek(to: Int) {
 }
 
 pub fn slide(to: Int) {
-  claim keeper.award never called
+  claim edits.award never called
 
   begun = @winding else Winding { from: @position, was_playing: @is_playing }
   @winding = Winding { ..begun, furthest: max(begun.furthest, to) }
@@ -126,7 +127,7 @@ fn wind_to(new_position: F64) {
   @position = new_position.clamp(0.0, F64(@length))
   if @earns_stars and @has_ended and @replay is some(replay) {
     @earns_stars = false
-    keeper.award(replay.walk.plan, @stars)
+    edits.award(replay.walk.plan, @stars)
   }
 }
 

@@ -1,10 +1,10 @@
 // Making rooms, changing them and deleting them.
 import widgets/dialog
 import ./doors { go_to }
+import ./edits
 import ./keeper
 import ./my_rooms { SavedRoom }
 import ./playback
-import ./rules/bait { Food }
 import ./rules/building { BuildTool, faced }
 import ./rules/grid { Facing, Piece }
 import ./rules/layout { Layout, Tile, all_tiles }
@@ -34,26 +34,18 @@ pub live stance = if @tool is :carry(piece) { keeper.made?.layout.stance_of(piec
 pub fn pick(chosen: BuildTool) { @tool = chosen }
 
 pub fn face(facing: Facing) {
-  keeper.call_off()
+  keeper.end_open_edit()
   if @tool is :carry(piece) and keeper.made is some(room) {
-    keeper.rebuild(faced(room.layout, piece, facing))
+    edits.apply(:layout(faced(room.layout, piece, facing)))
   }
 }
 
 // While what's typed isn't a name, the room goes by the one that it had.
 pub fn rename(typed: Str) {
-  keeper.adjust(:name, before => if name_from(typed) is some(name) {
+  edits.adjust(:name, before => if name_from(typed) is some(name) {
     before.renamed(name)
   } else {
     before
-  })
-}
-
-pub fn stock(food: Food, count: Size) {
-  keeper.adjust(:supply(food), before => {
-    var built = before.made?.layout else return before
-    built.stock(built.supply.having(food, count))
-    before.rebuilt(built)
   })
 }
 

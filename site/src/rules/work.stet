@@ -1,4 +1,5 @@
 // All that one step of Undo brings back.
+import ./bait { Food }
 import ./layout { Layout }
 import ./made_room { MadeRoom, Name }
 import ./plan { Plan }
@@ -6,6 +7,24 @@ import ./trails { Trails }
 
 // `made` is none in the palace's ten rooms.
 pub data Work { trails: Trails, made: MadeRoom? = none }
+
+// New baits on the floor, a new layout, or a new supply of one food.
+pub type Change = trails(Plan) | layout(Layout) | supply(food: Food, count: Size)
+
+pub fn Work.changed_by(take self, change: Change) -> Work {
+  match change {
+    :trails(changed) => {
+      if changed != @trails.on_floor() { @trails.change_to(changed) }
+      self
+    }
+    :layout(built) => @rebuilt(built)
+    :supply(food, count) => {
+      var built = copy @made?.layout else return self
+      built.stock(built.supply.having(food, count))
+      @rebuilt(built)
+    }
+  }
+}
 
 // The work once the room has been changed. The ten never are.
 pub fn Work.rebuilt(self, built: Layout) -> Work {

@@ -3,7 +3,7 @@ import ../art/marks
 import ../art/palace
 import ../art/pen { Pen, fit_to_screen }
 import ../art/scene
-import ../cursor
+import ../presses/cursor
 import ../hint
 import ../keeper
 import ../playback
@@ -35,7 +35,7 @@ pub view Board() {
       on.pointerleave={cursor.pointer_leave(event)}
       on.keydown={cursor.key_down(event)}
       on.keyup={cursor.key_up(event)}
-      on.blur={keeper.leave_board()}
+      on.blur={cursor.lose_focus()}
       on.pointercancel={cursor.pointer_cancel(event)}
     ></canvas>
   </div>

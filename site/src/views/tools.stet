@@ -1,5 +1,6 @@
 // The controls for laying bait.
 import icons { Icon }
+import ../edits
 import ../hint
 import ../history
 import ../keeper
@@ -40,14 +41,14 @@ view Sack(tool: Tool, food: Food, title: Str, eater: Str, children: view()) {
 
 pub view EditingBar() {
   <div class="row">
-    <button class="ghost" disabled={not history.can_undo} on.click={keeper.undo()}>
+    <button class="ghost" disabled={not history.can_undo} on.click={edits.undo()}>
       <Icon name={icons.undo_2}/>"Undo"
     </button>
-    <button class="ghost" disabled={not history.can_redo} on.click={keeper.redo()}>
+    <button class="ghost" disabled={not history.can_redo} on.click={edits.redo()}>
       <Icon name={icons.redo_2}/>"Redo"
     </button>
     if not keeper.is_building {
-      <button class="ghost" disabled={keeper.plan.baits.is_empty()} on.click={keeper.clear()}>
+      <button class="ghost" disabled={keeper.plan.baits.is_empty()} on.click={edits.clear()}>
         <Icon name={icons.eraser}/>"Clear"
       </button>
     }

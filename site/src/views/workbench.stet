@@ -6,6 +6,7 @@ import ../art/pen { Pen }
 import ../art/scene
 import ../history
 import ../keeper
+import ../presses/supply
 import ../rules/bait { Food }
 import ../rules/building { BuildTool }
 import ../rules/geometry { Rect }
@@ -96,11 +97,11 @@ view Stock(food: Food, title: Str) {
       aria-label="Supply of {title.lower_ascii()}"
       max={most_of_a_food}
       position={@count}
-      on.press={keeper.press_slider(value, food)}
-      on.slide={keeper.slide(food, value)}
-      on.lift={keeper.lift_slider(food)}
-      on.call_off={keeper.call_off_slider(food)}
-      on.step={workshop.stock(food, value)}
+      on.press={supply.press(value, food)}
+      on.slide={supply.slide(food, value)}
+      on.lift={supply.lift(food)}
+      on.call_off={supply.call_off(food)}
+      on.step={supply.step(food, value)}
       on.blur={history.finish_adjusting()}
     />
     <strong>{@count}</strong>

@@ -1,5 +1,5 @@
 import test_tabs { BrowserTab, css }
-import ./helpers {
+import ../helpers {
   color, draw, is_color, mouse_pink, on_board, open_game, point, saved_trails, seed_yellow,
   supplies,
 }

@@ -1,14 +1,19 @@
 // Where the keeper's hand is on the board. A pointer moves it, and so do the arrow keys, with Space
 // as their button.
 import page
-import ./keeper
-import ./playback
-import ./rules/floor_plan { tile }
-import ./rules/geometry { Point }
-import ./rules/grid { Cell, Facing, columns, rows }
-import ./rules/room { floor }
-import ./vector { Vector }
-import ./workshop
+import ./board_stroke { BoardStroke, begin_baiting }
+import ./gesture
+import ../edits
+import ../history
+import ../keeper
+import ../playback
+import ../rules/building { BuildStroke }
+import ../rules/floor_plan { tile }
+import ../rules/geometry { Point }
+import ../rules/grid { Cell, Facing, columns, rows }
+import ../rules/room { floor }
+import ../vector { Vector }
+import ../workshop
 
 // No real pointer has this id.
 const keyboard = -100
@@ -29,7 +34,7 @@ pub live least_page_height = @pressed?.page_height else 0.0
 pub fn pointer_down(event: PointerEvent) {
   if event.button != 0 { return }
   at = place_under(event)
-  if keeper.heeds(event.id) {
+  if gesture.heeds(event.id) {
     @pressed = Press {
       pointer: event.id,
       in_window: (event.client_x, event.client_y),
@@ -42,9 +47,9 @@ pub fn pointer_down(event: PointerEvent) {
 }
 
 pub fn pointer_move(event: PointerEvent) {
-  if not keeper.heeds(event.id) { return }
+  if not gesture.heeds(event.id) { return }
   @place = if event.touch { none } else { place_of(event) }
-  keeper.drag(event.id, place_of(event))
+  drag(event.id, place_of(event))
 }
 
 pub fn pointer_up(event: PointerEvent) {
@@ -53,12 +58,17 @@ pub fn pointer_up(event: PointerEvent) {
 }
 
 pub fn pointer_cancel(event: PointerEvent) {
-  if keeper.heeds(event.id) { keeper.call_off() }
+  if gesture.heeds(event.id) { keeper.end_open_edit() }
   forget_press(event.id)
 }
 
 pub fn pointer_leave(event: PointerEvent) {
-  if keeper.heeds(event.id) { @place = none }
+  if gesture.heeds(event.id) { @place = none }
+}
+
+pub fn lose_focus() {
+  gesture.call_off_on(:board)
+  history.finish_adjusting()
 }
 
 fn forget_press(pointer: Int) {
@@ -92,12 +102,19 @@ fn moved(from: Point, by: Vector, is_turned: Bool) -> Point {
 // let go, since the browser may yet take it over to scroll or zoom.
 fn press(pointer: Int, at: Point) {
   @tapping = if playback.replay is none { none } else { pointer }
-  if @tapping is not none { return }
-  if keeper.is_building {
-    keeper.press_to_build(pointer, workshop.tool, at)
+  if @tapping is none { gesture.begin(pointer, :stroking(stroke_from(at))) }
+}
+
+fn stroke_from(at: Point) -> BoardStroke {
+  if keeper.is_building and keeper.made is some(room) {
+    :building(BuildStroke.begin(workshop.tool, room.layout, at))
   } else {
-    keeper.press(pointer, at)
+    begin_baiting(keeper.tool, keeper.plan, at)
   }
+}
+
+fn drag(pointer: Int, to: Point) {
+  if gesture.is_held_by(pointer) { gesture.drag_stroke(to) }
 }
 
 fn lift(pointer: Int, at: Point) {
@@ -106,7 +123,11 @@ fn lift(pointer: Int, at: Point) {
     playback.close()
   }
 
-  keeper.lift(pointer, at)
+  // A gesture ends when its pointer lifts, wherever it began, since a pen can stray from a slider.
+  if gesture.is_held_by(pointer) {
+    gesture.finish_stroke(at)
+    edits.apply_draft()
+  }
 }
 
 table direction(key: Str) -> Vector? {
@@ -130,7 +151,7 @@ pub fn key_down(event: KeyEvent) {
     }
 
     @place = to
-    keeper.drag(keyboard, to)
+    drag(keyboard, to)
   } else if event.key == " " {
     event.prevent_default()
     @place = from
