@@ -23,11 +23,10 @@ body {
 
 /* The page is as wide as it can be while the whole board fits in the window. */
 .page {
-  box-sizing: content-box;
-  max-width: max(56rem, (100dvh - 10.5rem) * 1.6 + 20rem);
-  min-height: calc(var(--least-height) - 1rem);
+  --page-side: 1.5rem;
+  max-width: calc(max(56rem, (100dvh - 10.5rem) * 1.6 + 20rem) + 2 * var(--page-side));
   margin: auto;
-  padding: 0 1.5rem 1rem;
+  padding: 0 var(--page-side) 1rem;
   background: none;
   --card: #2c1f35;
   --popover: #2c1f35;
@@ -132,7 +131,7 @@ main {
 /* A tall or narrow screen has one column, and the controls stay in reach while it's scrolled. */
 @media (orientation: portrait) and (max-width: 60rem), (width < 34rem) {
   .page {
-    padding-inline: 1rem;
+    --page-side: 1rem;
   }
 
   h1 {

@@ -5,13 +5,13 @@ import widgets/dialog
 import widgets/toasts
 import widgets/tooltips
 import ./commands
-import ./presses/cursor
 import ./doors
 import ./friends
 import ./keeper
 import ./my_rooms
 import ./other_tabs  // Its tasks run only if it is imported.
 import ./playback
+import ./presses/anchor
 import ./sharing { BrowserCopier, Copier }
 import ./sound
 import ./views/board { Board }
@@ -41,7 +41,7 @@ task open_at_the_top {
 view Page() {
   <div
     class="page dark"
-    style.--least-height="{cursor.least_page_height}px"
+    style.min-height="{anchor.least_page_height}px"
     on.keydown={commands.key_down(event)}
   >
     <header>

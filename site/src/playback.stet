@@ -24,11 +24,6 @@ pub var is_fast = false
 // This is settled at the release, since another tab may make a friend's trails the keeper's own.
 var earns_stars = false
 
-// A drag of the replay's slider may turn out to be a scroll, so it earns nothing until it's let go.
-data Winding { from: F64, was_playing: Bool, furthest: Int = 0 }
-
-var winding: Winding? = none
-
 pub live last_step = @replay?.walk.last_step() else 0
 pub live length = @last_step + settling_steps
 pub live step = @position.to_int_clamped(0, @length)
@@ -94,27 +89,6 @@ pub fn seek(to: Int) {
   @is_playing = false
 }
 
-pub fn slide(to: Int) {
-  claim edits.award never called
-
-  begun = @winding else Winding { from: @position, was_playing: @is_playing }
-  @winding = Winding { ..begun, furthest: max(begun.furthest, to) }
-  @position = F64(to)
-  @is_playing = false
-}
-
-// A drag that has shown the end earns its stars, wherever it's let go.
-pub fn lift_slider() {
-  done = @winding.take() else return
-  for place in [F64(done.furthest), @position] { wind_to(place) }
-}
-
-pub fn call_off_slider() {
-  undone = @winding.take() else return
-  @position = undone.from
-  @is_playing = undone.was_playing
-}
-
 fn advance(steps: F64) {
   before = @step
   wind_to(@position + steps)
@@ -150,4 +124,47 @@ task play {
   // On a phone, the outcome is below the board.
   Window.scroll_into_view(if @stars > 0 { "onward" } else { "verdict" })
   @is_playing = false
+}
+
+// The rest is about presses during a replay, which never change the room or its trails.
+
+// The pointer that was last pressed on the board, if that was during a replay.
+var tapping: Int? = none
+
+pub fn press_board(pointer: Int) {
+  @tapping = if @replay is none { none } else { pointer }
+}
+
+// A tap goes back to the trails. That waits for it to be let go, since the browser may yet take it
+// over to scroll or zoom.
+pub fn lift_from_board(pointer: Int) {
+  if @tapping != pointer { return }
+  @tapping = none
+  close()
+}
+
+// A drag of the replay's slider may turn out to be a scroll, so it earns nothing until it's let go.
+data Winding { from: F64, was_playing: Bool, furthest: Int = 0 }
+
+var winding: Winding? = none
+
+pub fn slide(to: Int) {
+  claim edits.award never called
+
+  begun = @winding else Winding { from: @position, was_playing: @is_playing }
+  @winding = Winding { ..begun, furthest: max(begun.furthest, to) }
+  @position = F64(to)
+  @is_playing = false
+}
+
+// A drag that has shown the end earns its stars, wherever it's let go.
+pub fn lift_slider() {
+  done = @winding.take() else return
+  for place in [F64(done.furthest), @position] { wind_to(place) }
+}
+
+pub fn call_off_slider() {
+  undone = @winding.take() else return
+  @position = undone.from
+  @is_playing = undone.was_playing
 }

@@ -1,6 +1,7 @@
 // Where the keeper's hand is on the board. A pointer moves it, and so do the arrow keys, with Space
-// as their button.
+// as their button. This turns their events into a press, its drags and a lift, and passes those on.
 import page
+import ./anchor
 import ./board_stroke { BoardStroke, begin_baiting }
 import ./gesture
 import ../edits
@@ -20,29 +21,10 @@ const keyboard = -100
 
 pub var place: Point? = none
 
-// The pointer that was last pressed, if that was during a replay.
-var tapping: Int? = none
-
-// The pointer that's down on the board, and how things stood when it came down.
-data Press { pointer: Int, in_window: (F64, F64), at: Point, page_height: F64 }
-
-var pressed: Press? = none
-
-// If the page got shorter during a press, it might scroll, and move the board.
-pub live least_page_height = @pressed?.page_height else 0.0
-
 pub fn pointer_down(event: PointerEvent) {
   if event.button != 0 { return }
   at = place_under(event)
-  if gesture.heeds(event.id) {
-    @pressed = Press {
-      pointer: event.id,
-      in_window: (event.client_x, event.client_y),
-      at,
-      page_height: page.rect(".page")?.height else panic("the board is on the page"),
-    }
-  }
-
+  if gesture.heeds(event.id) { anchor.set(event, at) }
   press(event.id, at)
 }
 
@@ -54,12 +36,12 @@ pub fn pointer_move(event: PointerEvent) {
 
 pub fn pointer_up(event: PointerEvent) {
   lift(event.id, place_of(event))
-  forget_press(event.id)
+  anchor.release(event.id)
 }
 
 pub fn pointer_cancel(event: PointerEvent) {
   if gesture.heeds(event.id) { keeper.end_open_edit() }
-  forget_press(event.id)
+  anchor.release(event.id)
 }
 
 pub fn pointer_leave(event: PointerEvent) {
@@ -71,20 +53,7 @@ pub fn lose_focus() {
   history.finish_adjusting()
 }
 
-fn forget_press(pointer: Int) {
-  if @pressed?.pointer == pointer { @pressed = none }
-}
-
-// A pointer that hasn't moved is still where it was pressed, even if the board has shifted.
-fn place_of(event: PointerEvent) -> Point {
-  if @pressed is some(down)
-      and down.pointer == event.id
-      and down.in_window == (event.client_x, event.client_y) {
-    return down.at
-  }
-
-  place_under(event)
-}
+fn place_of(event: PointerEvent) -> Point { anchor.place_if_still(event) else place_under(event) }
 
 fn place_under(event: PointerEvent) -> Point {
   from_middle = Vector { x: event.x - event.width / 2.0, y: event.y - event.height / 2.0 }
@@ -98,11 +67,9 @@ fn moved(from: Point, by: Vector, is_turned: Bool) -> Point {
   (Vector.of(from) + along_floor).nearest_in(floor).rounded()
 }
 
-// During a replay, a press lays nothing, and only goes back to the trails. That waits for it to be
-// let go, since the browser may yet take it over to scroll or zoom.
 fn press(pointer: Int, at: Point) {
-  @tapping = if playback.replay is none { none } else { pointer }
-  if @tapping is none { gesture.begin(pointer, :stroking(stroke_from(at))) }
+  playback.press_board(pointer)
+  if playback.replay is none { gesture.begin(pointer, :stroking(stroke_from(at))) }
 }
 
 fn stroke_from(at: Point) -> BoardStroke {
@@ -118,10 +85,7 @@ fn drag(pointer: Int, to: Point) {
 }
 
 fn lift(pointer: Int, at: Point) {
-  if @tapping == pointer {
-    @tapping = none
-    playback.close()
-  }
+  playback.lift_from_board(pointer)
 
   // A gesture ends when its pointer lifts, wherever it began, since a pen can stray from a slider.
   if gesture.is_held_by(pointer) {

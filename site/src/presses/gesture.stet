@@ -1,5 +1,16 @@
 // The one press that's changing the room or its trails. It only makes a draft, which the page shows
 // until edits.stet saves it or it's called off. Nothing here saves.
+//
+// A press has two owners. Its control reads the browser's events, and says when it begins, moves,
+// is lifted or is called off. What it does belongs to this file, or in a replay to playback.stet.
+//
+//   The press is on     Its control is              What it does is
+//   the board           cursor.stet                 a `Gesture` that's stroking
+//   a supply's slider   views/slider.stet's `Grip`  a `Gesture` that's stocking, by supply.stet
+//   a replay's board    cursor.stet                 playback.stet's `tapping`
+//   a replay's slider   views/slider.stet's `Grip`  playback.stet's `Winding`
+//
+// anchor.stet takes no part in that, and only holds the board still meanwhile.
 import widgets/toasts
 import ./board_stroke { BoardStroke }
 import ../history

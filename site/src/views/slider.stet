@@ -1,5 +1,6 @@
 // A browser moves a slider's knob as soon as it's touched, before it knows whether the finger has
-// come to drag or to scroll. So a pointer's values are only a draft until it's lifted.
+// come to drag or to scroll. So a pointer's values are only a draft until it's lifted. The
+// slider keeps track of the pointer, and whoever draws it keeps the draft.
 
 // A pointer is `lost` once its drag is called off, though it may go on moving the knob.
 type Grip = free | held(pointer: Int) | lost
