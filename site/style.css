@@ -12,6 +12,12 @@
   --panel: rgb(255 240 220 / 0.06);
   --edge: rgb(255 230 190 / 0.18);
 
+  /* On an upright phone, `--around-board` is added up from these. */
+  --door-height: 2.7rem;
+  --button-height: 3rem;
+  --small-button-height: 2.25rem;
+  --palette-gap: 0.25rem;
+
   /* Otherwise the board would shift whenever a scroll bar came or went. */
   overflow-y: scroll;
 }
@@ -103,7 +109,7 @@ main {
 
 .go {
   width: 100%;
-  min-height: 3rem;
+  min-height: var(--button-height);
   font-size: 1.05rem;
 }
 
@@ -115,7 +121,7 @@ main {
 
 .main-buttons > button {
   flex: auto;
-  min-height: 3rem;
+  min-height: var(--button-height);
 }
 
 .main-buttons .go {
@@ -151,8 +157,9 @@ main {
   }
 
   main {
+    --column-gap: 0.75rem;
     grid-template-columns: minmax(0, 1fr);
-    gap: 0.75rem;
+    gap: var(--column-gap);
   }
 
   .stage,
@@ -210,45 +217,79 @@ main {
 }
 
 /* A drag on the board can't scroll, so an upright phone has all of it on the first screen, between
-   the header and the controls. `--around-board` is the height that those two need. */
+   the header and the controls. `--around-board` is the height that it leaves for those two. It's
+   added up from the sizes that they're drawn with, so changing a size here or on :root changes
+   both. A new row, or words that take another line, have to be added to the sums by hand. */
 @media (orientation: portrait) and (max-width: 44rem) {
   .page {
-    --around-board: 13.25rem;
     --board-turn: 90deg;
+    --board-frame: 0.125rem;
+    --header-gap: 0.125rem;
+    --row-gap: 0.375rem;
+    --notice-line: 1rem;
+    --notice-gap: 0.25rem;
+    --notice-button-height: 2rem;
+
+    /* The header is the title's row and the doors. Each row of the controls has a gap above it,
+       and the last has one below as well. */
+    --for-header: calc(
+      2 * var(--header-gap) + var(--small-button-height) + var(--door-height) + var(--row-gap)
+    );
+    --for-edges: calc(var(--board-frame) + var(--row-gap));
+    --for-record: 0rem;
+    --for-notice: 0rem;
+    --for-buttons: calc(2 * (var(--row-gap) + var(--button-height)));
+
+    /* This is left empty below the controls, and nothing depends on just how much it is. */
+    --spare: 0.425rem;
+
+    /* The smallest phone is 40rem tall, and its board has to be 23.75rem, which is 380 px. That
+       limits the sum, and app.tests fails if it pushes a control off the screen. */
+    --around-board: min(
+      var(--for-header) + var(--for-edges) + var(--for-record) + var(--for-notice) +
+        var(--for-buttons) + var(--spare),
+      40rem - 23.75rem
+    );
   }
 
-  .page:has(.link-notice) {
-    --around-board: 16rem;
-  }
-
-  .page:has(.palette) {
-    --around-board: 14.25rem;
-  }
-
-  .page:has(.palette):has(.link-notice) {
-    --around-board: 16.25rem;
-  }
-
+  /* A friend's record takes one line. */
   .page:has(.challenge) {
-    --around-board: 14.75rem;
+    --for-record: calc(var(--row-gap) + var(--notice-line));
+    --spare: 0.55rem;
   }
 
-  .page:has(.challenge):has(.link-notice, .palette) {
-    --around-board: 16.25rem;
+  /* A notice is a box with two lines and a row of buttons. The tools then share the main button's
+     row, and there's enough to spare for a third line. */
+  .page:has(.link-notice) {
+    --notice-box: calc(2 * (var(--notice-gap) + 0.0625rem)); /* Its padding and its border. */
+    --notice-inside: calc(2 * var(--notice-line) + var(--notice-gap) + var(--notice-button-height));
+    --for-notice: calc(var(--row-gap) + var(--notice-box) + var(--notice-inside));
+    --for-buttons: calc(var(--row-gap) + var(--button-height));
+    --spare: 1.3rem;
+  }
+
+  /* The workshop has two rows of palette and a small main button, and a notice of one line. */
+  .page:has(.palette) {
+    --notice-inside: var(--notice-line);
+    --for-buttons: calc(2 * var(--row-gap) + 3 * var(--small-button-height) + var(--palette-gap));
+  }
+
+  .page:has(.palette):has(.challenge) {
+    --spare: 1.05rem;
   }
 
   .page:has(.palette) .go {
-    height: 2.25rem;
+    height: var(--small-button-height);
     min-height: 0;
   }
 
   .page > header {
-    gap: 0.125rem 0;
-    padding-block: 0.125rem 0.375rem;
+    gap: var(--header-gap) 0;
+    padding-block: var(--header-gap) var(--row-gap);
   }
 
   .page > header > button {
-    height: 2.25rem;
+    height: var(--small-button-height);
     min-height: 0;
   }
 
@@ -260,13 +301,15 @@ main {
     order: 3;
   }
 
+  /* The margins take back the column's gap, all but enough to clear the board's frame. */
   aside > .controls {
-    gap: 0.375rem;
-    margin-block: -0.625rem -0.375rem;
-    padding-block: 0.375rem;
+    gap: var(--row-gap);
+    margin-block: calc(var(--board-frame) - var(--column-gap)) calc(-1 * var(--row-gap));
+    padding-block: var(--row-gap);
   }
 
-  /* The workshop has no line to spare for both a friend's record and their trails. */
+  /* With both a friend's record and their trails, the workshop is over `--around-board`'s limit,
+     so its gaps shrink until it fits. */
   .controls:has(.challenge):has(.link-notice):has(.palette) {
     gap: 0.125rem;
     padding-bottom: 0.125rem;

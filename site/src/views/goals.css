@@ -45,7 +45,7 @@ li :global(svg) {
     border: 0;
     background: none;
     font-size: 0.8rem;
-    line-height: 1rem;
+    line-height: var(--notice-line);
     text-align: center;
   }
 }

@@ -26,17 +26,17 @@ button {
 
 @media (orientation: portrait) and (max-width: 44rem) {
   .link-notice {
-    gap: 0.25rem;
-    padding: 0.25rem 0.375rem;
+    gap: var(--notice-gap);
+    padding: var(--notice-gap) 0.375rem;
   }
 
   p {
     font-size: 0.8rem;
-    line-height: 1rem;
+    line-height: var(--notice-line);
   }
 
   button {
-    height: 2rem;
+    height: var(--notice-button-height);
     min-height: 0;
     padding-inline: 0.25rem;
   }

@@ -9,7 +9,7 @@ nav {
 button {
   display: grid;
   place-content: center;
-  height: 2.7rem;
+  height: var(--door-height);
   padding: 0.2rem 0 0;
   border: 1px solid var(--edge);
   border-radius: 1.3rem 1.3rem 4px 4px;

@@ -79,7 +79,7 @@
   }
 
   .tools button {
-    height: 3rem;
+    height: var(--button-height);
   }
 
   .sack {

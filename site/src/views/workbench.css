@@ -98,12 +98,12 @@ label > :global(*) {
 @media (orientation: portrait) and (max-width: 60rem), (width < 34rem), (max-height: 32rem) {
   .palette {
     grid-template-columns: repeat(8, minmax(0, 1fr));
-    gap: 0.25rem;
+    gap: var(--palette-gap);
   }
 
   .palette button,
   .palette .facing {
-    height: 2.25rem;
+    height: var(--small-button-height);
     padding: 0;
   }
 
