@@ -1,10 +1,10 @@
 import test_tabs { BoundingBox, BrowserTab, becomes_true, css, open_blank_tab, wait }
 import ./helpers {
-  color, draw, eagle_down, gift, make_room, is_color, is_wall, limit, lion_fur, no_limit, open_game,
-  run_to_end, saved_trails, seed_yellow,
+  color, draw, eagle_down, far_link, gift, is_color, is_wall, limit, lion_fur, make_room, no_limit,
+  on_board, open_game, run_to_end, saved_trails, seed_yellow,
 }
 import ./levels { levels }
-import ./rules/helpers as rules { seed }
+import ./rules/helpers as rules { far, near, nudged }
 
 with test_tabs
 
@@ -87,7 +87,7 @@ test "on an upright phone, one drag lays seed from the beak to the pillow, with 
   // The last seed is on the pillow, too near the end of the drag for another to be laid there.
   expect saved_trails(tab).starts_with("s3108x3964-") and saved_trails(tab).ends_with("-s8188x1606")
 
-  tab.visit("/#gallery/s9000x1300")
+  tab.visit(far_link)
   phone.expect_playable(tools: 0)
 }
 
@@ -111,7 +111,7 @@ test "on any upright phone, however the keeper comes to the board, all of it is 
   // The notice is longest when there are trails to replace.
   tab.store(:local, "two-baits", `{"trails":{"gallery":"m1000x2400"}}`)
   for way_out in ["Next room", "link", "reload", "Back to the trails", "Put mine back"] {
-    tab.visit("/#gallery/s9000x1300")
+    tab.visit(far_link)
     phone.expect_playable(tools: 0)
     phone.watch_to_the_end()
     expect phone.shows(tab.bounding_box(css(".link-notice")))
@@ -136,7 +136,7 @@ test "on any upright phone, a friend's room and the workshop are all in reach" {
   // The notice is longest when there are trails to replace.
   tab.finger_down(css("canvas.action"), 100.0, 60.0)
   tab.finger_up()
-  tab.visit(gift(trails: [seed(9000, 1300)]))
+  tab.visit(gift(trails: [far]))
   expect tab.is_visible("Keeping them replaces yours.")
   phone.expect_playable(tools: 0)
   for button in [
@@ -161,9 +161,9 @@ test "on any upright phone, a friend's record is in view with the board, and wha
   // On one phone this button comes up under the menu's item, and a quick tap is a double press.
   wait(500ms)
   tab.tap("Play this room")
-  for (x, y) in [(9000.0, 1300.0), (4600.0, 3300.0)] {
-    scale = tab.bounding_box(css("canvas.action")).height / 9600.0
-    tab.finger_down(css("canvas.action"), (6000.0 - y) * scale, x * scale)
+  for bait in [far, near] {
+    (across, down) = on_board(tab, bait.at.x, bait.at.y)
+    tab.finger_down(css("canvas.action"), across, down)
     tab.finger_up()
   }
 
@@ -171,7 +171,7 @@ test "on any upright phone, a friend's record is in view with the board, and wha
   expect limit(tab) == "…with at most 2 baits"
   tab.visit(gift())
   phone.expect_playable(tools: 4)
-  tab.visit(gift(trails: [seed(8900, 1300)]))
+  tab.visit(gift(trails: [nudged]))
   expect tab.is_visible("Keeping them replaces yours.")
   phone.expect_playable(tools: 0)
   for button in ["Back to the trails", "Build", "Play this room", "Put mine back", "Build"] {
@@ -234,7 +234,7 @@ test "at any size of window, the controls are clear of each other, and the slide
   set_time_limit(120s)
   tab = open_game()
   (is_watching, is_link) = (each(false, true), each(false, true))
-  if is_link { tab.visit("/#gallery/s9000x1300") }
+  if is_link { tab.visit(far_link) }
   if is_watching != is_link { tab.press("r") }
   for width in [320, 390, 500, 568, 600, 667, 720, 844, 1024, 1280] {
     for height in [320, 390, 480, 560, 700, 1024] {
@@ -251,7 +251,7 @@ test "at any size of window, the controls are clear of each other, and the slide
 
 test "at any size of window, a made room's controls are clear of each other" {
   set_time_limit(120s)
-  tab = open_game(address: gift(trails: [seed(9000, 1300)]))
+  tab = open_game(address: gift(trails: [far]))
   tab.press("r")
   for button in ["Keep this room", "Build"][..each(0..=2)] { tab.click(button) }
   for width in [320, 390, 568, 667, 844, 1280] {
@@ -282,7 +282,7 @@ test "no run of clicks and keys makes the page panic" {
 
 test "no run of clicks and keys makes the workshop panic" {
   set_time_limit(120s)
-  tab = open_game(address: gift(trails: [seed(9000, 1300)]))
+  tab = open_game(address: gift(trails: [far]))
   for button in ["Keep this room", "Build", "Griffin"] { tab.click(button) }
   tab.run_random_steps(60)
 }

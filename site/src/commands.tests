@@ -1,8 +1,9 @@
 import test_tabs { BrowserTab, css, role, wait }
 import ./helpers {
-  color, draw, eagle_down, is_color, is_wall, open_copy, open_game, point, seed_yellow, supplies,
-  title,
+  color, draw, eagle_down, is_color, is_wall, lay, open_copy, open_game, point, seed_yellow,
+  supplies, title,
 }
+import ./rules/helpers as rules { far }
 
 with test_tabs
 
@@ -36,7 +37,7 @@ test "a key in the middle of a drag calls the stroke off, and leaves the earlier
 
 test "keys release the griffin, pause it and go back to the trails" {
   tab = open_game()
-  draw(tab, "Birdseed", [(9000, 1300)])
+  lay(tab, [far])
   tab.press("r")
   wait(500ms)
   tab.press("p")
@@ -53,7 +54,7 @@ fn hold(tab: BrowserTab, key: Str, repeats: Int) {
 
 test "a held R opens the replay once, and a held P pauses it once" {
   tab = open_game()
-  draw(tab, "Birdseed", [(9000, 1300)])
+  lay(tab, [far])
   hold(tab, "r", repeats: 3)
   expect tab.is_visible("Pause")
   hold(tab, "p", repeats: 3)
@@ -63,7 +64,7 @@ test "a held R opens the replay once, and a held P pauses it once" {
 test "no shortcut does anything more while it's held, but for Undo and Redo" {
   set_time_limit(120s)
   tab = open_game()
-  draw(tab, "Birdseed", [(9000, 1300)])
+  lay(tab, [far])
   for command in commands.filter(it => it.id is not :undo | :redo) {
     for is_watching in [false, true] {
       tab.key_down(command.keys)

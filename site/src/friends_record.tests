@@ -1,10 +1,11 @@
 import test_tabs { BrowserTab, css }
 import ./helpers {
-  build, color, draw, far, gift, lay, limit, listed, make_room, message, middle, near, no_limit,
-  notice, offers, on_floor, one_bait, open_copy, open_game, open_listed, room_address, shared,
-  stars, supplies, title, walk, won_with,
+  build, color_under, draw, gift, lay, limit, listed, make_room, message, no_limit, notice,
+  nudge_far_seed, offers, on_floor, one_bait, open_copy, open_game, open_listed, room_address,
+  shared, stars, supplies, title, walk, won_with,
 }
 import ./rules/bait { Bait }
+import ./rules/helpers as rules { far, middle, near }
 import ./rules/room_link
 
 with test_tabs
@@ -19,7 +20,7 @@ fn sweep(tab: BrowserTab, bait: Bait) { draw(tab, "Sweep", [(bait.at.x, bait.at.
 fn chalked(tab: BrowserTab) -> List<Bait> {
   has_baits = not tab.is_disabled("Clear")
   if has_baits { tab.click("Clear") }
-  found = [far, near, middle].filter(it => color(tab, it.at.x, it.at.y).a > 150)
+  found = [far, near, middle].filter(it => color_under(tab, it).a > 150)
   if has_baits { tab.click("Undo") }
   found
 }
@@ -93,7 +94,7 @@ test "a friend's record outlasts a new name but no other change, and Undo brings
 test "a replay's link brings its record, which stays when its trails go" {
   set_time_limit(120s)
   friend = won_with([far], browser: "friend")
-  draw(friend, "Move", [(9000, 1300), (8900, 1300)])
+  nudge_far_seed(friend)
   tab = won_with([far, near])
   tab.visit("/#{shared(friend)}")
   tab.press_in("Replay", "end")

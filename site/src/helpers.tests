@@ -2,7 +2,9 @@ import json { Json }
 import test_tabs { BrowserTab, TestColor, css, open_blank_tab, wait }
 import ./my_rooms { SavedRoom }
 import ./rules/bait { Bait }
-import ./rules/helpers { cell, gallery_copy, mouse, seed, stance }
+import ./rules/helpers as rules {
+  cell, far, gallery_copy, middle, mouse, near, nudged, seed, stance,
+}
 import ./rules/layout { Layout }
 import ./rules/made_room { MadeRoom }
 import ./rules/plan { Plan }
@@ -32,6 +34,8 @@ pub fn color(tab: BrowserTab, x: Int, y: Int, canvas: Str = "action") -> TestCol
   (across, down) = on_board(tab, x, y)
   tab.color_at(css("canvas.{canvas}"), across, down)
 }
+
+pub fn color_under(tab: BrowserTab, bait: Bait) -> TestColor { color(tab, bait.at.x, bait.at.y) }
 
 pub fn is_color(found: TestColor, hex: Int) -> Bool {
   (found.r, found.g, found.b, found.a) == (hex >> 16, (hex >> 8) & 0xff, hex & 0xff, 255)
@@ -65,11 +69,19 @@ pub fn run_to_end(tab: BrowserTab) {
   tab.press_in("Replay", "end")
 }
 
+// The far seed as it's saved and sent. This is written out, so that it checks the code's format.
+pub const far_text = "s9000x1300"
+pub const far_link = "/#gallery/{far_text}"
+
+pub fn nudge_far_seed(tab: BrowserTab) {
+  draw(tab, "Move", [far, nudged].map(it => (it.at.x, it.at.y)))
+}
+
 // The link's replay is playing, over one mouse of the keeper's own.
 pub fn link_over_my_mouse() -> BrowserTab {
   tab = open_game()
   draw(tab, "Toy mice", [(1000, 2400)])
-  tab.visit("/#gallery/s9000x1300")
+  tab.visit(far_link)
   tab
 }
 
@@ -77,7 +89,7 @@ pub fn link_over_my_mouse() -> BrowserTab {
 pub fn nudged_link() -> BrowserTab {
   tab = link_over_my_mouse()
   tab.click("Back to the trails")
-  draw(tab, "Move", [(9000, 1300), (8900, 1300)])
+  nudge_far_seed(tab)
   run_to_end(tab)
   tab
 }
@@ -161,7 +173,7 @@ pub const one_bait = "…with at most 1 bait"
 pub fn stars(tab: BrowserTab) -> Int { tab.count(css(".goals .won")) }
 
 pub fn win_with_far_seed(tab: BrowserTab) {
-  draw(tab, "Birdseed", [(9000, 1300)])
+  lay(tab, [far])
   run_to_end(tab)
 }
 
@@ -180,15 +192,10 @@ pub fn copied_address(tab: BrowserTab) -> Text {
 }
 
 // The address of a copy of the Long Gallery that's called Gift.
-pub fn gift(trails: List<Bait>? = none, record: List<Bait> = [seed(9000, 1300)]) -> Text {
+pub fn gift(trails: List<Bait>? = none, record: List<Bait> = [far]) -> Text {
   won = MadeRoom("Gift", gallery_copy()).won_by(record) else panic("a gift's record has to win")
   "/#{room_link.write(won, trails) else panic("it has a record")}"
 }
-
-// The far seed wins in the Long Gallery, with or without either of the others.
-pub const far = seed(9000, 1300)
-pub const near = seed(4600, 3300)
-pub const middle = seed(6500, 2400)
 
 pub fn lay(tab: BrowserTab, baits: [Bait]) {
   for bait in baits {
@@ -224,7 +231,7 @@ pub fn room_address(tab: BrowserTab) -> Text {
 }
 
 pub fn on_floor(tab: BrowserTab) -> List<Bait> {
-  [far, near, middle].filter(it => is_color(color(tab, it.at.x, it.at.y), seed_yellow))
+  [far, near, middle].filter(it => is_color(color_under(tab, it), seed_yellow))
 }
 
 // A crammed room with the longest name, and a link with every bait as both its record and its

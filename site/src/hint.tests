@@ -1,11 +1,9 @@
 import math { tau }
 import random
 import test_tabs { BrowserTab, TestColor, css, wait }
-import ./helpers {
-  far, gift, is_color, lay, limit, near, on_board, open_game, room_address, walk, won_with,
-}
+import ./helpers { gift, is_color, lay, limit, on_board, open_game, room_address, walk, won_with }
 import ./rules/bait { Bait, Food }
-import ./rules/helpers as rules { cell, mouse, seed }
+import ./rules/helpers as rules { cell, far, mouse, near, seed }
 import ./rules/layout { Layout }
 import ./rules/made_room { MadeRoom }
 import ./rules/room_link

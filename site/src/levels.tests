@@ -4,7 +4,7 @@ import ./art/wriggle { snuggled }
 import ./rules/body { Body }
 import ./rules/floor_plan { tile }
 import ./rules/geometry { Rect }
-import ./rules/helpers { at, is_crushed, is_pressed, mouse, seed, traced }
+import ./rules/helpers { at, far, is_crushed, is_pressed, mouse, seed, traced }
 import ./rules/motion
 import ./rules/plan { Plan }
 import ./rules/replay { Replay }
@@ -13,7 +13,7 @@ import ./vector { Vector }
 
 // The fewest baits that a search found to get through each room without breaking anything.
 const thrifty: List<(Text, List<Bait>)> = [
-  ("gallery", [seed(9000, 1300)]),
+  ("gallery", [far]),
   ("corner", [seed(8300, 1600), seed(1100, 4600), seed(8700, 5000)]),
   ("ballroom", [seed(2200, 600), seed(8100, 1000), seed(9000, 5100), mouse(6900, 5100)]),
   ("rotunda", [mouse(8700, 3200)]),

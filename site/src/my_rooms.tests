@@ -1,14 +1,15 @@
 import test_tabs { css, role }
 import ./helpers {
-  color, draw, is_color, listed, make_room, open_copy, open_game, open_listed, run_to_end,
-  saved_trails, store_rooms, supplies, title,
+  color, draw, far_text, is_color, lay, listed, make_room, open_copy, open_game, open_listed,
+  run_to_end, saved_trails, store_rooms, supplies, title,
 }
+import ./rules/helpers as rules { far }
 
 with test_tabs
 
 test "a copy has the room's floor and supply, but not its trails or stars, and leaves it as it was" {
   tab = open_game()
-  draw(tab, "Birdseed", [(9000, 1300)])
+  lay(tab, [far])
   run_to_end(tab)
   make_room(tab, "A copy of this room")
   tab.click("Play this room")
@@ -18,7 +19,7 @@ test "a copy has the room's floor and supply, but not its trails or stars, and l
   draw(tab, "Toy mice", [(1000, 2400)])
   tab.reload()
   expect title(tab) == "Copy of The Long Gallery" and supplies(tab) == ["20", "19"]
-  expect listed(tab) == ["Copy of The Long Gallery: 0"] and saved_trails(tab) == "s9000x1300"
+  expect listed(tab) == ["Copy of The Long Gallery: 0"] and saved_trails(tab) == far_text
 }
 
 test "rooms are listed oldest first, and a copy's name is cut to fit" {

@@ -1,8 +1,9 @@
 import test_tabs { BrowserTab, css, wait }
 import ./helpers {
-  color, draw, eagle_down, far, lay, saved_trails, is_color, lion_fur, open_game, point, run_to_end,
-  seed_yellow, supplies,
+  color, draw, eagle_down, far_text, is_color, lay, lion_fur, open_game, point, run_to_end,
+  saved_trails, seed_yellow, supplies,
 }
+import ./rules/helpers as rules { far }
 
 with test_tabs
 
@@ -77,9 +78,9 @@ test "Space on the board ends a replay when it's let go, and lays nothing until 
   expect tab.is_visible("Pause")
   tab.key_up("space")
   expect tab.is_visible("Release the griffin") and tab.count(css("nav .won")) == 0
-  expect saved_trails(tab) == "s9000x1300"
+  expect saved_trails(tab) == far_text
   tab.press("space")
-  expect saved_trails(tab) == "s9000x1300-s6000x3200"
+  expect saved_trails(tab) == "{far_text}-s6000x3200"
 }
 
 test "on a phone, a swipe over the board scrolls down to the bill, and the replay stays open" {
@@ -143,7 +144,7 @@ test "the last attempt's tracks and breakages stay on the floor until the room i
 
 test "a griffin that falls asleep crooked wriggles straight, under its blanket" {
   tab = open_game()
-  draw(tab, "Birdseed", [(9000, 1300)])
+  lay(tab, [far])
   run_to_end(tab)
   expect is_color(color(tab, 6800, 1780), 0x3d4fa3) and color(tab, 7200, 2100).a < 255
 }

@@ -1,17 +1,17 @@
 import random
 import test_tabs { BrowserTab, css, wait }
-import ./helpers { draw, open_game, run_to_end, saved_trails, shared, supplies }
+import ./helpers {
+  draw, far_link, far_text, lay, open_game, run_to_end, saved_trails, shared, supplies,
+}
+import ./rules/helpers as rules { far }
 
 with test_tabs
 
 fn gallery_stars(tab: BrowserTab) -> Text { tab.name_of(css("#stars-gallery")) }
 
-// One seed, which can be seen through the door, leads cleanly onto the gallery's bed.
-fn lay_the_perfect_seed(tab: BrowserTab) { draw(tab, "Birdseed", [(9000, 1300)]) }
-
 test "stars are given when the replay ends, and are kept after a reload" {
   tab = open_game()
-  lay_the_perfect_seed(tab)
+  lay(tab, [far])
   expect tab.is_visible("…with at most 4 baits (1 laid)")
   tab.click("Release the griffin")
   tab.click("Fast")
@@ -28,7 +28,7 @@ test "stars are given when the replay ends, and are kept after a reload" {
 
 test "a worse walk shows its own stars, and doesn't take away the best" {
   tab = open_game()
-  lay_the_perfect_seed(tab)
+  lay(tab, [far])
   run_to_end(tab)
   tab.click("Back to the trails")
   draw(tab, "Birdseed", [(4200, 2700)])
@@ -82,7 +82,7 @@ test "a second tab in the same room adds to the first one's trails" {
 }
 
 test "Undo after a link brings back the trails that another tab has laid since" {
-  (one, other) = (open_game(), open_game(address: "/#gallery/s9000x1300"))
+  (one, other) = (open_game(), open_game(address: far_link))
   draw(one, "Toy mice", [(1000, 2400)])
   other.click("Back to the trails")
   expect supplies(other) == ["19", "20"]
@@ -92,11 +92,11 @@ test "Undo after a link brings back the trails that another tab has laid since" 
 }
 
 test "a friend's trails stay as they've been changed when another tab saves the room" {
-  (one, other) = (open_game(), open_game(address: "/#gallery/s9000x1300"))
+  (one, other) = (open_game(), open_game(address: far_link))
   other.click("Back to the trails")
   draw(other, "Birdseed", [(5000, 3000)])
   draw(one, "Toy mice", [(1000, 2400)])
-  expect shared(other) == "gallery/s9000x1300-s5000x3000" and saved_trails(one) == "m1000x2400"
+  expect shared(other) == "gallery/{far_text}-s5000x3000" and saved_trails(one) == "m1000x2400"
 
   // They still count as changed, so another link doesn't take their place.
   other.visit("/#gallery/s3000x3400")
@@ -107,8 +107,8 @@ test "a friend's trails stay as they've been changed when another tab saves the 
 }
 
 test "a friend's trails that another tab saves exactly earn stars from the next release on" {
-  (one, other) = (open_game(), open_game(address: "/#gallery/s9000x1300"))
-  lay_the_perfect_seed(one)
+  (one, other) = (open_game(), open_game(address: far_link))
+  lay(one, [far])
   other.press_in("Replay", "end")
   expect gallery_stars(other) == "0 stars"
   other.click("Back to the trails")
@@ -117,7 +117,7 @@ test "a friend's trails that another tab saves exactly earn stars from the next 
 }
 
 test "work on a friend's trails doesn't write over a save that this tab hasn't heard of" {
-  tab = open_game(address: "/#gallery/s9000x1300")
+  tab = open_game(address: far_link)
   tab.click("Back to the trails")
   tab.store(:local, "two-baits", `{"trails":{"gallery":"s1000x2400"}}`, is_heard: false)
   draw(tab, "Toy mice", [(1400, 3000)])
@@ -137,11 +137,11 @@ test "a tab that was frozen doesn't save over the trails that it missed" {
 
 test "a replay keeps its own baits and its own link when another tab changes the trails" {
   (one, other) = (open_game(), open_game())
-  lay_the_perfect_seed(one)
+  lay(one, [far])
   run_to_end(one)
   draw(other, "Toy mice", [(1400, 3000)])
   one.click("Share")
-  expect (one.copied() else "").ends_with("#gallery/s9000x1300")
+  expect (one.copied() else "").ends_with("#gallery/{far_text}")
   expect one.is_visible("…with at most 4 baits (1 laid)")
   one.click("Back to the trails")
   expect one.is_visible("…with at most 4 baits (2 laid)")
@@ -179,7 +179,7 @@ test "however two tabs take turns, both show what's saved, and neither changes t
       3 | 4 => tab.press("ctrl+z")
       5 => tab.press("ctrl+shift+z")
       6 => {
-        tab.visit("/#gallery/s9000x1300")
+        tab.visit(far_link)
         tab.press("ctrl+z")
       }
       else => for room in ["The Ballroom", "The Long Gallery"] { tab.click(room) }

@@ -1,16 +1,17 @@
 import random
 import test_tabs { BrowserTab, css }
 import ./helpers {
-  build, color, draw, gift, limit, listed, message, no_limit, offers, one_bait, open_copy,
-  open_game, run_to_end, stars, supplies, title, win_with_far_seed,
+  build, color_under, draw, gift, lay, limit, listed, message, no_limit, offers, one_bait,
+  open_copy, open_game, run_to_end, stars, supplies, title, win_with_far_seed,
 }
-import ./rules/helpers as rules { seed }
+import ./rules/bait { Bait }
+import ./rules/helpers as rules { far, middle, near }
 
 with test_tabs
 
-fn walk_after(tab: BrowserTab, tool: Str, x: Int, y: Int) {
+fn walk_after(tab: BrowserTab, tool: Str, bait: Bait) {
   tab.click("Back to the trails")
-  draw(tab, tool, [(x, y)])
+  draw(tab, tool, [(bait.at.x, bait.at.y)])
   run_to_end(tab)
 }
 
@@ -20,23 +21,22 @@ test "the record is the fewest baits that have won, and sets the limit and the h
   expect supplies(tab) == ["20", "20"] and stars(tab) == 0 and limit(tab) == no_limit
   expect tab.is_disabled("Hint") and offers(tab).is_empty()
   expect tab.has_text(css("aside"), "To share this room, get the griffin to bed")
-  draw(tab, "Birdseed", [(9000, 1300)])
-  draw(tab, "Birdseed", [(4600, 3300)])
+  lay(tab, [far, near])
   run_to_end(tab)
   expect tab.is_visible("Nothing was broken.") and offers(tab) == ["Share this room", "Share"]
   expect stars(tab) == 3 and limit(tab) == "…with at most 2 baits"
-  walk_after(tab, "Sweep", 4600, 3300)
+  walk_after(tab, "Sweep", near)
   expect stars(tab) == 3 and limit(tab) == one_bait
-  walk_after(tab, "Birdseed", 4600, 3300)
+  walk_after(tab, "Birdseed", near)
   expect stars(tab) == 2
     and limit(tab) == one_bait
     and tab.is_visible("This room's record is 1 bait.")
 
   tab.reload()
   tab.click("Clear")
-  expect color(tab, 9000, 1300).a == 0 and stars(tab) == 3
+  expect color_under(tab, far).a == 0 and stars(tab) == 3
   tab.click("Hint")
-  expect color(tab, 9000, 1300).a > 150 and color(tab, 4600, 3300).a == 0
+  expect color_under(tab, far).a > 150 and color_under(tab, near).a == 0
 
   tab.click("The Long Gallery")
   expect supplies(tab) == ["20", "20"] and tab.count(css("nav .won")) == 0
@@ -72,14 +72,14 @@ test "whatever the order of edits, walks, links and Undo, the record is the best
   var rng = random.new(each(0..3))
   has_links = each(false, true)
   tab = open_copy()
-  draw(tab, "Birdseed", [(9000, 1300)])
+  lay(tab, [far])
   var stages = [Stage { name: title(tab), has_near_seed: false, has_carpet: false, era: 0 }].list()
   var now = 0, records = Map<Int, Int>(), friends = Map<Int, Int>(), earned = Map<Int, Int>()
   for turn in 1..=30 {
     var next = copy stages[now]
     if has_links and not next.has_carpet and rng.below(3) == 0 {
       count = 1 + rng.below(2)
-      tab.visit(gift(record: [seed(9000, 1300), seed(6500, 2400)][..count]))
+      tab.visit(gift(record: [far, middle][..count]))
       if count < (friends.get(next.era) else records.get(next.era) else 3) {
         friends[next.era] = count
       }
@@ -87,7 +87,7 @@ test "whatever the order of edits, walks, links and Undo, the record is the best
 
     match rng.below(11) {
       0 | 1 => {
-        draw(tab, if next.has_near_seed { "Sweep" } else { "Birdseed" }, [(4600, 3300)])
+        draw(tab, if next.has_near_seed { "Sweep" } else { "Birdseed" }, [(near.at.x, near.at.y)])
         next.has_near_seed = not next.has_near_seed
       }
       2 => {

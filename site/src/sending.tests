@@ -1,12 +1,13 @@
 import json
 import test_tabs { css }
 import ./helpers {
-  build, build_copy, color, copied_address, far, lay, near, on_floor, open_listed, room_address,
-  walk, draw, fullest, gift, limit, listed, make_room, message, no_limit, notice, offers, one_bait,
-  open_copy, open_game, run_to_end, shared, stars, store_rooms, supplies, title, win_with_far_seed,
+  build, build_copy, color_under, copied_address, draw, far_link, fullest, gift, lay, limit, listed,
+  make_room, message, no_limit, notice, nudge_far_seed, offers, on_floor, one_bait, open_copy,
+  open_game, open_listed, room_address, run_to_end, shared, stars, store_rooms, supplies, title,
+  walk, win_with_far_seed,
 }
 import ./my_rooms { SavedRoom }
-import ./rules/helpers as rules { cell, gallery_copy, mouse, seed }
+import ./rules/helpers as rules { cell, far, gallery_copy, mouse, near, nudged, seed }
 import ./rules/layout_text
 import ./rules/made_room { MadeRoom }
 import ./rules/plan { Plan }
@@ -25,10 +26,10 @@ test "a friend's room can be won but isn't saved, until it's kept beside one of 
 
   tab = open_game(address: link, browser: "friend")
   expect title(tab) == name and notice(tab).starts_with("This is a friend's room, and isn't saved.")
-  expect supplies(tab) == ["20", "20"] and color(tab, 9000, 1300).a == 0
+  expect supplies(tab) == ["20", "20"] and color_under(tab, far).a == 0
   expect limit(tab) == one_bait and stars(tab) == 0 and not tab.is_visible("Build")
   tab.click("Hint")
-  expect color(tab, 9000, 1300).a > 150
+  expect color_under(tab, far).a > 150
   win_with_far_seed(tab)
   tab.click("Back to the trails")
   expect stars(tab) == 3
@@ -55,7 +56,7 @@ test "a replay's link plays as a friend's trails, and keeping them keeps the roo
   maker = open_copy()
   win_with_far_seed(maker)
   maker.click("Back to the trails")
-  draw(maker, "Move", [(9000, 1300), (8900, 1300)])
+  nudge_far_seed(maker)
   link = "/#{shared(maker)}"
 
   tab = open_game(address: link, browser: "friend")
@@ -73,7 +74,7 @@ test "a damaged link changes nothing that's on the floor or saved" {
   set_time_limit(120s)
   var walled = gallery_copy()
   for row in [7, 8] { walled.paint(cell(11, row), :furnishing(:wall)) }
-  link = gift(trails: [seed(8900, 1300)])
+  link = gift(trails: [nudged])
   damaged = each(
     Text(link.first_bytes(link.size / 2)),
     link.replace(layout_text.write(gallery_copy()), layout_text.write(walled)),
@@ -91,7 +92,7 @@ test "a link leaves a saved room as it is, and a friend's trails set no record u
   set_time_limit(120s)
   maker = open_copy()
   draw(maker, "Toy mice", [(1000, 2400)])
-  tab = open_game(address: gift(trails: [seed(9000, 1300)]))
+  tab = open_game(address: gift(trails: [far]))
   tab.press_in("Replay", "end")
   expect title(tab) == "Copy of The Long Gallery" and limit(tab) == one_bait
   expect notice(tab).ends_with("Keeping them replaces yours.")
@@ -104,14 +105,14 @@ test "a link leaves a saved room as it is, and a friend's trails set no record u
 
 test "a room's link takes a friend's trails off a saved room" {
   tab = open_copy()
-  tab.visit(gift(trails: [seed(9000, 1300)]))
+  tab.visit(gift(trails: [far]))
   tab.visit(gift())
   expect notice(tab) == "" and supplies(tab) == ["20", "20"]
 }
 
 test "a second link takes back no change that was made to the room under the first" {
   tab = open_copy()
-  tab.visit(gift(trails: [seed(9000, 1300)]))
+  tab.visit(gift(trails: [far]))
   tab.click("Build")
   tab.type("Name", "Attic")
   tab.visit(gift(trails: [mouse(1000, 2400)]))
@@ -122,7 +123,7 @@ test "building under a friend's trails fits both to the room, and saves only the
   tab = open_copy()
   draw(tab, "Toy mice", [(1000, 2400)])
   draw(tab, "Toy mice", [(4600, 3000)])
-  tab.visit(gift(trails: [seed(9000, 1300), seed(4600, 3000)]))
+  tab.visit(gift(trails: [far, seed(4600, 3000)]))
   tab.click("Build")
   build(tab, "Wall", [(11, 7)])
   expect notice(tab) == "These trails came from a link, and aren't saved."
@@ -146,7 +147,7 @@ test "with thirty rooms, neither a friend's room nor their trails can be kept" {
   set_time_limit(120s)
   tab = open_game()
   store_rooms(tab, 30)
-  tab.visit(gift(trails: [seed(9000, 1300)]))
+  tab.visit(gift(trails: [far]))
   tab.click(each("Keep this room", "Keep these trails"))
   expect tab.has_text(css(".toast"), "You have 30 rooms")
   expect notice(tab).ends_with("which earn no stars.")
@@ -155,7 +156,7 @@ test "with thirty rooms, neither a friend's room nor their trails can be kept" {
 test "an old link wins over the made room that was last open" {
   set_time_limit(120s)
   _ = open_copy()
-  tab = open_game(address: "/#gallery/s9000x1300")
+  tab = open_game(address: far_link)
   expect title(tab) == "The Long Gallery" and tab.is_visible("Replay")
 }
 
@@ -189,8 +190,8 @@ test "a link to the keeper's very own trails earns nothing until they release th
   set_time_limit(120s)
   is_made = each(false, true)
   tab = if is_made { open_copy() } else { open_game() }
-  draw(tab, "Birdseed", [(9000, 1300)])
-  tab.visit(if is_made { gift(trails: [seed(9000, 1300)]) } else { "/#gallery/s9000x1300" })
+  lay(tab, [far])
+  tab.visit(if is_made { gift(trails: [far]) } else { far_link })
   tab.press_in("Replay", "end")
   tab.click("Back to the trails")
   expect notice(tab) == "" and stars(tab) == 0
@@ -265,7 +266,7 @@ test "a copy of a friend's room has none of its baits, record or stars, and does
 
 test "undoing Keep these trails makes them a friend's again, and leaves their room saved" {
   set_time_limit(120s)
-  tab = open_game(address: gift(trails: [seed(8900, 1300)]))
+  tab = open_game(address: gift(trails: [nudged]))
   for button in ["Keep these trails", "Undo"] { tab.click(button) }
   expect supplies(tab) == ["19", "20"] and notice(tab).starts_with("These trails came from a link")
   expect listed(tab) == ["Gift: 0"]

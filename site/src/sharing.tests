@@ -1,6 +1,9 @@
 import random
 import test_tabs { BrowserTab, css, open_blank_tab }
-import ./helpers { draw, nudged_link, open_game, run_to_end, saved_trails, shared, supplies }
+import ./helpers {
+  draw, far_link, far_text, lay, nudged_link, open_game, run_to_end, saved_trails, shared, supplies,
+}
+import ./rules/helpers as rules { far }
 
 with test_tabs
 
@@ -25,7 +28,7 @@ test "a friend who opens a link sees the same walk and the same bill" {
 test "a link earns no stars, and leaves the keeper's own trails to come back to" {
   tab = open_game()
   draw(tab, "Toy mice", [(1000, 2400)])
-  tab.visit("/#gallery/s9000x1300")
+  tab.visit(far_link)
   tab.press_in("Replay", "end")
   expect tab.count(css(".goals .won")) == 3 and tab.count(css("nav .won")) == 0
   tab.click("Back to the trails")
@@ -37,7 +40,7 @@ test "a link earns no stars, and leaves the keeper's own trails to come back to"
 test "after two links in a row, the keeper's own trails are still one Undo away" {
   tab = open_game()
   draw(tab, "Toy mice", [(1000, 2400)])
-  tab.visit("/#gallery/s9000x1300")
+  tab.visit(far_link)
   tab.visit("/#gallery/s3000x3400-s4000x3200")
   tab.click("Back to the trails")
   expect supplies(tab) == ["18", "20"]
@@ -49,7 +52,7 @@ test "after two links in a row, the keeper's own trails are still one Undo away"
 
 test "an earlier link earns no stars either, if it's come back to by Undo" {
   tab = open_game()
-  tab.visit("/#gallery/s9000x1300")
+  tab.visit(far_link)
   tab.click("Back to the trails")
   draw(tab, "Toy mice", [(1000, 2400)])
   tab.visit("/#gallery/s3000x3400-s4000x3200")
@@ -62,7 +65,7 @@ test "an earlier link earns no stars either, if it's come back to by Undo" {
 test "a link that's come back to by Undo or Redo isn't saved over the keeper's own trails" {
   tab = open_game()
   draw(tab, "Toy mice", [(1000, 2400)])
-  tab.visit("/#gallery/s9000x1300")
+  tab.visit(far_link)
   tab.click("Back to the trails")
   for button in each(["Undo", "Redo"], ["Clear", "Undo"]) { tab.click(button) }
   expect supplies(tab) == ["19", "20"]
@@ -72,9 +75,9 @@ test "a link that's come back to by Undo or Redo isn't saved over the keeper's o
 
 test "the keeper's own trails are still their own after they've opened a link to them" {
   tab = open_game()
-  draw(tab, "Birdseed", [(9000, 1300)])
+  lay(tab, [far])
   tab.click("Clear")
-  tab.visit("/#gallery/s9000x1300")
+  tab.visit(far_link)
   for _ in 0..2 { tab.press("ctrl+z") }
   if each(true, false) {
     run_to_end(tab)
@@ -117,9 +120,9 @@ test "a damaged link says so" {
 // There are so few plans that a link often matches one that the keeper has made, or will make.
 table Layout | trails: Str             | left: Str {
   bare       | ""                      | "20 20"
-  seed       | "s9000x1300"            | "19 20"
+  seed       | far_text                | "19 20"
   mouse      | "m7000x1600"            | "20 19"
-  both       | "m7000x1600-s9000x1300" | "19 19"
+  both       | "m7000x1600-{far_text}" | "19 19"
 }
 
 type Move = lay | clear | link(Layout) | keep | put_back | undo | redo | leave_and_return
@@ -176,7 +179,7 @@ test "whatever the order of links, edits and Undo, only the keeper's own trails 
     var next: Seen? = none
     match some_move(edit rng) {
       :lay => {
-        draw(tab, "Birdseed", [(9000, 1300)])
+        lay(tab, [far])
         if on_floor(tab) != floor { next = seen[now].edited_to(on_floor(tab)) }
       }
       :clear => if not floor.is_empty() {

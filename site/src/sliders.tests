@@ -1,11 +1,11 @@
 import random
 import test_tabs { BrowserTab, css }
 import ./helpers {
-  build, far, gift, is_wall, lay, limit, message, middle, near, no_limit, offers, on_floor,
-  one_bait, open_copy, open_game, point, stars, title, won_with,
+  build, gift, is_wall, lay, limit, message, no_limit, offers, on_floor, one_bait, open_copy,
+  open_game, point, stars, title, won_with,
 }
 import ./rules/bait { Bait }
-import ./rules/helpers as rules { mouse }
+import ./rules/helpers as rules { far, middle, mouse, near }
 
 with test_tabs
 

@@ -1,9 +1,10 @@
 import test_tabs { BrowserTab, css }
 import ./helpers {
-  build, build_copy, color, draw, eagle_down, is_color, is_wall, limit, lion_fur, listed, make_room,
-  no_limit, offers, one_bait, open_copy, open_game, open_listed, point, run_to_end, stars, supplies,
-  title, win_with_far_seed,
+  build, build_copy, color, draw, eagle_down, is_color, is_wall, lay, limit, lion_fur, listed,
+  make_room, no_limit, offers, one_bait, open_copy, open_game, open_listed, point, run_to_end,
+  stars, supplies, title, win_with_far_seed,
 }
+import ./rules/helpers as rules { far, near }
 
 with test_tabs
 
@@ -32,7 +33,7 @@ test "a wall over the doorway takes a seed, the record and the stars, and one Un
   tab = open_copy()
   win_with_far_seed(tab)
   tab.click("Back to the trails")
-  draw(tab, "Birdseed", [(4600, 3300)])
+  lay(tab, [near])
   tab.click("Build")
   tab.type("Name", "Shut")
   expect stars(tab) == 3 and limit(tab) == one_bait
@@ -134,7 +135,7 @@ test "when another tab changes the room, a replay of the old one ends and sets n
   set_time_limit(120s)
   one = open_copy()
   other = open_game()
-  draw(one, "Birdseed", [(9000, 1300)])
+  lay(one, [far])
   one.click("Release the griffin")
   other.click("Build")
   build(other, "Wall", [(11, 7), (11, 8)])

@@ -1,7 +1,8 @@
 import test_tabs { BrowserTab }
 import ../helpers {
-  build, build_copy, color, draw, is_color, mouse_pink, open_game, run_to_end, seed_yellow,
+  build, build_copy, color, draw, is_color, lay, mouse_pink, open_game, run_to_end, seed_yellow,
 }
+import ../rules/helpers as rules { far }
 
 with test_tabs
 
@@ -32,7 +33,7 @@ test "a bait is on the floor until the step on which it's eaten" {
 test "a broken vase is gone from its place, and the others still stand" {
   tab = open_game()
   draw(tab, "Birdseed", [(4200, 2700)])
-  draw(tab, "Birdseed", [(9000, 1300)])
+  lay(tab, [far])
   draw(tab, "Birdseed", [(5200, 3100)])
   expect is_color(color(tab, 5200, 3100), seed_yellow) and color(tab, 4200, 2600).a == 255
   run_to_end(tab)

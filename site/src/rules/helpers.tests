@@ -35,6 +35,13 @@ pub const parlor = """
 pub fn seed(x: Int, y: Int) -> Bait { Bait { food: :seed, at: at(x, y) } }
 pub fn mouse(x: Int, y: Int) -> Bait { Bait { food: :mouse, at: at(x, y) } }
 
+// The far seed wins in the Long Gallery, with or without the near and the middle ones. Once it's
+// nudged, it still leads to bed, but breaks a vase.
+pub const far = seed(9000, 1300)
+pub const near = seed(4600, 3300)
+pub const middle = seed(6500, 2400)
+pub const nudged = seed(8900, 1300)
+
 // The plan after a whole stroke through these points.
 pub fn traced(take plan: Plan, tool: Tool, points: [Point]) -> Plan {
   first = points.first() else return plan

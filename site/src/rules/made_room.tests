@@ -1,9 +1,5 @@
-import ./helpers { cell, gallery_copy, mouse, seed }
+import ./helpers { cell, far, gallery_copy, middle, mouse, near, nudged, seed }
 import ./room { Supply }
-
-const far = seed(9000, 1300)
-const near = seed(4600, 3300)
-const middle = seed(6500, 2400)
 
 fn after_walks(built: Layout, walks: [List<Bait>]) -> MadeRoom {
   var made = MadeRoom("Mine", built)
@@ -63,16 +59,14 @@ test "a friend's record counts for nothing if it loses, or is for another room" 
   var built = gallery_copy()
   built.paint(cell(1, 1), :furnishing(:carpet))
   var made = MadeRoom("Mine", gallery_copy())
-  made.hear_of(each(in_gallery([]), in_gallery([seed(8900, 1300)]), Plan.of(built.room(), [far])))
+  made.hear_of(each(in_gallery([]), in_gallery([nudged]), Plan.of(built.room(), [far])))
   expect made.to_beat() is none
 }
 
 test "a friend's record stands until a clean walk has as few baits, or fewer" {
   var made = MadeRoom("Mine", gallery_copy())
   made.hear_of(in_gallery([far, middle]))
-  for baits in [[seed(8900, 1300)].list(), [far, near, middle].list()] {
-    made.score(in_gallery(baits))
-  }
+  for baits in [[nudged].list(), [far, near, middle].list()] { made.score(in_gallery(baits)) }
 
   expect made.par() == 2 and made.stars == 2 and made.record?.baits.size == 3
   mine = in_gallery(each<List<Bait>>([far, near], [far]))

@@ -1,8 +1,6 @@
-import ./helpers { cell, gallery_copy, mouse, seed }
+import ./helpers { cell, far, gallery_copy, mouse, near, nudged, seed }
 import ./plan { Plan }
 import ./room { Supply }
-
-const far = seed(9000, 1300)
 
 fn won(name: Str) -> MadeRoom {
   MadeRoom(name_from(name) else panic("that's no name"), gallery_copy()).won_by([far])
@@ -21,7 +19,7 @@ test "a link gives back the room, its name, its record and any trails, but no st
 
 test "a link passes on a friend's record, whether or not the keeper has one" {
   bare = MadeRoom("Mine", gallery_copy())
-  var made = each(bare, bare.won_by([far, seed(4600, 3300)]) else panic("the two seeds win"))
+  var made = each(bare, bare.won_by([far, near]) else panic("the two seeds win"))
   made.hear_of(Plan.of(gallery_copy().room(), [far]))
   expect read(link_to(made, none))?.room == won("Mine")
 }
@@ -57,7 +55,7 @@ test "a link is refused if its name is no name, or its record doesn't win" {
     (name, codec.base64_url("a".repeat(41))),
     (name, codec.base64_url([0xff])),
     (packed([far]), ""),
-    (packed([far]), packed([seed(8900, 1300)])),
+    (packed([far]), packed([nudged])),
     (packed([far]), packed([far, seed(200, 200)])),
     (packed([far]), packed([far]) + "A"),
     (layout_text.write(gallery_copy()), layout_text.write(walled)),

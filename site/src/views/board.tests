@@ -1,7 +1,8 @@
 import json
 import test_tabs { BrowserTab, css }
-import ../helpers { far, open_game, open_listed, point, supplies }
+import ../helpers { open_game, open_listed, point, supplies }
 import ../my_rooms { SavedRoom }
+import ../rules/helpers as rules { far }
 import ../rules/layout { Layout }
 import ../rules/layout_text
 import ../rules/made_room { MadeRoom }

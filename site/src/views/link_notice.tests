@@ -1,6 +1,7 @@
 import test_tabs { BrowserTab, css }
 import ../helpers {
-  draw, link_over_my_mouse, nudged_link, open_game, run_to_end, saved_trails, shared, supplies,
+  draw, far_link, far_text, link_over_my_mouse, nudge_far_seed, nudged_link, open_game, run_to_end,
+  saved_trails, shared, supplies,
 }
 
 with test_tabs
@@ -16,7 +17,7 @@ test "the notice stays through a link's replay and its changes, until they're dr
   tab = link_over_my_mouse()
   expect notice(tab) == over_mine
   tab.click("Back to the trails")
-  draw(tab, "Move", [(9000, 1300), (8900, 1300)])
+  nudge_far_seed(tab)
   expect notice(tab) == over_mine
   run_to_end(tab)
   expect notice(tab) == over_mine
@@ -43,7 +44,7 @@ test "Keep ends the replay and saves the trails, which earn stars from the next 
 test "undoing Keep saves the earlier trails again, and leaves the friend's on the floor" {
   tab = link_over_my_mouse()
   tab.click("Keep these trails")
-  expect saved_trails(tab) == "s9000x1300"
+  expect saved_trails(tab) == far_text
   tab.click("Undo")
   expect supplies(tab) == ["19", "20"] and notice(tab) == over_mine
   expect saved_trails(tab) == "m1000x2400"
@@ -72,7 +73,7 @@ test "Put mine back is one step of Undo, and ends a replay" {
 }
 
 test "with no trails of their own, the keeper has nothing to replace, and Clear ends the link" {
-  tab = open_game(address: "/#gallery/s9000x1300")
+  tab = open_game(address: far_link)
   expect notice(tab) == from_a_link
   for button in ["Back to the trails", "Clear"] { tab.click(button) }
   expect notice(tab) == ""
@@ -82,7 +83,7 @@ test "with no trails of their own, the keeper has nothing to replace, and Clear 
 }
 
 test "the warning and Put mine back go by what another tab has saved" {
-  (one, other) = (open_game(), open_game(address: "/#gallery/s9000x1300"))
+  (one, other) = (open_game(), open_game(address: far_link))
   draw(one, "Toy mice", [(1000, 2400)])
   expect notice(other) == over_mine and notice(one) == ""
   other.click("Put mine back")

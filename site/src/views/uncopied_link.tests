@@ -1,5 +1,6 @@
 import test_tabs { BoundingBox, BrowserTab, css }
-import ../helpers { build_copy, far, fullest, gift, limit, middle, near, open_game, won_with }
+import ../helpers { build_copy, far_link, fullest, gift, limit, open_game, won_with }
+import ../rules/helpers as rules { far, middle, near }
 import ../sharing { Copier }
 
 type DeniedClipboard {}
@@ -56,7 +57,7 @@ fn expect_in_view_at_any_size(tab: BrowserTab) {
 test "whichever link isn't copied, it fits any window, and Escape closes it" {
   set_time_limit(120s)
   (address, button) = each<(Text, Text)>(
-    ("/#gallery/s9000x1300", "Share"),
+    (far_link, "Share"),
     (gift(), "Share this room"),
     ("/#{fullest().1}", "Share"),
   )
