@@ -1,7 +1,7 @@
-import test_tabs { BoundingBox, BrowserTab, becomes_true, css, open_blank_tab, wait }
+import test_tabs { BrowserTab, becomes_true, css, wait }
 import ./helpers {
-  color, draw, eagle_down, far_link, gift, is_color, is_wall, limit, lion_fur, make_room, no_limit,
-  on_board, open_game, run_to_end, saved_trails, seed_yellow,
+  WindowSize, color, draw, eagle_down, far_link, gift, is_color, is_wall, is_within, limit,
+  lion_fur, make_room, no_limit, on_board, open_game, run_to_end, saved_trails, seed_yellow,
 }
 import ./levels { levels }
 import ./rules/helpers as rules { far, near, nudged }
@@ -24,160 +24,148 @@ test "the griffin starts with the eagle in front, and the vases stand in their p
   expect color(tab, 4200, 2600).a == 255 and color(tab, 4200, 3000).a == 0
 }
 
+// Drags a finger through these places in the palace. One place makes a tap.
+fn draw_by_finger(tab: BrowserTab, places: [(Int, Int)]) {
+  board = css("canvas.action")
+  for index, (x, y) in places {
+    (across, down) = on_board(tab, x, y)
+    if index == 0 {
+      tab.finger_down(board, across, down)
+    } else {
+      tab.finger_move(board, across, down)
+    }
+  }
+
+  tab.finger_up()
+}
+
 test "on a phone the palace is turned to fit, and bait lands under the finger" {
   tab = open_game()
   tab.resize(390, 800)
   expect not tab.overflows_horizontally(css("html"))
 
-  // The door in the middle wall is at (4600, 3200), and the wall above it is now to its right.
-  board = css("canvas.action")
-  scale = tab.bounding_box(board).height / 9600.0
-  (x, y) = (2800.0 * scale, 4600.0 * scale)
-  tab.finger_down(board, x, y)
-  tab.finger_up()
-  wait(200ms)
-  expect is_color(tab.color_at(board, x, y), seed_yellow)
-  expect tab.color_at(css("canvas.palace"), 5000.0 * scale, y).r > 200
+  board = tab.bounding_box(css(".board"))
+  expect board.height > board.width
+
+  // This is the door in the middle wall, and the wall above it is now to its right.
+  draw_by_finger(tab, [(4600, 3200)])
+  expect is_color(color(tab, 4600, 3200), seed_yellow)
+  expect color(tab, 4600, 1000, canvas: "palace").r > 200
 
   tab.click("Release the griffin")
   expect not tab.overflows_horizontally(css("html"))
 }
 
-data Phone { tab: BrowserTab, width: Int, height: Int }
-
-fn open_phone(width: Int, height: Int) -> Phone {
-  tab = open_blank_tab()
-  tab.add_touch_screen()
-  tab.resize(width, height)
-  tab.set_frame_rate(10)
-  tab.visit("/")
-  Phone { tab, width, height }
-}
-
-fn Phone.shows(self, box: BoundingBox) -> Bool {
-  0.0 <= box.x <= F64(@width) - box.width and 0.0 <= box.y <= F64(@height) - box.height
-}
+const phones = [(360, 640), (430, 640), (375, 667), (412, 780), (360, 932), (430, 932)]
 
 // The board and its controls are wholly in view, and nothing is over any of them.
-fn Phone.expect_playable(self, tools: Int) {
-  expect @tab.bounding_box(css(".board")).height >= 380.0
-  expect @tab.count(css(".tools button")) == tools
-  needed = @tab.bounding_boxes(css(".board, .controls button, .link-notice p, .challenge"))
+fn expect_playable(tab: BrowserTab, phone: WindowSize, tools: Int) {
+  expect tab.bounding_box(css(".board")).height >= 380.0
+  expect tab.count(css(".tools button")) == tools
+  needed = tab.bounding_boxes(css(".board, .controls button, .link-notice p, .challenge"))
   for i, box in needed {
-    expect @shows(box) and not needed[..i].any(it => it.overlaps(box))
+    expect is_within(box, phone) and not needed[..i].any(it => it.overlaps(box))
   }
 
-  others = @tab.bounding_boxes(
+  others = tab.bounding_boxes(
     css(".page > header, .controls, .under-board, hgroup, .toast, [role=tooltip]")
   )
   expect not others.any(it => it.overlaps(needed[0]))
 }
 
 test "on an upright phone, one drag lays seed from the beak to the pillow, with no scrolling" {
-  (width, height) = each((390, 664), (360, 640))
-  phone = open_phone(width, height)
-  phone.expect_playable(tools: 4)
+  phone = each((390, 664), (360, 640))
+  tab = open_game(is_touch: true, window: phone)
+  expect_playable(tab, phone, tools: 4)
 
-  (tab, board) = (phone.tab, css("canvas.action"))
-  scale = tab.bounding_box(board).height / 9600.0
-  tab.finger_down(board, 1800.0 * scale, 2600.0 * scale)
-  tab.finger_move(board, 4400.0 * scale, 8200.0 * scale)
-  tab.finger_up()
+  draw_by_finger(tab, [(2600, 4200), (8200, 1600)])
 
   // The last seed is on the pillow, too near the end of the drag for another to be laid there.
   expect saved_trails(tab).starts_with("s3108x3964-") and saved_trails(tab).ends_with("-s8188x1606")
 
   tab.visit(far_link)
-  phone.expect_playable(tools: 0)
+  expect_playable(tab, phone, tools: 0)
 }
 
 // The page scrolls down to the outcome when a replay ends.
-fn Phone.watch_to_the_end(self) {
-  @tab.click("Fast")
-  expect becomes_true(10s, () => @tab.is_visible("Play"))
-  expect not @shows(@tab.bounding_box(css(".board")))
+fn watch_to_the_end(tab: BrowserTab, phone: WindowSize) {
+  tab.click("Fast")
+  expect becomes_true(10s, () => tab.is_visible("Play"))
+  expect not is_within(tab.bounding_box(css(".board")), phone)
 }
 
 test "on any upright phone, however the keeper comes to the board, all of it is in reach" {
   set_time_limit(120s)
-  (width, height) = each((360, 640), (430, 640), (375, 667), (412, 780), (360, 932), (430, 932))
-  phone = open_phone(width, height)
-  tab = phone.tab
+  phone = each(phones)
+  tab = open_game(is_touch: true, window: phone)
   for level in levels {
     tab.tap(level.title)
-    phone.expect_playable(tools: 4)
+    expect_playable(tab, phone, tools: 4)
   }
 
   // The notice is longest when there are trails to replace.
   tab.store(:local, "two-baits", `{"trails":{"gallery":"m1000x2400"}}`)
   for way_out in ["Next room", "link", "reload", "Back to the trails", "Put mine back"] {
     tab.visit(far_link)
-    phone.expect_playable(tools: 0)
-    phone.watch_to_the_end()
-    expect phone.shows(tab.bounding_box(css(".link-notice")))
+    expect_playable(tab, phone, tools: 0)
+    watch_to_the_end(tab, phone)
+    expect is_within(tab.bounding_box(css(".link-notice")), phone)
     match way_out {
       "link" => tab.visit("/#gallery/s3000x3400")
       "reload" => tab.reload()
       else => tab.tap(way_out)
     }
 
-    phone.expect_playable(tools: if way_out == "link" { 0 } else { 4 })
+    expect_playable(tab, phone, tools: if way_out == "link" { 0 } else { 4 })
   }
 }
 
 test "on any upright phone, a friend's room and the workshop are all in reach" {
   set_time_limit(3m)
-  (width, height) = each((360, 640), (430, 640), (375, 667), (412, 780), (360, 932), (430, 932))
-  phone = open_phone(width, height)
-  tab = phone.tab
+  phone = each(phones)
+  tab = open_game(is_touch: true, window: phone)
   tab.visit(gift())
-  phone.expect_playable(tools: 4)
+  expect_playable(tab, phone, tools: 4)
 
   // The notice is longest when there are trails to replace.
   tab.finger_down(css("canvas.action"), 100.0, 60.0)
   tab.finger_up()
   tab.visit(gift(trails: [far]))
   expect tab.is_visible("Keeping them replaces yours.")
-  phone.expect_playable(tools: 0)
+  expect_playable(tab, phone, tools: 0)
   for button in [
     "Back to the trails", "Keep this room", "Build", "Play this room", "Put mine back",
   ] {
     tab.tap(button)
-    phone.expect_playable(tools: if button == "Build" { 0 } else { 4 })
+    expect_playable(tab, phone, tools: if button == "Build" { 0 } else { 4 })
   }
 
   make_room(tab, "An empty room")
-  phone.expect_playable(tools: 0)
+  expect_playable(tab, phone, tools: 0)
   expect tab.count(css(".palette button")) == 16 and not tab.overflows_horizontally(css("html"))
 }
 
 test "on any upright phone, a friend's record is in view with the board, and whatever else is due" {
   set_time_limit(3m)
-  (width, height) = each((360, 640), (430, 640), (375, 667), (412, 780), (360, 932), (430, 932))
-  phone = open_phone(width, height)
-  tab = phone.tab
+  phone = each(phones)
+  tab = open_game(is_touch: true, window: phone)
   make_room(tab, "A copy of this room")
 
   // On one phone this button comes up under the menu's item, and a quick tap is a double press.
   wait(500ms)
   tab.tap("Play this room")
-  for bait in [far, near] {
-    (across, down) = on_board(tab, bait.at.x, bait.at.y)
-    tab.finger_down(css("canvas.action"), across, down)
-    tab.finger_up()
-  }
-
+  for bait in [far, near] { draw_by_finger(tab, [(bait.at.x, bait.at.y)]) }
   run_to_end(tab)
   expect limit(tab) == "…with at most 2 baits"
   tab.visit(gift())
-  phone.expect_playable(tools: 4)
+  expect_playable(tab, phone, tools: 4)
   tab.visit(gift(trails: [nudged]))
   expect tab.is_visible("Keeping them replaces yours.")
-  phone.expect_playable(tools: 0)
+  expect_playable(tab, phone, tools: 0)
   for button in ["Back to the trails", "Build", "Play this room", "Put mine back", "Build"] {
     tab.tap(button)
     expect tab.is_visible("A friend won this room with 1 bait. Can you match it?")
-    phone.expect_playable(tools: if button == "Build" { 0 } else { 4 })
+    expect_playable(tab, phone, tools: if button == "Build" { 0 } else { 4 })
   }
 
   // The stroke that drops their record doesn't move the board from under the finger.
@@ -189,15 +177,11 @@ test "on any upright phone, a friend's record is in view with the board, and wha
 }
 
 test "on a phone, a finger paints the tiles that it crosses, and the arrows follow the screen" {
-  tab = open_phone(390, 664).tab
+  tab = open_game(is_touch: true, window: (390, 664))
   make_room(tab, "An empty room")
-  board = css("canvas.action")
-  scale = tab.bounding_box(board).height / 9600.0
-  tab.finger_down(board, 5400.0 * scale, 4600.0 * scale)
-  tab.finger_move(board, 4600.0 * scale, 4600.0 * scale)
-  tab.finger_up()
+  draw_by_finger(tab, [(4600, 600), (4600, 1400)])
   tab.tap("Griffin")
-  tab.press_in(board, "shift+right")
+  tab.press_in(css("canvas.action"), "shift+right")
   expect tab.attribute("Face north", "aria-pressed") == "true"
   tab.resize(1280, 800)
   expect [1, 2, 3, 4].map(row => is_wall(tab, 11, row)) == [true, true, true, false]

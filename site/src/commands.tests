@@ -46,7 +46,7 @@ test "keys release the griffin, pause it and go back to the trails" {
   expect supplies(tab) == ["20", "20"]
 }
 
-fn hold(tab: BrowserTab, key: Str, repeats: Int) {
+fn hold_key(tab: BrowserTab, key: Str, repeats: Int) {
   tab.key_down(key)
   for _ in 0..repeats { tab.key_repeat(key) }
   tab.key_up(key)
@@ -55,9 +55,9 @@ fn hold(tab: BrowserTab, key: Str, repeats: Int) {
 test "a held R opens the replay once, and a held P pauses it once" {
   tab = open_game()
   lay(tab, [far])
-  hold(tab, "r", repeats: 3)
+  hold_key(tab, "r", repeats: 3)
   expect tab.is_visible("Pause")
-  hold(tab, "p", repeats: 3)
+  hold_key(tab, "p", repeats: 3)
   expect tab.is_visible("Play")
 }
 
@@ -82,16 +82,16 @@ test "held Undo, Redo and arrows go on acting" {
   tab = open_game()
   for i in 0..4 { draw(tab, "Birdseed", [(5000 + 400 * i, 3200)]) }
   tab.key_down("ctrl")
-  hold(tab, "z", repeats: 2)
+  hold_key(tab, "z", repeats: 2)
   expect supplies(tab) == ["19", "20"]
   tab.key_down("shift")
-  hold(tab, "z", repeats: 1)
+  hold_key(tab, "z", repeats: 1)
   expect supplies(tab) == ["17", "20"]
   for key in ["shift", "ctrl"] { tab.key_up(key) }
 
   point(tab, 2600, 4200)
   tab.focus(css("canvas.action"))
-  hold(tab, "up", repeats: 4)
+  hold_key(tab, "up", repeats: 4)
   tab.press("space")
   expect is_color(color(tab, 2600, 3200), seed_yellow)
 }

@@ -1,6 +1,6 @@
 import test_tabs { BrowserTab, css }
 import ./helpers {
-  build, color_under, draw, gift, lay, limit, listed, make_room, message, no_limit, notice,
+  build, draw, gift, lay, limit, listed, make_room, marked_seeds, message, no_limit, notice,
   nudge_far_seed, offers, on_floor, one_bait, open_copy, open_game, open_listed, room_address,
   shared, stars, supplies, title, walk, won_with,
 }
@@ -16,24 +16,15 @@ const beaten_with_two = "A friend won this room with 2 baits. Can you match it?"
 
 fn sweep(tab: BrowserTab, bait: Bait) { draw(tab, "Sweep", [(bait.at.x, bait.at.y)]) }
 
-// A bait would cover the middle of its chalk mark, so this clears the floor for a moment.
-fn chalked(tab: BrowserTab) -> List<Bait> {
-  has_baits = not tab.is_disabled("Clear")
-  if has_baits { tab.click("Clear") }
-  found = [far, near, middle].filter(it => color_under(tab, it).a > 150)
-  if has_baits { tab.click("Undo") }
-  found
-}
-
 test "a friend's better record is the one to beat, until the keeper matches it" {
   set_time_limit(120s)
   tab = won_with([far, near])
   tab.click("Hint")
   tab.visit(room_address(won_with([far], browser: "friend")))
-  expect on_floor(tab) == [far, near] and chalked(tab).is_empty() and stars(tab) == 3
+  expect on_floor(tab) == [far, near] and marked_seeds(tab).is_empty() and stars(tab) == 3
   expect limit(tab) == one_bait and message(tab) == beaten_with_one and notice(tab) == ""
   tab.click("Hint")
-  expect chalked(tab) == [far]
+  expect marked_seeds(tab) == [far]
   expect walk(tab) == 2 and message(tab) == beaten_with_one
 
   sweep(tab, near)
@@ -47,7 +38,7 @@ test "a friend's record that ties or is worse changes nothing" {
   tab = won_with([far, near])
   tab.visit(gift(record: each<List<Bait>>([far, middle], [far, near, middle])))
   tab.click("Hint")
-  expect message(tab) == "" and limit(tab) == two_baits and chalked(tab) == [far, near]
+  expect message(tab) == "" and limit(tab) == two_baits and marked_seeds(tab) == [far, near]
 }
 
 test "of several links, the best record stands" {
@@ -56,7 +47,9 @@ test "of several links, the best record stands" {
   first = gift(record: [far, near])
   for link in [first, gift(record: [far, middle])] { tab.visit(link) }
   tab.click("Hint")
-  expect limit(tab) == two_baits and message(tab) == beaten_with_two and chalked(tab) == [far, near]
+  expect limit(tab) == two_baits
+    and message(tab) == beaten_with_two
+    and marked_seeds(tab) == [far, near]
   for link in [gift(record: [far]), first] {
     tab.visit(link)
     expect limit(tab) == one_bait and message(tab) == beaten_with_one
@@ -131,7 +124,7 @@ test "a friend's record is never saved, even along with the keeper's later work"
   expect walk(tab) == 2 and tab.has_text(css("hgroup"), "Your friend's record isn't saved")
   tab.reload()
   tab.click("Hint")
-  expect message(tab) == "" and limit(tab) == two_baits and chalked(tab) == [far, near]
+  expect message(tab) == "" and limit(tab) == two_baits and marked_seeds(tab) == [far, near]
   expect supplies(tab) == ["17", "20"] and listed(tab) == ["Copy of The Long Gallery: 3"]
 }
 

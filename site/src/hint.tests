@@ -1,38 +1,14 @@
-import math { tau }
 import random
-import test_tabs { BrowserTab, TestColor, css, wait }
-import ./helpers { gift, is_color, lay, limit, on_board, open_game, room_address, walk, won_with }
-import ./rules/bait { Bait, Food }
+import test_tabs { BrowserTab }
+import ./helpers {
+  colors_round, gift, is_color, is_marked, is_tint_of, lay, limit, link_to, open_game, room_address,
+  walk, won_with,
+}
+import ./rules/bait { Bait }
 import ./rules/helpers as rules { cell, far, mouse, near, seed }
 import ./rules/layout { Layout }
-import ./rules/made_room { MadeRoom }
-import ./rules/room_link
 
 with test_tabs
-
-// What's drawn at these distances, in millimeters, from a bait's place.
-fn colors_round(tab: BrowserTab, bait: Bait, offsets: [(F64, F64)]) -> List<TestColor> {
-  wait(110ms)
-  offsets.map(((x, y)) => {
-    (across, down) = on_board(tab, bait.at.x + x.to_int_clamped(), bait.at.y + y.to_int_clamped())
-    tab.color_at(css("canvas.action"), across, down)
-  })
-}
-
-// Whether it's nearer to this food's yellow or pink than to the other's.
-fn is_tint_of(food: Food, found: TestColor) -> Bool {
-  is_yellow = found.g - found.b > 45
-  found.a > 200
-    and found.r > 150
-    and if food == :seed { is_yellow } else { not is_yellow and found.r - found.g > 45 }
-}
-
-// A mark is plain if its kind's color shows on most sides of its spot, further out than a bait
-// goes.
-fn is_marked(tab: BrowserTab, bait: Bait) -> Bool {
-  ring = List.filled_by(8, i => F64(i) * tau / 8.0).map(it => (265.0 * it.cos(), 265.0 * it.sin()))
-  colors_round(tab, bait, ring).count(it => is_tint_of(bait.food, it)) >= 3
-}
 
 fn is_seen(tab: BrowserTab, bait: Bait) -> Bool {
   patch = List.filled_by(25, i => (F64(i % 5 - 2) * 45.0, F64(i / 5 - 2) * 45.0))
@@ -77,8 +53,7 @@ fn link_with_cupboard(record: [Bait], trails: [Bait]) -> Text {
   var built = Layout.empty()
   for column in 1..=12 { built.paint(cell(column, 5), :furnishing(:wall)) }
   for row in 1..=4 { built.paint(cell(12, row), :furnishing(:wall)) }
-  won = MadeRoom("Cupboard", built).won_by([far].list() + record) else panic("the far seed wins")
-  "/#{room_link.write(won, trails) else panic("it has a record")}"
+  link_to("Cupboard", built, [far].list() + record, trails)
 }
 
 // A seed and a mouse, in either order, at each of four places and no more than `spread` from it.

@@ -1,7 +1,7 @@
 import test_tabs { BrowserTab, css, wait }
 import ./helpers {
-  color, draw, eagle_down, far_text, is_color, lay, lion_fur, open_game, point, run_to_end,
-  saved_trails, seed_yellow, supplies,
+  color, draw, eagle_down, far_text, is_color, lay, lion_fur, open_game, palace_stars, point,
+  run_to_end, saved_trails, seed_yellow, supplies,
 }
 import ./rules/helpers as rules { far }
 
@@ -77,7 +77,7 @@ test "Space on the board ends a replay when it's let go, and lays nothing until 
   wait(500ms)
   expect tab.is_visible("Pause")
   tab.key_up("space")
-  expect tab.is_visible("Release the griffin") and tab.count(css("nav .won")) == 0
+  expect tab.is_visible("Release the griffin") and palace_stars(tab) == 0
   expect saved_trails(tab) == far_text
   tab.press("space")
   expect saved_trails(tab) == "{far_text}-s6000x3200"

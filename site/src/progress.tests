@@ -1,7 +1,8 @@
 import random
 import test_tabs { BrowserTab, css, wait }
 import ./helpers {
-  draw, far_link, far_text, lay, open_game, run_to_end, saved_trails, shared, supplies,
+  draw, far_link, far_text, lay, open_game, palace_stars, run_to_end, saved_trails, shared, stars,
+  supplies,
 }
 import ./rules/helpers as rules { far }
 
@@ -18,12 +19,12 @@ test "stars are given when the replay ends, and are kept after a reload" {
   wait(1s)
   expect gallery_stars(tab) == "0 stars" and not tab.is_visible("Next room")
   wait(3s)
-  expect gallery_stars(tab) == "3 stars" and tab.count(css(".goals .won")) == 3
+  expect gallery_stars(tab) == "3 stars" and stars(tab) == 3
 
   tab.click("Next room")
-  expect tab.texts(css("h2")) == ["The Porcelain Corner"] and tab.count(css(".goals .won")) == 0
+  expect tab.texts(css("h2")) == ["The Porcelain Corner"] and stars(tab) == 0
   tab.reload()
-  expect gallery_stars(tab) == "3 stars" and tab.count(css("nav .won")) == 3
+  expect gallery_stars(tab) == "3 stars" and palace_stars(tab) == 3
 }
 
 test "a worse walk shows its own stars, and doesn't take away the best" {

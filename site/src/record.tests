@@ -1,8 +1,9 @@
 import random
 import test_tabs { BrowserTab, css }
 import ./helpers {
-  build, color_under, draw, gift, lay, limit, listed, message, no_limit, offers, one_bait,
-  open_copy, open_game, run_to_end, stars, supplies, title, win_with_far_seed,
+  build, color_under, draw, gift, lay, limit, listed, marked_seeds, message, no_limit, offers,
+  one_bait, open_copy, open_game, palace_stars, run_to_end, stars, supplies, title,
+  win_with_far_seed,
 }
 import ./rules/bait { Bait }
 import ./rules/helpers as rules { far, middle, near }
@@ -36,10 +37,10 @@ test "the record is the fewest baits that have won, and sets the limit and the h
   tab.click("Clear")
   expect color_under(tab, far).a == 0 and stars(tab) == 3
   tab.click("Hint")
-  expect color_under(tab, far).a > 150 and color_under(tab, near).a == 0
+  expect marked_seeds(tab) == [far] and color_under(tab, near).a == 0
 
   tab.click("The Long Gallery")
-  expect supplies(tab) == ["20", "20"] and tab.count(css("nav .won")) == 0
+  expect supplies(tab) == ["20", "20"] and palace_stars(tab) == 0
 }
 
 test "the record and the stars outlast Undo and Redo of the trails" {

@@ -2,9 +2,9 @@ import json
 import test_tabs { css }
 import ./helpers {
   build, build_copy, color_under, copied_address, draw, far_link, fullest, gift, lay, limit, listed,
-  make_room, message, no_limit, notice, nudge_far_seed, offers, on_floor, one_bait, open_copy,
-  open_game, open_listed, room_address, run_to_end, shared, stars, store_rooms, supplies, title,
-  walk, win_with_far_seed,
+  make_room, marked_seeds, message, no_limit, notice, nudge_far_seed, offers, on_floor, one_bait,
+  open_copy, open_game, open_listed, room_address, run_to_end, shared, stars, store_rooms, supplies,
+  title, walk, win_with_far_seed,
 }
 import ./my_rooms { SavedRoom }
 import ./rules/helpers as rules { cell, far, gallery_copy, mouse, near, nudged, seed }
@@ -29,7 +29,7 @@ test "a friend's room can be won but isn't saved, until it's kept beside one of 
   expect supplies(tab) == ["20", "20"] and color_under(tab, far).a == 0
   expect limit(tab) == one_bait and stars(tab) == 0 and not tab.is_visible("Build")
   tab.click("Hint")
-  expect color_under(tab, far).a > 150
+  expect marked_seeds(tab) == [far]
   win_with_far_seed(tab)
   tab.click("Back to the trails")
   expect stars(tab) == 3
@@ -165,11 +165,11 @@ test "the fullest room, record and trails make a link of under 2,000 characters,
   link = fullest().1
   tab = open_game()
   store_rooms(tab, 29)
-  tab.visit("/#{link}")
+  tab.visit(link)
   tab.click("Keep these trails")
   tab.reload()
   expect limit(tab) == "…with at most 80 baits"
-  expect shared(tab) == link and (tab.copied() else "").size < 2000
+  expect "/#{shared(tab)}" == link and (tab.copied() else "").size < 2000
 }
 
 test "the fullest link brings its record to a saved room, and a phone still has one line for it" {
@@ -180,9 +180,9 @@ test "the fullest link brings its record to a saved room, and a phone still has 
   store_rooms(tab, 29)
   unwon = SavedRoom.of(MadeRoom("🐭".repeat(40), built), Plan(built.room()))
   tab.store_file("two-baits-rooms/full", json.encode(unwon).bytes)
-  tab.visit("/#{link}")
+  tab.visit(link)
   expect message(tab) == "A friend won this room with 80 baits. Can you match it?"
-  expect tab.bounding_box(css(".challenge")).height == 16.0 and shared(tab) == link
+  expect tab.bounding_box(css(".challenge")).height == 16.0 and "/#{shared(tab)}" == link
   expect tab.stored_file("two-baits-rooms/full")?.text() == json.encode(unwon)
 }
 

@@ -1,7 +1,8 @@
 import random
-import test_tabs { BrowserTab, css, open_blank_tab }
+import test_tabs { BrowserTab, css }
 import ./helpers {
-  draw, far_link, far_text, lay, nudged_link, open_game, run_to_end, saved_trails, shared, supplies,
+  copied_address, draw, far_link, far_text, lay, nudged_link, open_game, palace_stars, run_to_end,
+  saved_trails, shared, stars, supplies,
 }
 import ./rules/helpers as rules { far }
 
@@ -13,12 +14,9 @@ test "a friend who opens a link sees the same walk and the same bill" {
   draw(tab, "Birdseed", [(8600, 5000)])
   run_to_end(tab)
   tab.click("Share")
-  (_, some(fragment)) = (tab.copied() else "").cut('#') else panic("no link was copied")
-  expect fragment.starts_with("ming/s")
+  expect copied_address(tab).starts_with("/#ming/s")
 
-  friend = open_blank_tab(browser: "friend")
-  friend.set_frame_rate(10)
-  friend.visit("/#{fragment}")
+  friend = open_game(address: copied_address(tab), browser: "friend")
   friend.press_in("Replay", "end")
   outcome = css("aside > :not(.controls), .controls > :not(.link-notice)")
   expect friend.texts(outcome) == tab.texts(outcome)
@@ -30,7 +28,7 @@ test "a link earns no stars, and leaves the keeper's own trails to come back to"
   draw(tab, "Toy mice", [(1000, 2400)])
   tab.visit(far_link)
   tab.press_in("Replay", "end")
-  expect tab.count(css(".goals .won")) == 3 and tab.count(css("nav .won")) == 0
+  expect stars(tab) == 3 and palace_stars(tab) == 0
   tab.click("Back to the trails")
   expect supplies(tab) == ["19", "20"]
   if each(false, true) { tab.click("Undo") } else { tab.reload() }
@@ -59,7 +57,7 @@ test "an earlier link earns no stars either, if it's come back to by Undo" {
   tab.click("Back to the trails")
   for _ in 0..2 { tab.click("Undo") }
   run_to_end(tab)
-  expect tab.count(css(".goals .won")) == 3 and tab.count(css("nav .won")) == 0
+  expect stars(tab) == 3 and palace_stars(tab) == 0
 }
 
 test "a link that's come back to by Undo or Redo isn't saved over the keeper's own trails" {
@@ -81,7 +79,7 @@ test "the keeper's own trails are still their own after they've opened a link to
   for _ in 0..2 { tab.press("ctrl+z") }
   if each(true, false) {
     run_to_end(tab)
-    expect tab.count(css("nav .won")) == 3
+    expect palace_stars(tab) == 3
   } else {
     tab.visit("/#gallery/s3000x3400-s4000x3200")
     tab.press("ctrl+z")
@@ -92,7 +90,7 @@ test "the keeper's own trails are still their own after they've opened a link to
 test "a link that's been changed can be released and shared, but isn't saved and earns no stars" {
   tab = nudged_link()
   expect saved_trails(tab) == "m1000x2400"
-  expect tab.count(css(".goals .won")) == 1 and tab.count(css("nav .won")) == 0
+  expect stars(tab) == 1 and palace_stars(tab) == 0
   expect shared(tab) == "gallery/s8900x1300"
   tab.reload()
   expect supplies(tab) == ["20", "19"]
@@ -118,20 +116,20 @@ test "a damaged link says so" {
 }
 
 // There are so few plans that a link often matches one that the keeper has made, or will make.
-table Layout | trails: Str             | left: Str {
-  bare       | ""                      | "20 20"
-  seed       | far_text                | "19 20"
-  mouse      | "m7000x1600"            | "20 19"
-  both       | "m7000x1600-{far_text}" | "19 19"
+table TrailSet | trails: Str             | left: Str {
+  bare         | ""                      | "20 20"
+  seed         | far_text                | "19 20"
+  mouse        | "m7000x1600"            | "20 19"
+  both         | "m7000x1600-{far_text}" | "19 19"
 }
 
-type Move = lay | clear | link(Layout) | keep | put_back | undo | redo | leave_and_return
+type Move = lay | clear | link(TrailSet) | keep | put_back | undo | redo | leave_and_return
 
 fn some_move(edit rng: random.Rng) -> Move {
   match rng.below(16) {
     0 | 1 => :lay
     2 => :clear
-    3..=5 => :link(Layout.all[rng.below(Layout.all.size)])
+    3..=5 => :link(TrailSet.all[rng.below(TrailSet.all.size)])
     6..=8 => :undo
     9 | 10 => :redo
     11 | 12 => :keep
@@ -140,16 +138,18 @@ fn some_move(edit rng: random.Rng) -> Move {
   }
 }
 
-fn on_floor(tab: BrowserTab) -> Str {
+// Which set is on the floor, going by the supplies that are left.
+fn laid_trails(tab: BrowserTab) -> Str {
   left = supplies(tab).join(" ")
-  (Layout.all.first_where(it => it.left == left) else panic("no layout leaves {left}")).trails
+  (TrailSet.all.first_where(it => it.left == left)
+    else panic("no set of trails leaves {left}")).trails
 }
 
 // Whether a walk that reaches the bed is given the stars that it shows, starting from none.
 fn earns_stars(tab: BrowserTab) -> Bool {
   tab.store(:local, "two-baits", `{"trails":{"gallery":"` + saved_trails(tab) + `"}}`)
   run_to_end(tab)
-  (shown, given) = (tab.count(css(".goals .won")), tab.count(css("nav .won")))
+  (shown, given) = (stars(tab), palace_stars(tab))
   expect tab.is_visible(css(".link-notice")) == (given == 0)
   tab.click("Back to the trails")
   expect shown > 0 and (given == shown or given == 0)
@@ -180,18 +180,18 @@ test "whatever the order of links, edits and Undo, only the keeper's own trails 
     match some_move(edit rng) {
       :lay => {
         lay(tab, [far])
-        if on_floor(tab) != floor { next = seen[now].edited_to(on_floor(tab)) }
+        if laid_trails(tab) != floor { next = seen[now].edited_to(laid_trails(tab)) }
       }
       :clear => if not floor.is_empty() {
         tab.click("Clear")
         next = seen[now].edited_to("")
       }
-      :link(layout) => {
-        tab.visit("/#gallery/{layout.trails}")
+      :link(sent) => {
+        tab.visit("/#gallery/{sent.trails}")
         tab.click("Back to the trails")
-        if layout.trails != floor {
+        if sent.trails != floor {
           if is_opened_link { now -= 1 }
-          next = Seen { floor: layout.trails, saved, is_opened_link: layout.trails != saved }
+          next = Seen { floor: sent.trails, saved, is_opened_link: sent.trails != saved }
         }
       }
       :keep => if floor != saved {
@@ -223,7 +223,7 @@ test "whatever the order of links, edits and Undo, only the keeper's own trails 
       seen.push(point)
     }
 
-    expect on_floor(tab) == seen[now].floor and saved_trails(tab) == seen[now].saved
+    expect laid_trails(tab) == seen[now].floor and saved_trails(tab) == seen[now].saved
     expect tab.is_visible(css(".link-notice")) == not seen[now].is_mine()
     expect tab.is_visible("Keeping them replaces yours.")
       == not (seen[now].is_mine() or seen[now].saved.is_empty())

@@ -115,7 +115,7 @@ test "a tap or a sideways drag sets the supply, as one step of Undo" {
 }
 
 // Presses a slider's track at the first of these counts, and drags through the rest.
-fn hold(tab: BrowserTab, slider: Str, counts: [Int]) {
+fn hold_slider(tab: BrowserTab, slider: Str, counts: [Int]) {
   for index, count in counts {
     (x, y) = knob(tab, slider, count)
     tab.point_at(slider, x, y)
@@ -124,7 +124,7 @@ fn hold(tab: BrowserTab, slider: Str, counts: [Int]) {
 }
 
 fn slide(tab: BrowserTab, slider: Str, counts: [Int]) {
-  hold(tab, slider, counts)
+  hold_slider(tab, slider, counts)
   tab.pointer_up()
 }
 
@@ -193,7 +193,7 @@ test "whatever came before, a drag is one step of Undo, and only where it ends c
     end = [0, 1, 2, 3, 19, 21, 40][rng.below(7)]
     (slider, seed, mice) = if turn < 5 { (seed_slider, end, 20) } else { (mice_slider, 20, end) }
     counts = any_counts(edit rng) + [end]
-    if is_finger { rub(tab, slider, counts) } else { hold(tab, slider, counts) }
+    if is_finger { rub(tab, slider, counts) } else { hold_slider(tab, slider, counts) }
     if is_finger { tab.finger_up() } else { tab.pointer_up() }
     expect shown(tab) == Shown {
       supply: [seed, mice, seed, mice].map(it => "{it}"),
@@ -237,7 +237,7 @@ test "no swipe, and no drag that's undone or called off, changes the room here o
         tab.cancel_touch()
       }
       :escaped => {
-        hold(tab, slider, counts)
+        hold_slider(tab, slider, counts)
         tab.press("escape")
         tab.point_at(slider, 30.0, 5.0)
         tab.pointer_up()
@@ -284,7 +284,7 @@ test "a swipe from the replay's slider doesn't wind it, and so sets no record" {
 test "while the mouse has a slider or the board, a finger on either changes nothing" {
   set_time_limit(120s)
   tab = build_won_copy(1280, 800)
-  hold(tab, seed_slider, [1])
+  hold_slider(tab, seed_slider, [1])
   touch(tab, mice_slider, 5)
   tab.finger_up()
   tab.finger_down(css("canvas.action"), 300.0, 300.0)
@@ -312,7 +312,7 @@ test "a slider that loses the focus ends its keys' step of Undo, and calls off i
   }
 
   tab.click("Undo")
-  hold(tab, seed_slider, [1])
+  hold_slider(tab, seed_slider, [1])
   tab.focus("Name")
   tab.pointer_up()
   expect shown(tab)
@@ -323,7 +323,7 @@ test "Undo in the middle of a drag calls off just the drag, and leaves the name 
   set_time_limit(120s)
   tab = build_won_copy(1280, 800)
   tab.type("Name", "Attic")
-  hold(tab, seed_slider, [1])
+  hold_slider(tab, seed_slider, [1])
   expect shown(tab) == with_one_seed
   tab.press("ctrl+z")
   (x, y) = knob(tab, seed_slider, 2)
@@ -338,7 +338,7 @@ test "another tab doesn't see a drag, and calls it off by changing the trails" {
   set_time_limit(120s)
   tab = build_won_copy(1280, 800)
   other = open_game()
-  hold(tab, seed_slider, [1])
+  hold_slider(tab, seed_slider, [1])
   expect shown(tab) == with_one_seed
   expect on_floor(other) == as_won.baits and limit(other) == as_won.limit and stars(other) == 3
   lay(other, [mouse(1000, 2400)])
@@ -353,7 +353,7 @@ test "another tab doesn't see a drag, and calls it off by changing the trails" {
 test "a drag that's let go over the board sets the supply, and paints nothing" {
   set_time_limit(120s)
   tab = build_won_copy(1280, 800)
-  hold(tab, seed_slider, [5])
+  hold_slider(tab, seed_slider, [5])
   point(tab, 8600, 3400)
   tab.pointer_up()
   expect shown(tab).supply == ["0", "20", "0", "20"] and not is_wall(tab, 21, 8)

@@ -1,17 +1,13 @@
-import test_tabs { BrowserTab, css }
+import test_tabs { css }
 import ../helpers {
-  draw, far_link, far_text, link_over_my_mouse, nudge_far_seed, nudged_link, open_game, run_to_end,
-  saved_trails, shared, supplies,
+  draw, far_link, far_text, link_over_my_mouse, notice, nudge_far_seed, nudged_link, open_game,
+  palace_stars, run_to_end, saved_trails, shared, supplies,
 }
 
 with test_tabs
 
 const from_a_link = "These trails came from a link, aren't saved and earn no stars."
 const over_mine = "{from_a_link} Keeping them replaces yours."
-
-fn notice(tab: BrowserTab) -> Text { tab.texts(css(".link-notice p")).join("\n") }
-
-fn room_stars(tab: BrowserTab) -> Int { tab.count(css("nav .won")) }
 
 test "the notice stays through a link's replay and its changes, until they're dropped" {
   tab = link_over_my_mouse()
@@ -34,9 +30,9 @@ test "the notice stays through a link's replay and its changes, until they're dr
 test "Keep ends the replay and saves the trails, which earn stars from the next release on" {
   tab = nudged_link()
   tab.click("Keep these trails")
-  expect tab.is_visible("Release the griffin") and notice(tab) == "" and room_stars(tab) == 0
+  expect tab.is_visible("Release the griffin") and notice(tab) == "" and palace_stars(tab) == 0
   run_to_end(tab)
-  expect room_stars(tab) == 1
+  expect palace_stars(tab) == 1
   tab.reload()
   expect notice(tab) == "" and shared(tab) == "gallery/s8900x1300"
 }

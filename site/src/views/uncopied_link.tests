@@ -1,5 +1,7 @@
-import test_tabs { BoundingBox, BrowserTab, css }
-import ../helpers { build_copy, far_link, fullest, gift, limit, open_game, won_with }
+import test_tabs { BrowserTab, css }
+import ../helpers {
+  WindowSize, build_copy, far_link, fullest, gift, is_within, limit, open_game, won_with,
+}
 import ../rules/helpers as rules { far, middle, near }
 import ../sharing { Copier }
 
@@ -11,15 +13,11 @@ DeniedClipboard is Copier {
 
 with test_tabs, Copier = DeniedClipboard {}
 
-const message = css(".toast, dialog")
+const popup = css(".toast, dialog")
 
-fn is_within(box: BoundingBox, width: Int, height: Int) -> Bool {
-  0.0 <= box.x <= F64(width) - box.width and 0.0 <= box.y <= F64(height) - box.height
-}
-
-fn expect_in_view(tab: BrowserTab, width: Int, height: Int) {
-  expect is_within(tab.bounding_box(message), width, height)
-  expect is_within(tab.bounding_box(css(":is(.toast, dialog) button")), width, height)
+fn expect_in_view(tab: BrowserTab, window: WindowSize) {
+  expect is_within(tab.bounding_box(popup), window)
+  expect is_within(tab.bounding_box(css(":is(.toast, dialog) button")), window)
   expect not tab.overflows_horizontally(css(".toast, dialog, textarea"))
 }
 
@@ -36,11 +34,11 @@ test "a room's link that the browser won't copy can be read and closed, and open
   tab = won_with([far, near, middle])
   tab.resize(width, height)
   tab.click("Share this room")
-  expect_in_view(tab, width, height)
+  expect_in_view(tab, (width, height))
   expect not tab.overflows_horizontally(css("html"))
   expect limit(open_game(address: shown_address(tab), browser: "friend")) == "…with at most 3 baits"
   tab.click("Close")
-  expect tab.count(message) == 0
+  expect tab.count(popup) == 0
   tab.click("Release the griffin")
   expect tab.is_visible("Back to the trails")
 }
@@ -49,24 +47,21 @@ fn expect_in_view_at_any_size(tab: BrowserTab) {
   for width in [280, 360, 568, 844, 1920] {
     for height in [240, 390, 640, 1024] {
       tab.resize(width, height)
-      expect_in_view(tab, width, height)
+      expect_in_view(tab, (width, height))
     }
   }
 }
 
 test "whichever link isn't copied, it fits any window, and Escape closes it" {
   set_time_limit(120s)
-  (address, button) = each<(Text, Text)>(
-    (far_link, "Share"),
-    (gift(), "Share this room"),
-    ("/#{fullest().1}", "Share"),
-  )
+  (address, button) =
+    each<(Text, Text)>((far_link, "Share"), (gift(), "Share this room"), (fullest().1, "Share"))
   tab = open_game(address: address)
   tab.click(button)
   expect_in_view_at_any_size(tab)
   expect shown_address(tab) == address
   tab.press("escape")
-  expect tab.count(message) == 0 and tab.is_focused(button)
+  expect tab.count(popup) == 0 and tab.is_focused(button)
 }
 
 test "a message with a room's name in it fits any window, even if the name has no spaces" {
@@ -79,6 +74,6 @@ test "a message with a room's name in it fits any window, even if the name has n
   other.resize(360, 640)
   expect not other.overflows_horizontally(css("dialog.confirm"))
   other.click("Delete")
-  expect tab.has_text(message, "was deleted in another tab")
+  expect tab.has_text(popup, "was deleted in another tab")
   expect_in_view_at_any_size(tab)
 }
