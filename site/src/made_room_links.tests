@@ -1,3 +1,4 @@
+// Links to the rooms that people have made, with or without trails.
 import json
 import test_tabs { css }
 import ./helpers {

@@ -1,3 +1,4 @@
+// Links to the palace's ten rooms, which bring only a friend's trails.
 import random
 import test_tabs { BrowserTab, css }
 import ./helpers {
