@@ -12,8 +12,9 @@ pub var place = places.first_place()
 pub var tool = Tool.seed
 pub var is_building = false
 
-// The work as it would be if the gesture that's under way were let go.
-live shown = if gesture.draft is some(change) {
+// The work as it would be if a change to the room that's under way were let go. A draft of the
+// trails is quicker to show as it is.
+live shown = if gesture.draft is some(change) and change is not :trails(_) {
   history.work.changed_by(change)
 } else {
   history.work
@@ -22,7 +23,7 @@ live shown = if gesture.draft is some(change) {
 pub live made = @shown.made
 
 // The baits that are on the floor.
-pub live plan = @shown.trails.on_floor()
+pub live plan = if gesture.draft is some(:trails(draft)) { draft } else { @shown.trails.on_floor() }
 
 pub live level = match @place {
   :palace(index) => levels[index]

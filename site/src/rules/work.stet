@@ -11,11 +11,12 @@ pub data Work { trails: Trails, made: MadeRoom? = none }
 // New baits on the floor, a new layout, or a new supply of one food.
 pub type Change = trails(Plan) | layout(Layout) | supply(food: Food, count: Size)
 
-pub fn Work.changed_by(take self, change: Change) -> Work {
+pub fn Work.changed_by(self, change: Change) -> Work {
   match change {
     :trails(changed) => {
-      if changed != @trails.on_floor() { @trails.change_to(changed) }
-      self
+      var work = copy self
+      if changed != @trails.on_floor() { work.trails.change_to(changed) }
+      work
     }
     :layout(built) => @rebuilt(built)
     :supply(food, count) => {
