@@ -1,7 +1,8 @@
 import test_tabs { BrowserTab, becomes_true, css, wait }
 import ./helpers {
   WindowSize, color, draw, eagle_down, far_link, gift, is_color, is_wall, is_within, limit,
-  lion_fur, make_room, no_limit, on_board, open_game, run_to_end, saved_trails, seed_yellow,
+  lion_fur, make_room, no_limit, on_board, open_game, palace_stars, run_to_end, saved_trails,
+  seed_yellow, stars,
 }
 import ./levels { levels }
 import ./rules/helpers as rules { far, near, nudged }
@@ -22,6 +23,20 @@ test "the griffin starts with the eagle in front, and the vases stand in their p
   expect is_color(color(tab, 2520, 4200), eagle_down)
   expect is_color(color(tab, 1350, 4240), lion_fur)
   expect color(tab, 4200, 2600).a == 255 and color(tab, 4200, 3000).a == 0
+}
+
+test "README's example wins the first room, as it says" {
+  tab = open_game()
+  for chalk in levels[0].hint.lines {
+    tool = if chalk.food == :seed { "Birdseed" } else { "Toy mice" }
+    draw(tab, tool, chalk.points.map(it => (it.x, it.y)))
+  }
+
+  run_to_end(tab)
+  expect tab.is_visible("Fast asleep") and palace_stars(tab) == 2
+  tab.visit(far_link)
+  tab.press_in("Replay", "end")
+  expect stars(tab) == 3
 }
 
 // Drags a finger through these places in the palace. One place makes a tap.
